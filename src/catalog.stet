@@ -1,0 +1,12 @@
+// What there is to join: the features and the label tables.
+import ./join_spec { Name, Seconds }
+
+pub type Delay = Seconds where it >= 0
+
+// `delay` is the least that a spec may declare for the feature.
+pub data Entry { entity: Name, delay: Delay }
+
+// `keys` are the columns that a spec may join on.
+pub data LabelTable { keys: List<Name> }
+
+pub data Catalog { features: Map<Text, Entry>, tables: Map<Text, LabelTable> }

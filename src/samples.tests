@@ -1,0 +1,25 @@
+// A small catalog and spec that several modules' tests share.
+import ./catalog { Catalog, Entry, LabelTable }
+import ./join_spec { Feature, JoinSpec, Length, Name, Seconds, Window }
+
+pub fn catalog() -> Catalog {
+  Catalog {
+    features: Map.of_pairs([
+      ("user_spend", Entry { entity: "user", delay: 3600 }),
+      ("user_logins", Entry { entity: "user", delay: 0 }),
+      ("shop_spend", Entry { entity: "shop", delay: 0 }),
+    ]),
+    tables: Map.of_pairs([
+      ("fraud", LabelTable { keys: ["user", "shop"] }),
+      ("closures", LabelTable { keys: ["shop"] }),
+    ]),
+  }
+}
+
+pub fn feature(name: Name, delay: Seconds, end: Seconds, length: Length = 86_400) -> Feature {
+  Feature { name, window: Window { length, delay, end } }
+}
+
+pub fn by_user(features: [Feature]) -> JoinSpec {
+  JoinSpec { labels: "fraud", key: "user", features: copy features }
+}
