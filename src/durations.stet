@@ -1,0 +1,59 @@
+// Lengths of time, such as 7d, and the ends of windows, such as label-1h.
+import ./join_spec { Seconds, max_seconds }
+
+table Unit | suffix: Str | seconds: Int {
+  day      | "d"         | 86_400
+  hour     | "h"         | 3600
+  minute   | "m"         | 60
+  second   | "s"         | 1
+}
+
+// Uses the largest unit that's exact.
+pub fn write(seconds: Seconds) -> Text {
+  unit = unit_for(seconds)
+  "{seconds / unit.seconds}{unit.suffix}"
+}
+
+fn unit_for(seconds: Seconds) -> Unit {
+  if seconds == 0 { return :second }
+  Unit.all.first_where(unit => seconds % unit.seconds == 0) else panic("a second divides them all")
+}
+
+pub fn read(word: Str) -> Seconds? {
+  for unit in Unit.all {
+    if word.strip_suffix(unit.suffix) is some(digits) {
+      count = try digits.to_int()
+      return Seconds.of(try count.checked_mul(unit.seconds))
+    }
+  }
+
+  none
+}
+
+pub fn write_end(end: Seconds) -> Text {
+  if end == 0 { "label" } else if end < 0 { "label-{write(-end)}" } else { "label+{write(end)}" }
+}
+
+pub fn read_end(word: Str) -> Seconds? {
+  if word == "label" { return 0 }
+  if word.strip_prefix("label-") is some(offset) { return -(try read_unsigned(offset)) }
+  read_unsigned(try word.strip_prefix("label+"))
+}
+
+fn read_unsigned(word: Str) -> Seconds? {
+  if word.starts_with("-") or word.starts_with("+") { none } else { read(word) }
+}
+
+test "durations are written in the largest exact unit" {
+  expect [0, 59, 5400, 7200, 604_800, -60].map(seconds => write(seconds))
+    == ["0s", "59s", "90m", "2h", "7d", "-1m"]
+  expect [0, -3600, 1].map(end => write_end(end)) == ["label", "label-1h", "label+1s"]
+}
+
+test "durations and ends are read in any unit" {
+  expect read("48h") == 172_800 and read("-5m") == -300 and read("3700000d") == max_seconds
+  expect read_end("label-60m") == -3600 and read_end("label+2d") == 172_800
+}
+
+expect read(each("", "d", "7", "1.5h", "1h30m", "7D", "3700001d", "9223372036854775807d")) is none
+expect read_end(each("", "1h", "-1h", "label1h", "label-", "label--1h", "label+-1h")) is none
