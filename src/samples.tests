@@ -23,3 +23,20 @@ pub fn feature(name: Name, delay: Seconds, end: Seconds, length: Length = 86_400
 pub fn by_user(features: [Feature]) -> JoinSpec {
   JoinSpec { labels: "fraud", key: "user", features: copy features }
 }
+
+// A data folder whose catalog is `catalog()`.
+pub const files: [(Str, [u8])] = [
+  (
+    "data/catalog.csv",
+    "feature,entity,delay\nuser_spend,user,1h\nuser_logins,user,0s\nshop_spend,shop,0s\n",
+  ),
+  ("data/labels/closures.csv", "shop,label_time,label\n"),
+  (
+    "data/labels/fraud.csv",
+    """
+      user,shop,label_time,label
+      ann,s1,2026-03-01T12:00:00Z,1
+      bob,s1,2026-03-02T12:00:00Z,0
+      """,
+  ),
+]

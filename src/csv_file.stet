@@ -1,0 +1,68 @@
+// Reads a CSV file a row at a time, with failures that name the file and the line.
+import csv
+import io
+import system
+import time { Timestamp }
+
+pub data DataError { message: Text }
+
+pub unique type CsvFile { name: Text, input: io.Reader, rows: csv.LineReader }
+
+// Reads the header, which has to have every column in `required`.
+pub fn CsvFile.open(path: Path, required: [Str]) -> CsvFile {
+  input = io.reader(path) catch e { fail DataError { message: e.unquoted() } }
+  var file = CsvFile { name: path.display(), input, rows: csv.named_line_reader(',') }
+  file.rows.max_row_bytes = system.no_limit
+  while file.rows.names.is_empty() {
+    if file.read_line() is :end { break }
+  }
+
+  for column in required {
+    if not file.rows.names.has(column) {
+      fail DataError { message: "{file.name}: there's no column named {column}" }
+    }
+  }
+
+  file
+}
+
+pub fn CsvFile.columns(self) -> [Text] { @rows.names }
+
+// Moves to the next row, and returns false if there is none.
+pub fn CsvFile.next(edit self) -> Bool {
+  loop {
+    match @read_line() {
+      :row => return true
+      :end => return false
+      :no_row_yet => {}
+    }
+  }
+}
+
+type Progress = row | no_row_yet | end
+
+fn CsvFile.read_line(edit self) -> Progress {
+  line = @input.read_until('\n') catch e { fail DataError { message: e.unquoted() } }
+  outcome = if line is some(bytes) { @rows.add_line(concat([bytes, "\n"])) } else { @rows.end() }
+  match outcome {
+    :row => :row
+    :need_input => if line is none { :end } else { :no_row_yet }
+    :invalid(kind) => fail @error(kind.message().text())
+  }
+}
+
+pub fn CsvFile.cell(self, column: Str) -> Str {
+  @rows.get(column) else panic("only required columns are read")
+}
+
+// A time with no zone is refused, since guessing one could hide a leak.
+pub fn CsvFile.timestamp(self, column: Str) -> Timestamp {
+  Timestamp.parse(@cell(column)) catch _ {
+    fail @error("{column} isn't a time with a zone, such as 2026-03-01T12:00:00Z")
+  }
+}
+
+// Returns a failure that's about the current row.
+pub fn CsvFile.error(self, reason: Str) -> DataError {
+  DataError { message: "{@name}, line {@rows.line}: {reason}" }
+}

@@ -1,0 +1,45 @@
+// The layout of the data folder, which is only ever read.
+import io
+import ./catalog { Catalog, Delay, Entry, LabelTable }
+import ./csv_file { CsvFile, DataError }
+import ./durations
+import ./join_spec { Name }
+
+const label_columns = ["label_time", "label"]
+
+pub fn load_catalog(folder: Path) -> Catalog {
+  Catalog { features: load_features(folder), tables: load_tables(folder) }
+}
+
+fn load_features(folder: Path) -> Map<Text, Entry> {
+  var file = CsvFile.open("{folder}/catalog.csv", ["feature", "entity", "delay"])
+  var features = Map<Text, Entry>()
+  while file.next() {
+    name = Name.of(file.cell("feature")) else fail file.error("a feature's name is one word")
+    if name.contains("/") { fail file.error("a feature's name can't contain a slash") }
+    if features.has(name) { fail file.error("{name} is listed twice") }
+    entity = Name.of(file.cell("entity")) else fail file.error("an entity's name is one word")
+    delay = read_delay(file.cell("delay")) else fail file.error("expected a delay such as 0s or 2h")
+    features[name] = Entry { entity, delay }
+  }
+
+  features
+}
+
+fn read_delay(word: Str) -> Delay? { Delay.of(try durations.read(word)) }
+
+fn load_tables(folder: Path) -> Map<Text, LabelTable> {
+  file_names = io.list_names("{folder}/labels") catch e { fail DataError { message: e.unquoted() } }
+  var tables = Map<Text, LabelTable>()
+  for file_name in file_names {
+    if file_name.starts_with(".") { continue }
+    stem = file_name.strip_suffix(".csv") else continue
+    name = Name.of(stem)
+      else fail DataError { message: "labels/{file_name}: a label table's name is one word" }
+    file = CsvFile.open("{folder}/labels/{name}.csv", label_columns)
+    others = file.columns().filter(column => not label_columns.has(column))
+    tables[name] = LabelTable { keys: others.filter_map(column => Name.of(column)) }
+  }
+
+  tables
+}
