@@ -10,3 +10,10 @@ pub data Entry { entity: Name, delay: Delay }
 pub data LabelTable { keys: List<Name> }
 
 pub data Catalog { features: Map<Text, Entry>, tables: Map<Text, LabelTable> }
+
+// Returns the columns that a spec with this label table may join on.
+pub fn Catalog.keys_of(self, labels: Name?) -> List<Name> {
+  name = labels else return []
+  table = @tables.get(name) else return []
+  table.keys
+}

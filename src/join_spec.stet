@@ -18,3 +18,8 @@ pub data Window { length: Length, delay: Seconds, end: Seconds }
 pub data Feature { name: Name, window: Window }
 
 pub data JoinSpec { labels: Name? = none, key: Name? = none, features: List<Feature> = [] }
+
+// Returns the position of the feature with this name.
+pub fn JoinSpec.find(self, name: Str) -> Size? {
+  @features.find_where(feature => feature.name == name)
+}

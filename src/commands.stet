@@ -1,0 +1,65 @@
+// The lines that the shell understands, and the spec that each one proposes.
+import ./catalog { Catalog }
+import ./join_spec { JoinSpec }
+import ./spec_text { Statement }
+import ./wording { Refusal }
+
+pub table Verb | operands: Str | summary: Str {
+  labels       | "TABLE"       | "pick the label table"
+  key          | "COLUMN"      | "pick the entity key"
+  add          | "FEATURE window 7d delay 1h [ends label-2h]" | "add a feature, or change its window"
+  remove       | "FEATURE"     | "remove a feature"
+  show         | ""            | "print the spec"
+  help         | ""            | "print this list"
+  quit         | ""            | "leave, as Ctrl-D does"
+}
+
+pub type Command = nothing | change(Change) | show | help | quit
+
+pub type Change = state(Statement) | remove(Text)
+
+pub fn parse(line: Str) -> Command {
+  words = line.words().list()
+  if spec_text.is_comment(words) { return :nothing }
+  verb = Verb.from_name(words[0]) else fail Refusal.of("there's no command {words[0]}; try help")
+  match (verb, words[1..]) {
+    (:labels | :key | :add, _) => {
+      statement = spec_text.read_statement(words) catch e { fail Refusal.of(e.message) }
+      :change(:state(statement))
+    }
+    (:remove, [name]) => :change(:remove(name))
+    (:show, []) => :show
+    (:help, []) => :help
+    (:quit, []) => :quit
+    else => fail Refusal.of("usage: {verb.usage()}")
+  }
+}
+
+pub fn Verb.usage(self) -> Text {
+  if @operands.is_empty() { @name } else { "{@name} {@operands}" }
+}
+
+// Returns the spec with this change made. The workbench may still refuse it.
+pub fn Change.propose(self, current: JoinSpec, catalog: Catalog) -> JoinSpec {
+  var proposed = copy current
+  match self {
+    :state(:labels(labels)) => {
+      proposed.labels = labels
+
+      // A key that no feature uses mustn't stand in the way of another table.
+      keeps_key = catalog.keys_of(labels).any(key => current.key == key)
+      if current.features.is_empty() and not keeps_key { proposed.key = none }
+    }
+    :state(:key(key)) => proposed.key = key
+    :state(:add(feature)) => match current.find(feature.name) {
+      some(at) => proposed.features[at] = feature
+      none => proposed.features.push(feature)
+    }
+    :remove(name) => {
+      at = current.find(name) else fail Refusal.of("{name} isn't in the spec")
+      _ = proposed.features.remove(at)
+    }
+  }
+
+  proposed
+}

@@ -1,0 +1,40 @@
+// What the shell says when it refuses something.
+import ./durations
+import ./join_spec { Feature }
+import ./workbench { Problem }
+
+// Each line begins with "LEAK:" or "error:".
+pub data Refusal { lines: List<Text> }
+
+pub fn Refusal.of(reason: Str) -> Refusal { Refusal { lines: ["error: {reason}"] } }
+
+pub fn Refusal.of_problems(problems: [Problem]) -> Refusal {
+  Refusal { lines: problems.map(problem => describe(problem)) }
+}
+
+fn describe(problem: Problem) -> Text {
+  match problem {
+    :leak(feature) => {
+      late_by = durations.write(feature.window.end)
+      "LEAK: the window of {feature.name} ends {late_by} after the label time"
+    }
+    :ends_inside_delay(feature) => describe_late_end(feature)
+    :delay_too_short(feature, least) => {
+      "error: the catalog says that {feature.name} needs a delay of at least {durations.write(least)}"
+    }
+    :unknown_feature(name) => "error: {name} isn't in the catalog"
+    :repeated_feature(name) => "error: {name} is in the spec twice"
+    :needs_key(name) => "error: pick a key before adding {name}"
+    :wrong_entity(name, entity, key) => "error: {name} is a feature of {entity}, not of {key}"
+    :needs_labels(key) => "error: pick a label table before the key {key}"
+    :unknown_table(name) => "error: there's no label table named {name}"
+    :unknown_key(key, labels) => "error: {key} isn't a key column of {labels}"
+  }
+}
+
+fn describe_late_end(feature: Feature) -> Text {
+  delay = durations.write(feature.window.delay)
+  latest = durations.write_end(-feature.window.delay)
+  end = durations.write_end(feature.window.end)
+  "error: with a delay of {delay}, the window of {feature.name} has to end by {latest}, not {end}"
+}
