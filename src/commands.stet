@@ -10,11 +10,12 @@ pub table Verb | operands: Str | summary: Str {
   add          | "FEATURE window 7d delay 1h [ends label-2h]" | "add a feature, or change its window"
   remove       | "FEATURE"     | "remove a feature"
   show         | ""            | "print the spec"
+  preview      | "[ROWS]"      | "join the first few label rows, 5 unless you say"
   help         | ""            | "print this list"
   quit         | ""            | "leave, as Ctrl-D does"
 }
 
-pub type Command = nothing | change(Change) | show | help | quit
+pub type Command = nothing | change(Change) | show | preview(rows: Int) | help | quit
 
 pub type Change = state(Statement) | remove(Text)
 
@@ -29,6 +30,8 @@ pub fn parse(line: Str) -> Command {
     }
     (:remove, [name]) => :change(:remove(name))
     (:show, []) => :show
+    (:preview, []) => :preview(5)
+    (:preview, [count]) if count.to_int() is some(rows) and rows > 0 => :preview(rows)
     (:help, []) => :help
     (:quit, []) => :quit
     else => fail Refusal.of("usage: {verb.usage()}")

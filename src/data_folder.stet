@@ -4,6 +4,7 @@ import ./catalog { Catalog, Delay, Entry, LabelTable }
 import ./csv_file { CsvFile, DataError }
 import ./durations
 import ./join_spec { Name }
+import ./preview { Event, Value }
 
 const label_columns = ["label_time", "label"]
 
@@ -42,4 +43,33 @@ fn load_tables(folder: Path) -> Map<Text, LabelTable> {
   }
 
   tables
+}
+
+// Returns the label table's first `count` rows, or all of them if there are fewer.
+pub fn load_events(folder: Path, labels: Name, key: Name, count: Int) -> List<Event> {
+  var file = CsvFile.open("{folder}/labels/{labels}.csv", [key, "label_time", "label"])
+  var events = List<Event>()
+  while events.size < count and file.next() {
+    time = file.timestamp("label_time")
+    events.push(Event { id: file.cell(key), time, label: file.cell("label") })
+  }
+
+  events
+}
+
+// Returns a feature's values for these events' ids, so a large file needn't fit in memory.
+pub fn load_values(folder: Path, feature: Name, events: [Event]) -> Map<Text, List<Value>> {
+  var values_by_id = Map<Text, List<Value>>()
+  for event in events {
+    // A blank id is a missing one, which matches nothing.
+    if not event.id.is_empty() { values_by_id[event.id] = [] }
+  }
+
+  var file = CsvFile.open("{folder}/features/{feature}.csv", ["id", "time", "value"])
+  while file.next() {
+    edit values = values_by_id.get(file.cell("id")) else continue
+    values.push(Value { stamp: file.timestamp("time"), text: file.cell("value") })
+  }
+
+  values_by_id
 }

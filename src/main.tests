@@ -1,5 +1,5 @@
 // These tests run the real main on a simulated machine.
-import server/scenarios { CommandResult, run_command }
+import server/scenarios { CommandResult, run_command, write_file }
 import ./samples
 
 fn with_tool(scene: fn()) {
@@ -101,5 +101,76 @@ test "a missing data folder stops the shell from starting" with scenarios {
   with_tool(() => {
     stderr = "error: nowhere/catalog.csv: no such file or folder\n"
     expect run_command("nowhere") == CommandResult { exit_code: 2, stderr }
+  })
+}
+
+test "a preview shows each row's newest value from its window" with scenarios {
+  with_tool(() => {
+    expect by_user(["add user_spend window 7d delay 1h", "preview 1"]).stdout.lines() == [
+      "fraud by user: 1 feature",
+      "user=ann label_time=2026-03-01T12:00:00Z label=1",
+      "  user_spend  42.50  stamped 2026-03-01T11:00:00Z",
+    ]
+    expect by_user(["add user_spend window 7d delay 1h", "preview"]).stdout.lines()[3..] == [
+      "user=bob label_time=2026-03-02T12:00:00Z label=0",
+      "  user_spend  -  no value in the window",
+    ]
+  })
+}
+
+test "a preview says what it's missing" with scenarios {
+  with_tool(() => {
+    expect shell(["preview"]).stderr == "error: pick a label table first\n"
+    expect shell(["labels fraud", "preview"]).stderr == "error: pick a key first\n"
+    expect shell(["labels closures", "key shop", "preview"]).stdout.ends_with("has no rows\n")
+    expect shell(["preview 0"]).stderr == "error: usage: preview [ROWS]\n"
+
+    logins = ["add user_logins window 7d delay 0s", "preview"]
+    expect by_user(logins).stderr
+      == "error: data/features/user_logins.csv: no such file or folder\n"
+    write_file("data/features/user_logins.csv", "id,time,value\nann,2026-03-01 11:00:00,1\n")
+    expect by_user(logins).stderr.contains("user_logins.csv, line 2: time isn't a time with a zone")
+  })
+}
+
+// There are only a few ids and hours, so that stamps often tie with each other and with the edges.
+table Id | cell: Str {
+  ann    | "ann"
+  bob    | "bob"
+  blank  | ""
+}
+
+type Hour = Int where 0 <= it <= 6
+
+fn on_the_hour(hour: Hour) -> Text { "2026-03-01T0{hour}:00:00Z" }
+
+test "a preview matches a plain model" (
+  events: List<(Id, Hour)>,
+  values: List<(Id, Hour)>,
+  length: Hour,
+  delay: Hour,
+  gap: Hour,
+) with scenarios {
+  var labels_file = "user,label_time,label\n", values_file = "id,time,value\n"
+  var expected = "fraud by user: 1 feature\n"
+  for index, (id, hour) in values { values_file.add("{id.cell},{on_the_hour(hour)},{index}\n") }
+  for (id, hour) in events {
+    labels_file.add("{id.cell},{on_the_hour(hour)},1\n")
+    var cells = "-  no value in the window"
+    for stamp in 0..=6 {
+      if id is :blank or not (0 <= hour - delay - gap - stamp <= length) { continue }
+      index = values.find_last_where(value => value == (id, stamp)) else continue
+      cells = "{index}  stamped {on_the_hour(stamp)}"
+    }
+
+    expected.add("user={id.cell} label_time={on_the_hour(hour)} label=1\n  user_logins  {cells}\n")
+  }
+
+  if events.is_empty() { expected.add("fraud has no rows\n") }
+  with_tool(() => {
+    write_file("data/labels/fraud.csv", labels_file)
+    write_file("data/features/user_logins.csv", values_file)
+    add = "add user_logins window {length + 1}h delay {delay}h ends label-{delay + gap}h"
+    expect by_user([add, "preview 100000"]) == CommandResult { stdout: expected }
   })
 }

@@ -30,6 +30,16 @@ pub const files: [(Str, [u8])] = [
     "data/catalog.csv",
     "feature,entity,delay\nuser_spend,user,1h\nuser_logins,user,0s\nshop_spend,shop,0s\n",
   ),
+  (
+    "data/features/user_spend.csv",
+    """
+      id,time,value
+      ann,2026-03-01T11:00:00Z,42.50
+      ann,2026-03-01T11:30:00Z,inside the delay
+      ann,2026-03-01T13:00:00Z,after the label
+      cy,2026-03-02T09:00:00Z,someone else's
+      """,
+  ),
   ("data/labels/closures.csv", "shop,label_time,label\n"),
   (
     "data/labels/fraud.csv",

@@ -2,17 +2,23 @@
 import printf
 import unicode
 import ./commands { Change, Verb }
+import ./csv_file { DataError }
 import ./data_folder
-import ./join_spec { JoinSpec }
+import ./join_spec { Feature, JoinSpec, Name }
+import ./preview { Row }
 import ./spec_text
 import ./wording { Refusal }
 import ./workbench { Workbench }
 
-pub type Session { pub readonly bench: Workbench, pub readonly has_ended: Bool = false }
+pub type Session {
+  pub readonly bench: Workbench,
+  folder: Path,
+  pub readonly has_ended: Bool = false,
+}
 
 pub fn Session.start(folder: Path) -> Session {
   catalog = data_folder.load_catalog(folder) catch e { fail Refusal.of(e.message) }
-  Session { bench: Workbench.new(catalog) }
+  Session { bench: Workbench.new(catalog), folder }
 }
 
 pub fn Session.run(edit self, line: Str) {
@@ -20,6 +26,7 @@ pub fn Session.run(edit self, line: Str) {
     :nothing => {}
     :change(change) => @apply(change)
     :show => print_lines(spec_text.write(@bench.accepted))
+    :preview(count) => @preview(count) catch DataError(e) { fail Refusal.of(e.message) }
     :help => print_table(Verb.all.map(verb => [verb.usage(), verb.summary]))
     :quit => @has_ended = true
   }
@@ -27,11 +34,44 @@ pub fn Session.run(edit self, line: Str) {
 
 fn Session.apply(edit self, change: Change) {
   @accept(change.propose(@bench.accepted, @bench.catalog))
-  print_lines(summary(@bench.accepted))
+  print_line(summary(@bench.accepted))
 }
 
 fn Session.accept(edit self, proposed: JoinSpec) {
   @bench.accept(proposed) catch refused { fail Refusal.of_problems(refused.problems) }
+}
+
+fn Session.labels_and_key(self) -> (Name, Name) {
+  labels = @bench.accepted.labels else fail Refusal.of("pick a label table first")
+  key = @bench.accepted.key else fail Refusal.of("pick a key first")
+  (labels, key)
+}
+
+fn Session.preview(self, count: Int) {
+  (labels, key) = @labels_and_key()
+  events = data_folder.load_events(@folder, labels, key, count)
+  var rows = events.map(event => Row.new(event))
+  for feature in @bench.accepted.features {
+    values_by_id = data_folder.load_values(@folder, feature.name, events)
+    for edit row in rows { row.join(feature.window, values_by_id) }
+  }
+
+  if rows.is_empty() { print_line("{labels} has no rows") }
+  for row in rows { print_row(row, key, @bench.accepted.features) }
+}
+
+// Each feature gets a line, since a long spec's columns wouldn't fit across a terminal.
+fn print_row(row: Row, key: Name, features: [Feature]) {
+  print_line("{key}={row.event.id} label_time={row.event.time} label={row.event.label}")
+  var lines = List<List<Text>>()
+  for index, feature in features {
+    lines.push(match row.values[index] {
+      some(value) => ["  {feature.name}", value.text, "stamped {value.stamp}"]
+      none => ["  {feature.name}", "-", "no value in the window"]
+    })
+  }
+
+  print_table(lines)
 }
 
 fn summary(accepted: JoinSpec) -> Text {
@@ -42,7 +82,9 @@ fn summary(accepted: JoinSpec) -> Text {
 
 fn print_table(rows: [List<Text>]) { print_lines(unicode.format_table(rows, [])) }
 
-// Names and values come from files, so they mustn't be able to control the terminal.
 fn print_lines(text: Str) {
-  for line in text.lines() { Console.print(printf.replace_control_chars(line)) }
+  for line in text.lines() { print_line(line) }
 }
+
+// Names and values come from files, so they mustn't be able to control the terminal.
+fn print_line(line: Str) { Console.print(printf.replace_control_chars(line)) }
