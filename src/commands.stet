@@ -11,11 +11,21 @@ pub table Verb | operands: Str | summary: Str {
   remove       | "FEATURE"     | "remove a feature"
   show         | ""            | "print the spec"
   preview      | "[ROWS]"      | "join the first few label rows, 5 unless you say"
+  edit         | ""            | "open the whole spec in your editor"
+  discard      | ""            | "give up a draft that was refused"
   help         | ""            | "print this list"
   quit         | ""            | "leave, as Ctrl-D does"
 }
 
-pub type Command = nothing | change(Change) | show | preview(rows: Int) | help | quit
+pub type Command =
+  | nothing
+  | change(Change)
+  | show
+  | preview(rows: Int)
+  | edit
+  | discard
+  | help
+  | quit
 
 pub type Change = state(Statement) | remove(Text)
 
@@ -32,6 +42,8 @@ pub fn parse(line: Str) -> Command {
     (:show, []) => :show
     (:preview, []) => :preview(5)
     (:preview, [count]) if count.to_int() is some(rows) and rows > 0 => :preview(rows)
+    (:edit, []) => :edit
+    (:discard, []) => :discard
     (:help, []) => :help
     (:quit, []) => :quit
     else => fail Refusal.of("usage: {verb.usage()}")

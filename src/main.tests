@@ -174,3 +174,11 @@ test "a preview matches a plain model" (
     expect by_user([add, "preview 100000"]) == CommandResult { stdout: expected }
   })
 }
+
+// test/editor.sh has the cases that need a real editor.
+test "edit needs an editor, and discard needs a draft" with scenarios {
+  with_tool(() => {
+    expect shell(["edit", "discard"]).stderr.lines()
+      == ["error: set VISUAL or EDITOR to your editor", "error: there's no draft to discard"]
+  })
+}

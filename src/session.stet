@@ -4,15 +4,22 @@ import unicode
 import ./commands { Change, Verb }
 import ./csv_file { DataError }
 import ./data_folder
+import ./editor
 import ./join_spec { Feature, JoinSpec, Name }
 import ./preview { Row }
 import ./spec_text
 import ./wording { Refusal }
 import ./workbench { Workbench }
 
+// Text that was refused. It's kept so that the user can mend it, and not have to write it again.
+data Draft { text: Text, refusal: Refusal }
+
+const draft_hint = "error: the draft was refused; type edit to mend it, or discard to give it up"
+
 pub type Session {
   pub readonly bench: Workbench,
   folder: Path,
+  draft: Draft? = none,
   pub readonly has_ended: Bool = false,
 }
 
@@ -27,18 +34,57 @@ pub fn Session.run(edit self, line: Str) {
     :change(change) => @apply(change)
     :show => print_lines(spec_text.write(@bench.accepted))
     :preview(count) => @preview(count) catch DataError(e) { fail Refusal.of(e.message) }
+    :edit => @open_editor()
+    :discard => @discard_draft()
     :help => print_table(Verb.all.map(verb => [verb.usage(), verb.summary]))
     :quit => @has_ended = true
   }
 }
 
 fn Session.apply(edit self, change: Change) {
+  @require_no_draft()
   @accept(change.propose(@bench.accepted, @bench.catalog))
   print_line(summary(@bench.accepted))
 }
 
 fn Session.accept(edit self, proposed: JoinSpec) {
   @bench.accept(proposed) catch refused { fail Refusal.of_problems(refused.problems) }
+}
+
+// A change that's made beside a draft would be lost when the draft is accepted.
+fn Session.require_no_draft(self) {
+  if @draft is not none { fail Refusal { lines: [draft_hint] } }
+}
+
+fn Session.open_editor(edit self) {
+  hints: List<Text> = [Verb.add.usage(), "Comments aren't kept."]
+  edited = match @draft {
+    some(draft) => editor.open(draft.text, draft.refusal.lines + hints)
+    none => editor.open(spec_text.write(@bench.accepted), hints)
+  }
+
+  @accept_text(edited)
+  print_line(summary(@bench.accepted))
+}
+
+// Replaces the whole spec, or else keeps the text as the draft.
+fn Session.accept_text(edit self, text: Str) {
+  reading = spec_text.read(text)
+  problems = workbench.find_problems(reading.parsed, @bench.catalog)
+  if not reading.bad_lines.is_empty() or not problems.is_empty() {
+    refusal = Refusal.of_text(reading.bad_lines, problems)
+    @draft = Draft { text, refusal }
+    fail Refusal { lines: refusal.lines + [draft_hint] }
+  }
+
+  @accept(reading.parsed)
+  @draft = none
+}
+
+fn Session.discard_draft(edit self) {
+  if @draft is none { fail Refusal.of("there's no draft to discard") }
+  @draft = none
+  print_line(summary(@bench.accepted))
 }
 
 fn Session.labels_and_key(self) -> (Name, Name) {

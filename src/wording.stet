@@ -1,6 +1,7 @@
 // What the shell says when it refuses something.
 import ./durations
 import ./join_spec { Feature }
+import ./spec_text { BadLine }
 import ./workbench { Problem }
 
 // Each line begins with "LEAK:" or "error:".
@@ -10,6 +11,11 @@ pub fn Refusal.of(reason: Str) -> Refusal { Refusal { lines: ["error: {reason}"]
 
 pub fn Refusal.of_problems(problems: [Problem]) -> Refusal {
   Refusal { lines: problems.map(problem => describe(problem)) }
+}
+
+pub fn Refusal.of_text(bad_lines: [BadLine], problems: [Problem]) -> Refusal {
+  typos = bad_lines.map(bad => "error: line {bad.number}: {bad.error.message}")
+  Refusal { lines: typos + Refusal.of_problems(problems).lines }
 }
 
 fn describe(problem: Problem) -> Text {

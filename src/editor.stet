@@ -1,0 +1,36 @@
+// Opens a spec's text in the user's editor.
+import io
+import user
+import ./wording { Refusal }
+
+// Marks the lines that are added for the user to read, and removed again afterward.
+const note_mark = "#:"
+
+// The notes go below the text, so that the line numbers in them stay right.
+pub fn open(text: Str, notes: [Text]) -> Text {
+  outcome = user.any_editor(with_notes(text, notes), io.temp_folder(), ".join") catch e {
+    fail Refusal.of(e.unquoted())
+  }
+
+  match outcome {
+    :saved(edited) => without_notes(edited)
+    :no_editor => fail Refusal.of("set VISUAL or EDITOR to your editor")
+    :failed(_) => fail Refusal.of("the editor failed, so nothing has changed")
+    :draft_left(path, _) => {
+      fail Refusal.of("the editor failed, so nothing has changed; what you wrote is in {path}")
+    }
+  }
+}
+
+fn with_notes(text: Str, notes: [Text]) -> Text {
+  without_notes(text) + notes.map(note => "{note_mark} {note}\n").join("")
+}
+
+fn without_notes(text: Str) -> Text {
+  text.lines().filter(line => not line.starts_with(note_mark)).map(line => "{line}\n").join("")
+}
+
+test "notes are added below the text, and removed wherever they end up" {
+  expect with_notes("key a", ["one", "two"]) == "key a\n#: one\n#: two\n"
+  expect without_notes("# mine\n#: one\nkey a\n#: two") == "# mine\nkey a\n"
+}
