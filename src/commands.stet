@@ -13,6 +13,7 @@ pub table Verb | operands: Str | summary: Str {
   preview      | "[ROWS]"      | "join the first few label rows, 5 unless you say"
   edit         | ""            | "open the whole spec in your editor"
   discard      | ""            | "give up a draft that was refused"
+  save         | "[force]"     | "write the spec to its file"
   help         | ""            | "print this list"
   quit         | ""            | "leave, as Ctrl-D does"
 }
@@ -24,6 +25,7 @@ pub type Command =
   | preview(rows: Int)
   | edit
   | discard
+  | save(overwrites: Bool)
   | help
   | quit
 
@@ -44,6 +46,8 @@ pub fn parse(line: Str) -> Command {
     (:preview, [count]) if count.to_int() is some(rows) and rows > 0 => :preview(rows)
     (:edit, []) => :edit
     (:discard, []) => :discard
+    (:save, []) => :save(false)
+    (:save, ["force"]) => :save(true)
     (:help, []) => :help
     (:quit, []) => :quit
     else => fail Refusal.of("usage: {verb.usage()}")

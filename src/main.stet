@@ -1,4 +1,4 @@
-// joinspec DATA
+// joinspec DATA SPEC
 //
 // Reads commands a line at a time, and reports the ones that are refused.
 import cli
@@ -10,18 +10,19 @@ import ./wording { Refusal }
 // Builds a training join spec, and refuses any feature that would peek past its label.
 data Options {
   data: cli.File,  // the folder with catalog.csv, labels/ and features/
+  file: cli.File,  // the spec, which is opened if it exists
 }
 
-Options is cli.Cli { data as "DATA" }
+Options is cli.Cli { data as "DATA", file as "SPEC" }
 
 fn report(refusal: Refusal) {
   _ = Stdout.flush()
   for line in refusal.lines { io.print_error(printf.replace_control_chars(line)) }
 }
 
-// Returns false if the command was refused.
-fn run_line(edit session: Session, line: Str) -> Bool {
-  session.run(line) catch refusal {
+// Returns false if the action was refused, after saying why.
+fn attempt(action: fn() fails Refusal) -> Bool {
+  action() catch refusal {
     report(refusal)
     return false
   }
@@ -34,7 +35,7 @@ fn run_piped(edit session: Session) -> Bool {
   var input = io.stdin(), all_ran = true
   while not session.has_ended {
     line = input.read_line() else break
-    if not run_line(edit session, line.utf8_lossy()) { all_ran = false }
+    if not attempt(() => session.run(line.utf8_lossy())) { all_ran = false }
   }
 
   all_ran
@@ -42,11 +43,12 @@ fn run_piped(edit session: Session) -> Bool {
 
 fn main() -> u8 {
   options = cli.read<Options>("joinspec") catch e { return cli.report(e) }
-  var session = Session.start(options.data.path()) catch refusal {
+  var session = Session.start(options.data.path(), options.file.path()) catch refusal {
     report(refusal)
     return 2
   }
 
+  has_resumed = attempt(() => session.resume())
   all_ran = run_piped(edit session) catch e { return io.report(2, "error: {e}") }
-  if all_ran { 0 } else { 1 }
+  if has_resumed and all_ran { 0 } else { 1 }
 }

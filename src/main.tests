@@ -1,12 +1,15 @@
 // These tests run the real main on a simulated machine.
-import server/scenarios { CommandResult, run_command, write_file }
+import server/scenarios {
+  CommandResult, becomes_true, check_all_or_nothing, read_file, run_command, start_command,
+  write_file,
+}
 import ./samples
 
 fn with_tool(scene: fn()) {
   scenarios.run(main, autostart: false, files: samples.files, scene)
 }
 
-fn shell(lines: [Str]) -> CommandResult { run_command("data", input: lines.join("\n")) }
+fn shell(lines: [Str]) -> CommandResult { run_command("data my.join", input: lines.join("\n")) }
 
 // Runs these commands after picking the label table and the key, whose replies it leaves out.
 fn by_user(lines: [Str]) -> CommandResult {
@@ -100,7 +103,7 @@ test "the label and its time aren't keys" with scenarios {
 test "a missing data folder stops the shell from starting" with scenarios {
   with_tool(() => {
     stderr = "error: nowhere/catalog.csv: no such file or folder\n"
-    expect run_command("nowhere") == CommandResult { exit_code: 2, stderr }
+    expect run_command("nowhere my.join") == CommandResult { exit_code: 2, stderr }
   })
 }
 
@@ -180,5 +183,63 @@ test "edit needs an editor, and discard needs a draft" with scenarios {
   with_tool(() => {
     expect shell(["edit", "discard"]).stderr.lines()
       == ["error: set VISUAL or EDITOR to your editor", "error: there's no draft to discard"]
+  })
+}
+
+const saved_spec = "labels fraud\nkey user\nadd user_spend window 7d delay 1h ends label-1h\n"
+
+test "a saved spec is the same spec in the next session" with scenarios {
+  with_tool(() => {
+    expect by_user(["save", "add user_spend window 168h delay 60m", "save"])
+      == CommandResult { stdout: "saved my.join\nfraud by user: 1 feature\nsaved my.join\n" }
+    expect read_file("my.join") == saved_spec
+    expect shell(["show"]) == CommandResult { stdout: "fraud by user: 1 feature\n{saved_spec}" }
+  })
+}
+
+test "a spec with no key isn't saved" with scenarios {
+  with_tool(() => {
+    expect shell(["labels fraud", "save"]).stderr == "error: pick a key first\n"
+    expect read_file("my.join") is none
+  })
+}
+
+test "a leak in the file is flagged at the start, and the file is left alone" with scenarios {
+  with_tool(() => {
+    leaking = saved_spec.replace("label-1h", "label+1d")
+    write_file("my.join", leaking)
+    hint = "error: the draft was refused; type edit to mend it, or discard to give it up\n"
+    stderr = "LEAK: the window of user_spend ends 1d after the label time\n{hint}"
+    expect shell([]) == CommandResult { exit_code: 1, stderr }
+    expect shell(["labels fraud", "save force"]).stderr == stderr + hint + hint
+    expect read_file("my.join") == leaking
+  })
+}
+
+test "of two sessions that save at once, one is refused and can still save" with scenarios {
+  with_tool(() => {
+    keys = ["user", "shop"]
+    sessions = keys.map(_ => start_command("data my.join"))
+    for index, session in sessions { session.type_text("labels fraud\nkey {keys[index]}\n") }
+    expect becomes_true(1s, () => sessions.all(session => session.stdout().contains("0 features")))
+
+    for session in sessions { session.type_text("save\n") }
+    expect becomes_true(5s, () => sessions.any(session => not session.stderr().is_empty()))
+    loser = if sessions[0].stderr().is_empty() { 1 } else { 0 }
+    expect sessions[loser].stderr()
+      == "error: my.join has changed since it was read; save force overwrites it\n"
+    expect read_file("my.join") == "labels fraud\nkey {keys[1 - loser]}\n"
+
+    sessions[loser].type_text("save force\n")
+    for session in sessions { session.close_input() }
+    expect sessions[loser].wait_for_exit(5s) == 1 and sessions[1 - loser].wait_for_exit(5s) == 0
+    expect read_file("my.join") == "labels fraud\nkey {keys[loser]}\n"
+  })
+}
+
+test "whatever fails during a save, the file has the old spec or the new one" with scenarios {
+  with_tool(() => {
+    write_file("my.join", saved_spec)
+    check_all_or_nothing("data my.join", input: "add user_logins window 1d delay 0s\nsave\n")
   })
 }

@@ -7,6 +7,7 @@ import ./data_folder
 import ./editor
 import ./join_spec { Feature, JoinSpec, Name }
 import ./preview { Row }
+import ./spec_file { SpecFile }
 import ./spec_text
 import ./wording { Refusal }
 import ./workbench { Workbench }
@@ -19,13 +20,21 @@ const draft_hint = "error: the draft was refused; type edit to mend it, or disca
 pub type Session {
   pub readonly bench: Workbench,
   folder: Path,
+  file: SpecFile,
   draft: Draft? = none,
   pub readonly has_ended: Bool = false,
 }
 
-pub fn Session.start(folder: Path) -> Session {
+pub fn Session.start(folder: Path, spec_path: Path) -> Session {
   catalog = data_folder.load_catalog(folder) catch e { fail Refusal.of(e.message) }
-  Session { bench: Workbench.new(catalog), folder }
+  Session { bench: Workbench.new(catalog), folder, file: SpecFile.open(spec_path) }
+}
+
+// Takes up the saved spec, if there is one. It's checked as an edit is, and may become the draft.
+pub fn Session.resume(edit self) {
+  text = @file.text else return
+  @accept_text(text)
+  print_line(summary(@bench.accepted))
 }
 
 pub fn Session.run(edit self, line: Str) {
@@ -36,6 +45,7 @@ pub fn Session.run(edit self, line: Str) {
     :preview(count) => @preview(count) catch DataError(e) { fail Refusal.of(e.message) }
     :edit => @open_editor()
     :discard => @discard_draft()
+    :save(overwrites) => @save(overwrites)
     :help => print_table(Verb.all.map(verb => [verb.usage(), verb.summary]))
     :quit => @has_ended = true
   }
@@ -51,7 +61,8 @@ fn Session.accept(edit self, proposed: JoinSpec) {
   @bench.accept(proposed) catch refused { fail Refusal.of_problems(refused.problems) }
 }
 
-// A change that's made beside a draft would be lost when the draft is accepted.
+// A change that's made beside a draft would be lost when the draft is accepted, and a save would
+// leave the draft out.
 fn Session.require_no_draft(self) {
   if @draft is not none { fail Refusal { lines: [draft_hint] } }
 }
@@ -91,6 +102,13 @@ fn Session.labels_and_key(self) -> (Name, Name) {
   labels = @bench.accepted.labels else fail Refusal.of("pick a label table first")
   key = @bench.accepted.key else fail Refusal.of("pick a key first")
   (labels, key)
+}
+
+fn Session.save(edit self, overwrites: Bool) {
+  @require_no_draft()
+  _ = @labels_and_key()  // The pipeline can't use a spec that lacks them.
+  @file.save(@bench, overwrites)
+  print_line("saved {@file.path}")
 }
 
 fn Session.preview(self, count: Int) {

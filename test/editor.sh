@@ -15,7 +15,7 @@ session() {
   shift 2
   code=0
   printf '%s\n' 'labels churn' 'key user' 'add spend window 7d delay 1h' "$@" |
-    EDITOR='sh ./editor' "$PROGRAM" data > out 2> err || code=$?
+    EDITOR='sh ./editor' "$PROGRAM" data my.join > out 2> err || code=$?
   [ "$code" = "$expected" ] || { echo "exit code $code after $*"; cat err; exit 1; }
 }
 

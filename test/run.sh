@@ -7,13 +7,13 @@ printf 'feature,entity,delay\nspend,user,1h\n' > data/catalog.csv
 printf 'user,label_time,label\nann,2026-03-01T12:00:00Z,1\n' > data/labels/churn.csv
 
 code=0
-"$PROGRAM" data > out 2> err <<'END' || code=$?
+"$PROGRAM" data my.join > out 2> err <<'END' || code=$?
 labels churn
 key user
 add spend window 7d delay 1h
 add spend window 7d delay 1h ends label+1s
-show
+save
 END
 test "$code" = 1
 grep -qx 'LEAK: the window of spend ends 1s after the label time' err
-grep -qx 'add spend window 7d delay 1h ends label-1h' out
+grep -qx 'add spend window 7d delay 1h ends label-1h' my.join
