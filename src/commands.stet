@@ -7,6 +7,7 @@ import ./wording { Refusal }
 pub table Verb | operands: Str | summary: Str {
   labels       | "TABLE"       | "pick the label table"
   key          | "COLUMN"      | "pick the entity key"
+  features     | "[TEXT]"      | "list the key's features, best match first"
   add          | "FEATURE window 7d delay 1h [ends label-2h]" | "add a feature, or change its window"
   remove       | "FEATURE"     | "remove a feature"
   show         | ""            | "print the spec"
@@ -21,6 +22,7 @@ pub table Verb | operands: Str | summary: Str {
 pub type Command =
   | nothing
   | change(Change)
+  | features(typed: Text)
   | show
   | preview(rows: Int)
   | edit
@@ -41,6 +43,7 @@ pub fn parse(line: Str) -> Command {
       :change(:state(statement))
     }
     (:remove, [name]) => :change(:remove(name))
+    (:features, terms) => :features(terms.join(" "))
     (:show, []) => :show
     (:preview, []) => :preview(5)
     (:preview, [count]) if count.to_int() is some(rows) and rows > 0 => :preview(rows)

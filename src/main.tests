@@ -243,3 +243,11 @@ test "whatever fails during a save, the file has the old spec or the new one" wi
     check_all_or_nothing("data my.join", input: "add user_logins window 1d delay 0s\nsave\n")
   })
 }
+
+test "features lists the key's features with their delays" with scenarios {
+  with_tool(() => {
+    expect by_user(["features"]).stdout == "user_spend   delay 1h\nuser_logins  delay 0s\n"
+    expect by_user(["features spd user"]).stdout == "user_spend  delay 1h\n"
+    expect by_user(["features shop"]).stdout == "no feature of user matches\n"
+  })
+}

@@ -2,8 +2,10 @@
 import printf
 import unicode
 import ./commands { Change, Verb }
+import ./completion
 import ./csv_file { DataError }
 import ./data_folder
+import ./durations
 import ./editor
 import ./join_spec { Feature, JoinSpec, Name }
 import ./preview { Row }
@@ -41,6 +43,7 @@ pub fn Session.run(edit self, line: Str) {
   match commands.parse(line) {
     :nothing => {}
     :change(change) => @apply(change)
+    :features(typed) => @list_features(typed)
     :show => print_lines(spec_text.write(@bench.accepted))
     :preview(count) => @preview(count) catch DataError(e) { fail Refusal.of(e.message) }
     :edit => @open_editor()
@@ -102,6 +105,16 @@ fn Session.labels_and_key(self) -> (Name, Name) {
   labels = @bench.accepted.labels else fail Refusal.of("pick a label table first")
   key = @bench.accepted.key else fail Refusal.of("pick a key first")
   (labels, key)
+}
+
+fn Session.list_features(self, typed: Str) {
+  (_, key) = @labels_and_key()
+  names = completion.matching_features(@bench, typed)
+  if names.is_empty() { print_line("no feature of {key} matches") }
+  print_table(names.map(name => {
+    entry = @bench.catalog.features.get(name) else panic("matches come from the catalog")
+    [name, "delay {durations.write(entry.delay)}"]
+  }))
 }
 
 fn Session.save(edit self, overwrites: Bool) {

@@ -1,0 +1,93 @@
+// What may be typed next, given the accepted spec and the start of a line.
+import extra/fuzzy
+import ./commands { Verb }
+import ./durations
+import ./workbench { Workbench }
+
+// Each candidate would replace the text from byte `start` up to the cursor.
+pub data Offer { start: Size, candidates: List<Text> }
+
+// The kind of word that the cursor is in.
+type Slot =
+  | verb
+  | labels
+  | key
+  | catalog_feature
+  | spec_feature
+  | word(Text)
+  | delay(Text)
+  | nothing
+
+pub fn complete(bench: Workbench, before_cursor: Str) -> Offer {
+  // A paste may have put several commands in the input.
+  line = before_cursor.split('\n').last() else panic("a split has at least one part")
+  var words = line.words().list()
+  is_in_word = line.trim_end().size == line.size
+  typed = if is_in_word { words.pop() else "" } else { "" }
+  Offer {
+    start: before_cursor.size - typed.size,
+    candidates: fill(bench, slot_after(words), typed),
+  }
+}
+
+fn slot_after(words: [Str]) -> Slot {
+  match words {
+    [] => :verb
+    ["labels"] => :labels
+    ["key"] => :key
+    ["add"] | ["features"] => :catalog_feature
+    ["remove"] => :spec_feature
+    ["add", _] => :word("window")
+    ["add", _, "window", _] => :word("delay")
+    ["add", name, "window", _, "delay"] => :delay(name)
+    ["add", _, "window", _, "delay", _] => :word("ends")
+    ["add", _, "window", _, "delay", _, "ends"] => :word("label-")
+    else => :nothing
+  }
+}
+
+fn fill(bench: Workbench, slot: Slot, typed: Str) -> List<Text> {
+  claim if slot is :catalog_feature | :spec_feature {
+    every name in result { is_feature_of_key(name, bench) }
+  }
+
+  match slot {
+    :verb => starting_with(typed, Verb.all.map(verb => "{verb.name}"))
+    :labels => rank(typed, bench.catalog.tables.keys())
+    :key => rank(typed, bench.catalog.keys_of(bench.accepted.labels).map(key => "{key}"))
+    :catalog_feature => matching_features(bench, typed)
+    :spec_feature => rank(typed, bench.accepted.features.map(feature => "{feature.name}"))
+    :word(word) => starting_with(typed, [word])
+    :delay(name) => {
+      entry = bench.catalog.features.get(name) else return []
+      starting_with(typed, [durations.write(entry.delay)])
+    }
+    :nothing => []
+  }
+}
+
+pub spec fn is_feature_of_key(name: Str, bench: Workbench) -> Bool {
+  bench.catalog.features.get(name) is some(entry) and bench.accepted.key == entry.entity
+}
+
+// Returns the catalog's features for the spec's key, with the best match for `typed` first.
+pub fn matching_features(bench: Workbench, typed: Str) -> List<Text> {
+  claim every name in result { is_feature_of_key(name, bench) }
+
+  var names = List<Text>()
+  for name, entry in bench.catalog.features {
+    if bench.accepted.key == entry.entity { names.push(name) }
+  }
+
+  rank(typed, names)
+}
+
+fn rank(typed: Str, names: [Text]) -> List<Text> {
+  claim every name in result { names.has(name) }
+
+  fuzzy.query(typed).best_match_indexes(names, names.size).map(index => names[index])
+}
+
+fn starting_with(typed: Str, words: [Text]) -> List<Text> {
+  words.filter(word => word.starts_with(typed))
+}

@@ -1,0 +1,47 @@
+import ./join_spec { JoinSpec }
+import ./samples { by_user, feature }
+
+fn offered(accepted: JoinSpec, line: Str) -> List<Text> {
+  var bench = Workbench.new(samples.catalog())
+  bench.accept(accepted)
+  complete(bench, line).candidates
+}
+
+test "every feature of the spec's key is offered, and no other" {
+  expect offered(by_user([]), each("add ", "features ")) == ["user_spend", "user_logins"]
+  expect offered(by_user([]), "add spend") == ["user_spend"]
+  expect offered(by_user([]), "add shop_spend") == []
+  expect offered(JoinSpec { labels: "fraud", key: "shop" }, "add spend") == ["shop_spend"]
+  expect offered(JoinSpec { labels: "fraud" }, "add ") == []
+}
+
+test "letters needn't be next to each other, and the best match comes first" {
+  expect offered(by_user([]), "add ulg") == ["user_logins"]
+  expect offered(by_user([]), "add ns") == ["user_logins"]
+  expect offered(by_user([]), "add ss")[0] == "user_spend"
+}
+
+test "each word of a command has its own completions" {
+  accepted = by_user([feature("user_logins", 0, 0)])
+  expect offered(accepted, "s") == ["show", "save"]
+  expect offered(accepted, "labels fr") == ["fraud"]
+  expect offered(accepted, "key ") == ["user", "shop"]
+  expect offered(accepted, "remove ") == ["user_logins"]
+  expect offered(accepted, "add user_spend ") == ["window"]
+  expect offered(accepted, "add user_spend window ") == []
+  expect offered(accepted, "add user_spend window 7d d") == ["delay"]
+  expect offered(accepted, "add user_spend window 7d delay ") == ["1h"]
+  expect offered(accepted, "add user_spend window 7d delay 1h ") == ["ends"]
+  expect offered(accepted, "add user_spend window 7d delay 1h ends ") == ["label-"]
+}
+
+test "only the word at the cursor is replaced" {
+  bench = Workbench.new(samples.catalog())
+  expect complete(bench, "show\n  labels\tfr") == Offer { start: 14, candidates: ["fraud"] }
+  expect complete(bench, "").start == 0
+}
+
+test "no line is offered another entity's feature" (typed: Text) {
+  start = each("", "add ", "remove ", "features ", "key shop\nadd ")
+  expect not offered(by_user([]), start + typed).has("shop_spend")
+}
