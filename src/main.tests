@@ -1,7 +1,8 @@
 // These tests run the real main on a simulated machine.
+import extra/tui
 import server/scenarios {
-  CommandResult, becomes_true, check_all_or_nothing, read_file, run_command, start_command,
-  write_file,
+  CommandResult, HostProcess, becomes_true, check_all_or_nothing, read_file, run_command,
+  start_command, write_file,
 }
 import ./samples
 
@@ -249,5 +250,66 @@ test "features lists the key's features with their delays" with scenarios {
     expect by_user(["features"]).stdout == "user_spend   delay 1h\nuser_logins  delay 0s\n"
     expect by_user(["features spd user"]).stdout == "user_spend  delay 1h\n"
     expect by_user(["features shop"]).stdout == "no feature of user matches\n"
+  })
+}
+
+fn screen(app: HostProcess) -> Text {
+  var pane = tui.Pane.new(80, 24, 0)
+  _ = pane.push(app.terminal_output().bytes)
+  pane.frame(0).text()
+}
+
+// Types the keys, and waits for the screen to show the text.
+fn press(app: HostProcess, keys: Str, expected: Str) {
+  app.type_text(keys)
+  _ = becomes_true(2s, () => screen(app).contains(expected))
+  expect screen(app).contains(expected)
+}
+
+fn start_on_terminal() -> HostProcess {
+  app = start_command("data my.join", has_terminal: true)
+  press(app, "", "join>")
+  app
+}
+
+test "Tab completes the key's features, and a leak is flagged in place" with scenarios {
+  with_tool(() => {
+    app = start_on_terminal()
+    press(app, "labels fraud\rkey user\r", "0 features")
+    press(app, "add spend\t", "join> add user_spend")
+    press(app, " window 7d delay -1h\r", "LEAK: the window of user_spend ends 1h after the label")
+
+    // The line is still there to mend.
+    press(app, "\u{7f}\u{7f}\u{7f}\t\r", "1 feature")
+    press(app, "save\r", "saved my.join")
+    app.type_text("quit\r")
+    expect app.wait_for_exit(2s) == 0
+    expect read_file("my.join") == saved_spec
+  })
+}
+
+test "pasted commands run in turn" with scenarios {
+  with_tool(() => {
+    press(start_on_terminal(), "\u{1b}[200~{saved_spec}\u{1b}[201~\r", "fraud by user: 1 feature")
+  })
+}
+
+test "leaving with unsaved work asks first" with scenarios {
+  leave = each("quit\r", "\u{4}")
+  with_tool(() => {
+    app = start_on_terminal()
+    press(app, "labels fraud\r", "pick the entity key")
+    press(app, leave, "Leave without saving?")
+    press(app, "n\rkey user\r", "0 features")
+    app.type_text("quit\ry\r")
+    expect app.wait_for_exit(2s) == 0
+    expect read_file("my.join") is none
+  })
+}
+
+test "a dumb terminal gets plain lines" with scenarios {
+  with_tool(() => {
+    app = start_command("TERM=dumb data my.join", has_terminal: true)
+    press(app, "labels fraud\r", "pick the entity key")
   })
 }

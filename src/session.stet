@@ -23,8 +23,9 @@ pub type Session {
   pub readonly bench: Workbench,
   folder: Path,
   file: SpecFile,
+  saved: JoinSpec = JoinSpec {},
   draft: Draft? = none,
-  pub readonly has_ended: Bool = false,
+  pub has_ended: Bool = false,
 }
 
 pub fn Session.start(folder: Path, spec_path: Path) -> Session {
@@ -36,6 +37,7 @@ pub fn Session.start(folder: Path, spec_path: Path) -> Session {
 pub fn Session.resume(edit self) {
   text = @file.text else return
   @accept_text(text)
+  @saved = @bench.accepted
   print_line(summary(@bench.accepted))
 }
 
@@ -52,6 +54,19 @@ pub fn Session.run(edit self, line: Str) {
     :help => print_table(Verb.all.map(verb => [verb.usage(), verb.summary]))
     :quit => @has_ended = true
   }
+}
+
+// Fails as `run` would for a line that's mistyped or proposes a bad spec, but changes nothing.
+pub fn Session.rehearse(self, line: Str) {
+  :change(change) = commands.parse(line) else return
+  @require_no_draft()
+  proposed = change.propose(@bench.accepted, @bench.catalog)
+  problems = workbench.find_problems(proposed, @bench.catalog)
+  if not problems.is_empty() { fail Refusal.of_problems(problems) }
+}
+
+pub fn Session.has_unsaved_work(self) -> Bool {
+  @bench.accepted != @saved or (@draft is some(draft) and @file.text != draft.text)
 }
 
 fn Session.apply(edit self, change: Change) {
@@ -121,6 +136,7 @@ fn Session.save(edit self, overwrites: Bool) {
   @require_no_draft()
   _ = @labels_and_key()  // The pipeline can't use a spec that lacks them.
   @file.save(@bench, overwrites)
+  @saved = @bench.accepted
   print_line("saved {@file.path}")
 }
 

@@ -1,0 +1,98 @@
+// Reads commands, from a terminal or a pipe, and reports the ones that are refused.
+import io
+import printf
+import screen_io { Interrupted, ScreenIo }
+import terminal { NoTerminal }
+import extra/prompt
+import extra/term_ui as ui
+import ./completion
+import ./session { Session }
+import ./wording { Refusal }
+
+// Returns false if anything was refused in a script, where nobody may have seen the message.
+pub fn run(edit session: Session) -> Bool {
+  has_resumed = attempt(() => session.resume())
+  if Terminal.is_terminal(:input) {
+    run_on_terminal(edit session) catch NoTerminal(_) {
+      return run_plain(edit session) and has_resumed
+    }
+
+    return true
+  }
+
+  run_plain(edit session) and has_resumed
+}
+
+fn run_plain(edit session: Session) -> Bool {
+  var input = io.stdin(), all_ran = true
+  while not session.has_ended {
+    line = input.read_line() else break
+    if not attempt(() => session.run(line.utf8_lossy())) { all_ran = false }
+  }
+
+  all_ran
+}
+
+fn run_on_terminal(edit session: Session) {
+  var input = prompt.Input.new("join> ", [])
+  Console.print("Type help for the commands. Tab completes names.")
+  loop {
+    entered = terminal.prompt(screen => with ScreenIo = screen {
+      input.read(
+        before => complete(session, before),
+        (before, after) => validate(session, before + after),
+      )
+    })
+
+    match entered {
+      :text(text) => run_lines(edit session, text)
+      :interrupted => {}
+      :eof => session.has_ended = true
+    }
+
+    if session.has_ended and (not session.has_unsaved_work() or confirm_leaving()) { return }
+    session.has_ended = false
+  }
+}
+
+// A paste may hold several commands.
+fn run_lines(edit session: Session, text: Str) {
+  for line in text.lines() {
+    if not session.has_ended { _ = attempt(() => session.run(line)) }
+  }
+}
+
+fn complete(session: Session, before_cursor: Str) -> ui.Completions {
+  offer = completion.complete(session.bench, before_cursor)
+  ui.Completions { start: offer.start, candidates: offer.candidates }
+}
+
+// A line that would be refused stays in the input, with the reason below it.
+fn validate(session: Session, text: Str) -> ui.Validation {
+  // Pasted commands depend on each other, so they're only checked as they run.
+  if text.contains("\n") { return :valid }
+  session.rehearse(text) catch refusal { return :invalid(refusal.lines.join("; ")) }
+  :valid
+}
+
+fn confirm_leaving() -> Bool {
+  terminal.prompt(screen => with ScreenIo = screen {
+    // Ctrl-C or a second Ctrl-D leaves too, or a terminal that has closed would be asked forever.
+    prompt.confirm("Leave without saving?", false) catch Interrupted(_) { true }
+  })
+}
+
+// Returns false if the action was refused, after saying why.
+fn attempt(action: fn() fails Refusal) -> Bool {
+  action() catch refusal {
+    report(refusal)
+    return false
+  }
+
+  true
+}
+
+pub fn report(refusal: Refusal) {
+  _ = Stdout.flush()
+  for line in refusal.lines { io.print_error(printf.replace_control_chars(line)) }
+}
