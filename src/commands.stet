@@ -15,6 +15,7 @@ pub table Verb | operands: Str | summary: Str {
   edit         | ""            | "open the whole spec in your editor"
   discard      | ""            | "give up a draft that was refused"
   save         | "[force]"     | "write the spec to its file"
+  history      | ""            | "list the commands of this session and past ones"
   help         | ""            | "print this list"
   quit         | ""            | "leave, as Ctrl-D does"
 }
@@ -28,6 +29,7 @@ pub type Command =
   | edit
   | discard
   | save(overwrites: Bool)
+  | history
   | help
   | quit
 
@@ -51,6 +53,7 @@ pub fn parse(line: Str) -> Command {
     (:discard, []) => :discard
     (:save, []) => :save(false)
     (:save, ["force"]) => :save(true)
+    (:history, []) => :history
     (:help, []) => :help
     (:quit, []) => :quit
     else => fail Refusal.of("usage: {verb.usage()}")

@@ -6,8 +6,10 @@ import server/scenarios {
 }
 import ./samples
 
+const history_file = "home/.local/state/joinspec/history"
+
 fn with_tool(scene: fn()) {
-  scenarios.run(main, autostart: false, files: samples.files, scene)
+  scenarios.run(main, autostart: false, settings: ["HOME=home"], files: samples.files, scene)
 }
 
 fn shell(lines: [Str]) -> CommandResult { run_command("data my.join", input: lines.join("\n")) }
@@ -241,7 +243,11 @@ test "of two sessions that save at once, one is refused and can still save" with
 test "whatever fails during a save, the file has the old spec or the new one" with scenarios {
   with_tool(() => {
     write_file("my.join", saved_spec)
-    check_all_or_nothing("data my.join", input: "add user_logins window 1d delay 0s\nsave\n")
+    check_all_or_nothing(
+      "data my.join",
+      input: "add user_logins window 1d delay 0s\nsave\n",
+      ignored_files: [history_file],  // It's a log, which grows with every try.
+    )
   })
 }
 
@@ -311,5 +317,31 @@ test "a dumb terminal gets plain lines" with scenarios {
   with_tool(() => {
     app = start_command("TERM=dumb data my.join", has_terminal: true)
     press(app, "labels fraud\r", "pick the entity key")
+  })
+}
+
+test "a later session lists and recalls an earlier one's commands" with scenarios {
+  with_tool(() => {
+    _ = shell(["help", "", "labels fraud"])
+    press(start_on_terminal(), "\u{1b}[A", "join> labels fraud")
+    expect shell(["history"]).stdout == "help\nlabels fraud\nhistory\n"
+  })
+}
+
+test "two sessions at once both add to the history" with scenarios {
+  with_tool(() => {
+    sessions =
+      ["# one\n", "# two\n"].map(line => start_command("data my.join", piped_input: line.bytes))
+    for session in sessions { expect session.wait_for_exit(5s) == 0 }
+    expect shell(["history"]).stdout.lines().sorted() == ["# one", "# two", "history"]
+  })
+}
+
+test "a history that can't be written gets one warning" with scenarios {
+  with_tool(() => {
+    write_file("{history_file}/in_the_way", "")
+    ran = by_user(["save"])
+    expect ran.exit_code == 0 and ran.stdout == "saved my.join\n"
+    expect ran.stderr.starts_with("warning: no history is kept") and ran.stderr.lines().size == 1
   })
 }

@@ -7,6 +7,7 @@ import ./csv_file { DataError }
 import ./data_folder
 import ./durations
 import ./editor
+import ./history { History }
 import ./join_spec { Feature, JoinSpec, Name }
 import ./preview { Row }
 import ./spec_file { SpecFile }
@@ -23,6 +24,7 @@ pub type Session {
   pub readonly bench: Workbench,
   folder: Path,
   file: SpecFile,
+  pub history: History,
   saved: JoinSpec = JoinSpec {},
   draft: Draft? = none,
   pub has_ended: Bool = false,
@@ -30,7 +32,8 @@ pub type Session {
 
 pub fn Session.start(folder: Path, spec_path: Path) -> Session {
   catalog = data_folder.load_catalog(folder) catch e { fail Refusal.of(e.message) }
-  Session { bench: Workbench.new(catalog), folder, file: SpecFile.open(spec_path) }
+  file = SpecFile.open(spec_path)
+  Session { bench: Workbench.new(catalog), folder, file, history: History.open() }
 }
 
 // Takes up the saved spec, if there is one. It's checked as an edit is, and may become the draft.
@@ -42,6 +45,7 @@ pub fn Session.resume(edit self) {
 }
 
 pub fn Session.run(edit self, line: Str) {
+  @history.record(line)
   match commands.parse(line) {
     :nothing => {}
     :change(change) => @apply(change)
@@ -51,6 +55,7 @@ pub fn Session.run(edit self, line: Str) {
     :edit => @open_editor()
     :discard => @discard_draft()
     :save(overwrites) => @save(overwrites)
+    :history => for entry in @history.entries() { print_line(entry) }
     :help => print_table(Verb.all.map(verb => [verb.usage(), verb.summary]))
     :quit => @has_ended = true
   }

@@ -34,7 +34,7 @@ fn run_plain(edit session: Session) -> Bool {
 }
 
 fn run_on_terminal(edit session: Session) {
-  var input = prompt.Input.new("join> ", [])
+  var input = prompt.Input.new("join> ", session.history.entries())
   Console.print("Type help for the commands. Tab completes names.")
   loop {
     entered = terminal.prompt(screen => with ScreenIo = screen {

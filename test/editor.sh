@@ -2,7 +2,7 @@
 # Edits a spec with real programs as the editor.
 set -eu
 unset VISUAL
-export TMPDIR="$PWD"
+export TMPDIR="$PWD" XDG_STATE_HOME="$PWD/state"
 
 mkdir -p data/labels
 printf 'feature,entity,delay\nspend,user,1h\nlogins,user,0s\n' > data/catalog.csv

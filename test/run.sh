@@ -1,6 +1,7 @@
 #!/bin/sh
 # Builds a spec with the built program, $PROGRAM. It runs in an empty folder.
 set -eu
+export XDG_STATE_HOME="$PWD/state"
 
 mkdir -p data/labels data/features
 printf 'feature,entity,delay\nspend,user,1h\n' > data/catalog.csv
@@ -17,3 +18,4 @@ END
 test "$code" = 1
 grep -qx 'LEAK: the window of spend ends 1s after the label time' err
 grep -qx 'add spend window 7d delay 1h ends label-1h' my.join
+grep -qx 'key user' state/joinspec/history
