@@ -22,15 +22,18 @@ pub fn open(text: Str, notes: [Text]) -> Text {
   }
 }
 
+// The last line is blank, since vi would carry the mark over to a line that's added after a note.
 fn with_notes(text: Str, notes: [Text]) -> Text {
-  without_notes(text) + notes.map(note => "{note_mark} {note}\n").join("")
+  "{without_notes(text)}\n{notes.map(note => "{note_mark} {note}\n").join("")}\n"
 }
 
 fn without_notes(text: Str) -> Text {
-  text.lines().filter(line => not line.starts_with(note_mark)).map(line => "{line}\n").join("")
+  kept = text.lines().filter(line => not line.starts_with(note_mark)).join("\n")
+  "{kept.trim_end()}\n"
 }
 
 test "notes are added below the text, and removed wherever they end up" {
-  expect with_notes("key a", ["one", "two"]) == "key a\n#: one\n#: two\n"
+  expect with_notes("key a", ["one", "two"]) == "key a\n\n#: one\n#: two\n\n"
+  expect without_notes(with_notes("key a\n", ["one"])) == "key a\n"
   expect without_notes("# mine\n#: one\nkey a\n#: two") == "# mine\nkey a\n"
 }

@@ -30,7 +30,7 @@ has out 'add logins window 1d delay 0s ends label'
 # A typo doesn't hide a leak, and nothing changes until the draft is dealt with.
 session 1 'printf "oops\nadd logins window 1d delay 0s ends label+5m\n" >> "$1"' \
   edit 'remove spend' show discard 'remove spend'
-has err 'error: line 4: expected labels, key or add'
+has err 'error: line 6: expected labels, key or add'
 has err 'LEAK: the window of logins ends 5m after the label time'
 has out 'add spend window 7d delay 1h ends label-1h'
 lacks out logins
