@@ -7,15 +7,15 @@ import ./wording { Refusal }
 pub table Verb | operands: Str | summary: Str {
   labels       | "TABLE"       | "pick the label table"
   key          | "COLUMN"      | "pick the entity key"
-  features     | "[TEXT]"      | "list the key's features, best match first"
-  add          | "FEATURE window 7d delay 1h [ends label-2h]" | "add a feature, or change its window"
+  features     | "[TEXT]"      | "search the key's features"
+  add          | "FEATURE window 7d delay 1h [ends label-2h]" | "add or change a feature"
   remove       | "FEATURE"     | "remove a feature"
   show         | ""            | "print the spec"
-  preview      | "[ROWS]"      | "join the first few label rows, 5 unless you say"
-  edit         | ""            | "open the whole spec in your editor"
-  discard      | ""            | "give up a draft that was refused"
+  preview      | "[ROWS]"      | "join the first 5 rows, or ROWS"
+  edit         | ""            | "open the spec in your editor"
+  discard      | ""            | "give up a refused draft"
   save         | "[force]"     | "write the spec to its file"
-  history      | ""            | "list the commands of this session and past ones"
+  history      | ""            | "list past sessions' commands"
   help         | ""            | "print this list"
   quit         | ""            | "leave, as Ctrl-D does"
 }

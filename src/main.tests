@@ -345,3 +345,10 @@ test "a history that can't be written gets one warning" with scenarios {
     expect ran.stderr.starts_with("warning: no history is kept") and ran.stderr.lines().size == 1
   })
 }
+
+test "help has a line for each command, and fits a terminal" with scenarios {
+  with_tool(() => {
+    lines = shell(["help"]).stdout.lines().map(line => "{line}")
+    expect lines.size == 13 and lines.all(line => line.size <= 80)
+  })
+}
