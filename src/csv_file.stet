@@ -2,6 +2,7 @@
 import csv
 import io
 import system
+import tasks
 import time { Timestamp }
 
 pub data DataError { message: Text }
@@ -30,6 +31,9 @@ pub fn CsvFile.columns(self) -> [Text] { @rows.names }
 
 // Moves to the next row, and returns false if there is none.
 pub fn CsvFile.next(edit self) -> Bool {
+  // A task only notices Ctrl-C when it yields.
+  if not tasks.yield_now() { fail DataError { message: "interrupted" } }
+
   loop {
     match @read_line() {
       :row => return true

@@ -2,9 +2,11 @@
 import io
 import printf
 import screen_io { Interrupted, ScreenIo }
+import sockets
 import terminal { NoTerminal }
 import extra/prompt
 import extra/term_ui as ui
+import ./commands
 import ./completion
 import ./session { Session }
 import ./wording { Refusal }
@@ -58,7 +60,17 @@ fn run_on_terminal(edit session: Session) {
 // A paste may hold several commands.
 fn run_lines(edit session: Session, text: Str) {
   for line in text.lines() {
-    if not session.has_ended { _ = attempt(() => session.run(line)) }
+    if not session.has_ended { _ = attempt(() => run_interruptibly(edit session, line)) }
+  }
+}
+
+// Ctrl-C during a slow preview stops only the preview, and not the shell with its unsaved work.
+fn run_interruptibly(edit session: Session, line: Str) {
+  is_preview = (commands.parse(line) is :preview(_)) catch _ { false }
+  if is_preview {
+    _ = sockets.until_signal([:int], 1m, () => session.run(line))
+  } else {
+    session.run(line)
   }
 }
 
