@@ -1,5 +1,5 @@
 // Lengths of time, such as 7d, and the ends of windows, such as label-1h.
-import ./join_spec { Seconds, max_seconds }
+import ./join_spec { Seconds, is_word, max_seconds }
 
 table Unit | suffix: Str | seconds: Int {
   day      | "d"         | 86_400
@@ -8,18 +8,48 @@ table Unit | suffix: Str | seconds: Int {
   second   | "s"         | 1
 }
 
+// The number of seconds that a word such as 90m stands for.
+pub spec fn length_of(word: [u8]) -> Int? {
+  suffix = try word.last()
+  count = try parsed_int(word[..word.size - 1])
+  match suffix {
+    'd' => count * 24 * 60 * 60
+    'h' => count * 60 * 60
+    'm' => count * 60
+    's' => count
+    else => none
+  }
+}
+
+// The number of seconds after the label time that a word such as label-2h stands for.
+pub spec fn end_of(word: [u8]) -> Int? {
+  if word == "label" { return 0 }
+  if word.size < 7 or word[..5] != "label" or word[6] == '-' or word[6] == '+' { return none }
+  offset = try length_of(word[6..])
+  if word[5] == '-' { -offset } else if word[5] == '+' { offset } else { none }
+}
+
 // Uses the largest unit that's exact.
 pub fn write(seconds: Seconds) -> Text {
+  claim length_of(result) == seconds and is_word(result)
+  claim if seconds >= 0 { result[0] != '-' and result[0] != '+' }
+
   unit = unit_for(seconds)
+  proof int_reads_back(seconds / unit.seconds, 0)
   "{seconds / unit.seconds}{unit.suffix}"
 }
 
 fn unit_for(seconds: Seconds) -> Unit {
+  claim seconds % result.seconds == 0
+
   if seconds == 0 { return :second }
   Unit.all.first_where(unit => seconds % unit.seconds == 0) else panic("a second divides them all")
 }
 
 pub fn read(word: Str) -> Seconds? {
+  claim if result is some(seconds) { length_of(word) == seconds }
+  claim if length_of(word) is some(seconds) and seconds.abs() <= max_seconds { result == seconds }
+
   for unit in Unit.all {
     if word.strip_suffix(unit.suffix) is some(digits) {
       count = try digits.to_int()
@@ -31,10 +61,15 @@ pub fn read(word: Str) -> Seconds? {
 }
 
 pub fn write_end(end: Seconds) -> Text {
+  claim end_of(result) == end and is_word(result)
+
   if end == 0 { "label" } else if end < 0 { "label-{write(-end)}" } else { "label+{write(end)}" }
 }
 
 pub fn read_end(word: Str) -> Seconds? {
+  claim if result is some(end) { end_of(word) == end }
+  claim if end_of(word) is some(end) and end.abs() <= max_seconds { result == end }
+
   if word == "label" { return 0 }
   if word.strip_prefix("label-") is some(offset) { return -(try read_unsigned(offset)) }
   read_unsigned(try word.strip_prefix("label+"))

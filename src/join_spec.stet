@@ -3,7 +3,13 @@
 // The name of a label table, a column or a feature. It's one word, so that it needs no quoting.
 pub type Name = Text where is_name(it)
 
-pub fn is_name(text: Str) -> Bool { not text.is_empty() and text.bytes.all(byte => byte > ' ') }
+pub spec fn is_word(text: [u8]) -> Bool { text.size > 0 and every byte in text { byte > ' ' } }
+
+pub fn is_name(text: Str) -> Bool {
+  claim result == is_word(text)
+
+  not text.is_empty() and text.bytes.all(byte => byte > ' ')
+}
 
 // Timestamps run from the year 0 to 9999, so this is more than the time between any two of them.
 pub const max_seconds = 3_700_000 * 86_400
