@@ -3,7 +3,9 @@
 // The name of a label table, a column or a feature. It's one word, so that it needs no quoting.
 pub type Name = Text where is_name(it)
 
-pub spec fn is_word(text: [u8]) -> Bool { text.size > 0 and every byte in text { byte > ' ' } }
+pub spec fn is_word(text: [u8]) -> Bool {
+  text.size > 0 and every byte in text { byte > ' ' }
+}
 
 pub fn is_name(text: Str) -> Bool {
   claim result == is_word(text)

@@ -1,6 +1,8 @@
 // A spec as text. Its lines are the same commands that build it at the prompt.
-import ./durations
-import ./join_spec { Feature, JoinSpec, Length, Name, Window }
+part proofs/spec_text
+
+import ./durations { end_of, length_of }
+import ./join_spec { Feature, JoinSpec, Length, Name, Window, is_word }
 
 pub type Statement = labels(Name) | key(Name) | add(Feature)
 
@@ -22,25 +24,114 @@ pub data BadLine { number: Int, error: SyntaxError }
 // `parsed` has every line that could be read, so that a typo doesn't hide a leak on another line.
 pub data Reading { parsed: JoinSpec = JoinSpec {}, bad_lines: List<BadLine> = [] }
 
+// A saved spec, read back, yields the same spec.
+pub proof fn reads_back(written: JoinSpec) {
+  claim read(write(written)) == Reading { parsed: written }
+}
+
+// These words are the full form of this statement.
+pub spec fn says(words: [[u8]], statement: Statement) -> Bool {
+  match statement {
+    :labels(labels) => words.size == 2 and words[0] == "labels" and words[1] == labels
+    :key(key) => words.size == 2 and words[0] == "key" and words[1] == key
+    :add(feature) => words.size == 8
+      and words[0] == "add"
+      and words[1] == feature.name
+      and words[2] == "window"
+      and length_of(words[3]) == feature.window.length
+      and words[4] == "delay"
+      and length_of(words[5]) == feature.window.delay
+      and words[6] == "ends"
+      and end_of(words[7]) == feature.window.end
+  }
+}
+
+// The text has one line for each of the spec's statements, in order, and nothing else.
+pub spec fn spells(text: [u8], whole: JoinSpec) -> Bool {
+  lines = text.line_list()
+  statements = statements_of(whole)
+  lines.size == statements.size
+    and every i in 0..lines.size { says(lines[i].word_list(), statements[i]) }
+}
+
+spec fn is_one_line(line: [u8]) -> Bool {
+  every byte in line { byte >= ' ' }
+}
+
+pub spec fn statements_of(whole: JoinSpec) -> [Statement] {
+  (if whole.labels is some(labels) { [Statement.labels(labels)] } else { [] })
+    + (if whole.key is some(key) { [Statement.key(key)] } else { [] })
+    + whole.features.map(feature => Statement.add(feature))
+}
+
+fn list_statements(whole: JoinSpec) -> List<Statement> {
+  claim result == statements_of(whole)
+
+  var statements = List<Statement>()
+  if whole.labels is some(labels) { statements.push(:labels(labels)) }
+  if whole.key is some(key) { statements.push(:key(key)) }
+  statements + whole.features.map(feature => Statement.add(feature))
+}
+
 pub fn write(written: JoinSpec) -> Text {
+  claim spells(result, written)
+
   var text = ""
-  if written.labels is some(labels) { text.add("labels {labels}\n") }
-  if written.key is some(key) { text.add("key {key}\n") }
-  for feature in written.features { text.add("{write_feature(feature)}\n") }
+  spec var lines: [[u8]] = []
+  statements = list_statements(written)
+  for index, statement in statements {
+    invariant text == as_text(lines) and lines.size == index
+    invariant every i in 0..index {
+      is_one_line(lines[i]) and says(lines[i].word_list(), statements[i])
+    }
+
+    line = write_statement(statement)
+    text.add("{line}\n")
+    spec lines = lines + [line.bytes]
+  }
+
+  proof lines_read_back(lines)
   text
 }
 
-// The end is always written, so that the pipeline needn't know the default.
-pub fn write_feature(feature: Feature) -> Text {
-  length = durations.write(feature.window.length)
-  delay = durations.write(feature.window.delay)
-  end = durations.write_end(feature.window.end)
-  "add {feature.name} window {length} delay {delay} ends {end}"
+fn write_statement(statement: Statement) -> Text {
+  claim says(result.word_list(), statement) and is_one_line(result)
+
+  match statement {
+    :labels(labels) => join_words(["labels", labels])
+    :key(key) => join_words(["key", key])
+    :add(feature) => {
+      length = durations.write(feature.window.length)
+      delay = durations.write(feature.window.delay)
+
+      // The end is always written, so that the pipeline needn't know the default.
+      end = durations.write_end(feature.window.end)
+      join_words(["add", feature.name, "window", length, "delay", delay, "ends", end])
+    }
+  }
+}
+
+fn join_words(words: [Str]) -> Text {
+  proved require every word in words { is_word(word) }
+  claim result.word_list() == words and is_one_line(result)
+
+  proof words_read_back(words)
+  words.join(" ")
 }
 
 pub fn read(text: Str) -> Reading {
+  claim every whole: JoinSpec {
+    if spells(text, whole) { result.parsed == whole and result.bad_lines.is_empty() }
+  }
+
   var reading = Reading {}
   for index, line in text.lines() {
+    invariant every whole: JoinSpec {
+      if spells(text, whole) {
+        reading.bad_lines.is_empty() and is_start_of(reading.parsed, whole, index)
+      }
+    }
+
     read_line(line, edit reading.parsed) catch error {
       reading.bad_lines.push(BadLine { number: index + 1, error })
     }
@@ -50,6 +141,15 @@ pub fn read(text: Str) -> Reading {
 }
 
 fn read_line(line: Str, edit parsed: JoinSpec) {
+  claim every whole: JoinSpec {
+    every count in 0..statements_of(whole).size {
+      if is_start_of(old parsed, whole, count)
+          and says(line.word_list(), statements_of(whole)[count]) {
+        succeeds and is_start_of(parsed, whole, count + 1)
+      }
+    }
+  }
+
   words = line.words().list()
   if is_comment(words) { return }
   match read_statement(words) {
@@ -65,6 +165,10 @@ fn read_line(line: Str, edit parsed: JoinSpec) {
 pub fn is_comment(words: [Str]) -> Bool { words.is_empty() or words[0].starts_with("#") }
 
 pub fn read_statement(words: [Str]) -> Statement {
+  claim every statement: Statement {
+    if says(words, statement) { succeeds and result == statement }
+  }
+
   match words {
     ["labels", labels] => :labels(read_name(labels))
     ["key", key] => :key(read_name(key))
