@@ -21,7 +21,28 @@ pub type Workbench { pub readonly catalog: Catalog, pub readonly accepted: JoinS
   claim every feature in @accepted.features { feature.window.end <= -feature.window.delay }
   // Whatever delay was declared, no window reaches past the label time.
   claim every feature in @accepted.features { feature.window.end <= 0 }
-  claim every feature in @accepted.features { fits_catalog(feature, @accepted.key, @catalog) }
+  // So a saved spec is accepted again, as long as the catalog stays the same.
+  claim is_acceptable(@accepted, @catalog)
+
+pub spec fn is_acceptable(proposed: JoinSpec, catalog: Catalog) -> Bool {
+  has_known_source(proposed, catalog) and are_acceptable(proposed.features, proposed.key, catalog)
+}
+
+pub spec fn are_acceptable(features: [Feature], key: Name?, catalog: Catalog) -> Bool {
+  (every feature in features {
+    feature.window.end <= -feature.window.delay and fits_catalog(feature, key, catalog)
+  })
+    and every i in 0..features.size {
+      every j in 0..i { features[j].name != features[i].name }
+    }
+}
+
+// Any label table is in the catalog, and any key is one of that table's.
+pub spec fn has_known_source(proposed: JoinSpec, catalog: Catalog) -> Bool {
+  labels = proposed.labels else return proposed.key is none
+  catalog.tables.get(labels) is some(table)
+    and if proposed.key is some(key) { table.keys.has(key) } else { true }
+}
 
 // The catalog has this feature, for the entity `key`, and its delay has been allowed for.
 pub spec fn fits_catalog(feature: Feature, key: Name?, catalog: Catalog) -> Bool {
@@ -36,7 +57,7 @@ pub fn Workbench.new(take catalog: Catalog) -> Workbench {
 
 // Replaces the spec, or fails with all that's wrong with the new one.
 pub fn Workbench.accept(edit self, proposed: JoinSpec) {
-  claim succeeds == find_problems(proposed, old @catalog).is_empty()
+  claim succeeds == is_acceptable(proposed, old @catalog)
   claim @accepted == if succeeds { proposed } else { old @accepted }
 
   problems = find_problems(proposed, @catalog)
@@ -50,13 +71,25 @@ pub fn find_problems(proposed: JoinSpec, catalog: Catalog) -> List<Problem> {
     if feature.window.end > 0 { result.has(:leak(feature)) }
   }
 
-  claim if result.is_empty() {
-    every feature in proposed.features { feature_problem(feature, proposed.key, catalog) is none }
-  }
+  claim result.is_empty() == is_acceptable(proposed, catalog)
 
   var problems = List<Problem>(), seen = Set<Text>()
   if source_problem(proposed, catalog) is some(problem) { problems.push(problem) }
-  for feature in proposed.features {
+  for index, feature in proposed.features {
+    spec done = proposed.features[..index]
+
+    invariant every earlier in done {
+      if earlier.window.end > 0 { problems.has(:leak(earlier)) }
+    }
+
+    invariant every earlier in done { seen.has(earlier.name) }
+    invariant every name in seen {
+      any earlier in done { earlier.name == name }
+    }
+
+    invariant problems.is_empty()
+      == (has_known_source(proposed, catalog) and are_acceptable(done, proposed.key, catalog))
+
     if feature_problem(feature, proposed.key, catalog) is some(problem) { problems.push(problem) }
     if seen.has(feature.name) { problems.push(:repeated_feature(feature.name)) }
     seen.add(feature.name)
@@ -67,6 +100,8 @@ pub fn find_problems(proposed: JoinSpec, catalog: Catalog) -> List<Problem> {
 
 // Checks the label table and the key. A spec that's still being built may lack them.
 fn source_problem(proposed: JoinSpec, catalog: Catalog) -> Problem? {
+  claim (result is none) == has_known_source(proposed, catalog)
+
   labels = proposed.labels else return :needs_labels(try proposed.key)
   table = catalog.tables.get(labels) else return :unknown_table(labels)
   key = try proposed.key
