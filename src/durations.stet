@@ -35,7 +35,6 @@ pub fn write(seconds: Seconds) -> Text {
   claim if seconds >= 0 { result[0] != '-' and result[0] != '+' }
 
   unit = unit_for(seconds)
-  proof int_reads_back(seconds / unit.seconds, 0)
   "{seconds / unit.seconds}{unit.suffix}"
 }
 

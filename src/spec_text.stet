@@ -115,7 +115,6 @@ fn join_words(words: [Str]) -> Text {
   proved require every word in words { is_word(word) }
   claim result.word_list() == words and is_one_line(result)
 
-  proof words_read_back(words)
   words.join(" ")
 }
 
