@@ -15,3 +15,24 @@
 4. Completion only offers me features whose entity is my spec's key.
 5. A spec that I save reads back as the same spec.
 6. A refused command, a refused edit or a failed save never costs me work.
+
+## Other rules
+- A feature appears once. Adding it again changes its window, and a file that has it twice is refused.
+- A change of key or label table is refused while it would strand a feature. With no features, a table
+  that lacks the key's column clears the key.
+- An edit or an opened file is accepted or refused whole. Refused text is kept as a draft, and changes
+  and saves are refused until `edit` mends it or `discard` gives it up.
+- Lines that begin with `#` are comments. They aren't part of the spec, so a save drops them.
+- A save needs a label table and a key. It doesn't overwrite a file that has changed since it was
+  read, unless it's `save force`.
+- On a terminal with line editing, leaving with unsaved work asks first, and Ctrl-C stops a preview.
+- Piped commands carry on after one is refused, so a later `save` saves what was accepted.
+- The exit code is 2 if the catalog, a label table's header or the spec's file can't be read at the start.
+- The catalog and the label tables' columns are read once, at the start. A preview reads its files anew.
+- A preview takes the first rows of the label table. Ids are compared exactly, and a blank one matches
+  nothing. Of two values with the same stamp, the one that's later in the file wins.
+- Times are compared to the nanosecond. One with no zone fails the preview if it's in a sampled row or
+  among a sampled id's values.
+- Names are single words. A duration is at most 3700000d, which is longer than all of the years 0 to 9999.
+- Every command that runs, typed or piped, is added to joinspec/history in `$XDG_STATE_HOME` or
+  ~/.local/state. If that can't be done, the shell warns once and carries on.
