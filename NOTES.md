@@ -27,6 +27,8 @@
   read, unless it's `save force`.
 - On a terminal with line editing, leaving with unsaved work asks first, and Ctrl-C stops a preview.
 - Piped commands carry on after one is refused, so a later `save` saves what was accepted.
+- Piped input that's only blank lines counts as no input, so it checks the saved spec. A spec with no
+  features passes that check, since it can be saved.
 - The exit code is 2 if the catalog, a label table's header or the spec's file can't be read at the start.
 - The catalog and the label tables' columns are read once, at the start. A preview reads its files anew.
 - A preview takes the first rows of the label table. Ids are compared exactly, and a blank one matches

@@ -207,6 +207,34 @@ test "a spec with no key isn't saved" with scenarios {
   })
 }
 
+test "with no input, a spec that could have been saved passes the check" with scenarios {
+  (text, summary) = each((saved_spec, "1 feature"), ("key user\nlabels fraud", "0 features"))
+  with_tool(() => {
+    write_file("my.join", text)
+    expect shell([]) == CommandResult { stdout: "fraud by user: {summary}\n" }
+    expect read_file("my.join") == text
+  })
+}
+
+test "with no input, a missing or unfinished spec fails the check" with scenarios {
+  blank_input = each("", "\n \t\r\n")
+  (text, reason): (Str?, Str) = each(
+    (none, "my.join: no such file or folder"),
+    ("", "my.join has no label table"),
+    ("# to do\n", "my.join has no label table"),
+    ("labels fraud\n", "my.join has no key"),
+  )
+
+  with_tool(() => {
+    if text is some(contents) { write_file("my.join", contents) }
+    ran = shell([blank_input])
+    expect ran.exit_code == 1 and ran.stderr == "error: {reason}\n"
+
+    // Commands may still build on it.
+    expect shell(["labels fraud"]).exit_code == 0
+  })
+}
+
 test "a leak in the file is flagged at the start, and the file is left alone" with scenarios {
   with_tool(() => {
     leaking = saved_spec.replace("label-1h", "label+1d")

@@ -44,6 +44,13 @@ pub fn Session.resume(edit self) {
   print_line(summary(@bench.accepted))
 }
 
+// Fails unless the file that was resumed is there, and has all that a save would have needed.
+pub fn Session.check_file(self) {
+  if @file.text is none { fail Refusal.of("{@file.path}: no such file or folder") }
+  if @saved.labels is none { fail Refusal.of("{@file.path} has no label table") }
+  if @saved.key is none { fail Refusal.of("{@file.path} has no key") }
+}
+
 pub fn Session.run(edit self, line: Str) {
   @history.record(line)
   match commands.parse(line) {

@@ -16,23 +16,32 @@ pub fn run(edit session: Session) -> Bool {
   has_resumed = attempt(() => session.resume())
   if Terminal.is_terminal(:input) {
     run_on_terminal(edit session) catch NoTerminal(_) {
-      return run_plain(edit session) and has_resumed
+      return run_plain(edit session) is not :some_refused and has_resumed
     }
 
     return true
   }
 
-  run_plain(edit session) and has_resumed
+  match run_plain(edit session) {
+    :no_input => has_resumed and attempt(() => session.check_file())
+    :all_ran => has_resumed
+    :some_refused => false
+  }
 }
 
-fn run_plain(edit session: Session) -> Bool {
-  var input = io.stdin(), all_ran = true
+// Blank lines count as no input.
+type Outcome = no_input | all_ran | some_refused
+
+fn run_plain(edit session: Session) -> Outcome {
+  var input = io.stdin(), outcome = Outcome.no_input
   while not session.has_ended {
-    line = input.read_line() else break
-    if not attempt(() => session.run(line.utf8_lossy())) { all_ran = false }
+    line = (input.read_line() else break).utf8_lossy()
+    if line.is_blank() { continue }
+    if outcome is :no_input { outcome = :all_ran }
+    if not attempt(() => session.run(line)) { outcome = :some_refused }
   }
 
-  all_ran
+  outcome
 }
 
 fn run_on_terminal(edit session: Session) {

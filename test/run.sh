@@ -19,3 +19,10 @@ test "$code" = 1
 grep -qx 'LEAK: the window of spend ends 1s after the label time' err
 grep -qx 'add spend window 7d delay 1h ends label-1h' my.join
 grep -qx 'key user' state/joinspec/history
+
+# With no input, it checks the saved spec.
+"$PROGRAM" data my.join < /dev/null > out
+code=0
+"$PROGRAM" data typo.join < /dev/null 2> err || code=$?
+test "$code" = 1
+grep -qx 'error: typo.join: no such file or folder' err
