@@ -1,8 +1,9 @@
 // These tests run the real main on a simulated machine.
+import exec
 import extra/tui
 import server/scenarios {
-  CommandResult, HostProcess, becomes_true, check_all_or_nothing, read_file, run_command,
-  start_command, write_file,
+  CommandResult, HostProcess, becomes_true, check_all_or_nothing, main_host, set_disk_fault, wait,
+  read_file, run_command, start_command, write_file,
 }
 import ./samples
 
@@ -301,7 +302,7 @@ fn press(app: HostProcess, keys: Str, expected: Str) {
 }
 
 fn start_on_terminal() -> HostProcess {
-  app = start_command("data my.join", has_terminal: true)
+  app = start_command("EDITOR=vi data my.join", has_terminal: true)
   press(app, "", "join>")
   app
 }
@@ -338,6 +339,86 @@ test "leaving with unsaved work asks first" with scenarios {
     app.type_text("quit\ry\r")
     expect app.wait_for_exit(2s) == 0
     expect read_file("my.join") is none
+  })
+}
+
+fn temp_files() -> List<Text> {
+  main_host().edit_disk(disk => disk.files.keys().filter(path => path.starts_with("/tmp/")))
+}
+
+// This only stays open for a second, during which `edit_to` changes its file.
+fn fake_editor(code: Int = 0) -> exec.Script { exec.Script { code, steps: [:sleep(1s)] } }
+
+// Runs `edit`, and saves `text` in the fake editor. Returns what the editor was given.
+fn edit_to(app: HostProcess, text: Str) -> Text {
+  app.type_text("edit\n")
+  wait(500ms)
+  path = temp_files().last() else panic("the editor has no file")
+  given = read_file(path) else panic("it was just listed")
+  write_file(path, text)
+  wait(1s)
+  given
+}
+
+const leaking_spec = "# mine\nlabels fraud\nkey user\nadd user_logins window 1d delay -1h\n"
+
+test "leaving with a refused edit asks first, and the edit is still there" with scenarios {
+  leave = each("quit\r", "\u{4}")
+  on_disk: Str? = each(none, saved_spec, "oops\n")
+  with_tool(() => {
+    if on_disk is some(text) { write_file("my.join", text) }
+    Exec.register("sh", fake_editor())
+    app = start_on_terminal()
+    _ = edit_to(app, leaking_spec)
+    press(app, "", "LEAK: the window of user_logins ends 1h after the label time")
+    press(app, leave, "Leave without saving?")
+    press(app, "n\r", "join>")
+    expect edit_to(app, saved_spec).starts_with("{leaking_spec}\n#: LEAK: ")
+  })
+}
+
+test "leaving doesn't ask if there's nothing that isn't in the file" with scenarios {
+  (text, keys) = each(
+    (saved_spec, ""),
+    (leaking_spec, ""),
+    (leaking_spec, "discard\r"),
+    (saved_spec, "add user_logins window 1d delay 0s\rremove user_logins\r"),
+  )
+
+  with_tool(() => {
+    write_file("my.join", text)
+    app = start_on_terminal()
+    app.type_text("{keys}quit\r")
+    expect app.wait_for_exit(2s) == 0 and read_file("my.join") == text
+  })
+}
+
+test "a draft outlasts a failed editor and every refused command" with scenarios {
+  with_tool(() => {
+    write_file("my.join", saved_spec)
+    Exec.register("sh", fake_editor())
+    app = start_command("EDITOR=vi data my.join")
+    _ = edit_to(app, leaking_spec)
+    app.type_text("labels fraud\nremove user_spend\nsave\nsave force\noops\npreview 0\n")
+    Exec.register("sh", fake_editor(code: 1))
+    _ = edit_to(app, "given up")
+    Exec.register("sh", fake_editor())
+    expect edit_to(app, "labels closures").starts_with(leaking_spec)
+    expect app.stderr().count("the draft was refused") == 5
+    expect read_file("my.join") == saved_spec
+  })
+}
+
+test "after a failed save, leaving asks first, and the spec can still be saved" with scenarios {
+  with_tool(() => {
+    app = start_on_terminal()
+    press(app, saved_spec, "1 feature")
+    set_disk_fault(each(:full, :error, :error_after(1)))
+    press(app, "save\r", "the save failed")
+    set_disk_fault(:ok)
+    press(app, "quit\r", "Leave without saving?")
+    press(app, "n\rsave\r", "saved my.join")
+    expect read_file("my.join") == saved_spec
   })
 }
 
