@@ -1,4 +1,5 @@
 // Opens a spec's text in the user's editor.
+import codec
 import io
 import user
 import ./wording { Refusal }
@@ -20,6 +21,13 @@ pub fn open(text: Str, notes: [Text]) -> Text {
       fail Refusal.of("the editor failed, so nothing has changed; what you wrote is in {path}")
     }
   }
+}
+
+// Writes refused text to a file of its own, which outlasts the session.
+pub fn set_aside(text: Str) -> Path {
+  path: Path = "{io.temp_folder()}/joinspec-draft-{codec.hex(Random.bytes(8))}.join"
+  io.save_private(path, text)
+  path
 }
 
 // The last line is blank, since vi would carry the mark over to a line that's added after a note.

@@ -409,6 +409,33 @@ test "a draft outlasts a failed editor and every refused command" with scenarios
   })
 }
 
+test "a shell that can't ask before leaving keeps a refused edit in a file" with scenarios {
+  has_terminal = each(false, true)
+  with_tool(() => {
+    Exec.register("sh", fake_editor())
+    app = start_command("TERM=dumb EDITOR=vi data my.join", has_terminal: has_terminal)
+    _ = edit_to(app, leaking_spec)
+    app.type_text("quit\n")
+    expect app.wait_for_exit(2s) == 1
+    [path] = temp_files() else panic("the draft is the only file")
+    expect read_file(path) == leaking_spec
+    shown = if has_terminal { app.terminal_output() } else { app.stderr() }
+    expect shown.contains("error: the draft wasn't mended; what you wrote is in {path}")
+  })
+}
+
+test "a refused edit that can't be kept in a file is printed" with scenarios {
+  with_tool(() => {
+    Exec.register("sh", fake_editor())
+    app = start_command("EDITOR=vi data my.join")
+    _ = edit_to(app, "# mine\noops\n")
+    set_disk_fault(:error)
+    app.close_input()
+    expect app.wait_for_exit(2s) == 1
+    expect app.stderr().ends_with("\nerror: | # mine\nerror: | oops\n")
+  })
+}
+
 test "after a failed save, leaving asks first, and the spec can still be saved" with scenarios {
   with_tool(() => {
     app = start_on_terminal()

@@ -78,7 +78,24 @@ pub fn Session.rehearse(self, line: Str) {
 }
 
 pub fn Session.has_unsaved_work(self) -> Bool {
-  @bench.accepted != @saved or (@draft is some(draft) and @file.text != draft.text)
+  @bench.accepted != @saved or @unsaved_draft() is not none
+}
+
+// A draft that's just what the spec's file holds isn't unsaved.
+fn Session.unsaved_draft(self) -> Str? {
+  if @draft is some(draft) and @file.text != draft.text { draft.text } else { none }
+}
+
+// For a shell that can't ask before it leaves. If there's an unsaved draft, this says where it
+// went.
+pub fn Session.set_draft_aside(self) {
+  text = @unsaved_draft() else return
+  path = editor.set_aside(text) catch e {
+    heading = Refusal.of("the draft couldn't be kept, so here it is: {e.unquoted()}")
+    fail Refusal { lines: heading.lines + text.lines().map(line => "error: | {line}") }
+  }
+
+  fail Refusal.of("the draft wasn't mended; what you wrote is in {path}")
 }
 
 fn Session.apply(edit self, change: Change) {

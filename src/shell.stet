@@ -41,7 +41,7 @@ fn run_plain(edit session: Session) -> Outcome {
     if not attempt(() => session.run(line)) { outcome = :some_refused }
   }
 
-  outcome
+  if attempt(() => session.set_draft_aside()) { outcome } else { :some_refused }
 }
 
 fn run_on_terminal(edit session: Session) {

@@ -46,3 +46,7 @@ has out 'add logins window 1d delay 0s ends label-5m'
 session 1 'echo "add logins window 1d delay 0s" >> "$1"; exit 1' edit show
 lacks out logins
 has "$(sed -n 's/.*what you wrote is in //p' err)" 'add logins window 1d delay 0s'
+
+# A refused edit that's still a draft when the input ends is kept too.
+session 1 'echo "add logins window 1d delay -5m" >> "$1"' edit
+has "$(sed -n 's/.*what you wrote is in //p' err)" 'add logins window 1d delay -5m'
