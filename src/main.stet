@@ -1,7 +1,24 @@
 import cli
 import io
+import screen_io { ScreenIo }
+import terminal
 import ./session { Session }
 import ./shell
+
+// No printed line has an ASCII control character, so a file's text can't add an escape or a line.
+claim before Console.print(line) {
+  every byte in line.bytes { byte >= ' ' and byte != 127 }
+}
+
+// So that's the only way to print, apart from the usage text and the prompt.
+claim never uses Stdout except [
+  Console.print,
+  Stdout.flush,
+  cli.read,
+  cli.report,
+  ScreenIo,
+  terminal.prompt,
+]
 
 // Builds a training join spec, and refuses any feature that would peek past its label.
 data Options {

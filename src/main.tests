@@ -140,6 +140,19 @@ test "a preview says what it's missing" with scenarios {
   })
 }
 
+test "control characters from files are replaced in all that a preview prints" with scenarios {
+  odd = each("\u{1b}", "\r", "\n", "\u{7f}", "\u{9b}", "\u{202e}")
+  with_tool(() => {
+    noon = "2026-03-01T12:00:00Z"
+    write_file("data/labels/fraud.csv", "user,label_time,label\n\"a{odd}b\",{noon},\"c{odd}d\"\n")
+    write_file("data/features/user_logins.csv", "id,time,value\n\"a{odd}b\",{noon},\"e{odd}f\"\n")
+    expect by_user(["add user_logins window 1d delay 0s", "preview"]).stdout.lines()[1..] == [
+      "user=a\u{fffd}b label_time={noon} label=c\u{fffd}d",
+      "  user_logins  e\u{fffd}f  stamped {noon}",
+    ]
+  })
+}
+
 // There are only a few ids and hours, so that stamps often tie with each other and with the edges.
 table Id | cell: Str {
   ann    | "ann"
@@ -320,6 +333,21 @@ test "Tab completes the key's features, and a leak is flagged in place" with sce
     app.type_text("quit\r")
     expect app.wait_for_exit(2s) == 0
     expect read_file("my.join") == saved_spec
+  })
+}
+
+// A name can't have a byte below the space, but it can have the other control characters.
+test "a name from the catalog can't control the terminal" with scenarios {
+  (odd, menu) = each(("\u{9b}", "a?1  b?2"), ("\u{202e}", "a1  b2"))
+  with_tool(() => {
+    write_file("data/catalog.csv", "feature,entity,delay\na{odd}1,user,0s\nb{odd}2,user,0s\n")
+    write_file("my.join", "labels fraud\nkey user\nadd a{odd}1 window 1d delay 0s\n")
+    app = start_on_terminal()
+    press(app, "show\r", "add a\u{fffd}1 window")
+    press(app, "features\r", "b\u{fffd}2  delay")
+    press(app, "key shop\r", "1 is a feature of user")
+    press(app, "\u{3}add \t\t", menu)
+    expect not app.terminal_output().contains(odd)
   })
 }
 

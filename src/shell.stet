@@ -114,6 +114,10 @@ fn attempt(action: fn() fails Refusal) -> Bool {
 }
 
 pub fn report(refusal: Refusal) {
+  claim before io.print_error(line) {
+    every byte in line.bytes { byte >= ' ' and byte != 127 }
+  }
+
   _ = Stdout.flush()
   for line in refusal.lines { io.print_error(printf.replace_control_chars(line)) }
 }
