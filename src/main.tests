@@ -125,6 +125,58 @@ test "a preview shows each row's newest value from its window" with scenarios {
   })
 }
 
+test "each feature is joined through its own file and window, on the spec's key" with scenarios {
+  with_tool(() => {
+    write_file("data/catalog.csv", "feature,entity,delay\nnear,shop,0s\nfar,shop,2h\n")
+    write_file(
+      "data/features/near.csv",
+      """
+        id,time,value
+        s1,2026-03-01T09:00:00Z,stale
+        s1,2026-03-01T12:00:00Z,noon
+        S1,2026-03-02T12:00:00Z,another id
+        s1 ,2026-03-02T12:00:00Z,another id
+        bob,2026-03-02T12:00:00Z,another key
+        """,
+    )
+    write_file(
+      "data/features/far.csv",
+      """
+        id,time,value
+        s1,2026-03-01T11:00:00Z,late
+        s1,2026-03-01T10:00:00Z,ten
+        """,
+    )
+    write_file(
+      "my.join",
+      "labels fraud\nkey shop\nadd near window 1h delay 0s\nadd far window 7d delay 2h",
+    )
+    expect shell(["preview"]).stdout.lines()[1..] == [
+      "shop=s1 label_time=2026-03-01T12:00:00Z label=1",
+      "  near  noon  stamped 2026-03-01T12:00:00Z",
+      "  far   ten   stamped 2026-03-01T10:00:00Z",
+      "shop=s1 label_time=2026-03-02T12:00:00Z label=0",
+      "  near  -     no value in the window",
+      "  far   late  stamped 2026-03-01T11:00:00Z",
+    ]
+  })
+}
+
+test "a preview reads its files anew, and only the first five labels" with scenarios {
+  with_tool(() => {
+    app = start_command("data my.join")
+    app.type_text("labels fraud\nkey user\npreview 1\n")
+    expect becomes_true(1s, () => app.stdout().contains("user=ann"))
+
+    five = "cy,2026-03-01T12:00:00Z,1\n".repeat(5)
+    write_file("data/labels/fraud.csv", "user,label_time,label\n{five}dee,2026-03-01 12:00:00,1\n")
+    app.type_text("preview\npreview 6\n")
+    app.close_input()
+    expect app.wait_for_exit(2s) == 1 and app.stdout().count("user=cy") == 5
+    expect app.stderr().contains("fraud.csv, line 7: label_time isn't a time with a zone")
+  })
+}
+
 test "a preview says what it's missing" with scenarios {
   with_tool(() => {
     expect shell(["preview"]).stderr == "error: pick a label table first\n"

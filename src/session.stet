@@ -9,6 +9,7 @@ import ./durations
 import ./editor
 import ./history { History }
 import ./join_spec { Feature, JoinSpec, Name }
+import ./joining
 import ./preview { Row }
 import ./spec_file { SpecFile }
 import ./spec_text
@@ -170,14 +171,26 @@ fn Session.save(edit self, overwrites: Bool) {
 }
 
 fn Session.preview(self, count: Int) {
-  (labels, key) = @labels_and_key()
-  events = data_folder.load_events(@folder, labels, key, count)
-  var rows = events.map(event => Row.new(event))
-  for feature in @bench.accepted.features {
-    values_by_id = data_folder.load_values(@folder, feature.name, events)
-    for edit row in rows { row.join(feature.window, values_by_id) }
+  // What's printed is a row of the accepted spec's join.
+  claim before print_row(row, _, features) {
+    features == @bench.accepted.features and any joining.join_events(_, joined, _) returned rows {
+      joined == features and rows.has(row)
+    }
   }
 
+  // It has no value that, going by the catalog, wasn't available yet at the label time.
+  claim before print_row(row, _, features) {
+    row.values.size == features.size and every index, feature in features {
+      @bench.catalog.features.get(feature.name) is some(entry)
+        and if row.values[index] is some(value) {
+          preview.nanos_after(value.stamp, row.event.time) + entry.delay * 1_000_000_000 <= 0
+        }
+    }
+  }
+
+  (labels, key) = @labels_and_key()
+  events = data_folder.load_events(@folder, labels, key, count)
+  rows = joining.join_events(events, @bench.accepted.features, @folder)
   if rows.is_empty() { print_line("{labels} has no rows") }
   for row in rows { print_row(row, key, @bench.accepted.features) }
 }
