@@ -46,6 +46,68 @@ pub spec fn says(words: [[u8]], statement: Statement) -> Bool {
   }
 }
 
+// These words state this, in its full form or with the window's end left out.
+pub spec fn means(words: [[u8]], statement: Statement) -> Bool {
+  if says(words, statement) { return true }
+  statement is :add(feature)
+    and words.size == 6
+    and words[0] == "add"
+    and words[1] == feature.name
+    and words[2] == "window"
+    and length_of(words[3]) == feature.window.length
+    and words[4] == "delay"
+    and length_of(words[5]) == feature.window.delay
+    and feature.window.end == -feature.window.delay
+}
+
+pub spec fn is_ignored(words: [[u8]]) -> Bool { words.size == 0 or words[0].first() == '#' }
+
+pub spec fn has_statement(whole: JoinSpec, statement: Statement) -> Bool {
+  match statement {
+    :labels(labels) => whole.labels == labels
+    :key(key) => whole.key == key
+    :add(feature) => whole.features.has(feature)
+  }
+}
+
+// The line is blank, a comment, or one of the spec's statements.
+pub spec fn is_covered(line: Str, whole: JoinSpec) -> Bool {
+  is_ignored(line.word_list()) or any statement: Statement {
+    means(line.word_list(), statement) and has_statement(whole, statement)
+  }
+}
+
+// Every feature that one of the lines states is in the spec.
+pub spec fn has_features_of(lines: [Str], whole: JoinSpec) -> Bool {
+  every line in lines {
+    every feature: Feature {
+      if means(line.word_list(), :add(feature)) { whole.features.has(feature) }
+    }
+  }
+}
+
+// The spec has nothing that none of the lines states.
+pub spec fn comes_from(whole: JoinSpec, lines: [Str]) -> Bool {
+  every statement: Statement {
+    if has_statement(whole, statement) {
+      any line in lines { means(line.word_list(), statement) }
+    }
+  }
+}
+
+// The line isn't blank or a comment, and states nothing, unless it's a second label table or key.
+pub spec fn is_bad(line: Str, earlier: [Str]) -> Bool {
+  not is_ignored(line.word_list()) and every statement: Statement {
+    if means(line.word_list(), statement) {
+      statement is not :add(_) and starts_a_line(line.word_list()[0], earlier)
+    }
+  }
+}
+
+pub spec fn starts_a_line(word: [u8], lines: [Str]) -> Bool {
+  any line in lines { line.word_list().size > 0 and line.word_list()[0] == word }
+}
+
 // The text has one line for each of the spec's statements, in order, and nothing else.
 pub spec fn spells(text: [u8], whole: JoinSpec) -> Bool {
   lines = text.line_list()
@@ -123,12 +185,42 @@ pub fn read(text: Str) -> Reading {
     if spells(text, whole) { result.parsed == whole and result.bad_lines.is_empty() }
   }
 
+  // The rest are about any text, however it was written. No other line can hide a feature.
+  claim has_features_of(text.lines(), result.parsed)
+  claim comes_from(result.parsed, text.lines())
+
+  // No line is skipped in silence.
+  claim every index, line in text.lines() {
+    is_covered(line, result.parsed) or result.bad_lines.any(bad => bad.number == index + 1)
+  }
+
+  // No good line is reported.
+  claim every bad in result.bad_lines {
+    text.lines().get(bad.number - 1) is some(line) and is_bad(line, text.lines()[..bad.number - 1])
+  }
+
   var reading = Reading {}
   for index, line in text.lines() {
     invariant every whole: JoinSpec {
       if spells(text, whole) {
         reading.bad_lines.is_empty() and is_start_of(reading.parsed, whole, index)
       }
+    }
+
+    spec done = text.lines()[..index]
+
+    invariant has_features_of(done, reading.parsed) and comes_from(reading.parsed, done)
+    invariant every at, earlier in done {
+      is_covered(earlier, reading.parsed) or reading.bad_lines.any(bad => bad.number == at + 1)
+    }
+
+    // These two keep the proof about a second label table or key short.
+    invariant if reading.parsed.labels is not none { starts_a_line("labels", done) }
+    invariant if reading.parsed.key is not none { starts_a_line("key", done) }
+
+    invariant every bad in reading.bad_lines {
+      text.lines().get(bad.number - 1) is some(earlier)
+        and is_bad(earlier, text.lines()[..bad.number - 1])
     }
 
     read_line(line, edit reading.parsed) catch error {
@@ -149,6 +241,23 @@ fn read_line(line: Str, edit parsed: JoinSpec) {
     }
   }
 
+  claim if succeeds { is_covered(line, parsed) }
+  claim if is_ignored(line.word_list()) { succeeds }
+  claim every statement: Statement {
+    if means(line.word_list(), statement) {
+      succeeds == match statement {
+        :labels(_) => (old parsed).labels is none
+        :key(_) => (old parsed).key is none
+        :add(_) => true
+      }
+    }
+  }
+
+  claim every statement: Statement {
+    has_statement(parsed, statement)
+      == (has_statement(old parsed, statement) or (succeeds and means(line.word_list(), statement)))
+  }
+
   words = line.words().list()
   if is_comment(words) { return }
   match read_statement(words) {
@@ -161,12 +270,18 @@ fn read_line(line: Str, edit parsed: JoinSpec) {
 }
 
 // A blank line counts as a comment.
-pub fn is_comment(words: [Str]) -> Bool { words.is_empty() or words[0].starts_with("#") }
+pub fn is_comment(words: [Str]) -> Bool {
+  claim result == is_ignored(words)
+
+  words.is_empty() or words[0].starts_with("#")
+}
 
 pub fn read_statement(words: [Str]) -> Statement {
   claim every statement: Statement {
-    if says(words, statement) { succeeds and result == statement }
+    if means(words, statement) { succeeds and result == statement }
   }
+
+  claim if succeeds { means(words, result) }
 
   match words {
     ["labels", labels] => :labels(read_name(labels))

@@ -1,3 +1,4 @@
+import ./join_spec { Seconds }
 import ./samples { by_user, feature }
 
 test "a spec is written with every end spelled out" {
@@ -23,6 +24,39 @@ test "names that look like the format's own words read back the same" {
 test "comments, spacing and the order of lines don't matter" {
   text = "\u{feff}# why\r\n\r\n add\ta  window 24h delay 60m \r\nkey user\r\n  #add b\nlabels fraud"
   expect read(text) == Reading { parsed: by_user([feature("a", 3600, -3600)]) }
+}
+
+// A line that someone might write, with the seconds that its words stand for.
+table Written | words: Str                                 | feature: Str | length: Length | delay: Seconds | end: Seconds {
+  plain       | "add a window 24h delay 60m"               | "a"          | 86_400         | 3600           | -3600
+  with_end    | "add b window 1d delay 1h ends label-120m" | "b"          | 86_400         | 3600           | -7200
+  late_end    | "add a window 90s delay 0s ends label+1s"  | "a"          | 90             | 0              | 1
+  early_delay | "add b window 5m delay -2d"                | "b"          | 300            | -172_800       | 172_800
+}
+
+type Line = feature(Written) | commented_out(Written) | blank | typo
+
+test "text by hand keeps its features in order, and any repeats" (lines: List<(Line, Bool)>) {
+  var text = "", expected = Reading {}
+  for index, (line, is_untidy) in lines {
+    words = match line {
+      :feature(written) => {
+        name = Name.of(written.feature) else panic("it's one word")
+        expected.parsed.features.push(feature(name, written.delay, written.end, written.length))
+        "{written.words}"
+      }
+      :commented_out(written) => "#{written.words}"
+      :blank => ""
+      :typo => {
+        expected.bad_lines.push(BadLine { number: index + 1, error: :bad_length })
+        "add a window day delay 0s"
+      }
+    }
+
+    text.add(if is_untidy { "\t{words.replace(" ", " \t")} \r\n" } else { "{words}\n" })
+  }
+
+  expect read(text) == expected
 }
 
 test "a bad line is reported by number, and the others are still read" {
