@@ -45,3 +45,8 @@ test "notes are added below the text, and removed wherever they end up" {
   expect without_notes(with_notes("key a\n", ["one"])) == "key a\n"
   expect without_notes("# mine\n#: one\nkey a\n#: two") == "# mine\nkey a\n"
 }
+
+test "a line that isn't a note is kept wherever it is" {
+  line = each("add a window 1d delay -1h", "add a#: window 1d delay -1h", "oops #: one", " #: mine")
+  expect without_notes("{line}\n#: one\n{line}\r\n#: two\n\n{line}") == "{line}\n{line}\n\n{line}\n"
+}

@@ -313,6 +313,32 @@ test "a leak in the file is flagged at the start, and the file is left alone" wi
   })
 }
 
+test "every leak in a file written by hand is flagged, among its other mistakes" with scenarios {
+  with_tool(() => {
+    write_file(
+      "my.join",
+      [
+        "\u{feff}add user_logins window 1d delay -5m",
+        "# add user_spend window 1d delay -1h",
+        "key user\r",
+        "add user_spend window 0s delay 1h ends label+1h",
+        "\tadd  user_logins window 1d delay 0s ends label+60m",
+      ].join("\n"),
+    )
+
+    ran = shell([])
+    expect ran.exit_code == 1
+      and ran.stderr.lines() == [
+        "error: line 4: a window's length is a whole number of s, m, h or d, from 1s to 3700000d",
+        "error: pick a label table before the key user",
+        "LEAK: the window of user_logins ends 5m after the label time",
+        "LEAK: the window of user_logins ends 1h after the label time",
+        "error: user_logins is in the spec twice",
+        "error: the draft was refused; type edit to mend it, or discard to give it up",
+      ]
+  })
+}
+
 test "of two sessions that save at once, one is refused and can still save" with scenarios {
   with_tool(() => {
     keys = ["user", "shop"]

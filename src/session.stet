@@ -39,6 +39,10 @@ pub fn Session.start(folder: Path, spec_path: Path) -> Session {
 
 // Takes up the saved spec, if there is one. It's checked as an edit is, and may become the draft.
 pub fn Session.resume(edit self) {
+  claim if (old @file).text is some(text) {
+    if fails refusal { flags_leaks_in(refusal, text) } else { is_spec_of(@bench.accepted, text) }
+  }
+
   text = @file.text else return
   @accept_text(text)
   @saved = @bench.accepted
@@ -116,6 +120,14 @@ fn Session.require_no_draft(self) {
 }
 
 fn Session.open_editor(edit self) {
+  claim every editor.open(_, _) returned text {
+    if fails refusal {
+      flags_leaks_in(refusal, text) and @has_draft(text)
+    } else {
+      is_spec_of(@bench.accepted, text)
+    }
+  }
+
   hints: List<Text> = [Verb.add.usage(), "Comments aren't kept."]
   edited = match @draft {
     some(draft) => editor.open(draft.text, draft.refusal.lines + hints)
@@ -126,8 +138,46 @@ fn Session.open_editor(edit self) {
   print_line(summary(@bench.accepted))
 }
 
+// The spec has what the text states and no more, and only blank lines and comments were left out.
+pub spec fn is_spec_of(accepted: JoinSpec, text: Str) -> Bool {
+  spec_text.has_features_of(text.lines(), accepted)
+    and spec_text.comes_from(accepted, text.lines())
+    and every line in text.lines() { spec_text.is_covered(line, accepted) }
+}
+
+// The refusal has a LEAK line for each line of the text whose window ends after the label time.
+pub spec fn flags_leaks_in(refusal: Refusal, text: Str) -> Bool {
+  every line in text.lines() {
+    every feature: Feature {
+      if spec_text.means(line.word_list(), :add(feature)) and feature.window.end > 0 {
+        wording.flags_leak(refusal, feature)
+      }
+    }
+  }
+}
+
+// Going by its words alone, the line's window ends after the label time. The rest may be mistyped.
+spec fn seems_to_leak(words: [[u8]]) -> Bool {
+  if words.size < 2 or words[0] != "add" { return false }
+  value = words[words.size - 1]
+  field = words[words.size - 2]
+  (field == "ends" and (durations.end_of(value) else 0) > 0)
+    or (field == "delay" and (durations.length_of(value) else 0) < 0)
+}
+
+spec fn Session.has_draft(self, text: Str) -> Bool { @draft is some(draft) and draft.text == text }
+
 // Replaces the whole spec, or else keeps the text as the draft.
 fn Session.accept_text(edit self, text: Str) {
+  claim if succeeds { is_spec_of(@bench.accepted, text) and @draft is none }
+  claim if fails refusal { flags_leaks_in(refusal, text) and @has_draft(text) }
+  claim if text.lines().any(line => seems_to_leak(line.word_list())) { fails }
+
+  // Good text isn't refused.
+  claim succeeds
+    == (spec_text.read(text).bad_lines.is_empty()
+      and workbench.is_acceptable(spec_text.read(text).parsed, (old @bench).catalog))
+
   reading = spec_text.read(text)
   problems = workbench.find_problems(reading.parsed, @bench.catalog)
   if not reading.bad_lines.is_empty() or not problems.is_empty() {

@@ -118,6 +118,8 @@ pub fn report(refusal: Refusal) {
     every byte in line.bytes { byte >= ' ' and byte != 127 }
   }
 
+  claim every line in refusal.lines { io.print_error(printf.replace_control_chars(line)) called }
+
   _ = Stdout.flush()
   for line in refusal.lines { io.print_error(printf.replace_control_chars(line)) }
 }

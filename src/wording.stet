@@ -7,18 +7,38 @@ import ./workbench { Problem }
 // Each line begins with "LEAK:" or "error:".
 pub data Refusal { lines: List<Text> }
 
+pub spec fn flags_leak(refusal: Refusal, feature: Feature) -> Bool {
+  any line in refusal.lines { is_leak_line(line, feature) }
+}
+
+spec fn is_leak_line(line: Str, feature: Feature) -> Bool {
+  line.starts_with("LEAK: the window of {feature.name} ends ")
+}
+
+pub spec fn flags_leaks(refusal: Refusal, problems: [Problem]) -> Bool {
+  every problem in problems {
+    if problem is :leak(feature) { flags_leak(refusal, feature) }
+  }
+}
+
 pub fn Refusal.of(reason: Str) -> Refusal { Refusal { lines: ["error: {reason}"] } }
 
 pub fn Refusal.of_problems(problems: [Problem]) -> Refusal {
+  claim flags_leaks(result, problems)
+
   Refusal { lines: problems.map(problem => describe(problem)) }
 }
 
 pub fn Refusal.of_text(bad_lines: [BadLine], problems: [Problem]) -> Refusal {
+  claim flags_leaks(result, problems)
+
   typos = bad_lines.map(bad => "error: line {bad.number}: {bad.error.message}")
   Refusal { lines: typos + Refusal.of_problems(problems).lines }
 }
 
 fn describe(problem: Problem) -> Text {
+  claim if problem is :leak(feature) { is_leak_line(result, feature) }
+
   match problem {
     :leak(feature) => {
       late_by = durations.write(feature.window.end)
