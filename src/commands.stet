@@ -36,6 +36,16 @@ pub type Command =
 pub type Change = state(Statement) | remove(Text)
 
 pub fn parse(line: Str) -> Command {
+  claim every statement: Statement {
+    if spec_text.means(line.word_list(), statement) {
+      succeeds and result == :change(:state(statement))
+    }
+  }
+
+  claim if succeeds and line.word_list().first() == "add" {
+    result is :change(:state(statement)) and spec_text.means(line.word_list(), statement)
+  }
+
   words = line.words().list()
   if spec_text.is_comment(words) { return :nothing }
   verb = Verb.from_name(words[0]) else fail Refusal.of("there's no command {words[0]}; try help")
@@ -66,6 +76,8 @@ pub fn Verb.usage(self) -> Text {
 
 // Returns the spec with this change made. The workbench may still refuse it.
 pub fn Change.propose(self, current: JoinSpec, catalog: Catalog) -> JoinSpec {
+  claim if self is :state(statement) { succeeds and spec_text.has_statement(result, statement) }
+
   var proposed = copy current
   match self {
     :state(:labels(labels)) => {

@@ -309,6 +309,8 @@ test "a leak in the file is flagged at the start, and the file is left alone" wi
     stderr = "LEAK: the window of user_spend ends 1d after the label time\n{hint}"
     expect shell([]) == CommandResult { exit_code: 1, stderr }
     expect shell(["labels fraud", "save force"]).stderr == stderr + hint + hint
+    expect shell(["add user_logins window 1d delay -1s"]).stderr
+      == "{stderr}LEAK: the window of user_logins ends 1s after the label time\n{hint}"
     expect read_file("my.join") == leaking
   })
 }

@@ -57,6 +57,9 @@ pub fn Session.check_file(self) {
 }
 
 pub fn Session.run(edit self, line: Str) {
+  claim if seems_to_leak(line.word_list()) { fails }
+  claim if fails refusal { flags_leak_in(refusal, line) }
+
   @history.record(line)
   match commands.parse(line) {
     :nothing => {}
@@ -75,9 +78,11 @@ pub fn Session.run(edit self, line: Str) {
 
 // Fails as `run` would for a line that's mistyped or proposes a bad spec, but changes nothing.
 pub fn Session.rehearse(self, line: Str) {
+  claim if seems_to_leak(line.word_list()) { fails }
+  claim if fails refusal { flags_leak_in(refusal, line) }
+
   :change(change) = commands.parse(line) else return
-  @require_no_draft()
-  proposed = change.propose(@bench.accepted, @bench.catalog)
+  proposed = @propose(change)
   problems = workbench.find_problems(proposed, @bench.catalog)
   if not problems.is_empty() { fail Refusal.of_problems(problems) }
 }
@@ -104,12 +109,32 @@ pub fn Session.set_draft_aside(self) {
 }
 
 fn Session.apply(edit self, change: Change) {
-  @require_no_draft()
-  @accept(change.propose(@bench.accepted, @bench.catalog))
+  claim if change is :state(:add(feature)) and feature.window.end > 0 {
+    fails refusal and wording.flags_leak(refusal, feature)
+  }
+
+  @accept(@propose(change))
   print_line(summary(@bench.accepted))
 }
 
+fn Session.propose(self, change: Change) -> JoinSpec {
+  @require_no_draft() catch refusal {
+    // Being told about the draft mustn't hide that the line leaks.
+    if change is :state(:add(feature)) and feature.window.end > 0 {
+      fail Refusal { lines: Refusal.of_problems([:leak(feature)]).lines + refusal.lines }
+    }
+
+    fail refusal
+  }
+
+  change.propose(@bench.accepted, @bench.catalog)
+}
+
 fn Session.accept(edit self, proposed: JoinSpec) {
+  claim every feature in proposed.features {
+    if feature.window.end > 0 { fails refusal and wording.flags_leak(refusal, feature) }
+  }
+
   @bench.accept(proposed) catch refused { fail Refusal.of_problems(refused.problems) }
 }
 
@@ -147,17 +172,19 @@ pub spec fn is_spec_of(accepted: JoinSpec, text: Str) -> Bool {
 
 // The refusal has a LEAK line for each line of the text whose window ends after the label time.
 pub spec fn flags_leaks_in(refusal: Refusal, text: Str) -> Bool {
-  every line in text.lines() {
-    every feature: Feature {
-      if spec_text.means(line.word_list(), :add(feature)) and feature.window.end > 0 {
-        wording.flags_leak(refusal, feature)
-      }
+  every line in text.lines() { flags_leak_in(refusal, line) }
+}
+
+pub spec fn flags_leak_in(refusal: Refusal, line: Str) -> Bool {
+  every feature: Feature {
+    if spec_text.means(line.word_list(), :add(feature)) and feature.window.end > 0 {
+      wording.flags_leak(refusal, feature)
     }
   }
 }
 
 // Going by its words alone, the line's window ends after the label time. The rest may be mistyped.
-spec fn seems_to_leak(words: [[u8]]) -> Bool {
+pub spec fn seems_to_leak(words: [[u8]]) -> Bool {
   if words.size < 2 or words[0] != "add" { return false }
   value = words[words.size - 1]
   field = words[words.size - 2]
