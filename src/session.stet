@@ -30,6 +30,14 @@ pub type Session {
   draft: Draft? = none,
   pub has_ended: Bool = false,
 }
+  // A spec only counts as saved if the file's text reads as that spec.
+  claim is_in_file(@saved, @file)
+
+// The empty spec needs no file.
+pub spec fn is_in_file(wanted: JoinSpec, file: SpecFile) -> Bool {
+  wanted == JoinSpec {}
+    or (file.text is some(text) and (spec_text.spells(text, wanted) or is_spec_of(wanted, text)))
+}
 
 pub fn Session.start(folder: Path, spec_path: Path) -> Session {
   catalog = data_folder.load_catalog(folder) catch e { fail Refusal.of(e.message) }
@@ -60,6 +68,16 @@ pub fn Session.run(edit self, line: Str) {
   claim if seems_to_leak(line.word_list()) { fails }
   claim if fails refusal { flags_leak_in(refusal, line) }
 
+  // A refused command costs no work.
+  claim if fails {
+    @bench.accepted == (old @bench).accepted and @saved == old @saved
+  }
+
+  // Only `discard` and what's saved in the editor can take the place of a draft.
+  claim @draft == old @draft
+    or editor.open returned _
+    or (succeeds and line.word_list().first() == "discard")
+
   @history.record(line)
   match commands.parse(line) {
     :nothing => {}
@@ -88,6 +106,10 @@ pub fn Session.rehearse(self, line: Str) {
 }
 
 pub fn Session.has_unsaved_work(self) -> Bool {
+  // If there's none, the file has both the spec and any draft.
+  claim result or is_in_file(@bench.accepted, @file)
+  claim if @draft is some(draft) { result or @file.text == draft.text }
+
   @bench.accepted != @saved or @unsaved_draft() is not none
 }
 
@@ -145,11 +167,20 @@ fn Session.require_no_draft(self) {
 }
 
 fn Session.open_editor(edit self) {
+  claim if fails { @bench.accepted == (old @bench).accepted }
   claim every editor.open(_, _) returned text {
     if fails refusal {
       flags_leaks_in(refusal, text) and @has_draft(text)
     } else {
       is_spec_of(@bench.accepted, text)
+    }
+  }
+
+  claim before editor.open(text, _) {
+    if old @draft is some(draft) {
+      text == draft.text
+    } else {
+      spec_text.spells(text, (old @bench).accepted)
     }
   }
 
@@ -196,6 +227,7 @@ spec fn Session.has_draft(self, text: Str) -> Bool { @draft is some(draft) and d
 
 // Replaces the whole spec, or else keeps the text as the draft.
 fn Session.accept_text(edit self, text: Str) {
+  claim if fails { @bench.accepted == (old @bench).accepted }
   claim if succeeds { is_spec_of(@bench.accepted, text) and @draft is none }
   claim if fails refusal { flags_leaks_in(refusal, text) and @has_draft(text) }
   claim if text.lines().any(line => seems_to_leak(line.word_list())) { fails }

@@ -45,6 +45,10 @@ fn run_plain(edit session: Session) -> Outcome {
 }
 
 fn run_on_terminal(edit session: Session) {
+  claim if succeeds {
+    not session.has_unsaved_work() or last confirm_leaving returned true
+  }
+
   var input = prompt.Input.new("join> ", session.history.entries())
   Console.print("Type help for the commands. Tab completes names.")
   loop {

@@ -18,6 +18,12 @@ pub fn SpecFile.open(path: Path) -> SpecFile {
 
 // This takes a Workbench, so that only an accepted spec can be saved.
 pub fn SpecFile.save(edit self, bench: Workbench, overwrites: Bool) {
+  claim if succeeds {
+    @text is some(saved) and spec_text.spells(saved, bench.accepted)
+  }
+
+  claim if succeeds { io.update returned _ } else { @text == old @text }
+
   text = spec_text.write(bench.accepted)
   io.update(@path, found => {
     // A save that reported a failure may still have replaced the file, so `text` is ours too.
