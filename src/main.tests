@@ -596,3 +596,118 @@ test "help has a line for each command, and fits a terminal" with scenarios {
     expect lines.size == 13 and lines.all(line => line.size <= 80)
   })
 }
+
+// The model below has its own copy of the sample catalog, with delays in hours.
+table Known   | entity: Str | least_delay: Int {
+  user_spend  | "user"      | 1
+  user_logins | "user"      | 0
+  shop_spend  | "shop"      | 0
+}
+
+type Hours = Int where -2 <= it <= 2
+data Wish { feature: Known, delay: Hours, end: Hours }
+
+type Step =
+  | add(Wish)
+  | add_in_time(Known)  // Few wishes are granted, so this fills the spec.
+  | remove(Known)
+  | key(is_user: Bool)
+  | edit(List<Wish>)
+  | discard
+  | save
+
+type Steps = List<Step> where it.size <= 12
+
+data Model { key: Text = "user", wishes: List<Wish> = [] }
+
+fn Wish.line(self) -> Text {
+  delay = if @delay == 0 { "0s" } else { "{@delay}h" }
+  end = if @end == 0 { "" } else if @end < 0 { "{@end}h" } else { "+{@end}h" }
+  "add {@feature.name} window 1d delay {delay} ends label{end}\n"
+}
+
+fn Model.text(self) -> Text {
+  "labels fraud\nkey {@key}\n{@wishes.map(wish => wish.line()).join("")}"
+}
+
+fn Model.is_allowed(self) -> Bool {
+  @wishes.all(
+    wish => wish.end + wish.delay <= 0
+      and wish.delay >= wish.feature.least_delay
+      and wish.feature.entity == @key
+      and @wishes.count(other => other.feature == wish.feature) == 1
+  )
+}
+
+fn Model.with_wish(self, wish: Wish) -> Model {
+  var wishes = copy @wishes
+  match wishes.find_where(other => other.feature == wish.feature) {
+    some(at) => wishes[at] = wish
+    none => wishes.push(wish)
+  }
+
+  Model { key: @key, wishes }
+}
+
+test "a session matches a plain model" (steps: Steps) with scenarios {
+  with_tool(() => {
+    var model = Model {}, on_disk = Model {}, draft: Text? = none, has_refused = false
+    write_file("my.join", model.text())
+    Exec.register("sh", fake_editor())
+    app = start_command("EDITOR=vi data my.join")
+    for step in steps {
+      errors_before = app.stderr().size
+      var proposed = copy model, is_refused = draft is not none
+      match step {
+        :add(wish) => {
+          proposed = model.with_wish(wish)
+          app.type_text(wish.line())
+        }
+        :add_in_time(feature) => {
+          proposed = model.with_wish(Wish { feature, delay: 1, end: -1 })
+          app.type_text("add {feature.name} window 24h delay 1h\n")
+        }
+        :remove(feature) => {
+          proposed.wishes.retain(wish => wish.feature != feature)
+          if proposed == model { is_refused = true }
+          app.type_text("remove {feature.name}\n")
+        }
+        :key(is_user) => {
+          proposed.key = if is_user { "user" } else { "shop" }
+          app.type_text("key {proposed.key}\n")
+        }
+        :edit(wishes) => {
+          proposed.wishes = wishes
+          expect edit_to(app, proposed.text()).starts_with("{draft else model.text()}\n#: ")
+          draft = if proposed.is_allowed() { none } else { proposed.text() }
+          is_refused = false
+        }
+        :discard => {
+          is_refused = draft.take() is none
+          app.type_text("discard\n")
+        }
+        :save => {
+          if not is_refused { on_disk = model }
+          app.type_text("save\n")
+        }
+      }
+
+      wait(1s)
+      if not proposed.is_allowed() { is_refused = true }
+      errors = "{app.stderr()[errors_before..]}"
+      expect errors.is_empty() == not is_refused
+      expect errors.count("LEAK: ") == proposed.wishes.count(wish => wish.end > 0)
+      if is_refused { has_refused = true } else { model = proposed }
+
+      printed_before = app.stdout().size
+      app.type_text("show\n")
+      wait(1s)
+      expect app.stdout()[printed_before..] == model.text()
+      expect read_file("my.join") == on_disk.text()
+    }
+
+    app.close_input()
+    expect app.wait_for_exit(2s) == Int(has_refused)
+    expect temp_files().filter_map(path => read_file(path)).first() == draft
+  })
+}
