@@ -19,15 +19,36 @@ type Slot =
   | nothing
 
 pub fn complete(bench: Workbench, before_cursor: Str) -> Offer {
+  claim if is_at_feature(before_cursor) {
+    every name in result.candidates { is_feature_of_key(name, bench) }
+  }
+
   // A paste may have put several commands in the input.
   line = before_cursor.split('\n').last() else panic("a split has at least one part")
   var words = line.words().list()
   is_in_word = line.trim_end().size == line.size
+  prove before_cursor.parts('\n').last() == line.bytes
+  prove words == line.word_list()
+  prove if line.bytes.last() is some(last_byte) { is_in_word == not last_byte.is_space() }
   typed = if is_in_word { words.pop() else "" } else { "" }
+  prove if is_at_feature(before_cursor) {
+    words.size == 1 and (words[0] == "add" or words[0] == "remove" or words[0] == "features")
+  }
+
+  prove if is_at_feature(before_cursor) { slot_after(words) is :catalog_feature | :spec_feature }
   Offer {
     start: before_cursor.size - typed.size,
     candidates: fill(bench, slot_after(words), typed),
   }
+}
+
+// The cursor is in, or at the start of, the word after `add`, `remove` or `features`.
+pub spec fn is_at_feature(before_cursor: Str) -> Bool {
+  line = before_cursor.parts('\n').last() else return false
+  last_byte = line.last() else return false
+  words = line.word_list()
+  words.size == (if last_byte.is_space() { 1 } else { 2 })
+    and (words[0] == "add" or words[0] == "remove" or words[0] == "features")
 }
 
 fn slot_after(words: [Str]) -> Slot {

@@ -1,3 +1,4 @@
+import ./catalog { Entry }
 import ./join_spec { JoinSpec }
 import ./samples { by_user, feature }
 
@@ -13,6 +14,21 @@ test "every feature of the spec's key is offered, and no other" {
   expect offered(by_user([]), "add shop_spend") == []
   expect offered(JoinSpec { labels: "fraud", key: "shop" }, "add spend") == ["shop_spend"]
   expect offered(JoinSpec { labels: "fraud" }, "add ") == []
+}
+
+test "in a long catalog, none of the key's features is left out" {
+  var catalog = samples.catalog()
+  for number in 0..1000 {
+    catalog.features["f{number}"] = Entry {
+      entity: if number % 2 == 0 { "user" } else { "shop" },
+      delay: 0,
+    }
+  }
+
+  var bench = Workbench.new(catalog)
+  bench.accept(by_user([]))
+  expect complete(bench, "add f").candidates.sorted()
+    == List.filled_by(500, half => "f{half * 2}").sorted()
 }
 
 test "letters needn't be next to each other, and the best match comes first" {
