@@ -111,6 +111,17 @@ test "a missing data folder stops the shell from starting" with scenarios {
   })
 }
 
+test "a spec's file that can't be read stops the shell, and isn't taken for a missing one"
+    with scenarios {
+  with_tool(() => {
+    latin_1: List<u8> = ['#', 0xe9]
+    write_file("my.join", latin_1)
+    ran = shell(["labels fraud", "key user", "save force"])
+    expect ran.exit_code == 2 and ran.stdout == "" and ran.stderr.starts_with("error: my.join: ")
+    expect scenarios.read_file_bytes("my.join") == latin_1
+  })
+}
+
 test "a preview shows each row's newest value from its window" with scenarios {
   with_tool(() => {
     expect by_user(["add user_spend window 7d delay 1h", "preview 1"]).stdout.lines() == [
@@ -359,6 +370,17 @@ test "of two sessions that save at once, one is refused and can still save" with
     for session in sessions { session.close_input() }
     expect sessions[loser].wait_for_exit(5s) == 1 and sessions[1 - loser].wait_for_exit(5s) == 0
     expect read_file("my.join") == "labels fraud\nkey {keys[loser]}\n"
+  })
+}
+
+test "a save doesn't overwrite a change that was made after the file was opened" with scenarios {
+  with_tool(() => {
+    write_file("my.join", saved_spec)
+    app = start_on_terminal()
+    write_file("my.join", "{saved_spec}# theirs\n")
+    press(app, "remove user_spend\rsave\r", "my.join has changed since it was read")
+    expect read_file("my.join") == "{saved_spec}# theirs\n"
+    press(app, "quit\r", "Leave without saving?")
   })
 }
 
