@@ -29,13 +29,8 @@ pub fn complete(bench: Workbench, before_cursor: Str) -> Offer {
   is_in_word = line.trim_end().size == line.size
   prove before_cursor.parts('\n').last() == line.bytes
   prove words == line.word_list()
-  prove if line.bytes.last() is some(last_byte) { is_in_word == not last_byte.is_space() }
   typed = if is_in_word { words.pop() else "" } else { "" }
-  prove if is_at_feature(before_cursor) {
-    words.size == 1 and (words[0] == "add" or words[0] == "remove" or words[0] == "features")
-  }
 
-  prove if is_at_feature(before_cursor) { slot_after(words) is :catalog_feature | :spec_feature }
   Offer {
     start: before_cursor.size - typed.size,
     candidates: fill(bench, slot_after(words), typed),

@@ -19,6 +19,7 @@ pub fn join_events(events: [Event], features: [Feature], folder: Path) -> List<R
 
   var rows = events.map(event => Row.new(event))
   for index, feature in features {
+    // The rows are complete for the features so far.
     invariant are_joined(rows, events, features[..index])
 
     values_by_id = data_folder.load_values(folder, feature.name, events)

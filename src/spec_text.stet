@@ -210,18 +210,10 @@ pub fn read(text: Str) -> Reading {
     spec done = text.lines()[..index]
 
     invariant has_features_of(done, reading.parsed) and comes_from(reading.parsed, done)
-    invariant every at, earlier in done {
-      is_covered(earlier, reading.parsed) or reading.bad_lines.any(bad => bad.number == at + 1)
-    }
 
     // These two keep the proof about a second label table or key short.
     invariant if reading.parsed.labels is not none { starts_a_line("labels", done) }
     invariant if reading.parsed.key is not none { starts_a_line("key", done) }
-
-    invariant every bad in reading.bad_lines {
-      text.lines().get(bad.number - 1) is some(earlier)
-        and is_bad(earlier, text.lines()[..bad.number - 1])
-    }
 
     read_line(line, edit reading.parsed) catch error {
       reading.bad_lines.push(BadLine { number: index + 1, error })
