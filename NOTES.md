@@ -22,6 +22,8 @@
   that lacks the key's column clears the key.
 - An edit or an opened file is accepted or refused whole. Refused text is kept as a draft, and changes
   and saves are refused until `edit` mends it or `discard` gives it up.
+- A line that can't be read is refused as a typo. Its window isn't checked for a leak until it's mended.
+- Control characters in names and values are printed as U+FFFD. The prompt shows `?` or leaves them out.
 - Lines that begin with `#` are comments. They aren't part of the spec, so a save drops them.
 - A save needs a label table and a key. It doesn't overwrite a file that has changed since it was
   read, unless it's `save force`.
