@@ -352,6 +352,13 @@ test "every leak in a file written by hand is flagged, among its other mistakes"
   })
 }
 
+test "a leak that follows a comment and a lone CR fails the check" with scenarios {
+  with_tool(() => {
+    write_file("my.join", "{saved_spec}# why\radd user_logins window 1d delay 0s ends label+2h\n")
+    expect shell([]).exit_code == 1
+  })
+}
+
 test "of two sessions that save at once, one is refused and can still save" with scenarios {
   with_tool(() => {
     keys = ["user", "shop"]
