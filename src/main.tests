@@ -359,6 +359,23 @@ test "a leak that follows a comment and a lone CR fails the check" with scenario
   })
 }
 
+test "no comment hides what another reader would take for a line" with scenarios {
+  // These are all the line ends that Unicode or Python's splitlines has, apart from LF.
+  end = each("\r", "\u{b}", "\u{c}", "\u{1c}", "\u{1d}", "\u{1e}", "\u{85}", "\u{2028}", "\u{2029}")
+  line = "{each("# why", "#: note")}{end}add user_logins window 1d delay 0s\n"
+  with_tool(() => {
+    expect by_user([line]).exit_code == 1
+
+    Exec.register("sh", fake_editor())
+    app = start_command("EDITOR=vi data my.join")
+    _ = edit_to(app, saved_spec + line)
+    expect app.stderr().starts_with("error: line 4: ")
+
+    write_file("my.join", saved_spec + line)
+    expect shell([]).stderr.starts_with("error: line 4: ")
+  })
+}
+
 test "of two sessions that save at once, one is refused and can still save" with scenarios {
   with_tool(() => {
     keys = ["user", "shop"]
