@@ -25,6 +25,8 @@
 - A line that can't be read is refused as a typo. Its window isn't checked for a leak until it's mended.
 - Control characters in names and values are printed as U+FFFD. The prompt shows `?` or leaves them out.
 - Lines that begin with `#` are comments. They aren't part of the spec, so a save drops them.
+- Only LF and CR LF end a line. A comment is refused if it has another line end inside it, such as a lone
+  CR or U+2028, since the pipeline might read what follows as a line.
 - A save needs a label table and a key. It doesn't overwrite a file that has changed since it was
   read, unless it's `save force`.
 - On a terminal with line editing, leaving with unsaved work asks first, and Ctrl-C stops a preview.

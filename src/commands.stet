@@ -46,8 +46,9 @@ pub fn parse(line: Str) -> Command {
     result is :change(:state(statement)) and spec_text.means(line.word_list(), statement)
   }
 
+  is_comment = spec_text.is_comment(line) catch e { fail Refusal.of(e.message) }
+  if is_comment { return :nothing }
   words = line.words().list()
-  if spec_text.is_comment(words) { return :nothing }
   verb = Verb.from_name(words[0]) else fail Refusal.of("there's no command {words[0]}; try help")
   match (verb, words[1..]) {
     (:labels | :key | :add, _) => {

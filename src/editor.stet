@@ -2,6 +2,7 @@
 import codec
 import io
 import user
+import ./spec_text
 import ./wording { Refusal }
 
 // Marks the lines that are added for the user to read, and removed again afterward.
@@ -36,8 +37,12 @@ fn with_notes(text: Str, notes: [Text]) -> Text {
 }
 
 fn without_notes(text: Str) -> Text {
-  kept = text.lines().filter(line => not line.starts_with(note_mark)).join("\n")
+  kept = text.lines().filter(line => not is_note(line)).join("\n")
   "{kept.trim_end()}\n"
+}
+
+fn is_note(line: Str) -> Bool {
+  line.starts_with(note_mark) and not spec_text.has_inner_line_end(line)
 }
 
 test "notes are added below the text, and removed wherever they end up" {

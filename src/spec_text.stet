@@ -15,6 +15,7 @@ pub table SyntaxError | message: Str {
   bad_length          | "a window's length is a whole number of s, m, h or d, from 1s to 3700000d"
   bad_delay           | "a delay is a whole number of s, m, h or d, up to 3700000d"
   bad_end             | "a window ends at label, or at an offset from it such as label-2h"
+  bad_comment         | "a comment can't contain a line end other than LF, such as a lone CR"
   second_labels       | "the label table was already given"
   second_key          | "the key was already given"
 }
@@ -60,7 +61,10 @@ pub spec fn means(words: [[u8]], statement: Statement) -> Bool {
     and feature.window.end == -feature.window.delay
 }
 
-pub spec fn is_ignored(words: [[u8]]) -> Bool { words.size == 0 or words[0].first() == '#' }
+pub spec fn is_ignored(line: Str) -> Bool {
+  words = line.word_list()
+  words.size == 0 or (words[0].first() == '#' and not has_inner_line_end(line))
+}
 
 pub spec fn has_statement(whole: JoinSpec, statement: Statement) -> Bool {
   match statement {
@@ -72,7 +76,7 @@ pub spec fn has_statement(whole: JoinSpec, statement: Statement) -> Bool {
 
 // The line is blank, a comment, or one of the spec's statements.
 pub spec fn is_covered(line: Str, whole: JoinSpec) -> Bool {
-  is_ignored(line.word_list()) or any statement: Statement {
+  is_ignored(line) or any statement: Statement {
     means(line.word_list(), statement) and has_statement(whole, statement)
   }
 }
@@ -97,7 +101,7 @@ pub spec fn comes_from(whole: JoinSpec, lines: [Str]) -> Bool {
 
 // The line isn't blank or a comment, and states nothing, unless it's a second label table or key.
 pub spec fn is_bad(line: Str, earlier: [Str]) -> Bool {
-  not is_ignored(line.word_list()) and every statement: Statement {
+  not is_ignored(line) and every statement: Statement {
     if means(line.word_list(), statement) {
       statement is not :add(_) and starts_a_line(line.word_list()[0], earlier)
     }
@@ -234,7 +238,7 @@ fn read_line(line: Str, edit parsed: JoinSpec) {
   }
 
   claim if succeeds { is_covered(line, parsed) }
-  claim if is_ignored(line.word_list()) { succeeds }
+  claim if is_ignored(line) { succeeds }
   claim every statement: Statement {
     if means(line.word_list(), statement) {
       succeeds == match statement {
@@ -250,9 +254,8 @@ fn read_line(line: Str, edit parsed: JoinSpec) {
       == (has_statement(old parsed, statement) or (succeeds and means(line.word_list(), statement)))
   }
 
-  words = line.words().list()
-  if is_comment(words) { return }
-  match read_statement(words) {
+  if is_comment(line) { return }
+  match read_statement(line.words().list()) {
     :labels(_) if parsed.labels is not none => fail SyntaxError.second_labels
     :key(_) if parsed.key is not none => fail SyntaxError.second_key
     :labels(labels) => parsed.labels = labels
@@ -261,11 +264,34 @@ fn read_line(line: Str, edit parsed: JoinSpec) {
   }
 }
 
-// A blank line counts as a comment.
-pub fn is_comment(words: [Str]) -> Bool {
-  claim result == is_ignored(words)
+// A blank line counts as a comment. Fails for a comment that the pipeline might take for two lines,
+// since the second wouldn't have been checked.
+pub fn is_comment(line: Str) -> Bool {
+  claim (succeeds and result) == is_ignored(line)
+  claim if fails { line.word_list()[0].first() == '#' }
 
-  words.is_empty() or words[0].starts_with("#")
+  words = line.words().list()
+  if words.is_empty() { return true }
+  if not words[0].starts_with("#") { return false }
+  if has_inner_line_end(line) { fail SyntaxError.bad_comment }
+  true
+}
+
+// Other programs also end a line at some of these, as Python's splitlines does at all of them.
+const other_line_ends = [
+  "\r",
+  "\u{b}",
+  "\u{c}",
+  "\u{1c}",
+  "\u{1d}",
+  "\u{1e}",
+  "\u{85}",
+  "\u{2028}",
+  "\u{2029}",
+]
+
+pub fn has_inner_line_end(line: Str) -> Bool {
+  other_line_ends.any(end => line.trim().contains(end))
 }
 
 pub fn read_statement(words: [Str]) -> Statement {

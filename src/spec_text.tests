@@ -71,6 +71,7 @@ test "a bad line is reported by number, and the others are still read" {
     ("add b window -1d delay 0s", :bad_length),
     ("add b window 1d delay 1", :bad_delay),
     ("add b window 1d delay 0s ends 1h", :bad_end),
+    ("# why\radd b window 1d delay 0s", :bad_comment),
     ("labels other", :second_labels),
     ("key other", :second_key),
   )
