@@ -87,6 +87,15 @@ test "a refused command says why, changes nothing and makes the exit code 1" wit
   })
 }
 
+test "a typed line that leaks and has a typo is refused for both" with scenarios {
+  with_tool(() => {
+    expect by_user(["add user_spend window 1w delay 1h ends label+2h"]).stderr.lines() == [
+      "error: a window's length is a whole number of s, m, h or d, from 1s to 3700000d",
+      "LEAK: the window on this line ends after the label time",
+    ]
+  })
+}
+
 test "another label table keeps the key only if it has that column" with scenarios {
   with_tool(() => {
     expect by_user(["labels closures", "key shop", "labels fraud"]).stdout.lines() == [
@@ -343,6 +352,7 @@ test "every leak in a file written by hand is flagged, among its other mistakes"
     expect ran.exit_code == 1
       and ran.stderr.lines() == [
         "error: line 4: a window's length is a whole number of s, m, h or d, from 1s to 3700000d",
+        "LEAK: the window on line 4 ends after the label time",
         "error: pick a label table before the key user",
         "LEAK: the window of user_logins ends 5m after the label time",
         "LEAK: the window of user_logins ends 1h after the label time",
