@@ -96,6 +96,34 @@ test "a typed line that leaks and has a typo is refused for both" with scenarios
   })
 }
 
+test "whatever else is mistyped, a line is flagged exactly if its window ends late" with scenarios {
+  start = each(
+    "add user_spend window 1d",
+    "ad user_spend window 1d",
+    "add user spend window 1d",
+    "add user_spend window 1w",
+    "add user_spend",
+  )
+
+  (ending, leaks) = each(
+    ("delay 1h ends label+2h", 1),
+    ("delay 1h end label+1.5w", 1),
+    ("ends label+9999999d delay 1h", 1),
+    ("delay -1h", 1),
+    ("delay -2w", 1),
+    ("delay -1h ends label-2h", 0),
+    ("delay 0s ends label+0s", 0),
+    ("delay -0s", 0),
+  )
+
+  line = "{start} {ending}{each("", " # why")}"
+  with_tool(() => {
+    expect by_user([line]).stderr.count("LEAK: ") == leaks
+    write_file("my.join", "{saved_spec}{line}\n# {line}\n")
+    expect shell([]).stderr.count("LEAK: ") == leaks
+  })
+}
+
 test "another label table keeps the key only if it has that column" with scenarios {
   with_tool(() => {
     expect by_user(["labels closures", "key shop", "labels fraud"]).stdout.lines() == [

@@ -65,7 +65,7 @@ pub fn Session.check_file(self) {
 }
 
 pub fn Session.run(edit self, line: Str) {
-  claim if seems_to_leak(line.word_list()) { fails }
+  claim if seems_to_leak(line.word_list()) { fails refusal and wording.has_leak_line(refusal) }
   claim if fails refusal { flags_leak_in(refusal, line) }
 
   // A refused command costs no work.
@@ -96,7 +96,7 @@ pub fn Session.run(edit self, line: Str) {
 
 // Fails as `run` would for a line that's mistyped or proposes a bad spec, but changes nothing.
 pub fn Session.rehearse(self, line: Str) {
-  claim if seems_to_leak(line.word_list()) { fails }
+  claim if seems_to_leak(line.word_list()) { fails refusal and wording.has_leak_line(refusal) }
   claim if fails refusal { flags_leak_in(refusal, line) }
 
   :change(change) = commands.parse(line) else return
@@ -230,7 +230,9 @@ fn Session.accept_text(edit self, text: Str) {
   claim if fails { @bench.accepted == (old @bench).accepted }
   claim if succeeds { is_spec_of(@bench.accepted, text) and @draft is none }
   claim if fails refusal { flags_leaks_in(refusal, text) and @has_draft(text) }
-  claim if text.lines().any(line => seems_to_leak(line.word_list())) { fails }
+  claim if text.lines().any(line => seems_to_leak(line.word_list())) {
+    fails refusal and wording.has_leak_line(refusal)
+  }
 
   // Good text isn't refused.
   claim succeeds

@@ -7,6 +7,10 @@ import ./workbench { Problem }
 // Each line begins with "LEAK:" or "error:".
 pub data Refusal { lines: List<Text> }
 
+pub spec fn has_leak_line(refusal: Refusal) -> Bool {
+  any line in refusal.lines { line.starts_with("LEAK: ") }
+}
+
 pub spec fn flags_leak(refusal: Refusal, feature: Feature) -> Bool {
   any line in refusal.lines { is_leak_line(line, feature) }
 }
