@@ -22,7 +22,8 @@
   that lacks the key's column clears the key.
 - An edit or an opened file is accepted or refused whole. Refused text is kept as a draft, and changes
   and saves are refused until `edit` mends it or `discard` gives it up.
-- A line that can't be read is refused as a typo. Its window isn't checked for a leak until it's mended.
+- A line that can't be read is refused as a typo. It's flagged as a leak too if it has a word such as
+  `label+2h`, or a negative delay with no `ends` after it.
 - Control characters in names and values are printed as U+FFFD. The prompt shows `?` or leaves them out.
 - Lines that begin with `#` are comments. They aren't part of the spec, so a save drops them.
 - Only LF and CR LF end a line. A comment is refused if it has another line end inside it, such as a lone

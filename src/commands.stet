@@ -46,13 +46,14 @@ pub fn parse(line: Str) -> Command {
     result is :change(:state(statement)) and spec_text.means(line.word_list(), statement)
   }
 
-  is_comment = spec_text.is_comment(line) catch e { fail Refusal.of(e.message) }
+  is_comment = spec_text.is_comment(line) catch e { fail Refusal.of_typo(e.message, line) }
   if is_comment { return :nothing }
   words = line.words().list()
-  verb = Verb.from_name(words[0]) else fail Refusal.of("there's no command {words[0]}; try help")
+  verb = Verb.from_name(words[0])
+    else fail Refusal.of_typo("there's no command {words[0]}; try help", line)
   match (verb, words[1..]) {
     (:labels | :key | :add, _) => {
-      statement = spec_text.read_statement(words) catch e { fail Refusal.of(e.message) }
+      statement = spec_text.read_statement(words) catch e { fail Refusal.of_typo(e.message, line) }
       :change(:state(statement))
     }
     (:remove, [name]) => :change(:remove(name))

@@ -12,7 +12,7 @@ import ./join_spec { Feature, JoinSpec, Name }
 import ./joining
 import ./preview { Row }
 import ./spec_file { SpecFile }
-import ./spec_text
+import ./spec_text { seems_to_leak }
 import ./wording { Refusal }
 import ./workbench { Workbench }
 
@@ -212,15 +212,6 @@ pub spec fn flags_leak_in(refusal: Refusal, line: Str) -> Bool {
       wording.flags_leak(refusal, feature)
     }
   }
-}
-
-// Going by its words alone, the line's window ends after the label time. The rest may be mistyped.
-pub spec fn seems_to_leak(words: [[u8]]) -> Bool {
-  if words.size < 2 or words[0] != "add" { return false }
-  value = words[words.size - 1]
-  field = words[words.size - 2]
-  (field == "ends" and (durations.end_of(value) else 0) > 0)
-    or (field == "delay" and (durations.length_of(value) else 0) < 0)
 }
 
 spec fn Session.has_draft(self, text: Str) -> Bool { @draft is some(draft) and draft.text == text }

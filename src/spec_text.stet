@@ -20,7 +20,7 @@ pub table SyntaxError | message: Str {
   second_key          | "the key was already given"
 }
 
-pub data BadLine { number: Int, error: SyntaxError }
+pub data BadLine { number: Int, error: SyntaxError, leaks: Bool = false }
 
 // `parsed` has every line that could be read, so that a typo doesn't hide a leak on another line.
 pub data Reading { parsed: JoinSpec = JoinSpec {}, bad_lines: List<BadLine> = [] }
@@ -59,6 +59,15 @@ pub spec fn means(words: [[u8]], statement: Statement) -> Bool {
     and words[4] == "delay"
     and length_of(words[5]) == feature.window.delay
     and feature.window.end == -feature.window.delay
+}
+
+// Going by its words alone, the line's window ends after the label time. The rest may be mistyped.
+pub spec fn seems_to_leak(words: [[u8]]) -> Bool {
+  if words.size < 2 or words[0] != "add" { return false }
+  value = words[words.size - 1]
+  field = words[words.size - 2]
+  (field == "ends" and (end_of(value) else 0) > 0)
+    or (field == "delay" and (length_of(value) else 0) < 0)
 }
 
 pub spec fn is_ignored(line: Str) -> Bool {
@@ -198,6 +207,12 @@ pub fn read(text: Str) -> Reading {
     is_covered(line, result.parsed) or result.bad_lines.any(bad => bad.number == index + 1)
   }
 
+  // A typo doesn't hide a leak on its own line either.
+  claim every bad in result.bad_lines {
+    text.lines().get(bad.number - 1) is some(line)
+      and if seems_to_leak(line.word_list()) { bad.leaks }
+  }
+
   // No good line is reported.
   claim every bad in result.bad_lines {
     text.lines().get(bad.number - 1) is some(line) and is_bad(line, text.lines()[..bad.number - 1])
@@ -220,7 +235,7 @@ pub fn read(text: Str) -> Reading {
     invariant if reading.parsed.key is not none { starts_a_line("key", done) }
 
     read_line(line, edit reading.parsed) catch error {
-      reading.bad_lines.push(BadLine { number: index + 1, error })
+      reading.bad_lines.push(BadLine { number: index + 1, error, leaks: shows_leak(line) })
     }
   }
 
@@ -262,6 +277,26 @@ fn read_line(line: Str, edit parsed: JoinSpec) {
     :key(key) => parsed.key = key
     :add(feature) => parsed.features.push(feature)
   }
+}
+
+// For a line that can't be read. It leaks if it has an end such as label+2h, or else a negative
+// delay with no end after it. The unit is left unread, since that may be the typo.
+pub fn shows_leak(line: Str) -> Bool {
+  claim if seems_to_leak(line.word_list()) { result }
+
+  words = line.words().list()
+  proof length_shows(line.word_list().last() else [])
+  proof late_end_shows(line.word_list().last() else [])
+  if words.any(word => is_nonzero_after(word, "label+")) { return true }
+  at = words.find_last_where(word => word == "delay") else return false
+  delay = words.get(at + 1) else return false
+  is_nonzero_after(delay, "-") and not words[at..].has("ends")
+}
+
+fn is_nonzero_after(word: Str, sign: Str) -> Bool {
+  claim result == (word.starts_with(sign) and has_nonzero_digit(word))
+
+  word.starts_with(sign) and word.bytes.any(byte => byte is '1'..='9')
 }
 
 // A blank line counts as a comment. Fails for a comment that the pipeline might take for two lines,

@@ -35,10 +35,27 @@ pub fn Refusal.of_problems(problems: [Problem]) -> Refusal {
 
 pub fn Refusal.of_text(bad_lines: [BadLine], problems: [Problem]) -> Refusal {
   claim flags_leaks(result, problems)
+  claim if bad_lines.any(bad => bad.leaks) { has_leak_line(result) }
 
-  typos = bad_lines.map(bad => "error: line {bad.number}: {bad.error.message}")
-  Refusal { lines: typos + Refusal.of_problems(problems).lines }
+  var lines = List<Text>()
+  for bad in bad_lines {
+    lines.push("error: line {bad.number}: {bad.error.message}")
+    if bad.leaks { lines.push(describe_leak_on("line {bad.number}")) }
+  }
+
+  Refusal { lines: lines + Refusal.of_problems(problems).lines }
 }
+
+// For a typed line that can't be read.
+pub fn Refusal.of_typo(reason: Str, line: Str) -> Refusal {
+  claim if spec_text.seems_to_leak(line.word_list()) { has_leak_line(result) }
+
+  var refusal = Refusal.of(reason)
+  if spec_text.shows_leak(line) { refusal.lines.push(describe_leak_on("this line")) }
+  refusal
+}
+
+fn describe_leak_on(place: Str) -> Text { "LEAK: the window on {place} ends after the label time" }
 
 fn describe(problem: Problem) -> Text {
   claim if problem is :leak(feature) { is_leak_line(result, feature) }
