@@ -15,7 +15,8 @@ def wait_for(terminal, *texts):
         shown = shown.partition(text)[2]
 
 
-# Every feature has the same values. Each case's whole preview would take over a minute.
+# Every feature has the same values. Each case keeps the preview in one stage for over a minute, or
+# until the terminal is read.
 def interrupt(case, features, labels, values):
     print(case, flush=True)
     signal.alarm(30)
@@ -54,3 +55,4 @@ def interrupt(case, features, labels, values):
 
 interrupt("reading", 2000, label, "bob,2026-03-01T00:00:00Z,1\n" * 1_000_000)
 interrupt("joining", 2, label * 200_000, "ann,2026-03-01T00:00:00Z,1\n" * 200_000)
+interrupt("printing", 20, label * 10_000, "")
