@@ -7,6 +7,11 @@ import time { Timestamp }
 
 pub data DataError { message: Text }
 
+// A task only notices Ctrl-C when it yields, so every loop over rows has to call this.
+pub fn stop_if_interrupted() {
+  if not tasks.yield_now() { fail DataError { message: "interrupted" } }
+}
+
 pub unique type CsvFile { name: Text, input: io.Reader, rows: csv.LineReader }
 
 // Reads the header, which has to have every column in `required`.
@@ -31,9 +36,7 @@ pub fn CsvFile.columns(self) -> [Text] { @rows.names }
 
 // Moves to the next row, and returns false if there is none.
 pub fn CsvFile.next(edit self) -> Bool {
-  // A task only notices Ctrl-C when it yields.
-  if not tasks.yield_now() { fail DataError { message: "interrupted" } }
-
+  stop_if_interrupted()
   loop {
     match @read_line() {
       :row => return true

@@ -1,4 +1,5 @@
 // Joins label rows to a spec's features. It holds one feature's values at a time.
+import ./csv_file
 import ./data_folder
 import ./join_spec { Feature, Window }
 import ./preview { Event, Row, Value }
@@ -46,12 +47,17 @@ pub spec fn are_joined(rows: [Row], events: [Event], features: [Feature]) -> Boo
 fn join_all(edit rows: List<Row>, window: Window, values_by_id: Map<Text, List<Value>>) {
   proved require window.end <= 0
   claim rows.size == (old rows).size
-  claim every at, row in rows {
-    row.event == (old rows)[at].event
-      and row.values.size == (old rows)[at].values.size + 1
-      and (old rows)[at].values.is_prefix_of(row.values)
-      and preview.is_right_for(row.values[row.values.size - 1], row.event, window, values_by_id)
+  claim if succeeds {
+    every at, row in rows {
+      row.event == (old rows)[at].event
+        and row.values.size == (old rows)[at].values.size + 1
+        and (old rows)[at].values.is_prefix_of(row.values)
+        and preview.is_right_for(row.values[row.values.size - 1], row.event, window, values_by_id)
+    }
   }
 
-  for edit row in rows { row.join(window, values_by_id) }
+  for edit row in rows {
+    csv_file.stop_if_interrupted()
+    row.join(window, values_by_id)
+  }
 }

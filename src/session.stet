@@ -294,7 +294,10 @@ fn Session.preview(self, count: Int) {
   events = data_folder.load_events(@folder, labels, key, count)
   rows = joining.join_events(events, @bench.accepted.features, @folder)
   if rows.is_empty() { print_line("{labels} has no rows") }
-  for row in rows { print_row(row, key, @bench.accepted.features) }
+  for row in rows {
+    csv_file.stop_if_interrupted()
+    print_row(row, key, @bench.accepted.features)
+  }
 }
 
 // Each feature gets a line, since a long spec's columns wouldn't fit across a terminal.
