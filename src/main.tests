@@ -159,6 +159,14 @@ test "a spec's file that can't be read stops the shell, and isn't taken for a mi
   })
 }
 
+test "a label table that's given as the spec isn't overwritten" with scenarios {
+  with_tool(() => {
+    table = read_file("data/labels/fraud.csv")
+    _ = run_command("data data/labels/fraud.csv", input: "discard\nlabels fraud\nkey user\nsave\n")
+    expect read_file("data/labels/fraud.csv") == table
+  })
+}
+
 test "a preview shows each row's newest value from its window" with scenarios {
   with_tool(() => {
     expect by_user(["add user_spend window 7d delay 1h", "preview 1"]).stdout.lines() == [
