@@ -1,5 +1,7 @@
 // These tests run the real main on a simulated machine.
 import exec
+import file_details
+import system
 import extra/tui
 import server/scenarios {
   CommandResult, HostProcess, becomes_true, check_all_or_nothing, main_host, set_disk_fault, wait,
@@ -164,6 +166,31 @@ test "a label table that's given as the spec isn't overwritten" with scenarios {
     table = read_file("data/labels/fraud.csv")
     _ = run_command("data data/labels/fraud.csv", input: "discard\nlabels fraud\nkey user\nsave\n")
     expect read_file("data/labels/fraud.csv") == table
+  })
+}
+
+const first_save = "discard\nlabels fraud\nkey user\nsave force\n"
+
+test "no data file can be the spec, however its path is spelled" with scenarios {
+  (path, contents) = samples.files[each(0..samples.files.size)]
+  spelling = each("{path}", "./{path}", "data/labels/../../{path}", "link.join")
+  with_tool(() => {
+    main_host().edit_disk(disk => with Fs, Disk, FileInfo, FileControl = edit disk {
+      file_details.make_symlink(system.any_path(path), "link.join")
+    })
+
+    stderr = "error: {spelling} is one of the data folder's files, so it can't hold a spec\n"
+    expect run_command("data {spelling}", input: first_save)
+      == CommandResult { exit_code: 2, stderr }
+    expect scenarios.read_file_bytes(path) == copy contents
+  })
+}
+
+test "a spec can be kept beside the data" with scenarios {
+  path = each("data/my.join", "data/my.csv", "data/labels/fraud.join", "data/features/my.join")
+  with_tool(() => {
+    _ = run_command("data {path}", input: first_save)
+    expect run_command("data {path}") == CommandResult { stdout: "fraud by user: 0 features\n" }
   })
 }
 
