@@ -37,6 +37,8 @@
 - Piped input that's only blank lines counts as no input, so it checks the saved spec. A spec with no
   features passes that check, since it can be saved.
 - The exit code is 2 if the catalog, a label table's header or the spec's file can't be read at the start.
+  It's 2 as well if the spec's file is catalog.csv, or is a CSV file in labels/ or features/ or a link to a
+  file there, since a save would overwrite it.
 - The catalog and the label tables' columns are read once, at the start. A preview reads its files anew.
 - A preview takes the first rows of the label table. Ids are compared exactly, and a blank one matches
   nothing. Of two values with the same stamp, the one that's later in the file wins.

@@ -1,4 +1,5 @@
 // The layout of the data folder, which is only ever read.
+import file_details
 import io
 import ./catalog { Catalog, Delay, Entry, LabelTable }
 import ./csv_file { CsvFile, DataError }
@@ -7,6 +8,21 @@ import ./join_spec { Name }
 import ./preview { Event, Value }
 
 const label_columns = ["label_time", "label"]
+
+// Returns true for the catalog, and for a CSV file among the labels or the features.
+pub fn has_file(folder: Path, path: Path) -> Bool {
+  if io.is_same_file(path, "{folder}/catalog.csv") { return true }
+
+  // A link's own name says nothing about the file that it leads to.
+  is_link = file_details.metadata(path, follow: false)?.kind == :link
+  if not is_link and not path.display().lower_ascii().ends_with(".csv") { return false }
+
+  // A name such as /dev/fd/3 can be read, but can't be followed to a place.
+  (io.is_within(path, "{folder}/labels")
+      or io.is_within(path, "{folder}/features")) catch io.Error { reason: :denied, .. } {
+    false
+  }
+}
 
 pub fn load_catalog(folder: Path) -> Catalog {
   Catalog { features: load_features(folder), tables: load_tables(folder) }

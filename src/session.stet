@@ -41,6 +41,11 @@ pub spec fn is_in_file(wanted: JoinSpec, file: SpecFile) -> Bool {
 
 pub fn Session.start(folder: Path, spec_path: Path) -> Session {
   catalog = data_folder.load_catalog(folder) catch e { fail Refusal.of(e.message) }
+  is_data = data_folder.has_file(folder, spec_path) catch e { fail Refusal.of(e.unquoted()) }
+  if is_data {
+    fail Refusal.of("{spec_path} is one of the data folder's files, so it can't hold a spec")
+  }
+
   file = SpecFile.open(spec_path)
   Session { bench: Workbench.new(catalog), folder, file, history: History.open() }
 }

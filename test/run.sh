@@ -22,6 +22,7 @@ grep -qx 'key user' state/joinspec/history
 
 # With no input, it checks the saved spec.
 "$PROGRAM" data my.join < /dev/null > out
+cat my.join | "$PROGRAM" data /dev/fd/3 3<&0 < /dev/null > out
 code=0
 "$PROGRAM" data typo.join < /dev/null 2> err || code=$?
 test "$code" = 1
