@@ -275,6 +275,19 @@ test "a preview says what it's missing" with scenarios {
   })
 }
 
+// Previews one label, with one value that's in its window unless it's stamped later.
+fn preview_one(label_time: Str, stamp: Str) -> CommandResult {
+  write_file("data/labels/fraud.csv", "user,label_time,label\nann,{label_time},1\n")
+  write_file("data/features/user_logins.csv", "id,time,value\nann,{stamp},shown\n")
+  by_user(["add user_logins window 7d delay 0s", "preview"])
+}
+
+test "a label in a leap second doesn't get a value from the next second" with scenarios {
+  with_tool(() => {
+    expect not preview_one("2016-12-31T23:59:60Z", "2017-01-01T00:00:00Z").stdout.contains("shown")
+  })
+}
+
 test "control characters from files are replaced in all that a preview prints" with scenarios {
   odd = each("\u{1b}", "\r", "\n", "\u{7f}", "\u{9b}", "\u{202e}")
   with_tool(() => {
