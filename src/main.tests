@@ -288,6 +288,34 @@ test "a label in a leap second doesn't get a value from the next second" with sc
   })
 }
 
+// Each of these is later than the one before it.
+const times_in_order = [
+  "2017-01-01T08:59:58+09:00",
+  "2016-12-31T23:59:59Z",
+  "2016-12-31 18:59:59.999999999-0500",
+  "2016-12-31T23:59:60Z",
+  "2017-01-01T05:29:60.5+05:30",
+  "2017-01-01t00:00:00z",
+  "2017-01-01T00:00:00.000000001Z",
+  "2016-12-31T23:00:01-01",
+]
+
+test "however its time is written, a label gets no value from after it" with scenarios {
+  label = each(0..times_in_order.size)
+  value = each(0..times_in_order.size)
+  with_tool(() => {
+    ran = preview_one(times_in_order[label], times_in_order[value])
+    if times_in_order[label].contains(":60") {
+      expect ran.stderr
+        == "error: data/labels/fraud.csv, line 2: label_time can't be in a leap second\n"
+    } else {
+      // A value in a leap second counts as stamped a second later.
+      counts_from = if value == 3 { 5 } else if value == 4 { 7 } else { value }
+      expect ran.exit_code == 0 and ran.stdout.contains("shown") == (counts_from <= label)
+    }
+  })
+}
+
 test "control characters from files are replaced in all that a preview prints" with scenarios {
   odd = each("\u{1b}", "\r", "\n", "\u{7f}", "\u{9b}", "\u{202e}")
   with_tool(() => {
