@@ -43,7 +43,8 @@
 - A preview takes the first rows of the label table. Ids are compared exactly, and a blank one matches
   nothing. Of two values with the same stamp, the one that's later in the file wins.
 - Times are compared to the nanosecond. One with no zone fails the preview if it's in a sampled row or
-  among a sampled id's values.
+  among a sampled id's values. So does a label time in a leap second. A value in one counts as stamped a
+  second later.
 - Names are single words. A duration is at most 3700000d, which is longer than all of the years 0 to 9999.
 - Every command that runs, typed or piped, is added to joinspec/history in `$XDG_STATE_HOME` or
   ~/.local/state. If that can't be done, the shell warns once and carries on.

@@ -69,6 +69,13 @@ pub fn CsvFile.timestamp(self, column: Str) -> Timestamp {
   }
 }
 
+// A leap second is parsed as the second after it, which would let that second's values through.
+pub fn CsvFile.label_time(self) -> Timestamp {
+  time = @timestamp("label_time")
+  if @cell("label_time").contains(":60") { fail @error("label_time can't be in a leap second") }
+  time
+}
+
 // Returns a failure that's about the current row.
 pub fn CsvFile.error(self, reason: Str) -> DataError {
   DataError { message: "{@name}, line {@rows.line}: {reason}" }

@@ -66,7 +66,7 @@ pub fn load_events(folder: Path, labels: Name, key: Name, count: Int) -> List<Ev
   var file = CsvFile.open("{folder}/labels/{labels}.csv", [key, "label_time", "label"])
   var events = List<Event>()
   while events.size < count and file.next() {
-    time = file.timestamp("label_time")
+    time = file.label_time()
     events.push(Event { id: file.cell(key), time, label: file.cell("label") })
   }
 
