@@ -692,6 +692,18 @@ test "a shell that can't ask before leaving keeps a refused edit in a file" with
   })
 }
 
+test "Ctrl-C at the question before leaving doesn't lose a refused edit" with scenarios {
+  with_tool(() => {
+    Exec.register("sh", fake_editor())
+    app = start_on_terminal()
+    _ = edit_to(app, leaking_spec)
+    press(app, "quit\r", "Leave without saving?")
+    app.type_text("\u{3}")
+    expect app.wait_for_exit(2s) is not none
+    expect temp_files().filter_map(path => read_file(path)) == [leaking_spec]
+  })
+}
+
 test "a refused edit that can't be kept in a file is printed" with scenarios {
   with_tool(() => {
     Exec.register("sh", fake_editor())
