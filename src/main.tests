@@ -2,6 +2,7 @@
 import exec
 import file_details
 import system
+import unix
 import extra/tui
 import server/scenarios {
   CommandResult, HostProcess, becomes_true, check_all_or_nothing, main_host, set_disk_fault, wait,
@@ -701,6 +702,66 @@ test "Ctrl-C at the question before leaving doesn't lose a refused edit" with sc
     app.type_text("\u{3}")
     expect app.wait_for_exit(2s) is not none
     expect temp_files().filter_map(path => read_file(path)) == [leaking_spec]
+  })
+}
+
+type Exit = keys(Text) | signal(unix.SignalKind) | closed_input | closed_output
+
+// Ends the shell while it has an unsaved spec and perhaps a draft. Returns the files that it left.
+fn work_left_by(app: HostProcess, has_draft: Bool, exit: Exit) -> List<Text> {
+  _ = edit_to(app, saved_spec)
+  if has_draft { _ = edit_to(app, leaking_spec) }
+  match exit {
+    :keys(keys) => app.type_text(keys)
+    :signal(kind) => app.signal(kind)
+    :closed_input => app.close_input()
+    :closed_output => {
+      app.close_output()
+      app.type_text("help\n")
+    }
+  }
+
+  expect app.wait_for_exit(2s) is not none
+  expect read_file("my.join") is none
+  temp_files().filter_map(path => read_file(path)).sorted()
+}
+
+test "however a terminal's session ends without a yes, its unsaved work is kept" with scenarios {
+  has_draft = each(false, true)
+  (term, exit): (Str, Exit) = each(
+    ("xterm", :keys("quit\r\u{3}")),
+    ("xterm", :keys("\u{4}\u{4}")),
+    ("dumb", :keys("quit\n")),
+    (each("xterm", "dumb"), :closed_input),
+    (each("xterm", "dumb"), :signal(each(:hup, :term, :int))),
+  )
+
+  with_tool(() => {
+    Exec.register("sh", fake_editor())
+    app = start_command("TERM={term} EDITOR=vi data my.join", has_terminal: true)
+    expected: List<Text> = if has_draft { [leaking_spec, saved_spec] } else { [saved_spec] }
+    expect work_left_by(app, has_draft, exit) == expected
+    expect temp_files().all(path => app.terminal_output().contains("is in {path}"))
+    expect app.exit_code() != 0
+  })
+}
+
+test "however a piped session ends, its refused edit is kept" with scenarios {
+  has_draft = each(false, true)
+  exit: Exit =
+    each(:keys("quit\n"), :closed_input, :closed_output, :signal(each(:hup, :term, :int)))
+  with_tool(() => {
+    Exec.register("sh", fake_editor())
+    expected: List<Text> = if has_draft { [leaking_spec] } else { [] }
+    expect work_left_by(start_command("EDITOR=vi data my.join"), has_draft, exit) == expected
+  })
+}
+
+test "a yes to leaving keeps nothing" with scenarios {
+  with_tool(() => {
+    Exec.register("sh", fake_editor())
+    app = start_on_terminal()
+    expect work_left_by(app, true, :keys("quit\ry\r")) == [] and app.exit_code() == 0
   })
 }
 

@@ -46,7 +46,7 @@ fn run_plain(edit session: Session) -> Outcome {
 
 fn run_on_terminal(edit session: Session) {
   claim if succeeds {
-    not session.has_unsaved_work() or last confirm_leaving returned true
+    not session.has_unsaved_work() or last prompt.confirm returned true
   }
 
   var input = prompt.Input.new("join> ", session.history.entries())
