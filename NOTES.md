@@ -31,8 +31,10 @@
 - A save needs a label table and a key. It doesn't overwrite a file that has changed since it was
   read, unless it's `save force`.
 - On a terminal with line editing, leaving with unsaved work asks first, and Ctrl-C stops a preview.
-- In a pipe or on a dumb terminal, leaving doesn't ask. A refused edit that's still a draft then goes to
-  a private file in the temporary folder, and the shell says where. If that fails, it prints the draft.
+- In a pipe or on a dumb terminal, leaving doesn't ask. Whenever the shell ends without a yes, as it also
+  does at Ctrl-C or Ctrl-D at the question, a closed terminal or pipe, or SIGTERM, a refused edit goes to a
+  private file in the temporary folder. So does an unsaved spec, unless the commands were piped. The shell
+  says where, or prints the text if that fails, and its exit code isn't 0.
 - Piped commands carry on after one is refused, so a later `save` saves what was accepted.
 - Piped input that's only blank lines counts as no input, so it checks the saved spec. A spec with no
   features passes that check, since it can be saved.

@@ -24,9 +24,9 @@ pub fn open(text: Str, notes: [Text]) -> Text {
   }
 }
 
-// Writes refused text to a file of its own, which outlasts the session.
-pub fn set_aside(text: Str) -> Path {
-  path: Path = "{io.temp_folder()}/joinspec-draft-{codec.hex(Random.bytes(8))}.join"
+// Writes unsaved text to a file of its own, which outlasts the session.
+pub fn set_aside(kind: Str, text: Str) -> Path {
+  path: Path = "{io.temp_folder()}/joinspec-{kind}-{codec.hex(Random.bytes(8))}.join"
   io.save_private(path, text)
   path
 }

@@ -123,16 +123,24 @@ fn Session.unsaved_draft(self) -> Str? {
   if @draft is some(draft) and @file.text != draft.text { draft.text } else { none }
 }
 
-// For a shell that can't ask before it leaves. If there's an unsaved draft, this says where it
+// These two are for a shell that ends without asking. If there's unsaved work, they say where it
 // went.
 pub fn Session.set_draft_aside(self) {
   text = @unsaved_draft() else return
-  path = editor.set_aside(text) catch e {
-    heading = Refusal.of("the draft couldn't be kept, so here it is: {e.unquoted()}")
+  fail Refusal.of("the draft wasn't mended; what you wrote is in {set_aside("draft", text)}")
+}
+
+pub fn Session.set_spec_aside(self) {
+  if @bench.accepted == @saved { return }
+  path = set_aside("spec", spec_text.write(@bench.accepted))
+  fail Refusal.of("the spec wasn't saved; it is in {path}")
+}
+
+fn set_aside(kind: Str, text: Str) -> Path {
+  editor.set_aside(kind, text) catch e {
+    heading = Refusal.of("the {kind} couldn't be kept, so here it is: {e.unquoted()}")
     fail Refusal { lines: heading.lines + text.lines().map(line => "error: | {line}") }
   }
-
-  fail Refusal.of("the draft wasn't mended; what you wrote is in {path}")
 }
 
 fn Session.apply(edit self, change: Change) {

@@ -3,6 +3,7 @@ import io
 import printf
 import screen_io { Interrupted, ScreenIo }
 import sockets
+import tasks
 import terminal { NoTerminal }
 import extra/prompt
 import extra/term_ui as ui
@@ -11,37 +12,74 @@ import ./completion
 import ./session { Session }
 import ./wording { Refusal }
 
-// Returns false if anything was refused in a script, where nobody may have seen the message.
+// Returns false if anything was refused in a script, where nobody may have seen the message, or if
+// the shell was cut off or had to set work aside.
 pub fn run(edit session: Session) -> Bool {
-  has_resumed = attempt(() => session.resume())
-  if Terminal.is_terminal(:input) {
-    run_on_terminal(edit session) catch NoTerminal(_) {
-      return run_plain(edit session) is not :some_refused and has_resumed
-    }
+  // A print to a closed pipe counts as a signal here too.
+  (all_ran, received) =
+    sockets.until_signal([:int, :term, :hup], 5s, () => run_to_end(edit session))
+  if received is some(signal) { Signals.exit_with_signal(signal) }
+  all_ran
+}
 
-    return true
+fn run_to_end(edit session: Session) -> Bool {
+  // Even if the shell fails, unsaved work is only left behind after a yes.
+  claim not session.has_unsaved_work() or last prompt.confirm returned true or keep_work called
+
+  has_resumed = attempt(() => session.resume())
+  is_typed = Terminal.is_terminal(:input)
+  outcome = read_commands(edit session, is_typed) catch e {
+    _ = keep_work(session, is_typed)
+    fail e
   }
 
-  match run_plain(edit session) {
-    :no_input => has_resumed and attempt(() => session.check_file())
-    :all_ran => has_resumed
-    :some_refused => false
+  if outcome is :left { return true }
+  had_no_work = keep_work(session, is_typed)
+  had_no_work and has_resumed and match outcome {
+    :no_input => is_typed or attempt(() => session.check_file())
+    :all_ran | :left => true
+    :some_refused | :cut_off => false
   }
 }
 
-// Blank lines count as no input.
-type Outcome = no_input | all_ran | some_refused
+type Outcome =
+  | left      // There was no unsaved work, or the user agreed to leave it.
+  | no_input  // Blank lines count as no input.
+  | all_ran
+  | some_refused
+  | cut_off
+
+fn read_commands(edit session: Session, is_typed: Bool) -> Outcome {
+  if not is_typed { return run_plain(edit session) }
+  (run_on_terminal(edit session) catch Interrupted(_) { return :cut_off }) catch NoTerminal(_) {
+    return run_plain(edit session)
+  }
+
+  :left
+}
+
+// Returns false if there was anything to set aside. A script can build its spec again, so only a
+// typed one is kept.
+fn keep_work(session: Session, is_typed: Bool) -> Bool {
+  as_cleanup(() => {
+    had_no_draft = attempt(() => session.set_draft_aside())
+    had_no_spec = not is_typed or attempt(() => session.set_spec_aside())
+    had_no_draft and had_no_spec
+  })
+}
 
 fn run_plain(edit session: Session) -> Outcome {
   var input = io.stdin(), outcome = Outcome.no_input
   while not session.has_ended {
-    line = (input.read_line() else break).utf8_lossy()
+    bytes = input.read_line() catch io.Error { reason: :canceled, .. } { return :cut_off }
+    if not tasks.yield_now() { return :cut_off }
+    line = (bytes else break).utf8_lossy()
     if line.is_blank() { continue }
     if outcome is :no_input { outcome = :all_ran }
     if not attempt(() => session.run(line)) { outcome = :some_refused }
   }
 
-  if attempt(() => session.set_draft_aside()) { outcome } else { :some_refused }
+  outcome
 }
 
 fn run_on_terminal(edit session: Session) {
@@ -73,7 +111,8 @@ fn run_on_terminal(edit session: Session) {
 // A paste may hold several commands.
 fn run_lines(edit session: Session, text: Str) {
   for line in text.lines() {
-    if not session.has_ended { _ = attempt(() => run_interruptibly(edit session, line)) }
+    if session.has_ended or tasks.is_canceled() { return }
+    _ = attempt(() => run_interruptibly(edit session, line))
   }
 }
 
@@ -81,7 +120,11 @@ fn run_lines(edit session: Session, text: Str) {
 fn run_interruptibly(edit session: Session, line: Str) {
   is_preview = (commands.parse(line) is :preview(_)) catch _ { false }
   if is_preview {
-    _ = sockets.until_signal([:int], 1m, () => session.run(line))
+    // The signal is ignored outside, so that `run` doesn't see it too.
+    _ = sockets.ignore_signals(
+      [:int],
+      () => sockets.until_signal([:int], 1m, () => session.run(line)),
+    )
   } else {
     session.run(line)
   }
@@ -100,10 +143,11 @@ fn validate(session: Session, text: Str) -> ui.Validation {
   :valid
 }
 
+// Fails with Interrupted at Ctrl-C or Ctrl-D. Asking again could go on forever at a closed
+// terminal.
 fn confirm_leaving() -> Bool {
   terminal.prompt(screen => with ScreenIo = screen {
-    // Ctrl-C or a second Ctrl-D leaves too, or a terminal that has closed would be asked forever.
-    prompt.confirm("Leave without saving?", false) catch Interrupted(_) { true }
+    prompt.confirm("Leave without saving?", false)
   })
 }
 
