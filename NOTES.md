@@ -7,6 +7,14 @@
   value that's stamped inside the window.
 - **Does a flagged feature stay in the spec?** No. It's flagged as a leak and refused, since a window
   that ends after the label time also ends after the label time minus its delay.
+- **Do times finer than a nanosecond matter?** Digits after the ninth are dropped, so a value that's less
+  than a nanosecond after its label can be previewed. Such times could be refused instead.
+- **Should an edit that's saved empty be called off, as in git?** Here it empties the spec, with no undo.
+- **Should a save keep the file's comments?** Here it drops them, and only `edit` warns of that.
+- **May data files be links to somewhere else?** A link that leads out of the data folder is refused, so a
+  folder of links into a cache, as DVC can make, can't be used.
+- **Should one bad label table stop the shell from starting?** It does, even a stray `fraud copy.csv`. It
+  could be skipped with a warning instead.
 
 ## Rules that must always hold
 1. My spec never has a feature whose window ends later than the label time minus its delay.
