@@ -289,6 +289,13 @@ test "a label in a leap second doesn't get a value from the next second" with sc
   })
 }
 
+test "a value that's less than a nanosecond late isn't shown" with scenarios {
+  with_tool(() => {
+    ran = preview_one("2026-03-01T12:00:00Z", "2026-03-01T12:00:00.0000000001Z")
+    expect not ran.stdout.contains("shown")
+  })
+}
+
 // Each of these is later than the one before it.
 const times_in_order = [
   "2017-01-01T08:59:58+09:00",
