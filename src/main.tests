@@ -324,6 +324,72 @@ test "however its time is written, a label gets no value from after it" with sce
   })
 }
 
+// There are only a few counts of nanoseconds, so that two fractions often differ just after them.
+type Nanos = Int where 0 <= it <= 2
+type Zeros = Int where 0 <= it <= 30
+type Digit = Int where 0 <= it <= 9
+data Fraction { nanos: Nanos, zeros: Zeros, last: Digit? }
+
+fn Fraction.digits(self) -> Text {
+  "{@nanos.zero_pad(9)}{"0".repeat(@zeros)}{@last.map(digit => "{digit}") else ""}"
+}
+
+fn Fraction.is_too_fine(self) -> Bool { (@last else 0) != 0 }
+
+table Noon | clock: Str | zone: Str {
+  utc      | "12:00:00" | "Z"
+  east     | "17:30:00" | "+05:30"
+  west     | "07:00:00" | "-0500"
+}
+
+fn Noon.plus(self, fraction: Fraction) -> Text { "2026-03-01T{@clock}.{fraction.digits()}{@zone}" }
+
+test "a time is compared to its last digit, or else fails the preview" (
+  label: Fraction,
+  label_noon: Noon,
+  value: Fraction,
+  value_noon: Noon,
+) with scenarios {
+  with_tool(() => {
+    ran = preview_one(label_noon.plus(label), value_noon.plus(value))
+    is_in_time = value.digits().pad_end(40, '0') <= label.digits().pad_end(40, '0')
+    expect is_in_time or not ran.stdout.contains("shown")
+
+    reason = "time is finer than a nanosecond\n"
+    if label.is_too_fine() {
+      expect ran.exit_code == 1
+        and ran.stderr == "error: data/labels/fraud.csv, line 2: label_{reason}"
+    } else if value.is_too_fine() {
+      expect ran.exit_code == 1
+        and ran.stderr == "error: data/features/user_logins.csv, line 2: {reason}"
+    } else {
+      expect ran.exit_code == 0 and ran.stdout.contains("shown") == is_in_time
+    }
+  })
+}
+
+test "a time that's too fine doesn't matter in a row that isn't sampled" with scenarios {
+  with_tool(() => {
+    fine = "2026-03-01T11:00:00.0000000001Z"
+    write_file(
+      "data/labels/fraud.csv",
+      "user,label_time,label\nann,2026-03-01T12:00:00Z,1\nbob,{fine},0\n",
+    )
+    write_file(
+      "data/features/user_logins.csv",
+      """
+        id,time,value
+        ann,2026-03-01T12:00:00.000000000000Z,7
+        ann,2026-03-01T12:00:00.000000001000Z,999
+        bob,{fine},3
+        """,
+    )
+    ran = by_user(["add user_logins window 1d delay 0s", "preview 1"])
+    expect ran.exit_code == 0
+      and ran.stdout.ends_with("\n  user_logins  7  stamped 2026-03-01T12:00:00Z\n")
+  })
+}
+
 test "control characters from files are replaced in all that a preview prints" with scenarios {
   odd = each("\u{1b}", "\r", "\n", "\u{7f}", "\u{9b}", "\u{202e}")
   with_tool(() => {
