@@ -62,11 +62,24 @@ pub fn CsvFile.cell(self, column: Str) -> Str {
   @rows.get(column) else panic("only required columns are read")
 }
 
-// A time with no zone is refused, since guessing one could hide a leak.
+// A time with no zone, or one that's too fine, is refused, since a guess could hide a leak.
 pub fn CsvFile.timestamp(self, column: Str) -> Timestamp {
-  Timestamp.parse(@cell(column)) catch _ {
+  text = @cell(column)
+  time = Timestamp.parse(text) catch _ {
     fail @error("{column} isn't a time with a zone, such as 2026-03-01T12:00:00Z")
   }
+
+  if is_finer_than_nanos(text) { fail @error("{column} is finer than a nanosecond") }
+  time
+}
+
+const digits = ascii_set("0123456789")
+
+// Parsing drops a fraction's digits after the ninth, which could make a late value look in time.
+fn is_finer_than_nanos(time: [u8]) -> Bool {
+  (_, some(after_point)) = time.cut('.') else return false
+  fraction = after_point[..after_point.skip(0, digits)]
+  fraction.size > 9 and fraction[9..].any(digit => digit != '0')
 }
 
 // A leap second is parsed as the second after it, which would let that second's values through.
