@@ -1,10 +1,11 @@
 // The layout of the data folder, which is only ever read.
 import file_details
 import io
+import printf
 import ./catalog { Catalog, Delay, Entry, LabelTable }
 import ./csv_file { CsvFile, DataError }
 import ./durations
-import ./join_spec { Name }
+import ./join_spec { Name, is_name }
 import ./preview { Event, Value }
 
 const label_columns = ["label_time", "label"]
@@ -15,13 +16,25 @@ pub fn has_file(folder: Path, path: Path) -> Bool {
 
   // A link's own name says nothing about the file that it leads to.
   is_link = file_details.metadata(path, follow: false)?.kind == :link
-  if not is_link and not path.display().lower_ascii().ends_with(".csv") { return false }
+  is_csv = path.display().lower_ascii().ends_with(".csv")
+  if not is_link and not is_csv { return false }
+
+  // A table that's a link to somewhere else is skipped, but a save would still write through it.
+  if is_link and is_csv and is_entry_of(path, "{folder}/labels") { return true }
 
   // A name such as /dev/fd/3 can be read, but can't be followed to a place.
   (io.is_within(path, "{folder}/labels")
       or io.is_within(path, "{folder}/features")) catch io.Error { reason: :denied, .. } {
     false
   }
+}
+
+// Doesn't follow a link at the end of `path`.
+fn is_entry_of(path: Path, folder: Path) -> Bool {
+  name = path.name() else return false
+  given = file_details.metadata(path, follow: false) else return false
+  entry = file_details.metadata("{folder}/{name}", follow: false) else return false
+  given.is_same_file(entry)
 }
 
 pub fn load_catalog(folder: Path) -> Catalog {
@@ -45,20 +58,31 @@ fn load_features(folder: Path) -> Map<Text, Entry> {
 
 fn read_delay(word: Str) -> Delay? { Delay.of(try durations.read(word)) }
 
+// The labels folder may be shared, so a bad table is only skipped, with a warning.
 fn load_tables(folder: Path) -> Map<Text, LabelTable> {
   file_names = io.list_names("{folder}/labels") catch e { fail DataError { message: e.unquoted() } }
   var tables = Map<Text, LabelTable>()
   for file_name in file_names {
     if file_name.starts_with(".") { continue }
     stem = file_name.strip_suffix(".csv") else continue
-    name = Name.of(stem)
-      else fail DataError { message: "labels/{file_name}: a label table's name is one word" }
-    file = CsvFile.open("{folder}/labels/{name}.csv", label_columns)
-    others = file.columns().filter(column => not label_columns.has(column))
-    tables[name] = LabelTable { keys: others.filter_map(column => Name.of(column)) }
+    tables[stem] = load_table(folder, stem) catch e {
+      io.print_error(printf.replace_control_chars("warning: skipped {e.message}"))
+      continue
+    }
   }
 
   tables
+}
+
+fn load_table(folder: Path, name: Str) -> LabelTable {
+  path: Path = "{folder}/labels/{name}.csv"
+  if not is_name(name) {
+    fail DataError { message: "{path}: a label table's name is one word" }
+  }
+
+  file = CsvFile.open(path, label_columns)
+  others = file.columns().filter(column => not label_columns.has(column))
+  LabelTable { keys: others.filter_map(column => Name.of(column)) }
 }
 
 // Returns the label table's first `count` rows, or all of them if there are fewer.

@@ -45,6 +45,8 @@ test "a bad row of the catalog is reported with its line" {
 }
 
 test "a label table needs its time and label columns" {
-  expect failure_with("data/labels/fraud.csv", each("", "user,label\n"))
-    == "data/labels/fraud.csv: there's no column named label_time"
+  io.save("data/labels/fraud.csv", each("", "user,label\n"))
+  expect load_table("data", "fraud") fails DataError {
+    message: "data/labels/fraud.csv: there's no column named label_time",
+  }
 }
