@@ -1,6 +1,7 @@
 // Opens a spec's text in the user's editor.
 import codec
 import io
+import printf
 import user
 import ./spec_text
 import ./wording { Refusal }
@@ -10,12 +11,21 @@ const note_mark = "#:"
 
 // The notes go below the text, so that the line numbers in them stay right.
 pub fn open(text: Str, notes: [Text]) -> Text {
+  claim if succeeds { not is_empty_edit(result) }
+
   outcome = user.any_editor(with_notes(text, notes), io.temp_folder(), ".join") catch e {
     fail Refusal.of(e.unquoted())
   }
 
   match outcome {
-    :saved(edited) => without_notes(edited)
+    :saved(edited) => {
+      kept = without_notes(edited)
+      if is_empty_edit(kept) {
+        fail Refusal.of("the edit was empty, so nothing has changed")
+      }
+
+      kept
+    }
     :no_editor => fail Refusal.of("set VISUAL or EDITOR to your editor")
     :failed(_) => fail Refusal.of("the editor failed, so nothing has changed")
     :draft_left(path, _) => {
@@ -23,6 +33,9 @@ pub fn open(text: Str, notes: [Text]) -> Text {
     }
   }
 }
+
+// People empty the editor to back out, as in git.
+fn is_empty_edit(text: Str) -> Bool { text.lines().all(line => line.is_blank() or is_note(line)) }
 
 // Writes unsaved text to a file of its own, which outlasts the session.
 pub fn set_aside(kind: Str, text: Str) -> Path {
@@ -33,7 +46,9 @@ pub fn set_aside(kind: Str, text: Str) -> Path {
 
 // The last line is blank, since vi would carry the mark over to a line that's added after a note.
 fn with_notes(text: Str, notes: [Text]) -> Text {
-  "{without_notes(text)}\n{notes.map(note => "{note_mark} {note}\n").join("")}\n"
+  // A note may quote a name with a line end in it, and would then come back as the user's text.
+  lines = notes.map(note => "{note_mark} {printf.replace_control_chars(note)}\n")
+  "{without_notes(text)}\n{lines.join("")}\n"
 }
 
 fn without_notes(text: Str) -> Text {

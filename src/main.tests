@@ -824,6 +824,48 @@ test "a draft outlasts a failed editor and every refused command" with scenarios
   })
 }
 
+const empty_edit = "error: the edit was empty, so nothing has changed\n"
+
+test "an empty edit is called off, and leaves the spec and any draft" with scenarios {
+  text = each("", "\n \t\r\n\n", "\n#: a note\n\n", "\u{feff}#: one\r\n\u{feff}#: two", "\u{a0}\n")
+  draft: Str? = each(none, leaking_spec)
+  with_tool(() => {
+    write_file("my.join", saved_spec)
+    Exec.register("sh", fake_editor())
+    app = start_command("EDITOR=vi data my.join")
+    if draft is some(refused) { _ = edit_to(app, refused) }
+    errors_before = app.stderr().size
+    _ = edit_to(app, text)
+    expect app.stderr()[errors_before..] == empty_edit
+
+    app.type_text("show\n")
+    app.close_input()
+    expect app.wait_for_exit(2s) == 1 and app.stdout() == "fraud by user: 1 feature\n{saved_spec}"
+    expect temp_files().filter_map(path => read_file(path)).first() == draft
+  })
+}
+
+test "an edit with just the editor's own notes is empty, whatever they quote" with scenarios {
+  with_tool(() => {
+    write_file("my.join", "labels a\u{2028}b\n")
+    Exec.register("sh", fake_editor())
+    app = start_command("EDITOR=vi data my.join")
+    given = edit_to(app, "")
+    _ = edit_to(app, given.cut('\n').1 else panic("the notes are below the text"))
+    expect app.stderr().ends_with(empty_edit.repeat(2))
+  })
+}
+
+test "an edit with only a comment isn't empty" with scenarios {
+  with_tool(() => {
+    write_file("my.join", saved_spec)
+    Exec.register("sh", fake_editor())
+    app = start_command("EDITOR=vi data my.join")
+    _ = edit_to(app, each("# start again\n", " #: mine\n"))
+    expect app.stderr() == "" and app.stdout().ends_with("pick a label table: labels TABLE\n")
+  })
+}
+
 test "a shell that can't ask before leaving keeps a refused edit in a file" with scenarios {
   has_terminal = each(false, true)
   with_tool(() => {
@@ -992,6 +1034,7 @@ type Step =
   | remove(Known)
   | key(is_user: Bool)
   | edit(List<Wish>)
+  | empty_edit
   | discard
   | save
 
@@ -1060,6 +1103,10 @@ test "a session matches a plain model" (steps: Steps) with scenarios {
           expect edit_to(app, proposed.text()).starts_with("{draft else model.text()}\n#: ")
           draft = if proposed.is_allowed() { none } else { proposed.text() }
           is_refused = false
+        }
+        :empty_edit => {
+          _ = edit_to(app, "")
+          is_refused = true
         }
         :discard => {
           is_refused = draft.take() is none

@@ -42,6 +42,11 @@ session 1 'if grep -q "^#: LEAK" "$1"; then sed "s/label+/label-/" "$1" > mended
   else echo "add logins window 1d delay 0s ends label+5m" >> "$1"; fi' edit edit show
 has out 'add logins window 1d delay 0s ends label-5m'
 
+# Emptying the editor, apart from its notes, calls the edit off.
+session 1 'grep "^#:" "$1" > notes; cat notes > "$1"' edit show 'remove spend'
+test "$(cat err)" = 'error: the edit was empty, so nothing has changed'
+has out 'add spend window 7d delay 1h ends label-1h'
+
 # An editor that fails changes nothing, and what it wrote is kept.
 session 1 'echo "add logins window 1d delay 0s" >> "$1"; exit 1' edit show
 lacks out logins
