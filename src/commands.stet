@@ -1,6 +1,6 @@
 // The lines that the shell understands, and the spec that each one proposes.
 import ./catalog { Catalog }
-import ./join_spec { JoinSpec }
+import ./join_spec { Feature, JoinSpec }
 import ./spec_text { Statement }
 import ./wording { Refusal }
 
@@ -90,9 +90,9 @@ pub fn Change.propose(self, current: JoinSpec, catalog: Catalog) -> JoinSpec {
       if current.features.is_empty() and not keeps_key { proposed.key = none }
     }
     :state(:key(key)) => proposed.key = key
-    :state(:add(feature)) => match current.find(feature.name) {
-      some(at) => proposed.features[at] = feature
-      none => proposed.features.push(feature)
+    :state(:add(name, window)) => match current.find(name) {
+      some(at) => proposed.features[at].window = window
+      none => proposed.features.push(Feature { name, window })
     }
     :remove(name) => {
       at = current.find(name) else fail Refusal.of("{name} isn't in the spec")

@@ -144,8 +144,8 @@ fn set_aside(kind: Str, text: Str) -> Path {
 }
 
 fn Session.apply(edit self, change: Change) {
-  claim if change is :state(:add(feature)) and feature.window.end > 0 {
-    fails refusal and wording.flags_leak(refusal, feature)
+  claim if change is :state(:add(name, window)) and window.end > 0 {
+    fails refusal and wording.flags_leak(refusal, Feature { name, window })
   }
 
   @accept(@propose(change))
@@ -155,8 +155,9 @@ fn Session.apply(edit self, change: Change) {
 fn Session.propose(self, change: Change) -> JoinSpec {
   @require_no_draft() catch refusal {
     // Being told about the draft mustn't hide that the line leaks.
-    if change is :state(:add(feature)) and feature.window.end > 0 {
-      fail Refusal { lines: Refusal.of_problems([:leak(feature)]).lines + refusal.lines }
+    if change is :state(:add(name, window)) and window.end > 0 {
+      leak = Refusal.of_problems([:leak(Feature { name, window })])
+      fail Refusal { lines: leak.lines + refusal.lines }
     }
 
     fail refusal
@@ -221,7 +222,8 @@ pub spec fn flags_leaks_in(refusal: Refusal, text: Str) -> Bool {
 
 pub spec fn flags_leak_in(refusal: Refusal, line: Str) -> Bool {
   every feature: Feature {
-    if spec_text.means(line.word_list(), :add(feature)) and feature.window.end > 0 {
+    if spec_text.means(line.word_list(), :add(feature.name, feature.window))
+        and feature.window.end > 0 {
       wording.flags_leak(refusal, feature)
     }
   }

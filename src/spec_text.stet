@@ -4,7 +4,7 @@ part proofs/spec_text
 import ./durations { end_of, length_of }
 import ./join_spec { Feature, JoinSpec, Length, Name, Window, is_word }
 
-pub type Statement = labels(Name) | key(Name) | add(Feature)
+pub type Statement = labels(Name) | key(Name) | add(Name, Window)
 
 pub table SyntaxError | message: Str {
   unknown_statement   | "expected labels, key or add"
@@ -35,30 +35,30 @@ pub spec fn says(words: [[u8]], statement: Statement) -> Bool {
   match statement {
     :labels(labels) => words.size == 2 and words[0] == "labels" and words[1] == labels
     :key(key) => words.size == 2 and words[0] == "key" and words[1] == key
-    :add(feature) => words.size == 8
+    :add(name, window) => words.size == 8
       and words[0] == "add"
-      and words[1] == feature.name
+      and words[1] == name
       and words[2] == "window"
-      and length_of(words[3]) == feature.window.length
+      and length_of(words[3]) == window.length
       and words[4] == "delay"
-      and length_of(words[5]) == feature.window.delay
+      and length_of(words[5]) == window.delay
       and words[6] == "ends"
-      and end_of(words[7]) == feature.window.end
+      and end_of(words[7]) == window.end
   }
 }
 
 // These words state this, in its full form or with the window's end left out.
 pub spec fn means(words: [[u8]], statement: Statement) -> Bool {
   if says(words, statement) { return true }
-  statement is :add(feature)
+  statement is :add(name, window)
     and words.size == 6
     and words[0] == "add"
-    and words[1] == feature.name
+    and words[1] == name
     and words[2] == "window"
-    and length_of(words[3]) == feature.window.length
+    and length_of(words[3]) == window.length
     and words[4] == "delay"
-    and length_of(words[5]) == feature.window.delay
-    and feature.window.end == -feature.window.delay
+    and length_of(words[5]) == window.delay
+    and window.end == -window.delay
 }
 
 // Going by its words alone, the line's window ends after the label time. The rest may be mistyped.
@@ -79,7 +79,7 @@ pub spec fn has_statement(whole: JoinSpec, statement: Statement) -> Bool {
   match statement {
     :labels(labels) => whole.labels == labels
     :key(key) => whole.key == key
-    :add(feature) => whole.features.has(feature)
+    :add(name, window) => whole.features.any(each => each.name == name and each.window == window)
   }
 }
 
@@ -93,8 +93,10 @@ pub spec fn is_covered(line: Str, whole: JoinSpec) -> Bool {
 // Every feature that one of the lines states is in the spec.
 pub spec fn has_features_of(lines: [Str], whole: JoinSpec) -> Bool {
   every line in lines {
-    every feature: Feature {
-      if means(line.word_list(), :add(feature)) { whole.features.has(feature) }
+    every statement: Statement {
+      if statement is :add(_, _) and means(line.word_list(), statement) {
+        has_statement(whole, statement)
+      }
     }
   }
 }
@@ -112,7 +114,7 @@ pub spec fn comes_from(whole: JoinSpec, lines: [Str]) -> Bool {
 pub spec fn is_bad(line: Str, earlier: [Str]) -> Bool {
   not is_ignored(line) and every statement: Statement {
     if means(line.word_list(), statement) {
-      statement is not :add(_) and starts_a_line(line.word_list()[0], earlier)
+      statement is not :add(_, _) and starts_a_line(line.word_list()[0], earlier)
     }
   }
 }
@@ -136,7 +138,7 @@ spec fn is_one_line(line: [u8]) -> Bool {
 pub spec fn statements_of(whole: JoinSpec) -> [Statement] {
   (if whole.labels is some(labels) { [Statement.labels(labels)] } else { [] })
     + (if whole.key is some(key) { [Statement.key(key)] } else { [] })
-    + whole.features.map(feature => Statement.add(feature))
+    + whole.features.map(feature => Statement.add(feature.name, feature.window))
 }
 
 fn list_statements(whole: JoinSpec) -> List<Statement> {
@@ -145,7 +147,7 @@ fn list_statements(whole: JoinSpec) -> List<Statement> {
   var statements = List<Statement>()
   if whole.labels is some(labels) { statements.push(:labels(labels)) }
   if whole.key is some(key) { statements.push(:key(key)) }
-  statements + whole.features.map(feature => Statement.add(feature))
+  statements + whole.features.map(feature => Statement.add(feature.name, feature.window))
 }
 
 pub fn write(written: JoinSpec) -> Text {
@@ -175,13 +177,13 @@ fn write_statement(statement: Statement) -> Text {
   match statement {
     :labels(labels) => join_words(["labels", labels])
     :key(key) => join_words(["key", key])
-    :add(feature) => {
-      length = durations.write(feature.window.length)
-      delay = durations.write(feature.window.delay)
+    :add(name, window) => {
+      length = durations.write(window.length)
+      delay = durations.write(window.delay)
 
       // The end is always written, so that the pipeline needn't know the default.
-      end = durations.write_end(feature.window.end)
-      join_words(["add", feature.name, "window", length, "delay", delay, "ends", end])
+      end = durations.write_end(window.end)
+      join_words(["add", name, "window", length, "delay", delay, "ends", end])
     }
   }
 }
@@ -259,7 +261,7 @@ fn read_line(line: Str, edit parsed: JoinSpec) {
       succeeds == match statement {
         :labels(_) => (old parsed).labels is none
         :key(_) => (old parsed).key is none
-        :add(_) => true
+        :add(_, _) => true
       }
     }
   }
@@ -275,7 +277,7 @@ fn read_line(line: Str, edit parsed: JoinSpec) {
     :key(_) if parsed.key is not none => fail SyntaxError.second_key
     :labels(labels) => parsed.labels = labels
     :key(key) => parsed.key = key
-    :add(feature) => parsed.features.push(feature)
+    :add(name, window) => parsed.features.push(Feature { name, window })
   }
 }
 
@@ -339,9 +341,9 @@ pub fn read_statement(words: [Str]) -> Statement {
   match words {
     ["labels", labels] => :labels(read_name(labels))
     ["key", key] => :key(read_name(key))
-    ["add", name, "window", length, "delay", delay] => :add(read_feature(name, length, delay, none))
+    ["add", name, "window", length, "delay", delay] => read_add(name, length, delay, none)
     ["add", name, "window", length, "delay", delay, "ends", end] => {
-      :add(read_feature(name, length, delay, end))
+      read_add(name, length, delay, end)
     }
     ["labels", ..] => fail SyntaxError.bad_labels
     ["key", ..] => fail SyntaxError.bad_key
@@ -353,7 +355,7 @@ pub fn read_statement(words: [Str]) -> Statement {
 fn read_name(word: Str) -> Name { Name.of(word) else fail SyntaxError.bad_name }
 
 // With no end, the window ends as late as its delay allows.
-fn read_feature(name: Str, length_word: Str, delay_word: Str, end_word: Str?) -> Feature {
+fn read_add(name: Str, length_word: Str, delay_word: Str, end_word: Str?) -> Statement {
   seconds = durations.read(length_word) else fail SyntaxError.bad_length
   length = Length.of(seconds) else fail SyntaxError.bad_length
   delay = durations.read(delay_word) else fail SyntaxError.bad_delay
@@ -363,5 +365,5 @@ fn read_feature(name: Str, length_word: Str, delay_word: Str, end_word: Str?) ->
     -delay
   }
 
-  Feature { name: read_name(name), window: Window { length, delay, end } }
+  :add(read_name(name), Window { length, delay, end })
 }
