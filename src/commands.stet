@@ -87,7 +87,10 @@ pub fn Change.propose(self, current: JoinSpec, catalog: Catalog) -> JoinSpec {
 
       // A key that no feature uses mustn't stand in the way of another table.
       keeps_key = catalog.keys_of(labels).any(key => current.key == key)
-      if current.features.is_empty() and not keeps_key { proposed.key = none }
+      if current.features.is_empty() and not keeps_key {
+        proposed.key_comments = []
+        proposed.key = none
+      }
     }
     :state(:key(key)) => proposed.key = key
     :state(:add(name, window)) => match current.find(name) {

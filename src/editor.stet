@@ -3,11 +3,8 @@ import codec
 import io
 import printf
 import user
-import ./spec_text
+import ./comments { is_note, note_mark }
 import ./wording { Refusal }
-
-// Marks the lines that are added for the user to read, and removed again afterward.
-const note_mark = "#:"
 
 // The notes go below the text, so that the line numbers in them stay right.
 pub fn open(text: Str, notes: [Text]) -> Text {
@@ -51,19 +48,18 @@ fn with_notes(text: Str, notes: [Text]) -> Text {
   "{without_notes(text)}\n{lines.join("")}\n"
 }
 
+// Blank lines at the end go too, but not the spaces at the end of a last comment.
 fn without_notes(text: Str) -> Text {
-  kept = text.lines().filter(line => not is_note(line)).join("\n")
-  "{kept.trim_end()}\n"
-}
-
-fn is_note(line: Str) -> Bool {
-  line.starts_with(note_mark) and not spec_text.has_inner_line_end(line)
+  var lines = text.lines().filter(line => not is_note(line))
+  while lines.last() is some(last) and last.trim().is_empty() { _ = lines.pop() }
+  "{lines.join("\n")}\n"
 }
 
 test "notes are added below the text, and removed wherever they end up" {
   expect with_notes("key a", ["one", "two"]) == "key a\n\n#: one\n#: two\n\n"
   expect without_notes(with_notes("key a\n", ["one"])) == "key a\n"
   expect without_notes("# mine\n#: one\nkey a\n#: two") == "# mine\nkey a\n"
+  expect without_notes(with_notes("# mine \t\n \n", ["one"])) == "# mine \t\n"
 }
 
 test "a line that isn't a note is kept wherever it is" {

@@ -1,4 +1,5 @@
 // A join spec, as it was typed or read. Whether it's acceptable is for the workbench to say.
+import ./comments { Comment }
 
 // The name of a label table, a column or a feature. It's one word, so that it needs no quoting.
 pub type Name = Text where is_name(it)
@@ -23,9 +24,20 @@ pub type Length = Seconds where it > 0
 // `delay` is how long it takes for a value to become available.
 pub data Window { length: Length, delay: Seconds, end: Seconds }
 
-pub data Feature { name: Name, window: Window }
+pub data Feature { name: Name, window: Window, comments: List<Comment> = [] }
 
-pub data JoinSpec { labels: Name? = none, key: Name? = none, features: List<Feature> = [] }
+// Each comment is kept with the line below it, so it can't outlast that line. `last_comments` are
+// the ones with no line below them.
+pub data JoinSpec {
+  labels: Name? = none,
+  labels_comments: List<Comment> = [],
+  key: Name? = none,
+  key_comments: List<Comment> = [],
+  features: List<Feature> = [],
+  last_comments: List<Comment> = [],
+}
+  where (labels is not none or labels_comments.is_empty())
+    and (key is not none or key_comments.is_empty())
 
 // Returns the position of the feature with this name.
 pub fn JoinSpec.find(self, name: Str) -> Size? {

@@ -537,6 +537,79 @@ test "a saved spec is the same spec in the next session" with scenarios {
   })
 }
 
+test "comments stay above their lines through changes and saves" with scenarios {
+  with_tool(() => {
+    write_file(
+      "my.join",
+      """
+        # Fraud, second model
+
+        labels fraud
+        # The batch lands late.
+          #   So wait 2h.
+        add user_spend window 24h delay 2h
+        #: a note left by the editor
+        # One row for each account.
+        key user
+
+        # add user_spend window 1d delay 0s ends label+1h
+        """,
+    )
+
+    changes = [
+      "# This one is piped.",
+      "add user_spend window 7d delay 3h",
+      "add user_logins window 1d delay 0s",
+      "save",
+    ]
+    expect shell(changes).exit_code == 0
+    saved = """
+      # Fraud, second model
+      labels fraud
+      # One row for each account.
+      key user
+      # The batch lands late.
+        #   So wait 2h.
+      add user_spend window 7d delay 3h ends label-3h
+      add user_logins window 1d delay 0s ends label
+      # add user_spend window 1d delay 0s ends label+1h
+
+      """
+    expect read_file("my.join") == saved
+    expect shell(["show"]) == CommandResult { stdout: "fraud by user: 2 features\n{saved}" }
+
+    again = ["remove user_spend", "add user_spend window 1d delay 1h", "show"]
+    expect shell(again).stdout.lines()[6..] == [
+      "key user",
+      "add user_logins window 1d delay 0s ends label",
+      "add user_spend window 1d delay 1h ends label-1h",
+      "# add user_spend window 1d delay 0s ends label+1h",
+    ]
+  })
+}
+
+test "a table or a key that's changed keeps its comments, but a cleared key doesn't"
+    with scenarios {
+  (changes, text) = each(
+    ("key shop\nlabels closures", "# a\nlabels closures\n# b\nkey shop\n# c\n"),
+    ("labels closures\nkey shop", "# a\nlabels closures\nkey shop\n# c\n"),
+  )
+
+  with_tool(() => {
+    write_file("my.join", "# a\nlabels fraud\n# b\nkey user\n# c\n")
+    expect shell([changes, "save"]).exit_code == 0 and read_file("my.join") == text
+  })
+}
+
+test "show replaces a comment's control characters, and the file keeps them" with scenarios {
+  with_tool(() => {
+    text = "#\ta\u{1b}[2J\u{202e}\n{saved_spec}"
+    write_file("my.join", text)
+    expect shell(["show", "save"]).stdout.lines()[1] == "#\u{fffd}a\u{fffd}[2J\u{fffd}"
+    expect read_file("my.join") == text
+  })
+}
+
 test "a spec with no key isn't saved" with scenarios {
   with_tool(() => {
     expect shell(["labels fraud", "save"]).stderr == "error: pick a key first\n"
@@ -792,9 +865,25 @@ test "leaving with a refused edit asks first, and the edit is still there" with 
   })
 }
 
+test "an edit that changes only comments is unsaved work" with scenarios {
+  text = each("{saved_spec}", "# new\n{saved_spec}", "# old \n{saved_spec}", "{saved_spec}# old\n")
+  with_tool(() => {
+    write_file("my.join", "# old\n{saved_spec}")
+    Exec.register("sh", fake_editor())
+    app = start_on_terminal()
+    expect edit_to(app, text)
+      == "# old\n{saved_spec}\n#: add FEATURE window 7d delay 1h [ends label-2h]\n\n"
+    press(app, "quit\r", "Leave without saving?")
+    app.type_text("\u{3}")
+    expect app.wait_for_exit(2s) is not none
+    expect temp_files().filter_map(path => read_file(path)) == [text]
+  })
+}
+
 test "leaving doesn't ask if there's nothing that isn't in the file" with scenarios {
   (text, keys) = each(
     (saved_spec, ""),
+    ("# why\n\n#: a note\n{saved_spec}# last", "# typed\r"),
     (leaking_spec, ""),
     (leaking_spec, "discard\r"),
     (saved_spec, "add user_logins window 1d delay 0s\rremove user_logins\r"),
@@ -1026,30 +1115,39 @@ table Known   | entity: Str | least_delay: Int {
 }
 
 type Hours = Int where -2 <= it <= 2
-data Wish { feature: Known, delay: Hours, end: Hours }
+
+table Remark | lines: Str {
+  silent     | ""
+  short      | "# why\n"
+  long       | "  #key shop\n# add user_logins window 1d delay -1h \n"
+}
+
+data Wish { feature: Known, delay: Hours, end: Hours, remark: Remark = :silent }
+data Remarks { labels: Remark = :silent, key: Remark = :silent, last: Remark = :silent }
 
 type Step =
   | add(Wish)
   | add_in_time(Known)  // Few wishes are granted, so this fills the spec.
   | remove(Known)
   | key(is_user: Bool)
-  | edit(List<Wish>)
+  | edit(List<Wish>, Remarks)
   | empty_edit
   | discard
   | save
 
 type Steps = List<Step> where it.size <= 12
 
-data Model { key: Text = "user", wishes: List<Wish> = [] }
+data Model { key: Text = "user", wishes: List<Wish> = [], remarks: Remarks = Remarks {} }
 
-fn Wish.line(self) -> Text {
+fn Wish.lines(self) -> Text {
   delay = if @delay == 0 { "0s" } else { "{@delay}h" }
   end = if @end == 0 { "" } else if @end < 0 { "{@end}h" } else { "+{@end}h" }
-  "add {@feature.name} window 1d delay {delay} ends label{end}\n"
+  "{@remark.lines}add {@feature.name} window 1d delay {delay} ends label{end}\n"
 }
 
 fn Model.text(self) -> Text {
-  "labels fraud\nkey {@key}\n{@wishes.map(wish => wish.line()).join("")}"
+  source = "{@remarks.labels.lines}labels fraud\n{@remarks.key.lines}key {@key}\n"
+  "{source}{@wishes.map(wish => wish.lines()).join("")}{@remarks.last.lines}"
 }
 
 fn Model.is_allowed(self) -> Bool {
@@ -1061,14 +1159,15 @@ fn Model.is_allowed(self) -> Bool {
   )
 }
 
+// The wish is piped, so its own remark is ignored.
 fn Model.with_wish(self, wish: Wish) -> Model {
   var wishes = copy @wishes
   match wishes.find_where(other => other.feature == wish.feature) {
-    some(at) => wishes[at] = wish
-    none => wishes.push(wish)
+    some(at) => wishes[at] = Wish { ..wish, remark: wishes[at].remark }
+    none => wishes.push(Wish { ..wish, remark: :silent })
   }
 
-  Model { key: @key, wishes }
+  Model { ..self, wishes }
 }
 
 test "a session matches a plain model" (steps: Steps) with scenarios {
@@ -1083,7 +1182,7 @@ test "a session matches a plain model" (steps: Steps) with scenarios {
       match step {
         :add(wish) => {
           proposed = model.with_wish(wish)
-          app.type_text(wish.line())
+          app.type_text(wish.lines())
         }
         :add_in_time(feature) => {
           proposed = model.with_wish(Wish { feature, delay: 1, end: -1 })
@@ -1098,8 +1197,9 @@ test "a session matches a plain model" (steps: Steps) with scenarios {
           proposed.key = if is_user { "user" } else { "shop" }
           app.type_text("key {proposed.key}\n")
         }
-        :edit(wishes) => {
+        :edit(wishes, remarks) => {
           proposed.wishes = wishes
+          proposed.remarks = remarks
           expect edit_to(app, proposed.text()).starts_with("{draft else model.text()}\n#: ")
           draft = if proposed.is_allowed() { none } else { proposed.text() }
           is_refused = false

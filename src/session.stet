@@ -198,7 +198,7 @@ fn Session.open_editor(edit self) {
     }
   }
 
-  hints: List<Text> = [Verb.add.usage(), "Comments aren't kept."]
+  hints: List<Text> = [Verb.add.usage()]
   edited = match @draft {
     some(draft) => editor.open(draft.text, draft.refusal.lines + hints)
     none => editor.open(spec_text.write(@bench.accepted), hints)

@@ -1,10 +1,13 @@
 // A spec as text. Its lines are the same commands that build it at the prompt.
 part proofs/spec_text
 
+import ./comments { Comment, has_inner_line_end }
 import ./durations { end_of, length_of }
 import ./join_spec { Feature, JoinSpec, Length, Name, Window, is_word }
 
 pub type Statement = labels(Name) | key(Name) | add(Name, Window)
+
+pub type Line = comment(Comment) | state(Statement)
 
 pub table SyntaxError | message: Str {
   unknown_statement   | "expected labels, key or add"
@@ -123,52 +126,79 @@ pub spec fn starts_a_line(word: [u8], lines: [Str]) -> Bool {
   any line in lines { line.word_list().size > 0 and line.word_list()[0] == word }
 }
 
-// The text has one line for each of the spec's statements, in order, and nothing else.
+// The text has each of the spec's statements and comments on a line, in order, and nothing else.
 pub spec fn spells(text: [u8], whole: JoinSpec) -> Bool {
-  lines = text.line_list()
-  statements = statements_of(whole)
-  lines.size == statements.size
-    and every i in 0..lines.size { says(lines[i].word_list(), statements[i]) }
+  are_spelled(text.line_list(), lines_of(whole))
 }
 
-spec fn is_one_line(line: [u8]) -> Bool {
-  every byte in line { byte >= ' ' }
+spec fn are_spelled(written: [[u8]], lines: [Line]) -> Bool {
+  written.size == lines.size and every i in 0..lines.size { is_spelled(written[i], lines[i]) }
 }
 
-pub spec fn statements_of(whole: JoinSpec) -> [Statement] {
-  (if whole.labels is some(labels) { [Statement.labels(labels)] } else { [] })
-    + (if whole.key is some(key) { [Statement.key(key)] } else { [] })
-    + whole.features.map(feature => Statement.add(feature.name, feature.window))
+spec fn is_spelled(written: [u8], line: Line) -> Bool {
+  match line {
+    :comment(comment) => written == comment
+    :state(statement) => says(written.word_list(), statement)
+  }
 }
 
-fn list_statements(whole: JoinSpec) -> List<Statement> {
-  claim result == statements_of(whole)
+spec fn is_one_line(line: [u8]) -> Bool { not line.has('\n') and line.last() != '\r' }
 
-  var statements = List<Statement>()
-  if whole.labels is some(labels) { statements.push(:labels(labels)) }
-  if whole.key is some(key) { statements.push(:key(key)) }
-  statements + whole.features.map(feature => Statement.add(feature.name, feature.window))
+// Each statement is directly below its comments.
+pub spec fn lines_of(whole: JoinSpec) -> [Line] {
+  (if whole.labels is some(labels) { below(whole.labels_comments, :labels(labels)) } else { [] })
+    + (if whole.key is some(key) { below(whole.key_comments, :key(key)) } else { [] })
+    + whole.features.flat_map(each => below(each.comments, :add(each.name, each.window)))
+    + whole.last_comments.map(comment => Line.comment(comment))
+}
+
+spec fn below(above: [Comment], statement: Statement) -> [Line] {
+  above.map(comment => Line.comment(comment)) + [Line.state(statement)]
+}
+
+fn list_lines(whole: JoinSpec) -> List<Line> {
+  claim result == lines_of(whole)
+
+  var lines = List<Line>()
+  if whole.labels is some(labels) { lines += commented(whole.labels_comments, :labels(labels)) }
+  if whole.key is some(key) { lines += commented(whole.key_comments, :key(key)) }
+  for feature in whole.features {
+    lines += commented(feature.comments, :add(feature.name, feature.window))
+  }
+
+  lines + whole.last_comments.map(comment => Line.comment(comment))
+}
+
+fn commented(above: [Comment], statement: Statement) -> List<Line> {
+  above.map(comment => Line.comment(comment)) + [Line.state(statement)]
 }
 
 pub fn write(written: JoinSpec) -> Text {
   claim spells(result, written)
 
   var text = ""
-  spec var lines: [[u8]] = []
-  statements = list_statements(written)
-  for index, statement in statements {
-    invariant text == as_text(lines) and lines.size == index
-    invariant every i in 0..index {
-      is_one_line(lines[i]) and says(lines[i].word_list(), statements[i])
-    }
+  spec var done: [[u8]] = []
+  lines = list_lines(written)
+  for index, line in lines {
+    invariant text == as_text(done) and done.size == index
+    invariant every i in 0..index { is_one_line(done[i]) and is_spelled(done[i], lines[i]) }
 
-    line = write_statement(statement)
-    text.add("{line}\n")
-    spec lines = lines + [line.bytes]
+    spelled = write_line(line)
+    text.add("{spelled}\n")
+    spec done = done + [spelled.bytes]
   }
 
-  proof lines_read_back(lines)
+  proof lines_read_back(done)
   text
+}
+
+fn write_line(line: Line) -> Text {
+  claim is_spelled(result, line) and is_one_line(result)
+
+  match line {
+    :comment(comment) => comment
+    :state(statement) => write_statement(statement)
+  }
 }
 
 fn write_statement(statement: Statement) -> Text {
@@ -222,12 +252,6 @@ pub fn read(text: Str) -> Reading {
 
   var reading = Reading {}
   for index, line in text.lines() {
-    invariant every whole: JoinSpec {
-      if spells(text, whole) {
-        reading.bad_lines.is_empty() and is_start_of(reading.parsed, whole, index)
-      }
-    }
-
     spec done = text.lines()[..index]
 
     invariant has_features_of(done, reading.parsed) and comes_from(reading.parsed, done)
@@ -244,16 +268,8 @@ pub fn read(text: Str) -> Reading {
   reading
 }
 
+// A comment stays among the last ones until there's a statement below it.
 fn read_line(line: Str, edit parsed: JoinSpec) {
-  claim every whole: JoinSpec {
-    every count in 0..statements_of(whole).size {
-      if is_start_of(old parsed, whole, count)
-          and says(line.word_list(), statements_of(whole)[count]) {
-        succeeds and is_start_of(parsed, whole, count + 1)
-      }
-    }
-  }
-
   claim if succeeds { is_covered(line, parsed) }
   claim if is_ignored(line) { succeeds }
   claim every statement: Statement {
@@ -271,13 +287,29 @@ fn read_line(line: Str, edit parsed: JoinSpec) {
       == (has_statement(old parsed, statement) or (succeeds and means(line.word_list(), statement)))
   }
 
-  if is_comment(line) { return }
+  if is_comment(line) {
+    if comments.read(line) is some(comment) { parsed.last_comments.push(comment) }
+    return
+  }
+
   match read_statement(line.words().list()) {
     :labels(_) if parsed.labels is not none => fail SyntaxError.second_labels
     :key(_) if parsed.key is not none => fail SyntaxError.second_key
-    :labels(labels) => parsed.labels = labels
-    :key(key) => parsed.key = key
-    :add(name, window) => parsed.features.push(Feature { name, window })
+    :labels(labels) => {
+      parsed.labels = labels
+      parsed.labels_comments = replace(edit parsed.last_comments, [])
+    }
+    :key(key) => {
+      parsed.key = key
+      parsed.key_comments = replace(edit parsed.last_comments, [])
+    }
+    :add(name, window) => {
+      parsed.features.push(Feature {
+        name,
+        window,
+        comments: replace(edit parsed.last_comments, []),
+      })
+    }
   }
 }
 
@@ -312,23 +344,6 @@ pub fn is_comment(line: Str) -> Bool {
   if not words[0].starts_with("#") { return false }
   if has_inner_line_end(line) { fail SyntaxError.bad_comment }
   true
-}
-
-// Other programs also end a line at some of these, as Python's splitlines does at all of them.
-const other_line_ends = [
-  "\r",
-  "\u{b}",
-  "\u{c}",
-  "\u{1c}",
-  "\u{1d}",
-  "\u{1e}",
-  "\u{85}",
-  "\u{2028}",
-  "\u{2029}",
-]
-
-pub fn has_inner_line_end(line: Str) -> Bool {
-  other_line_ends.any(end => line.trim().contains(end))
 }
 
 pub fn read_statement(words: [Str]) -> Statement {

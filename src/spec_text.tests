@@ -21,9 +21,27 @@ test "names that look like the format's own words read back the same" {
   expect read(write(written)) == Reading { parsed: written }
 }
 
-test "comments, spacing and the order of lines don't matter" {
+test "spacing and the order of lines don't matter, and comments go with the line below" {
   text = "\u{feff}# why\r\n\r\n add\ta  window 24h delay 60m \r\nkey user\r\n  #add b\nlabels fraud"
-  expect read(text) == Reading { parsed: by_user([feature("a", 3600, -3600)]) }
+  explained = Feature { ..feature("a", 3600, -3600), comments: ["# why"] }
+  expect read(text)
+    == Reading { parsed: JoinSpec { ..by_user([explained]), labels_comments: ["  #add b"] } }
+}
+
+test "a comment is written as it was read, apart from its line end" {
+  comment =
+    each("#", "\t# a\tb \t", " #: mine", "##:", "# \u{1b}[2J \u{0}é", "\u{c}# a\u{c}", "\r# a\r ")
+  end = each("\n", "\r\n", "\r\r\n")
+  text = "{comment}{end}{end}#: a note{end}key a{end}{comment}{end.trim_suffix("\n")}"
+  expect write(read(text).parsed) == "{comment}\nkey a\n{comment}\n"
+}
+
+test "whatever follows a #, what's accepted reads back the same" (rests: List<(Text, Bool)>) {
+  text = rests
+    .map(((rest, is_last)) => "#{rest}\n{if is_last { "add a window 1d delay 0s\n" } else { "" }}")
+    .join("")
+  parsed = read(text).parsed
+  expect read(write(parsed)) == Reading { parsed }
 }
 
 // A line that someone might write, with the seconds that its words stand for.
@@ -34,15 +52,17 @@ table Written | words: Str                                 | feature: Str | leng
   early_delay | "add b window 5m delay -2d"                | "b"          | 300            | -172_800       | 172_800
 }
 
-type Line = feature(Written) | commented_out(Written) | blank | typo
+type HandLine = feature(Written) | commented_out(Written) | blank | typo
 
-test "text by hand keeps its features in order, and any repeats" (lines: List<(Line, Bool)>) {
+test "text by hand keeps its features in order, and any repeats" (lines: List<(HandLine, Bool)>) {
   var text = "", expected = Reading {}
   for index, (line, is_untidy) in lines {
     words = match line {
       :feature(written) => {
         name = Name.of(written.feature) else panic("it's one word")
-        expected.parsed.features.push(feature(name, written.delay, written.end, written.length))
+        stated = feature(name, written.delay, written.end, written.length)
+        expected.parsed.features.push(Feature { ..stated, comments: expected.parsed.last_comments })
+        expected.parsed.last_comments = []
         "{written.words}"
       }
       :commented_out(written) => "#{written.words}"
@@ -53,7 +73,9 @@ test "text by hand keeps its features in order, and any repeats" (lines: List<(L
       }
     }
 
-    text.add(if is_untidy { "\t{words.replace(" ", " \t")} \r\n" } else { "{words}\n" })
+    spaced = if is_untidy { "\t{words.replace(" ", " \t")} " } else { words }
+    if line is :commented_out(_) { expected.parsed.last_comments.push(spaced) }
+    text.add(if is_untidy { "{spaced}\r\n" } else { "{spaced}\n" })
   }
 
   expect read(text) == expected

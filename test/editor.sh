@@ -23,7 +23,9 @@ has() { grep -qxF -- "$2" "$1" || { echo "expected '$2' in $1:"; cat "$1"; exit 
 lacks() { if grep -qF -- "$2" "$1"; then echo "unexpected '$2' in $1"; exit 1; fi; }
 
 # An accepted edit replaces the spec.
-session 0 'echo "add logins window 24h delay 0s" >> "$1"' edit show
+session 0 'printf "# live\nadd logins window 24h delay 0s\n" >> "$1"' edit show
+has out '# live'
+lacks out '#:'
 has out 'add spend window 7d delay 1h ends label-1h'
 has out 'add logins window 1d delay 0s ends label'
 

@@ -27,7 +27,11 @@ test "$(grep -cx '  f0  14  stamped 2026-03-14T00:00:00Z' out)" = 10000
 
 awk 'BEGIN {
   print "labels churn\nkey user"
-  for (i = 0; i < 100000; i += 2) print "add f" i " window 7d delay 0s ends label"
+  for (i = 0; i < 100000; i += 2) {
+    if (i < 99998) print "# why f" i " is here"
+    print "add f" i " window 7d delay 0s ends label"
+  }
+  for (i = 0; i < 100000; i++) print "# left out: " i
 }' > expected
 cp expected long.join
 printf '%s\n' features edit 'remove f99998' 'add f99998 window 7d delay 0s' save |

@@ -42,13 +42,3 @@ proof fn late_end_shows(word: [u8]) {
 
   if word.size >= 7 { length_shows(word[6..]) }
 }
-
-// `start` has just the first `count` statements of `whole`.
-spec fn is_start_of(start: JoinSpec, whole: JoinSpec, count: Int) -> Bool {
-  key_at = Int(whole.labels is not none)
-  features_at = key_at + Int(whole.key is not none)
-  count <= features_at + whole.features.size
-    and start.labels == (if count > 0 { whole.labels } else { none })
-    and start.key == (if count > key_at { whole.key } else { none })
-    and start.features == whole.features[..max(count - features_at, 0)]
-}
