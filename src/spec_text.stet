@@ -254,11 +254,21 @@ pub fn read(text: Str) -> Reading {
   for index, line in text.lines() {
     spec done = text.lines()[..index]
 
+    invariant every start: JoinSpec {
+      if are_spelled(text.line_list()[..index], lines_of(start)) {
+        reading.bad_lines.is_empty() and reading.parsed == start
+      }
+    }
+
     invariant has_features_of(done, reading.parsed) and comes_from(reading.parsed, done)
 
     // These two keep the proof about a second label table or key short.
     invariant if reading.parsed.labels is not none { starts_a_line("labels", done) }
     invariant if reading.parsed.key is not none { starts_a_line("key", done) }
+
+    prove every start: JoinSpec { ends_in_last_line(text.line_list()[..index + 1], start) } by {
+      last_line_is_spelled(text.line_list()[..index + 1], start)
+    }
 
     read_line(line, edit reading.parsed) catch error {
       reading.bad_lines.push(BadLine { number: index + 1, error, leaks: shows_leak(line) })
@@ -270,6 +280,14 @@ pub fn read(text: Str) -> Reading {
 
 // A comment stays among the last ones until there's a statement below it.
 fn read_line(line: Str, edit parsed: JoinSpec) {
+  claim every whole: JoinSpec {
+    if last_line(whole) is some(last)
+        and is_spelled(line, last)
+        and old parsed == without_last_line(whole) {
+      succeeds and parsed == whole
+    }
+  }
+
   claim if succeeds { is_covered(line, parsed) }
   claim if is_ignored(line) { succeeds }
   claim every statement: Statement {

@@ -42,3 +42,49 @@ proof fn late_end_shows(word: [u8]) {
 
   if word.size >= 7 { length_shows(word[6..]) }
 }
+
+// Reading a spec's text passes through the spec without its last line, and so on back to nothing.
+spec fn last_line(whole: JoinSpec) -> Line? {
+  if whole.last_comments.last() is some(comment) { return Line.comment(comment) }
+  if whole.features.last() is some(last) { return Line.state(:add(last.name, last.window)) }
+  if whole.key is some(key) { return Line.state(:key(key)) }
+  whole.labels.map(labels => Line.state(:labels(labels)))
+}
+
+spec fn without_last_line(whole: JoinSpec) -> JoinSpec {
+  if not whole.last_comments.is_empty() {
+    JoinSpec { ..whole, last_comments: whole.last_comments[..whole.last_comments.size - 1] }
+  } else if whole.features.last() is some(last) {
+    JoinSpec {
+      ..whole,
+      features: whole.features[..whole.features.size - 1],
+      last_comments: last.comments,
+    }
+  } else if whole.key is not none {
+    JoinSpec { ..whole, key: none, key_comments: [], last_comments: whole.key_comments }
+  } else {
+    JoinSpec { last_comments: whole.labels_comments }
+  }
+}
+
+proof fn lines_end_in_last_line(whole: JoinSpec) {
+  claim if last_line(whole) is some(last) {
+    lines_of(whole) == lines_of(without_last_line(whole)) + [last]
+  } else {
+    lines_of(whole).is_empty() and whole == JoinSpec {}
+  }
+}
+
+spec fn ends_in_last_line(written: [[u8]], whole: JoinSpec) -> Bool {
+  if not are_spelled(written, lines_of(whole)) { return true }
+  last_written = written.last() else return whole == JoinSpec {}
+  last_line(whole) is some(last)
+    and is_spelled(last_written, last)
+    and are_spelled(written[..written.size - 1], lines_of(without_last_line(whole)))
+}
+
+proof fn last_line_is_spelled(written: [[u8]], whole: JoinSpec) {
+  claim ends_in_last_line(written, whole)
+
+  lines_end_in_last_line(whole)
+}
