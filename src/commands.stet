@@ -46,6 +46,8 @@ pub fn parse(line: Str) -> Command {
     result is :change(:state(statement)) and spec_text.means(line.word_list(), statement)
   }
 
+  claim if spec_text.is_ignored(line) { succeeds and result == :nothing }
+
   is_comment = spec_text.is_comment(line) catch e { fail Refusal.of_typo(e.message, line) }
   if is_comment { return :nothing }
   words = line.words().list()
@@ -79,6 +81,18 @@ pub fn Verb.usage(self) -> Text {
 // Returns the spec with this change made. The workbench may still refuse it.
 pub fn Change.propose(self, current: JoinSpec, catalog: Catalog) -> JoinSpec {
   claim if self is :state(statement) { succeeds and spec_text.has_statement(result, statement) }
+
+  // Comments are only lost along with their line.
+  claim if succeeds {
+    result.labels_comments == current.labels_comments
+      and result.last_comments == current.last_comments
+      and (result.key_comments == current.key_comments
+        or (self is :state(:labels(_)) and result.key is none))
+      and every had in current.features {
+        self == :remove(had.name)
+          or result.features.any(kept => kept.name == had.name and kept.comments == had.comments)
+      }
+  }
 
   var proposed = copy current
   match self {

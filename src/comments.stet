@@ -14,12 +14,27 @@ pub fn can_keep(line: Str) -> Bool {
 
 // Returns none for a blank line or a note. A CR at the end would join the LF that's written after
 // it, so it counts as part of the line end.
-pub fn read(line: Str) -> Comment? { Comment.of(line.trim_end_chars("\r")) }
+pub fn read(line: Str) -> Comment? {
+  claim if result is some(comment) {
+    line.starts_with(comment) and every byte in line.bytes[comment.size..] { byte == '\r' }
+  }
+
+  // No comment of the user's is lost.
+  claim if line.word_list().size > 0 and not line.has('\n') and not has_inner_line_end(line) {
+    (result is not none) == (line.word_list()[0].first() == '#' and not line.starts_with("#:"))
+  }
+
+  Comment.of(line.trim_end_chars("\r"))
+}
 
 // Marks the lines that the editor adds for the user to read, which are never kept.
 pub const note_mark = "#:"
 
 pub fn is_note(line: Str) -> Bool { line.starts_with(note_mark) and not has_inner_line_end(line) }
+
+pub fn is_empty_text(text: Str) -> Bool {
+  text.lines().all(line => line.is_blank() or is_note(line))
+}
 
 // Other programs also end a line at some of these, as Python's splitlines does at all of them.
 const other_line_ends = [

@@ -8,7 +8,7 @@ import ./wording { Refusal }
 
 // The notes go below the text, so that the line numbers in them stay right.
 pub fn open(text: Str, notes: [Text]) -> Text {
-  claim if succeeds { not is_empty_edit(result) }
+  claim if succeeds { not comments.is_empty_text(result) }
 
   outcome = user.any_editor(with_notes(text, notes), io.temp_folder(), ".join") catch e {
     fail Refusal.of(e.unquoted())
@@ -16,8 +16,9 @@ pub fn open(text: Str, notes: [Text]) -> Text {
 
   match outcome {
     :saved(edited) => {
+      // People empty the editor to back out, as in git.
       kept = without_notes(edited)
-      if is_empty_edit(kept) {
+      if comments.is_empty_text(kept) {
         fail Refusal.of("the edit was empty, so nothing has changed")
       }
 
@@ -30,9 +31,6 @@ pub fn open(text: Str, notes: [Text]) -> Text {
     }
   }
 }
-
-// People empty the editor to back out, as in git.
-fn is_empty_edit(text: Str) -> Bool { text.lines().all(line => line.is_blank() or is_note(line)) }
 
 // Writes unsaved text to a file of its own, which outlasts the session.
 pub fn set_aside(kind: Str, text: Str) -> Path {

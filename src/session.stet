@@ -182,6 +182,9 @@ fn Session.require_no_draft(self) {
 
 fn Session.open_editor(edit self) {
   claim if fails { @bench.accepted == (old @bench).accepted }
+
+  // An empty edit can't wipe the spec.
+  claim if succeeds { @bench.accepted != JoinSpec {} }
   claim every editor.open(_, _) returned text {
     if fails refusal {
       flags_leaks_in(refusal, text) and @has_draft(text)
@@ -208,10 +211,11 @@ fn Session.open_editor(edit self) {
   print_line(summary(@bench.accepted))
 }
 
-// The spec has what the text states and no more, and only blank lines and comments were left out.
+// The spec has what the text states and no more, and only blank lines and notes were left out.
 pub spec fn is_spec_of(accepted: JoinSpec, text: Str) -> Bool {
   spec_text.has_features_of(text.lines(), accepted)
     and spec_text.comes_from(accepted, text.lines())
+    and spec_text.has_comments_of(text.lines(), accepted)
     and every line in text.lines() { spec_text.is_covered(line, accepted) }
 }
 

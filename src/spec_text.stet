@@ -33,6 +33,11 @@ pub proof fn reads_back(written: JoinSpec) {
   claim read(write(written)) == Reading { parsed: written }
 }
 
+// No comment that's saved is read as a command, or as more than one line.
+pub proof fn comments_are_ignored(comment: Comment) {
+  claim is_ignored(comment) and is_one_line(comment)
+}
+
 // These words are the full form of this statement.
 pub spec fn says(words: [[u8]], statement: Statement) -> Bool {
   match statement {
@@ -110,6 +115,33 @@ pub spec fn comes_from(whole: JoinSpec, lines: [Str]) -> Bool {
     if has_statement(whole, statement) {
       any line in lines { means(line.word_list(), statement) }
     }
+  }
+}
+
+// The comments that come after the last statement of these lines, as they were written.
+pub spec fn comments_ending(lines: [Str]) -> [Comment] {
+  last = lines.last() else return []
+  earlier = comments_ending(lines[..lines.size - 1])
+  if not is_ignored(last) { return [] }
+  if comments.read(last) is some(comment) { earlier + [comment] } else { earlier }
+}
+
+// Each comment is with the first statement below it, or else among the last ones.
+pub spec fn has_comments_of(lines: [Str], whole: JoinSpec) -> Bool {
+  whole.last_comments == comments_ending(lines) and every index, line in lines {
+    every statement: Statement {
+      if means(line.word_list(), statement) {
+        has_comments(whole, statement, comments_ending(lines[..index]))
+      }
+    }
+  }
+}
+
+pub spec fn has_comments(whole: JoinSpec, statement: Statement, above: [Comment]) -> Bool {
+  match statement {
+    :labels(_) => whole.labels_comments == above
+    :key(_) => whole.key_comments == above
+    :add(name, _) => whole.features.any(each => each.name == name and each.comments == above)
   }
 }
 
@@ -233,6 +265,10 @@ pub fn read(text: Str) -> Reading {
   // The rest are about any text, however it was written. No other line can hide a feature.
   claim has_features_of(text.lines(), result.parsed)
   claim comes_from(result.parsed, text.lines())
+  claim if result.bad_lines.is_empty() { has_comments_of(text.lines(), result.parsed) }
+
+  // Only an empty text gives the empty spec.
+  claim if result == Reading {} { comments.is_empty_text(text) }
 
   // No line is skipped in silence.
   claim every index, line in text.lines() {
@@ -261,6 +297,24 @@ pub fn read(text: Str) -> Reading {
     }
 
     invariant has_features_of(done, reading.parsed) and comes_from(reading.parsed, done)
+    invariant if reading.bad_lines.is_empty() {
+      reading.parsed.last_comments == comments_ending(done)
+    }
+
+    invariant if reading.bad_lines.is_empty() {
+      every at in 0..index {
+        every statement: Statement {
+          if means(text.lines()[at].word_list(), statement) {
+            has_statement(reading.parsed, statement)
+              and has_comments(reading.parsed, statement, comments_ending(text.lines()[..at]))
+          }
+        }
+      }
+    }
+
+    invariant if reading == Reading {} {
+      done.all(each => each.is_blank() or comments.is_note(each))
+    }
 
     // These two keep the proof about a second label table or key short.
     invariant if reading.parsed.labels is not none { starts_a_line("labels", done) }
@@ -280,6 +334,7 @@ pub fn read(text: Str) -> Reading {
 
 // A comment stays among the last ones until there's a statement below it.
 fn read_line(line: Str, edit parsed: JoinSpec) {
+  proved require not line.has('\n')
   claim every whole: JoinSpec {
     if last_line(whole) is some(last)
         and is_spelled(line, last)
@@ -290,6 +345,10 @@ fn read_line(line: Str, edit parsed: JoinSpec) {
 
   claim if succeeds { is_covered(line, parsed) }
   claim if is_ignored(line) { succeeds }
+  claim if succeeds and parsed == JoinSpec {} {
+    old parsed == JoinSpec {} and (line.is_blank() or comments.is_note(line))
+  }
+
   claim every statement: Statement {
     if means(line.word_list(), statement) {
       succeeds == match statement {
@@ -305,6 +364,14 @@ fn read_line(line: Str, edit parsed: JoinSpec) {
       == (has_statement(old parsed, statement) or (succeeds and means(line.word_list(), statement)))
   }
 
+  claim every statement: Statement {
+    if succeeds and means(line.word_list(), statement) {
+      has_comments(parsed, statement, (old parsed).last_comments)
+        and parsed.last_comments.is_empty()
+    }
+  }
+
+  proof no_words_is_blank(line)
   if is_comment(line) {
     if comments.read(line) is some(comment) { parsed.last_comments.push(comment) }
     return

@@ -15,6 +15,21 @@ proof fn lines_read_back(lines: [[u8]]) {
   }
 }
 
+proof fn no_words_is_blank(line: Str) {
+  require line.size <= Size.max_items()
+  claim if line.word_list().size == 0 { line.is_blank() }
+
+  if line.word_list().size == 0 { spaces_are_blank(line.bytes) }
+}
+
+proof fn spaces_are_blank(bytes: [u8]) {
+  require every byte in bytes { byte.is_space() }
+  claim every char in utf8_chars(bytes) { is_blank_char(char) }
+  decreases bytes.size
+
+  if bytes.size > 0 { spaces_are_blank(bytes[1..]) }
+}
+
 spec fn has_nonzero_digit(word: [u8]) -> Bool {
   any byte in word { '1' <= byte <= '9' }
 }
