@@ -253,6 +253,17 @@ fn Session.accept_text(edit self, text: Str) {
   problems = workbench.find_problems(reading.parsed, @bench.catalog)
   if not reading.bad_lines.is_empty() or not problems.is_empty() {
     refusal = Refusal.of_text(reading.bad_lines, problems)
+
+    // These keep the search short.
+    prove every feature in reading.parsed.features {
+      if feature.window.end > 0 { wording.flags_leak(refusal, feature) }
+    }
+
+    prove flags_leaks_in(refusal, text)
+    prove every line in text.lines() {
+      if seems_to_leak(line.word_list()) { wording.has_leak_line(refusal) }
+    }
+
     @draft = Draft { text, refusal }
     fail Refusal { lines: refusal.lines + [draft_hint] }
   }

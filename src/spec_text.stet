@@ -296,7 +296,6 @@ pub fn read(text: Str) -> Reading {
       }
     }
 
-    invariant has_features_of(done, reading.parsed) and comes_from(reading.parsed, done)
     invariant if reading.bad_lines.is_empty() {
       reading.parsed.last_comments == comments_ending(done)
     }

@@ -82,14 +82,6 @@ spec fn without_last_line(whole: JoinSpec) -> JoinSpec {
   }
 }
 
-proof fn lines_end_in_last_line(whole: JoinSpec) {
-  claim if last_line(whole) is some(last) {
-    lines_of(whole) == lines_of(without_last_line(whole)) + [last]
-  } else {
-    lines_of(whole).is_empty() and whole == JoinSpec {}
-  }
-}
-
 spec fn ends_in_last_line(written: [[u8]], whole: JoinSpec) -> Bool {
   if not are_spelled(written, lines_of(whole)) { return true }
   last_written = written.last() else return whole == JoinSpec {}
@@ -100,6 +92,4 @@ spec fn ends_in_last_line(written: [[u8]], whole: JoinSpec) -> Bool {
 
 proof fn last_line_is_spelled(written: [[u8]], whole: JoinSpec) {
   claim ends_in_last_line(written, whole)
-
-  lines_end_in_last_line(whole)
 }
