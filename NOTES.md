@@ -1,5 +1,8 @@
 # Notes
 
+## Open questions
+There are none.
+
 ## Rules that must always hold
 1. My spec never has a feature whose window ends later than the label time minus its delay.
 2. Any window that ends after the label time is flagged, whether I typed it, edited it or opened it.
@@ -52,7 +55,8 @@
 - A label table is skipped if its name isn't one word, or its header can't be read or lacks `label_time` or
   `label`. Each gets one `warning:` line at the start, which doesn't change the exit code. It then counts as
   an unknown table.
-- A link that leads out of the data folder is refused, as a file that can't be read.
+- A link that leads out of the data folder, or out of labels/ or features/, is refused, as a file that can't
+  be read. A label table that's such a link can't be the spec's file, but what it leads to isn't a data file.
 - The catalog and the label tables' columns are read once, at the start. A preview reads its files anew.
 - A preview takes the first rows of the label table. Ids are compared exactly, and a blank one matches
   nothing. Of two values with the same stamp, the one that's later in the file wins.
