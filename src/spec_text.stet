@@ -176,6 +176,10 @@ spec fn is_spelled(written: [u8], line: Line) -> Bool {
 
 spec fn is_one_line(line: [u8]) -> Bool { not line.has('\n') and line.last() != '\r' }
 
+spec fn has_no_controls(line: [u8]) -> Bool {
+  every byte in line { byte >= ' ' }
+}
+
 // Each statement is directly below its comments.
 pub spec fn lines_of(whole: JoinSpec) -> [Line] {
   (if whole.labels is some(labels) { below(whole.labels_comments, :labels(labels)) } else { [] })
@@ -234,7 +238,7 @@ fn write_line(line: Line) -> Text {
 }
 
 fn write_statement(statement: Statement) -> Text {
-  claim says(result.word_list(), statement) and is_one_line(result)
+  claim says(result.word_list(), statement) and has_no_controls(result)
 
   match statement {
     :labels(labels) => join_words(["labels", labels])
@@ -252,7 +256,7 @@ fn write_statement(statement: Statement) -> Text {
 
 fn join_words(words: [Str]) -> Text {
   proved require every word in words { is_word(word) }
-  claim result.word_list() == words and is_one_line(result)
+  claim result.word_list() == words and has_no_controls(result)
 
   words.join(" ")
 }
