@@ -4,7 +4,7 @@
 There are none.
 
 ## Rules that must always hold
-1. My spec never has a feature whose window ends later than the label time minus its delay.
+1. My spec never has a column whose window ends later than the label time minus its delay.
 2. Any window that ends after the label time is flagged, whether I typed it, edited it or opened it.
 3. A preview never shows me a value that's stamped after its row's label time, by however little.
 4. Completion only offers me features whose entity is my spec's key.
@@ -12,28 +12,49 @@ There are none.
    command.
 6. A refused command, a refused edit or a failed save never costs me work.
 7. An empty edit never costs me work.
+8. A column's result depends only on the rows of its id that are stamped inside its own window.
+9. No two columns share a name, and adding, changing or removing one never changes another.
+10. A spec that was accepted before columns had names is still accepted, and previews and saves as it did.
 
 ## Other rules
-- The engineer declares each feature's delay, which is at least the catalog's.
-- A feature that's flagged as a leak is refused.
-- A window gives the newest value that's stamped inside it.
-- A feature appears once. Adding it again changes its window, and a file that has it twice is refused.
-- A change of key or label table is refused while it would strand a feature. With no features, a table
+- The engineer declares each column's delay, which is at least the catalog's for its feature.
+- A column that's flagged as a leak is refused.
+- Each `add` line makes one column, and a feature may have many. Its options come in the order `ends`, `take`,
+  `as`. A summary such as `3 features` counts columns.
+- Without `as`, a `newest` column has its feature's name, and any other is named like `spend_sum_7d`. Unless a
+  name is its feature's own, it can't be the key, `label` or `label_time`. It may be another feature's.
+- Adding a name again changes that column in place, unless it's a column of another feature, which is refused.
+  So is an edit or a file that has a name twice.
+- `remove` takes a column's name, and completes those. Given a feature whose columns all have other names, it's
+  refused, and lists them.
+- A column's refusal gives its name. A line that can't be read has no column yet, so its refusal doesn't.
+- A `newest` column that has its feature's name is written with neither `take` nor `as`, and any other with both.
+- `newest` gives the newest value in the window. The other kinds use each of the id's rows there, even rows with
+  the same stamp. `count` counts them all, and `sum`, `mean`, `min` and `max` skip those with an empty value.
+- A number is an optional sign, at least one digit with at most one point, and an optional `e` or `E` with an
+  optional sign and one to three digits. Anything else, even a space, fails the preview with its file and line,
+  but only inside the window of a `sum`, `mean`, `min` or `max` for a sampled row.
+- Results are exact, except that a mean is rounded to six places, with halves away from zero. They're printed
+  with no exponent, plus sign, needless zeros or `-0`.
+- A preview says how many rows a result used, and their newest stamp. With none, it shows `-`, or `0` for a count.
+- Against a million values, previewing five rows with ten columns of one feature takes at most twice as long as
+  with one.
+- A change of key or label table is refused while it would strand a column. With no columns, a table
   that lacks the key's column clears the key.
 - An edit or an opened file is accepted or refused whole. Refused text is kept as a draft, and changes
   and saves are refused until `edit` mends it or `discard` gives it up.
 - An edit with nothing but blank lines and the editor's notes is refused. The spec and any draft stay as
   they were, and it doesn't become a draft. One with only comments isn't empty, and an empty file opens.
 - A line that can't be read is refused as a typo. It's flagged as a leak too if it has a word such as
-  `label+2h`, or a negative delay with no `ends` after it.
+  `label+2h`, or a negative delay with no `ends` between it and the next `take`, `as` or the line's end.
 - Control characters in names and values are printed as U+FFFD. The prompt shows `?` or leaves them out.
 - A line whose first word begins with `#` is a comment. In an opened file or an accepted edit, it belongs to
-  the first `labels`, `key` or `add` line below it. With no such line, it stays at the end, after any features
+  the first `labels`, `key` or `add` line below it. With no such line, it stays at the end, after any columns
   that are added later. A comment that's typed or piped as a command is ignored.
 - `show`, `edit` and `save` give comments directly above their line, as they were written and in the same
   order. CRs at a comment's end count as its line end. Blank lines are dropped. `show` replaces control
   characters, even tabs, and the file keeps them.
-- Changing a line keeps its comments. Removing a feature or clearing the key removes its comments too. A
+- Changing a line keeps its comments. Removing a column or clearing the key removes its comments too. A
   change to comments alone is unsaved work.
 - Lines that begin with `#:`, with no indent, are the editor's notes, and are never kept.
 - Only LF and CR LF end a line. A comment is refused if it has another line end inside it, such as a lone
@@ -59,7 +80,7 @@ There are none.
   be read. A label table that's such a link can't be the spec's file, but what it leads to isn't a data file.
 - The catalog and the label tables' columns are read once, at the start. A preview reads its files anew.
 - A preview takes the first rows of the label table. Ids are compared exactly, and a blank one matches
-  nothing. Of two values with the same stamp, the one that's later in the file wins.
+  nothing. Of two values with the same stamp, `newest` gives the one that's later in the file.
 - Times are compared to the nanosecond. One with no zone, or with a digit other than 0 after the ninth of
   its fraction, fails the preview if it's in a sampled row or among a sampled id's values. So does a label
   time in a leap second. A value in one counts as stamped a second later.
