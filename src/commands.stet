@@ -1,6 +1,6 @@
 // The lines that the shell understands, and the spec that each one proposes.
 import ./catalog { Catalog }
-import ./join_spec { Feature, JoinSpec }
+import ./join_spec { Column, JoinSpec }
 import ./spec_text { Statement }
 import ./wording { Refusal }
 
@@ -88,9 +88,9 @@ pub fn Change.propose(self, current: JoinSpec, catalog: Catalog) -> JoinSpec {
       and result.last_comments == current.last_comments
       and (result.key_comments == current.key_comments
         or (self is :state(:labels(_)) and result.key is none))
-      and every had in current.features {
+      and every had in current.columns {
         self == :remove(had.name)
-          or result.features.any(kept => kept.name == had.name and kept.comments == had.comments)
+          or result.columns.any(kept => kept.name == had.name and kept.comments == had.comments)
       }
   }
 
@@ -99,21 +99,21 @@ pub fn Change.propose(self, current: JoinSpec, catalog: Catalog) -> JoinSpec {
     :state(:labels(labels)) => {
       proposed.labels = labels
 
-      // A key that no feature uses mustn't stand in the way of another table.
+      // A key that no column uses mustn't stand in the way of another table.
       keeps_key = catalog.keys_of(labels).any(key => current.key == key)
-      if current.features.is_empty() and not keeps_key {
+      if current.columns.is_empty() and not keeps_key {
         proposed.key_comments = []
         proposed.key = none
       }
     }
     :state(:key(key)) => proposed.key = key
     :state(:add(name, window)) => match current.find(name) {
-      some(at) => proposed.features[at].window = window
-      none => proposed.features.push(Feature { name, window })
+      some(at) => proposed.columns[at].window = window
+      none => proposed.columns.push(Column { name, window })
     }
     :remove(name) => {
       at = current.find(name) else fail Refusal.of("{name} isn't in the spec")
-      _ = proposed.features.remove(at)
+      _ = proposed.columns.remove(at)
     }
   }
 

@@ -72,7 +72,7 @@ fn fill(bench: Workbench, slot: Slot, typed: Str) -> List<Text> {
     :labels => rank(typed, bench.catalog.tables.keys())
     :key => rank(typed, bench.catalog.keys_of(bench.accepted.labels).map(key => "{key}"))
     :catalog_feature => matching_features(bench, typed)
-    :spec_feature => rank(typed, bench.accepted.features.map(feature => "{feature.name}"))
+    :spec_feature => rank(typed, bench.accepted.columns.map(column => "{column.name}"))
     :word(word) => starting_with(typed, [word])
     :delay(name) => {
       entry = bench.catalog.features.get(name) else return []

@@ -1,6 +1,6 @@
 import ./catalog { Entry }
 import ./join_spec { JoinSpec }
-import ./samples { by_user, feature }
+import ./samples { by_user, column }
 
 fn offered(accepted: JoinSpec, line: Str) -> List<Text> {
   var bench = Workbench.new(samples.catalog())
@@ -38,7 +38,7 @@ test "letters needn't be next to each other, and the best match comes first" {
 }
 
 test "each word of a command has its own completions" {
-  accepted = by_user([feature("user_logins", 0, 0)])
+  accepted = by_user([column("user_logins", 0, 0)])
   expect offered(accepted, "s") == ["show", "save"]
   expect offered(accepted, "labels fr") == ["fraud"]
   expect offered(accepted, "key ") == ["user", "shop"]

@@ -24,7 +24,7 @@ pub type Length = Seconds where it > 0
 // `delay` is how long it takes for a value to become available.
 pub data Window { length: Length, delay: Seconds, end: Seconds }
 
-pub data Feature { name: Name, window: Window, comments: List<Comment> = [] }
+pub data Column { name: Name, window: Window, comments: List<Comment> = [] }
 
 // Each comment is kept with the line below it, so it can't outlast that line. `last_comments` are
 // the ones with no line below them.
@@ -33,13 +33,13 @@ pub data JoinSpec {
   labels_comments: List<Comment> = [],
   key: Name? = none,
   key_comments: List<Comment> = [],
-  features: List<Feature> = [],
+  columns: List<Column> = [],
   last_comments: List<Comment> = [],
 }
   where (labels is not none or labels_comments.is_empty())
     and (key is not none or key_comments.is_empty())
 
-// Returns the position of the feature with this name.
+// Returns the position of the column with this name.
 pub fn JoinSpec.find(self, name: Str) -> Size? {
-  @features.find_where(feature => feature.name == name)
+  @columns.find_where(column => column.name == name)
 }

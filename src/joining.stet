@@ -1,44 +1,44 @@
 // Joins label rows to a spec's features. It holds one feature's values at a time.
 import ./csv_file
 import ./data_folder
-import ./join_spec { Feature, Window }
+import ./join_spec { Column, Window }
 import ./preview { Event, Row, Value }
 
-// Returns a row for each event, with a cell for each feature.
-pub fn join_events(events: [Event], features: [Feature], folder: Path) -> List<Row> {
-  proved require every feature in features { feature.window.end <= 0 }
-  claim if succeeds { are_joined(result, events, features) }
+// Returns a row for each event, with a cell for each column.
+pub fn join_events(events: [Event], columns: [Column], folder: Path) -> List<Row> {
+  proved require every column in columns { column.window.end <= 0 }
+  claim if succeeds { are_joined(result, events, columns) }
   claim if succeeds {
     every row in result {
-      row.values.size == features.size and every index, feature in features {
+      row.values.size == columns.size and every index, column in columns {
         if row.values[index] is some(value) {
-          preview.is_inside(value.stamp, feature.window, row.event.time)
+          preview.is_inside(value.stamp, column.window, row.event.time)
         }
       }
     }
   }
 
   var rows = events.map(event => Row.new(event))
-  for index, feature in features {
-    // The rows are complete for the features so far.
-    invariant are_joined(rows, events, features[..index])
+  for index, column in columns {
+    // The rows are complete for the columns so far.
+    invariant are_joined(rows, events, columns[..index])
 
-    values_by_id = data_folder.load_values(folder, feature.name, events)
-    join_all(edit rows, feature.window, values_by_id)
+    values_by_id = data_folder.load_values(folder, column.name, events)
+    join_all(edit rows, column.window, values_by_id)
   }
 
   rows
 }
 
-// The rows are the events, in order. Each cell is right for its own feature's window, and for the
+// The rows are the events, in order. Each cell is right for its own column's window, and for the
 // values that were read for that feature.
-pub spec fn are_joined(rows: [Row], events: [Event], features: [Feature]) -> Bool {
+pub spec fn are_joined(rows: [Row], events: [Event], columns: [Column]) -> Bool {
   rows.map(row => row.event) == events
-    and (every row in rows { row.values.size == features.size })
-    and every index, feature in features {
+    and (every row in rows { row.values.size == columns.size })
+    and every index, column in columns {
       any data_folder.load_values(_, name, asked) returned values_by_id {
-        name == feature.name and asked == events and every row in rows {
-          preview.is_right_for(row.values[index], row.event, feature.window, values_by_id)
+        name == column.name and asked == events and every row in rows {
+          preview.is_right_for(row.values[index], row.event, column.window, values_by_id)
         }
       }
     }

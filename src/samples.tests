@@ -1,6 +1,6 @@
 // A small catalog and spec that several modules' tests share.
 import ./catalog { Catalog, Entry, LabelTable }
-import ./join_spec { Feature, JoinSpec, Length, Name, Seconds, Window }
+import ./join_spec { Column, JoinSpec, Length, Name, Seconds, Window }
 
 pub fn catalog() -> Catalog {
   Catalog {
@@ -16,12 +16,12 @@ pub fn catalog() -> Catalog {
   }
 }
 
-pub fn feature(name: Name, delay: Seconds, end: Seconds, length: Length = 86_400) -> Feature {
-  Feature { name, window: Window { length, delay, end } }
+pub fn column(name: Name, delay: Seconds, end: Seconds, length: Length = 86_400) -> Column {
+  Column { name, window: Window { length, delay, end } }
 }
 
-pub fn by_user(features: [Feature]) -> JoinSpec {
-  JoinSpec { labels: "fraud", key: "user", features: copy features }
+pub fn by_user(columns: [Column]) -> JoinSpec {
+  JoinSpec { labels: "fraud", key: "user", columns: copy columns }
 }
 
 // A data folder whose catalog is `catalog()`.

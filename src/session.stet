@@ -8,7 +8,7 @@ import ./data_folder
 import ./durations
 import ./editor
 import ./history { History }
-import ./join_spec { Feature, JoinSpec, Name }
+import ./join_spec { Column, JoinSpec, Name }
 import ./joining
 import ./preview { Row }
 import ./spec_file { SpecFile }
@@ -145,7 +145,7 @@ fn set_aside(kind: Str, text: Str) -> Path {
 
 fn Session.apply(edit self, change: Change) {
   claim if change is :state(:add(name, window)) and window.end > 0 {
-    fails refusal and wording.flags_leak(refusal, Feature { name, window })
+    fails refusal and wording.flags_leak(refusal, Column { name, window })
   }
 
   @accept(@propose(change))
@@ -156,7 +156,7 @@ fn Session.propose(self, change: Change) -> JoinSpec {
   @require_no_draft() catch refusal {
     // Being told about the draft mustn't hide that the line leaks.
     if change is :state(:add(name, window)) and window.end > 0 {
-      leak = Refusal.of_problems([:leak(Feature { name, window })])
+      leak = Refusal.of_problems([:leak(Column { name, window })])
       fail Refusal { lines: leak.lines + refusal.lines }
     }
 
@@ -167,8 +167,8 @@ fn Session.propose(self, change: Change) -> JoinSpec {
 }
 
 fn Session.accept(edit self, proposed: JoinSpec) {
-  claim every feature in proposed.features {
-    if feature.window.end > 0 { fails refusal and wording.flags_leak(refusal, feature) }
+  claim every column in proposed.columns {
+    if column.window.end > 0 { fails refusal and wording.flags_leak(refusal, column) }
   }
 
   @bench.accept(proposed) catch refused { fail Refusal.of_problems(refused.problems) }
@@ -213,7 +213,7 @@ fn Session.open_editor(edit self) {
 
 // The spec has what the text states and no more, and only blank lines and notes were left out.
 pub spec fn is_spec_of(accepted: JoinSpec, text: Str) -> Bool {
-  spec_text.has_features_of(text.lines(), accepted)
+  spec_text.has_columns_of(text.lines(), accepted)
     and spec_text.comes_from(accepted, text.lines())
     and spec_text.has_comments_of(text.lines(), accepted)
     and every line in text.lines() { spec_text.is_covered(line, accepted) }
@@ -225,10 +225,10 @@ pub spec fn flags_leaks_in(refusal: Refusal, text: Str) -> Bool {
 }
 
 pub spec fn flags_leak_in(refusal: Refusal, line: Str) -> Bool {
-  every feature: Feature {
-    if spec_text.means(line.word_list(), :add(feature.name, feature.window))
-        and feature.window.end > 0 {
-      wording.flags_leak(refusal, feature)
+  every column: Column {
+    if spec_text.means(line.word_list(), :add(column.name, column.window))
+        and column.window.end > 0 {
+      wording.flags_leak(refusal, column)
     }
   }
 }
@@ -255,8 +255,8 @@ fn Session.accept_text(edit self, text: Str) {
     refusal = Refusal.of_text(reading.bad_lines, problems)
 
     // These keep the search short.
-    prove every feature in reading.parsed.features {
-      if feature.window.end > 0 { wording.flags_leak(refusal, feature) }
+    prove every column in reading.parsed.columns {
+      if column.window.end > 0 { wording.flags_leak(refusal, column) }
     }
 
     prove flags_leaks_in(refusal, text)
@@ -304,16 +304,16 @@ fn Session.save(edit self, overwrites: Bool) {
 
 fn Session.preview(self, count: Int) {
   // What's printed is a row of the accepted spec's join.
-  claim before print_row(row, _, features) {
-    features == @bench.accepted.features and any joining.join_events(_, joined, _) returned rows {
-      joined == features and rows.has(row)
+  claim before print_row(row, _, columns) {
+    columns == @bench.accepted.columns and any joining.join_events(_, joined, _) returned rows {
+      joined == columns and rows.has(row)
     }
   }
 
   // It has no value that, going by the catalog, wasn't available yet at the label time.
-  claim before print_row(row, _, features) {
-    row.values.size == features.size and every index, feature in features {
-      @bench.catalog.features.get(feature.name) is some(entry)
+  claim before print_row(row, _, columns) {
+    row.values.size == columns.size and every index, column in columns {
+      @bench.catalog.features.get(column.name) is some(entry)
         and if row.values[index] is some(value) {
           preview.nanos_after(value.stamp, row.event.time) + entry.delay * 1_000_000_000 <= 0
         }
@@ -322,22 +322,22 @@ fn Session.preview(self, count: Int) {
 
   (labels, key) = @labels_and_key()
   events = data_folder.load_events(@folder, labels, key, count)
-  rows = joining.join_events(events, @bench.accepted.features, @folder)
+  rows = joining.join_events(events, @bench.accepted.columns, @folder)
   if rows.is_empty() { print_line("{labels} has no rows") }
   for row in rows {
     csv_file.stop_if_interrupted()
-    print_row(row, key, @bench.accepted.features)
+    print_row(row, key, @bench.accepted.columns)
   }
 }
 
-// Each feature gets a line, since a long spec's columns wouldn't fit across a terminal.
-fn print_row(row: Row, key: Name, features: [Feature]) {
+// Each column gets a line, since a long spec's columns wouldn't fit across a terminal.
+fn print_row(row: Row, key: Name, columns: [Column]) {
   print_line("{key}={row.event.id} label_time={row.event.time} label={row.event.label}")
   var lines = List<List<Text>>()
-  for index, feature in features {
+  for index, column in columns {
     lines.push(match row.values[index] {
-      some(value) => ["  {feature.name}", value.text, "stamped {value.stamp}"]
-      none => ["  {feature.name}", "-", "no value in the window"]
+      some(value) => ["  {column.name}", value.text, "stamped {value.stamp}"]
+      none => ["  {column.name}", "-", "no value in the window"]
     })
   }
 
@@ -347,7 +347,7 @@ fn print_row(row: Row, key: Name, features: [Feature]) {
 fn summary(accepted: JoinSpec) -> Text {
   labels = accepted.labels else return "next, pick a label table: labels TABLE"
   key = accepted.key else return "{labels}: next, pick the entity key: key COLUMN"
-  "{labels} by {key}: {accepted.features.size.with_noun("feature", "features")}"
+  "{labels} by {key}: {accepted.columns.size.with_noun("feature", "features")}"
 }
 
 fn print_table(rows: [List<Text>]) { print_lines(unicode.format_table(rows, [])) }

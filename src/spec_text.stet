@@ -3,7 +3,7 @@ part proofs/spec_text
 
 import ./comments { Comment, has_inner_line_end }
 import ./durations { end_of, length_of }
-import ./join_spec { Feature, JoinSpec, Length, Name, Window, is_word }
+import ./join_spec { Column, JoinSpec, Length, Name, Window, is_word }
 
 pub type Statement = labels(Name) | key(Name) | add(Name, Window)
 
@@ -87,7 +87,7 @@ pub spec fn has_statement(whole: JoinSpec, statement: Statement) -> Bool {
   match statement {
     :labels(labels) => whole.labels == labels
     :key(key) => whole.key == key
-    :add(name, window) => whole.features.any(each => each.name == name and each.window == window)
+    :add(name, window) => whole.columns.any(each => each.name == name and each.window == window)
   }
 }
 
@@ -98,8 +98,8 @@ pub spec fn is_covered(line: Str, whole: JoinSpec) -> Bool {
   }
 }
 
-// Every feature that one of the lines states is in the spec.
-pub spec fn has_features_of(lines: [Str], whole: JoinSpec) -> Bool {
+// Every column that one of the lines states is in the spec.
+pub spec fn has_columns_of(lines: [Str], whole: JoinSpec) -> Bool {
   every line in lines {
     every statement: Statement {
       if statement is :add(_, _) and means(line.word_list(), statement) {
@@ -141,7 +141,7 @@ pub spec fn has_comments(whole: JoinSpec, statement: Statement, above: [Comment]
   match statement {
     :labels(_) => whole.labels_comments == above
     :key(_) => whole.key_comments == above
-    :add(name, _) => whole.features.any(each => each.name == name and each.comments == above)
+    :add(name, _) => whole.columns.any(each => each.name == name and each.comments == above)
   }
 }
 
@@ -184,7 +184,7 @@ spec fn has_no_controls(line: [u8]) -> Bool {
 pub spec fn lines_of(whole: JoinSpec) -> [Line] {
   (if whole.labels is some(labels) { below(whole.labels_comments, :labels(labels)) } else { [] })
     + (if whole.key is some(key) { below(whole.key_comments, :key(key)) } else { [] })
-    + whole.features.flat_map(each => below(each.comments, :add(each.name, each.window)))
+    + whole.columns.flat_map(each => below(each.comments, :add(each.name, each.window)))
     + whole.last_comments.map(comment => Line.comment(comment))
 }
 
@@ -198,8 +198,8 @@ fn list_lines(whole: JoinSpec) -> List<Line> {
   var lines = List<Line>()
   if whole.labels is some(labels) { lines += commented(whole.labels_comments, :labels(labels)) }
   if whole.key is some(key) { lines += commented(whole.key_comments, :key(key)) }
-  for feature in whole.features {
-    lines += commented(feature.comments, :add(feature.name, feature.window))
+  for column in whole.columns {
+    lines += commented(column.comments, :add(column.name, column.window))
   }
 
   lines + whole.last_comments.map(comment => Line.comment(comment))
@@ -266,8 +266,8 @@ pub fn read(text: Str) -> Reading {
     if spells(text, whole) { result.parsed == whole and result.bad_lines.is_empty() }
   }
 
-  // The rest are about any text, however it was written. No other line can hide a feature.
-  claim has_features_of(text.lines(), result.parsed)
+  // The rest are about any text, however it was written. No other line can hide a column.
+  claim has_columns_of(text.lines(), result.parsed)
   claim comes_from(result.parsed, text.lines())
   claim if result.bad_lines.is_empty() { has_comments_of(text.lines(), result.parsed) }
 
@@ -392,11 +392,7 @@ fn read_line(line: Str, edit parsed: JoinSpec) {
       parsed.key_comments = replace(edit parsed.last_comments, [])
     }
     :add(name, window) => {
-      parsed.features.push(Feature {
-        name,
-        window,
-        comments: replace(edit parsed.last_comments, []),
-      })
+      parsed.columns.push(Column { name, window, comments: replace(edit parsed.last_comments, []) })
     }
   }
 }

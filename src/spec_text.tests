@@ -1,8 +1,8 @@
 import ./join_spec { Seconds }
-import ./samples { by_user, feature }
+import ./samples { by_user, column }
 
 test "a spec is written with every end spelled out" {
-  expect write(by_user([feature("a", 3600, -5400), feature("b", 0, 0, length: 30)])) == """
+  expect write(by_user([column("a", 3600, -5400), column("b", 0, 0, length: 30)])) == """
     labels fraud
     key user
     add a window 1d delay 1h ends label-90m
@@ -17,13 +17,13 @@ test "any spec reads back the same" (written: JoinSpec) {
 
 test "names that look like the format's own words read back the same" {
   name: Name = each("#", "add", "ends", "label-1h", "größe", "\u{feff}")
-  written = JoinSpec { labels: name, key: name, features: [feature(name, 0, 0)] }
+  written = JoinSpec { labels: name, key: name, columns: [column(name, 0, 0)] }
   expect read(write(written)) == Reading { parsed: written }
 }
 
 test "spacing and the order of lines don't matter, and comments go with the line below" {
   text = "\u{feff}# why\r\n\r\n add\ta  window 24h delay 60m \r\nkey user\r\n  #add b\nlabels fraud"
-  explained = Feature { ..feature("a", 3600, -3600), comments: ["# why"] }
+  explained = Column { ..column("a", 3600, -3600), comments: ["# why"] }
   expect read(text)
     == Reading { parsed: JoinSpec { ..by_user([explained]), labels_comments: ["  #add b"] } }
 }
@@ -52,16 +52,16 @@ table Written | words: Str                                 | feature: Str | leng
   early_delay | "add b window 5m delay -2d"                | "b"          | 300            | -172_800       | 172_800
 }
 
-type HandLine = feature(Written) | commented_out(Written) | blank | typo
+type HandLine = column(Written) | commented_out(Written) | blank | typo
 
 test "text by hand keeps its features in order, and any repeats" (lines: List<(HandLine, Bool)>) {
   var text = "", expected = Reading {}
   for index, (line, is_untidy) in lines {
     words = match line {
-      :feature(written) => {
+      :column(written) => {
         name = Name.of(written.feature) else panic("it's one word")
-        stated = feature(name, written.delay, written.end, written.length)
-        expected.parsed.features.push(Feature { ..stated, comments: expected.parsed.last_comments })
+        stated = column(name, written.delay, written.end, written.length)
+        expected.parsed.columns.push(Column { ..stated, comments: expected.parsed.last_comments })
         expected.parsed.last_comments = []
         "{written.words}"
       }
@@ -99,6 +99,6 @@ test "a bad line is reported by number, and the others are still read" {
   )
 
   reading = read("labels fraud\nkey user\n{line}\nadd a window 1d delay 0s")
-  expect reading.parsed == by_user([feature("a", 0, 0)])
+  expect reading.parsed == by_user([column("a", 0, 0)])
   expect reading.bad_lines == [BadLine { number: 3, error }]
 }

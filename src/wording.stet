@@ -1,6 +1,6 @@
 // What the shell says when it refuses something.
 import ./durations
-import ./join_spec { Feature }
+import ./join_spec { Column }
 import ./spec_text { BadLine }
 import ./workbench { Problem }
 
@@ -11,17 +11,17 @@ pub spec fn has_leak_line(refusal: Refusal) -> Bool {
   any line in refusal.lines { line.starts_with("LEAK: ") }
 }
 
-pub spec fn flags_leak(refusal: Refusal, feature: Feature) -> Bool {
-  any line in refusal.lines { is_leak_line(line, feature) }
+pub spec fn flags_leak(refusal: Refusal, column: Column) -> Bool {
+  any line in refusal.lines { is_leak_line(line, column) }
 }
 
-spec fn is_leak_line(line: Str, feature: Feature) -> Bool {
-  line.starts_with("LEAK: the window of {feature.name} ends ")
+spec fn is_leak_line(line: Str, column: Column) -> Bool {
+  line.starts_with("LEAK: the window of {column.name} ends ")
 }
 
 pub spec fn flags_leaks(refusal: Refusal, problems: [Problem]) -> Bool {
   every problem in problems {
-    if problem is :leak(feature) { flags_leak(refusal, feature) }
+    if problem is :leak(column) { flags_leak(refusal, column) }
   }
 }
 
@@ -58,19 +58,19 @@ pub fn Refusal.of_typo(reason: Str, line: Str) -> Refusal {
 fn describe_leak_on(place: Str) -> Text { "LEAK: the window on {place} ends after the label time" }
 
 fn describe(problem: Problem) -> Text {
-  claim if problem is :leak(feature) { is_leak_line(result, feature) }
+  claim if problem is :leak(column) { is_leak_line(result, column) }
 
   match problem {
-    :leak(feature) => {
-      late_by = durations.write(feature.window.end)
-      "LEAK: the window of {feature.name} ends {late_by} after the label time"
+    :leak(column) => {
+      late_by = durations.write(column.window.end)
+      "LEAK: the window of {column.name} ends {late_by} after the label time"
     }
-    :ends_inside_delay(feature) => describe_late_end(feature)
-    :delay_too_short(feature, least) => {
-      "error: the catalog says that {feature.name} needs a delay of at least {durations.write(least)}"
+    :ends_inside_delay(column) => describe_late_end(column)
+    :delay_too_short(column, least) => {
+      "error: the catalog says that {column.name} needs a delay of at least {durations.write(least)}"
     }
     :unknown_feature(name) => "error: {name} isn't in the catalog"
-    :repeated_feature(name) => "error: {name} is in the spec twice"
+    :repeated_name(name) => "error: {name} is in the spec twice"
     :needs_key(name) => "error: pick a key before adding {name}"
     :wrong_entity(name, entity, key) => "error: {name} is a feature of {entity}, not of {key}"
     :needs_labels(key) => "error: pick a label table before the key {key}"
@@ -79,9 +79,9 @@ fn describe(problem: Problem) -> Text {
   }
 }
 
-fn describe_late_end(feature: Feature) -> Text {
-  delay = durations.write(feature.window.delay)
-  latest = durations.write_end(-feature.window.delay)
-  end = durations.write_end(feature.window.end)
-  "error: with a delay of {delay}, the window of {feature.name} has to end by {latest}, not {end}"
+fn describe_late_end(column: Column) -> Text {
+  delay = durations.write(column.window.delay)
+  latest = durations.write_end(-column.window.delay)
+  end = durations.write_end(column.window.end)
+  "error: with a delay of {delay}, the window of {column.name} has to end by {latest}, not {end}"
 }

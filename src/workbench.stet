@@ -1,13 +1,13 @@
 // The accepted spec, and the one check that every change to it goes through.
 import ./catalog { Catalog }
-import ./join_spec { Feature, JoinSpec, Name, Seconds }
+import ./join_spec { Column, JoinSpec, Name, Seconds }
 
 pub type Problem =
-  | leak(Feature)
-  | ends_inside_delay(Feature)
-  | delay_too_short(Feature, least: Seconds)
+  | leak(Column)
+  | ends_inside_delay(Column)
+  | delay_too_short(Column, least: Seconds)
   | unknown_feature(Name)
-  | repeated_feature(Name)
+  | repeated_name(Name)
   | needs_key(Name)
   | wrong_entity(feature: Name, entity: Name, key: Name)
   | needs_labels(key: Name)
@@ -18,22 +18,22 @@ pub data Refused { problems: List<Problem> }
 
 pub type Workbench { pub readonly catalog: Catalog, pub readonly accepted: JoinSpec }
   // Every window ends no later than the label time minus its declared delay.
-  claim every feature in @accepted.features { feature.window.end <= -feature.window.delay }
+  claim every column in @accepted.columns { column.window.end <= -column.window.delay }
   // Whatever delay was declared, no window reaches past the label time.
-  claim every feature in @accepted.features { feature.window.end <= 0 }
+  claim every column in @accepted.columns { column.window.end <= 0 }
   // So a saved spec is accepted again, as long as the catalog stays the same.
   claim is_acceptable(@accepted, @catalog)
 
 pub spec fn is_acceptable(proposed: JoinSpec, catalog: Catalog) -> Bool {
-  has_known_source(proposed, catalog) and are_acceptable(proposed.features, proposed.key, catalog)
+  has_known_source(proposed, catalog) and are_acceptable(proposed.columns, proposed.key, catalog)
 }
 
-pub spec fn are_acceptable(features: [Feature], key: Name?, catalog: Catalog) -> Bool {
-  (every feature in features {
-    feature.window.end <= -feature.window.delay and fits_catalog(feature, key, catalog)
+pub spec fn are_acceptable(columns: [Column], key: Name?, catalog: Catalog) -> Bool {
+  (every column in columns {
+    column.window.end <= -column.window.delay and fits_catalog(column, key, catalog)
   })
-    and every i in 0..features.size {
-      every j in 0..i { features[j].name != features[i].name }
+    and every i in 0..columns.size {
+      every j in 0..i { columns[j].name != columns[i].name }
     }
 }
 
@@ -44,11 +44,11 @@ pub spec fn has_known_source(proposed: JoinSpec, catalog: Catalog) -> Bool {
     and if proposed.key is some(key) { table.keys.has(key) } else { true }
 }
 
-// The catalog has this feature, for the entity `key`, and its delay has been allowed for.
-pub spec fn fits_catalog(feature: Feature, key: Name?, catalog: Catalog) -> Bool {
-  catalog.features.get(feature.name) is some(entry)
+// The catalog has this column's feature, for the entity `key`, and its delay has been allowed for.
+pub spec fn fits_catalog(column: Column, key: Name?, catalog: Catalog) -> Bool {
+  catalog.features.get(column.name) is some(entry)
     and key == entry.entity
-    and feature.window.delay >= entry.delay
+    and column.window.delay >= entry.delay
 }
 
 pub fn Workbench.new(take catalog: Catalog) -> Workbench {
@@ -67,16 +67,16 @@ pub fn Workbench.accept(edit self, proposed: JoinSpec) {
 
 pub fn find_problems(proposed: JoinSpec, catalog: Catalog) -> List<Problem> {
   // A window that ends after the label time is flagged, whatever else is wrong with the spec.
-  claim every feature in proposed.features {
-    if feature.window.end > 0 { result.has(:leak(feature)) }
+  claim every column in proposed.columns {
+    if column.window.end > 0 { result.has(:leak(column)) }
   }
 
   claim result.is_empty() == is_acceptable(proposed, catalog)
 
   var problems = List<Problem>(), seen = Set<Text>()
   if source_problem(proposed, catalog) is some(problem) { problems.push(problem) }
-  for index, feature in proposed.features {
-    spec done = proposed.features[..index]
+  for index, column in proposed.columns {
+    spec done = proposed.columns[..index]
 
     invariant every earlier in done {
       if earlier.window.end > 0 { problems.has(:leak(earlier)) }
@@ -90,9 +90,9 @@ pub fn find_problems(proposed: JoinSpec, catalog: Catalog) -> List<Problem> {
     invariant problems.is_empty()
       == (has_known_source(proposed, catalog) and are_acceptable(done, proposed.key, catalog))
 
-    if feature_problem(feature, proposed.key, catalog) is some(problem) { problems.push(problem) }
-    if seen.has(feature.name) { problems.push(:repeated_feature(feature.name)) }
-    seen.add(feature.name)
+    if column_problem(column, proposed.key, catalog) is some(problem) { problems.push(problem) }
+    if seen.has(column.name) { problems.push(:repeated_name(column.name)) }
+    seen.add(column.name)
   }
 
   problems
@@ -108,17 +108,17 @@ fn source_problem(proposed: JoinSpec, catalog: Catalog) -> Problem? {
   if table.keys.has(key) { none } else { :unknown_key(key, labels) }
 }
 
-fn feature_problem(feature: Feature, key: Name?, catalog: Catalog) -> Problem? {
+fn column_problem(column: Column, key: Name?, catalog: Catalog) -> Problem? {
   claim (result is none)
-    == (feature.window.end <= -feature.window.delay and fits_catalog(feature, key, catalog))
-  claim (result is some(:leak(_))) == (feature.window.end > 0)
+    == (column.window.end <= -column.window.delay and fits_catalog(column, key, catalog))
+  claim (result is some(:leak(_))) == (column.window.end > 0)
 
   // This comes first, so that a lesser problem never hides a leak.
-  if feature.window.end > 0 { return :leak(feature) }
-  entry = catalog.features.get(feature.name) else return :unknown_feature(feature.name)
-  chosen = key else return :needs_key(feature.name)
-  if entry.entity != chosen { return :wrong_entity(feature.name, entry.entity, chosen) }
-  if feature.window.delay < entry.delay { return :delay_too_short(feature, entry.delay) }
-  if feature.window.end > -feature.window.delay { return :ends_inside_delay(feature) }
+  if column.window.end > 0 { return :leak(column) }
+  entry = catalog.features.get(column.name) else return :unknown_feature(column.name)
+  chosen = key else return :needs_key(column.name)
+  if entry.entity != chosen { return :wrong_entity(column.name, entry.entity, chosen) }
+  if column.window.delay < entry.delay { return :delay_too_short(column, entry.delay) }
+  if column.window.end > -column.window.delay { return :ends_inside_delay(column) }
   none
 }

@@ -1,36 +1,35 @@
-import ./samples { by_user, feature }
+import ./samples { by_user, column }
 
 fn problems_of(proposed: JoinSpec) -> List<Problem> { find_problems(proposed, samples.catalog()) }
 
 test "a window may end at the label time minus its delay, and not a second later" {
-  expect problems_of(by_user([feature("user_spend", 3600, each(-3600, -3601))])) == []
-  expect problems_of(by_user([feature("user_logins", 0, 0)])) == []
+  expect problems_of(by_user([column("user_spend", 3600, each(-3600, -3601))])) == []
+  expect problems_of(by_user([column("user_logins", 0, 0)])) == []
 
-  late = feature("user_spend", 3600, each(-3599, 0))
+  late = column("user_spend", 3600, each(-3599, 0))
   expect problems_of(by_user([late])) == [:ends_inside_delay(late)]
 }
 
 test "a negative delay doesn't excuse a window that ends after the label" {
-  leaking = feature("user_logins", -60, 60)
+  leaking = column("user_logins", -60, 60)
   expect problems_of(by_user([leaking])) == [:leak(leaking)]
 }
 
 test "every leak is flagged, even of an unknown feature in a spec with no key" {
-  first = feature("typo", 0, 1)
-  second = feature("user_spend", 3600, 7200)
-  expect problems_of(JoinSpec { features: [first, second] }) == [:leak(first), :leak(second)]
+  first = column("typo", 0, 1)
+  second = column("user_spend", 3600, 7200)
+  expect problems_of(JoinSpec { columns: [first, second] }) == [:leak(first), :leak(second)]
 }
 
 test "a feature has to fit the catalog" {
-  hasty = feature("user_spend", 3599, -7200)
-  logins = feature("user_logins", 0, 0)
+  hasty = column("user_spend", 3599, -7200)
+  logins = column("user_logins", 0, 0)
   expect problems_of(by_user([hasty])) == [:delay_too_short(hasty, 3600)]
-  expect problems_of(by_user([feature("typo", 0, 0)])) == [:unknown_feature("typo")]
-  expect problems_of(by_user([feature("shop_spend", 0, 0)]))
+  expect problems_of(by_user([column("typo", 0, 0)])) == [:unknown_feature("typo")]
+  expect problems_of(by_user([column("shop_spend", 0, 0)]))
     == [:wrong_entity("shop_spend", "shop", "user")]
-  expect problems_of(by_user([logins, logins])) == [:repeated_feature("user_logins")]
-  expect problems_of(JoinSpec { labels: "fraud", features: [logins] })
-    == [:needs_key("user_logins")]
+  expect problems_of(by_user([logins, logins])) == [:repeated_name("user_logins")]
+  expect problems_of(JoinSpec { labels: "fraud", columns: [logins] }) == [:needs_key("user_logins")]
 }
 
 test "the key has to be a column of the label table" {
@@ -43,8 +42,8 @@ test "the key has to be a column of the label table" {
 
 test "a refused spec leaves the accepted one in place" {
   var bench = Workbench.new(samples.catalog())
-  good = by_user([feature("user_logins", 0, 0)])
+  good = by_user([column("user_logins", 0, 0)])
   bench.accept(good)
-  expect bench.accept(by_user([feature("user_logins", 0, 1)])) fails Refused { .. }
+  expect bench.accept(by_user([column("user_logins", 0, 1)])) fails Refused { .. }
   expect bench.accepted == good
 }

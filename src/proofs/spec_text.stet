@@ -61,7 +61,7 @@ proof fn late_end_shows(word: [u8]) {
 // Reading a spec's text passes through the spec without its last line, and so on back to nothing.
 spec fn last_line(whole: JoinSpec) -> Line? {
   if whole.last_comments.last() is some(comment) { return Line.comment(comment) }
-  if whole.features.last() is some(last) { return Line.state(:add(last.name, last.window)) }
+  if whole.columns.last() is some(last) { return Line.state(:add(last.name, last.window)) }
   if whole.key is some(key) { return Line.state(:key(key)) }
   whole.labels.map(labels => Line.state(:labels(labels)))
 }
@@ -69,10 +69,10 @@ spec fn last_line(whole: JoinSpec) -> Line? {
 spec fn without_last_line(whole: JoinSpec) -> JoinSpec {
   if not whole.last_comments.is_empty() {
     JoinSpec { ..whole, last_comments: whole.last_comments[..whole.last_comments.size - 1] }
-  } else if whole.features.last() is some(last) {
+  } else if whole.columns.last() is some(last) {
     JoinSpec {
       ..whole,
-      features: whole.features[..whole.features.size - 1],
+      columns: whole.columns[..whole.columns.size - 1],
       last_comments: last.comments,
     }
   } else if whole.key is not none {
