@@ -6,6 +6,9 @@ pub type Delay = Seconds where it >= 0
 // `delay` is the least that a spec may declare for the feature.
 pub data Entry { entity: Name, delay: Delay }
 
+// Every label table has these.
+pub const label_columns = ["label_time", "label"]
+
 // `keys` are the columns that a spec may join on.
 pub data LabelTable { keys: List<Name> }
 

@@ -9,7 +9,7 @@ pub table Verb | operands: Str | summary: Str {
   key          | "COLUMN"      | "pick the entity key"
   features     | "[TEXT]"      | "search the key's features"
   add          | "FEATURE window 7d delay 1h [ends label-2h]" | "add or change a feature"
-  remove       | "FEATURE"     | "remove a feature"
+  remove       | "NAME"        | "remove a column"
   show         | ""            | "print the spec"
   preview      | "[ROWS]"      | "join the first 5 rows, or ROWS"
   edit         | ""            | "open the spec in your editor"
@@ -107,15 +107,26 @@ pub fn Change.propose(self, current: JoinSpec, catalog: Catalog) -> JoinSpec {
       }
     }
     :state(:key(key)) => proposed.key = key
-    :state(:add(name, window)) => match current.find(name) {
-      some(at) => proposed.columns[at].window = window
-      none => proposed.columns.push(Column { name, window })
+    :state(:add(name, formula)) => match current.find(name) {
+      some(at) if current.columns[at].formula.feature == formula.feature => {
+        proposed.columns[at].formula = formula
+      }
+
+      // If another feature has the name, the workbench refuses this, and still flags any leak.
+      else => proposed.columns.push(Column { name, formula })
     }
     :remove(name) => {
-      at = current.find(name) else fail Refusal.of("{name} isn't in the spec")
+      at = current.find(name) else fail Refusal.of(describe_missing(name, current))
       _ = proposed.columns.remove(at)
     }
   }
 
   proposed
+}
+
+fn describe_missing(name: Str, current: JoinSpec) -> Text {
+  names =
+    current.columns.filter(column => column.formula.feature == name).map(column => "{column.name}")
+  if names.is_empty() { return "{name} isn't in the spec" }
+  "no column is named {name}; that feature's columns are {names.join(", ")}"
 }

@@ -8,19 +8,15 @@ import ./workbench { Workbench }
 pub data Offer { start: Size, candidates: List<Text> }
 
 // The kind of word that the cursor is in.
-type Slot =
-  | verb
-  | labels
-  | key
-  | catalog_feature
-  | spec_feature
-  | word(Text)
-  | delay(Text)
-  | nothing
+type Slot = verb | labels | key | catalog_feature | column | word(Text) | delay(Text) | nothing
 
 pub fn complete(bench: Workbench, before_cursor: Str) -> Offer {
-  claim if is_at_feature(before_cursor) {
+  claim if is_after(before_cursor, "add") or is_after(before_cursor, "features") {
     every name in result.candidates { is_feature_of_key(name, bench) }
+  }
+
+  claim if is_after(before_cursor, "remove") {
+    every name in result.candidates { is_column_of_key(name, bench) }
   }
 
   // A paste may have put several commands in the input.
@@ -37,13 +33,12 @@ pub fn complete(bench: Workbench, before_cursor: Str) -> Offer {
   }
 }
 
-// The cursor is in, or at the start of, the word after `add`, `remove` or `features`.
-pub spec fn is_at_feature(before_cursor: Str) -> Bool {
+// The cursor is in, or at the start of, the word after this verb.
+pub spec fn is_after(before_cursor: Str, verb: [u8]) -> Bool {
   line = before_cursor.parts('\n').last() else return false
   last_byte = line.last() else return false
   words = line.word_list()
-  words.size == (if last_byte.is_space() { 1 } else { 2 })
-    and (words[0] == "add" or words[0] == "remove" or words[0] == "features")
+  words.size == (if last_byte.is_space() { 1 } else { 2 }) and words[0] == verb
 }
 
 fn slot_after(words: [Str]) -> Slot {
@@ -52,7 +47,7 @@ fn slot_after(words: [Str]) -> Slot {
     ["labels"] => :labels
     ["key"] => :key
     ["add"] | ["features"] => :catalog_feature
-    ["remove"] => :spec_feature
+    ["remove"] => :column
     ["add", _] => :word("window")
     ["add", _, "window", _] => :word("delay")
     ["add", name, "window", _, "delay"] => :delay(name)
@@ -63,8 +58,12 @@ fn slot_after(words: [Str]) -> Slot {
 }
 
 fn fill(bench: Workbench, slot: Slot, typed: Str) -> List<Text> {
-  claim if slot is :catalog_feature | :spec_feature {
+  claim if slot is :catalog_feature {
     every name in result { is_feature_of_key(name, bench) }
+  }
+
+  claim if slot is :column {
+    every name in result { is_column_of_key(name, bench) }
   }
 
   match slot {
@@ -72,7 +71,7 @@ fn fill(bench: Workbench, slot: Slot, typed: Str) -> List<Text> {
     :labels => rank(typed, bench.catalog.tables.keys())
     :key => rank(typed, bench.catalog.keys_of(bench.accepted.labels).map(key => "{key}"))
     :catalog_feature => matching_features(bench, typed)
-    :spec_feature => rank(typed, bench.accepted.columns.map(column => "{column.name}"))
+    :column => rank(typed, bench.accepted.columns.map(column => "{column.name}"))
     :word(word) => starting_with(typed, [word])
     :delay(name) => {
       entry = bench.catalog.features.get(name) else return []
@@ -84,6 +83,12 @@ fn fill(bench: Workbench, slot: Slot, typed: Str) -> List<Text> {
 
 pub spec fn is_feature_of_key(name: Str, bench: Workbench) -> Bool {
   bench.catalog.features.get(name) is some(entry) and bench.accepted.key == entry.entity
+}
+
+pub spec fn is_column_of_key(name: Str, bench: Workbench) -> Bool {
+  any column in bench.accepted.columns {
+    column.name == name and is_feature_of_key(column.formula.feature, bench)
+  }
 }
 
 // Returns the catalog's features for the spec's key, with the best match for `typed` first.

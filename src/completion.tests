@@ -1,6 +1,6 @@
 import ./catalog { Entry }
 import ./join_spec { JoinSpec }
-import ./samples { by_user, column }
+import ./samples { by_user, column, named }
 
 fn offered(accepted: JoinSpec, line: Str) -> List<Text> {
   var bench = Workbench.new(samples.catalog())
@@ -49,6 +49,12 @@ test "each word of a command has its own completions" {
   expect offered(accepted, "add user_spend window 7d delay ") == ["1h"]
   expect offered(accepted, "add user_spend window 7d delay 1h ") == ["ends"]
   expect offered(accepted, "add user_spend window 7d delay 1h ends ") == ["label-"]
+}
+
+test "remove is offered the columns' names" {
+  accepted = by_user([named("week", "user_spend"), named("day", "user_spend")])
+  expect offered(accepted, "remove ") == ["week", "day"]
+  expect offered(accepted, "remove wk") == ["week"]
 }
 
 test "only the word at the cursor is replaced" {

@@ -2,13 +2,11 @@
 import file_details
 import io
 import printf
-import ./catalog { Catalog, Delay, Entry, LabelTable }
+import ./catalog { Catalog, Delay, Entry, LabelTable, label_columns }
 import ./csv_file { CsvFile, DataError }
 import ./durations
 import ./join_spec { Name, is_name }
 import ./preview { Event, Value }
-
-const label_columns = ["label_time", "label"]
 
 // Returns true for the catalog, and for a CSV file among the labels or the features.
 pub fn has_file(folder: Path, path: Path) -> Bool {

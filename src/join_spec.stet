@@ -24,7 +24,13 @@ pub type Length = Seconds where it > 0
 // `delay` is how long it takes for a value to become available.
 pub data Window { length: Length, delay: Seconds, end: Seconds }
 
-pub data Column { name: Name, window: Window, comments: List<Comment> = [] }
+// What a column takes from the rows in its window.
+pub type Kind = | newest
+
+// How a column's result is worked out.
+pub data Formula { feature: Name, window: Window, kind: Kind = :newest }
+
+pub data Column { name: Name, formula: Formula, comments: List<Comment> = [] }
 
 // Each comment is kept with the line below it, so it can't outlast that line. `last_comments` are
 // the ones with no line below them.

@@ -6,13 +6,13 @@ import ./preview { Event, Row, Value }
 
 // Returns a row for each event, with a cell for each column.
 pub fn join_events(events: [Event], columns: [Column], folder: Path) -> List<Row> {
-  proved require every column in columns { column.window.end <= 0 }
+  proved require every column in columns { column.formula.window.end <= 0 }
   claim if succeeds { are_joined(result, events, columns) }
   claim if succeeds {
     every row in result {
       row.values.size == columns.size and every index, column in columns {
         if row.values[index] is some(value) {
-          preview.is_inside(value.stamp, column.window, row.event.time)
+          preview.is_inside(value.stamp, column.formula.window, row.event.time)
         }
       }
     }
@@ -23,8 +23,8 @@ pub fn join_events(events: [Event], columns: [Column], folder: Path) -> List<Row
     // The rows are complete for the columns so far.
     invariant are_joined(rows, events, columns[..index])
 
-    values_by_id = data_folder.load_values(folder, column.name, events)
-    join_all(edit rows, column.window, values_by_id)
+    values_by_id = data_folder.load_values(folder, column.formula.feature, events)
+    join_all(edit rows, column.formula.window, values_by_id)
   }
 
   rows
@@ -37,8 +37,8 @@ pub spec fn are_joined(rows: [Row], events: [Event], columns: [Column]) -> Bool 
     and (every row in rows { row.values.size == columns.size })
     and every index, column in columns {
       any data_folder.load_values(_, name, asked) returned values_by_id {
-        name == column.name and asked == events and every row in rows {
-          preview.is_right_for(row.values[index], row.event, column.window, values_by_id)
+        name == column.formula.feature and asked == events and every row in rows {
+          preview.is_right_for(row.values[index], row.event, column.formula.window, values_by_id)
         }
       }
     }

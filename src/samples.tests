@@ -1,6 +1,6 @@
 // A small catalog and spec that several modules' tests share.
 import ./catalog { Catalog, Entry, LabelTable }
-import ./join_spec { Column, JoinSpec, Length, Name, Seconds, Window }
+import ./join_spec { Column, Formula, JoinSpec, Kind, Length, Name, Seconds, Window }
 
 pub fn catalog() -> Catalog {
   Catalog {
@@ -17,7 +17,13 @@ pub fn catalog() -> Catalog {
 }
 
 pub fn column(name: Name, delay: Seconds, end: Seconds, length: Length = 86_400) -> Column {
-  Column { name, window: Window { length, delay, end } }
+  Column { name, formula: Formula { feature: name, window: Window { length, delay, end } } }
+}
+
+// A column of `feature` over the day that ends an hour before the label.
+pub fn named(name: Name, feature: Name, kind: Kind = :newest) -> Column {
+  window = Window { length: 86_400, delay: 3600, end: -3600 }
+  Column { name, formula: Formula { feature, window, kind } }
 }
 
 pub fn by_user(columns: [Column]) -> JoinSpec {

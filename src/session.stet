@@ -144,8 +144,8 @@ fn set_aside(kind: Str, text: Str) -> Path {
 }
 
 fn Session.apply(edit self, change: Change) {
-  claim if change is :state(:add(name, window)) and window.end > 0 {
-    fails refusal and wording.flags_leak(refusal, Column { name, window })
+  claim if change is :state(:add(name, formula)) and formula.window.end > 0 {
+    fails refusal and wording.flags_leak(refusal, Column { name, formula })
   }
 
   @accept(@propose(change))
@@ -155,8 +155,8 @@ fn Session.apply(edit self, change: Change) {
 fn Session.propose(self, change: Change) -> JoinSpec {
   @require_no_draft() catch refusal {
     // Being told about the draft mustn't hide that the line leaks.
-    if change is :state(:add(name, window)) and window.end > 0 {
-      leak = Refusal.of_problems([:leak(Column { name, window })])
+    if change is :state(:add(name, formula)) and formula.window.end > 0 {
+      leak = Refusal.of_problems([:leak(Column { name, formula })])
       fail Refusal { lines: leak.lines + refusal.lines }
     }
 
@@ -168,7 +168,7 @@ fn Session.propose(self, change: Change) -> JoinSpec {
 
 fn Session.accept(edit self, proposed: JoinSpec) {
   claim every column in proposed.columns {
-    if column.window.end > 0 { fails refusal and wording.flags_leak(refusal, column) }
+    if column.formula.window.end > 0 { fails refusal and wording.flags_leak(refusal, column) }
   }
 
   @bench.accept(proposed) catch refused { fail Refusal.of_problems(refused.problems) }
@@ -226,8 +226,8 @@ pub spec fn flags_leaks_in(refusal: Refusal, text: Str) -> Bool {
 
 pub spec fn flags_leak_in(refusal: Refusal, line: Str) -> Bool {
   every column: Column {
-    if spec_text.means(line.word_list(), :add(column.name, column.window))
-        and column.window.end > 0 {
+    if spec_text.means(line.word_list(), :add(column.name, column.formula))
+        and column.formula.window.end > 0 {
       wording.flags_leak(refusal, column)
     }
   }
@@ -256,7 +256,7 @@ fn Session.accept_text(edit self, text: Str) {
 
     // These keep the search short.
     prove every column in reading.parsed.columns {
-      if column.window.end > 0 { wording.flags_leak(refusal, column) }
+      if column.formula.window.end > 0 { wording.flags_leak(refusal, column) }
     }
 
     prove flags_leaks_in(refusal, text)
@@ -313,7 +313,7 @@ fn Session.preview(self, count: Int) {
   // It has no value that, going by the catalog, wasn't available yet at the label time.
   claim before print_row(row, _, columns) {
     row.values.size == columns.size and every index, column in columns {
-      @bench.catalog.features.get(column.name) is some(entry)
+      @bench.catalog.features.get(column.formula.feature) is some(entry)
         and if row.values[index] is some(value) {
           preview.nanos_after(value.stamp, row.event.time) + entry.delay * 1_000_000_000 <= 0
         }

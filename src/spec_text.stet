@@ -3,9 +3,9 @@ part proofs/spec_text
 
 import ./comments { Comment, has_inner_line_end }
 import ./durations { end_of, length_of }
-import ./join_spec { Column, JoinSpec, Length, Name, Window, is_word }
+import ./join_spec { Column, Formula, JoinSpec, Kind, Length, Name, Window, is_word }
 
-pub type Statement = labels(Name) | key(Name) | add(Name, Window)
+pub type Statement = labels(Name) | key(Name) | add(Name, Formula)
 
 pub type Line = comment(Comment) | state(Statement)
 
@@ -13,11 +13,12 @@ pub table SyntaxError | message: Str {
   unknown_statement   | "expected labels, key or add"
   bad_labels          | "usage: labels TABLE"
   bad_key             | "usage: key COLUMN"
-  bad_add             | "usage: add FEATURE window LENGTH delay DELAY [ends label-OFFSET]"
+  bad_add             | "usage: add FEATURE window LENGTH delay DELAY [ends label-OFFSET] [take KIND] [as NAME]"
   bad_name            | "a name can't contain control characters"
   bad_length          | "a window's length is a whole number of s, m, h or d, from 1s to 3700000d"
   bad_delay           | "a delay is a whole number of s, m, h or d, up to 3700000d"
   bad_end             | "a window ends at label, or at an offset from it such as label-2h"
+  bad_kind            | "take is newest"
   bad_comment         | "a comment can't contain a line end other than LF, such as a lone CR"
   second_labels       | "the label table was already given"
   second_key          | "the key was already given"
@@ -43,30 +44,44 @@ pub spec fn says(words: [[u8]], statement: Statement) -> Bool {
   match statement {
     :labels(labels) => words.size == 2 and words[0] == "labels" and words[1] == labels
     :key(key) => words.size == 2 and words[0] == "key" and words[1] == key
-    :add(name, window) => words.size == 8
-      and words[0] == "add"
-      and words[1] == name
-      and words[2] == "window"
-      and length_of(words[3]) == window.length
-      and words[4] == "delay"
-      and length_of(words[5]) == window.delay
-      and words[6] == "ends"
-      and end_of(words[7]) == window.end
+    :add(name, formula) => {
+      is_plain = formula.kind == :newest and name == formula.feature
+      words.size == (if is_plain { 8 } else { 12 })
+        and starts_add(words, formula)
+        and words[6] == "ends"
+        and end_of(words[7]) == formula.window.end
+        and (is_plain
+          or (words[8] == "take"
+            and words[9] == formula.kind.name
+            and words[10] == "as"
+            and words[11] == name))
+    }
   }
 }
 
-// These words state this, in its full form or with the window's end left out.
-pub spec fn means(words: [[u8]], statement: Statement) -> Bool {
-  if says(words, statement) { return true }
-  statement is :add(name, window)
-    and words.size == 6
+spec fn starts_add(words: [[u8]], formula: Formula) -> Bool {
+  words.size >= 6
     and words[0] == "add"
-    and words[1] == name
+    and words[1] == formula.feature
     and words[2] == "window"
-    and length_of(words[3]) == window.length
+    and length_of(words[3]) == formula.window.length
     and words[4] == "delay"
-    and length_of(words[5]) == window.delay
-    and window.end == -window.delay
+    and length_of(words[5]) == formula.window.delay
+}
+
+// These words state this, with or without each option.
+pub spec fn means(words: [[u8]], statement: Statement) -> Bool {
+  :add(name, formula) = statement else return says(words, statement)
+  has_end = words.size >= 8 and words[6] == "ends"
+  take_at = if has_end { 8 } else { 6 }
+  has_kind = words.size >= take_at + 2 and words[take_at] == "take"
+  as_at = if has_kind { take_at + 2 } else { take_at }
+  has_name = words.size >= as_at + 2 and words[as_at] == "as"
+  starts_add(words, formula)
+    and words.size == (if has_name { as_at + 2 } else { as_at })
+    and formula.window.end == (if has_end { end_of(words[7]) } else { -formula.window.delay })
+    and (if has_kind { words[take_at + 1] == formula.kind.name } else { formula.kind == :newest })
+    and (if has_name { words[as_at + 1] == name } else { name == formula.feature })
 }
 
 // Going by its words alone, the line's window ends after the label time. The rest may be mistyped.
@@ -87,7 +102,7 @@ pub spec fn has_statement(whole: JoinSpec, statement: Statement) -> Bool {
   match statement {
     :labels(labels) => whole.labels == labels
     :key(key) => whole.key == key
-    :add(name, window) => whole.columns.any(each => each.name == name and each.window == window)
+    :add(name, formula) => whole.columns.any(each => each.name == name and each.formula == formula)
   }
 }
 
@@ -184,7 +199,7 @@ spec fn has_no_controls(line: [u8]) -> Bool {
 pub spec fn lines_of(whole: JoinSpec) -> [Line] {
   (if whole.labels is some(labels) { below(whole.labels_comments, :labels(labels)) } else { [] })
     + (if whole.key is some(key) { below(whole.key_comments, :key(key)) } else { [] })
-    + whole.columns.flat_map(each => below(each.comments, :add(each.name, each.window)))
+    + whole.columns.flat_map(each => below(each.comments, :add(each.name, each.formula)))
     + whole.last_comments.map(comment => Line.comment(comment))
 }
 
@@ -199,7 +214,7 @@ fn list_lines(whole: JoinSpec) -> List<Line> {
   if whole.labels is some(labels) { lines += commented(whole.labels_comments, :labels(labels)) }
   if whole.key is some(key) { lines += commented(whole.key_comments, :key(key)) }
   for column in whole.columns {
-    lines += commented(column.comments, :add(column.name, column.window))
+    lines += commented(column.comments, :add(column.name, column.formula))
   }
 
   lines + whole.last_comments.map(comment => Line.comment(comment))
@@ -243,13 +258,15 @@ fn write_statement(statement: Statement) -> Text {
   match statement {
     :labels(labels) => join_words(["labels", labels])
     :key(key) => join_words(["key", key])
-    :add(name, window) => {
+    :add(name, Formula { feature, window, kind }) => {
       length = durations.write(window.length)
       delay = durations.write(window.delay)
 
       // The end is always written, so that the pipeline needn't know the default.
       end = durations.write_end(window.end)
-      join_words(["add", name, "window", length, "delay", delay, "ends", end])
+      var words: List<Str> = ["add", feature, "window", length, "delay", delay, "ends", end]
+      if kind != :newest or name != feature { words += ["take", kind.name, "as", name] }
+      join_words(words)
     }
   }
 }
@@ -391,8 +408,12 @@ fn read_line(line: Str, edit parsed: JoinSpec) {
       parsed.key = key
       parsed.key_comments = replace(edit parsed.last_comments, [])
     }
-    :add(name, window) => {
-      parsed.columns.push(Column { name, window, comments: replace(edit parsed.last_comments, []) })
+    :add(name, formula) => {
+      parsed.columns.push(Column {
+        name,
+        formula,
+        comments: replace(edit parsed.last_comments, []),
+      })
     }
   }
 }
@@ -440,9 +461,12 @@ pub fn read_statement(words: [Str]) -> Statement {
   match words {
     ["labels", labels] => :labels(read_name(labels))
     ["key", key] => :key(read_name(key))
-    ["add", name, "window", length, "delay", delay] => read_add(name, length, delay, none)
-    ["add", name, "window", length, "delay", delay, "ends", end] => {
-      read_add(name, length, delay, end)
+    ["add", feature, "window", length, "delay", delay, ..] => {
+      (options, rest) = read_options(words[6..])
+      if not rest.is_empty() { fail SyntaxError.bad_add }
+      window = read_window(length, delay, options.end)
+      formula = Formula { feature: read_name(feature), window, kind: read_kind(options.kind) }
+      :add(if options.name is some(name) { read_name(name) } else { formula.feature }, formula)
     }
     ["labels", ..] => fail SyntaxError.bad_labels
     ["key", ..] => fail SyntaxError.bad_key
@@ -453,8 +477,28 @@ pub fn read_statement(words: [Str]) -> Statement {
 
 fn read_name(word: Str) -> Name { Name.of(word) else fail SyntaxError.bad_name }
 
+// The word after each of `ends`, `take` and `as`.
+data Options { end: Str?, kind: Str?, name: Str? }
+
+// Also returns the words that are left over, such as an option that's out of order.
+fn read_options(words: [Str]) -> (Options, [Str]) {
+  (end, after_end) = read_option(words, "ends")
+  (kind, after_kind) = read_option(after_end, "take")
+  (name, rest) = read_option(after_kind, "as")
+  (Options { end, kind, name }, rest)
+}
+
+fn read_option(words: [Str], option: Str) -> (Str?, [Str]) {
+  if words is [first, value, ..] and first == option { (value, words[2..]) } else { (none, words) }
+}
+
+fn read_kind(word: Str?) -> Kind {
+  name = word else return :newest
+  Kind.from_name(name) else fail SyntaxError.bad_kind
+}
+
 // With no end, the window ends as late as its delay allows.
-fn read_add(name: Str, length_word: Str, delay_word: Str, end_word: Str?) -> Statement {
+fn read_window(length_word: Str, delay_word: Str, end_word: Str?) -> Window {
   seconds = durations.read(length_word) else fail SyntaxError.bad_length
   length = Length.of(seconds) else fail SyntaxError.bad_length
   delay = durations.read(delay_word) else fail SyntaxError.bad_delay
@@ -464,5 +508,5 @@ fn read_add(name: Str, length_word: Str, delay_word: Str, end_word: Str?) -> Sta
     -delay
   }
 
-  :add(read_name(name), Window { length, delay, end })
+  Window { length, delay, end }
 }

@@ -1,5 +1,5 @@
 import ./join_spec { Seconds }
-import ./samples { by_user, column }
+import ./samples { by_user, column, named }
 
 test "a spec is written with every end spelled out" {
   expect write(by_user([column("a", 3600, -5400), column("b", 0, 0, length: 30)])) == """
@@ -11,13 +11,26 @@ test "a spec is written with every end spelled out" {
     """
 }
 
+test "a column is written with both take and as, unless it needs neither" {
+  start = "add a window 1d delay 1h"
+  (options, written) = each(
+    ("take newest", ""),
+    ("as a", ""),
+    ("as b", " take newest as b"),
+    ("ends label-60m take newest as b", " take newest as b"),
+  )
+
+  expect write(read("{start} {options}").parsed) == "{start} ends label-1h{written}\n"
+}
+
 test "any spec reads back the same" (written: JoinSpec) {
   expect read(write(written)) == Reading { parsed: written }
 }
 
 test "names that look like the format's own words read back the same" {
-  name: Name = each("#", "add", "ends", "label-1h", "größe", "\u{feff}")
-  written = JoinSpec { labels: name, key: name, columns: [column(name, 0, 0)] }
+  name: Name = each("#", "add", "ends", "take", "as", "label-1h", "größe", "\u{feff}")
+  columns = [column(name, 0, 0), named(name, "a"), named("a", name)]
+  written = JoinSpec { labels: name, key: name, columns }
   expect read(write(written)) == Reading { parsed: written }
 }
 
@@ -88,6 +101,13 @@ test "a bad line is reported by number, and the others are still read" {
     ("key a b", :bad_key),
     ("add b window 1d", :bad_add),
     ("add b window 1d delay 0s ends", :bad_add),
+    ("add b window 1d delay 0s take", :bad_add),
+    ("add b window 1d delay 0s as", :bad_add),
+    ("add b window 1d delay 0s as two words", :bad_add),
+    ("add b window 1d delay 0s as c take newest", :bad_add),
+    ("add b window 1d delay 0s take newest ends label", :bad_add),
+    ("add b window 1d delay 0s take median", :bad_kind),
+    ("add b window 1d delay 0s as \u{1b}", :bad_name),
     ("add \u{1b} window 1d delay 0s", :bad_name),
     ("add b window 0s delay 0s", :bad_length),
     ("add b window -1d delay 0s", :bad_length),

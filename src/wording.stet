@@ -62,26 +62,35 @@ fn describe(problem: Problem) -> Text {
 
   match problem {
     :leak(column) => {
-      late_by = durations.write(column.window.end)
+      late_by = durations.write(column.formula.window.end)
       "LEAK: the window of {column.name} ends {late_by} after the label time"
     }
     :ends_inside_delay(column) => describe_late_end(column)
     :delay_too_short(column, least) => {
-      "error: the catalog says that {column.name} needs a delay of at least {durations.write(least)}"
+      "error: the catalog says that {describe_feature(column)} needs a delay of at least {durations.write(least)}"
     }
-    :unknown_feature(name) => "error: {name} isn't in the catalog"
+    :unknown_feature(column) => "error: {describe_feature(column)} isn't in the catalog"
     :repeated_name(name) => "error: {name} is in the spec twice"
+    :taken_name(name, feature) => "error: {name} is already a column of {feature}"
+    :reserved_name(name) => "error: a column can't be named {name}, which the label table has"
     :needs_key(name) => "error: pick a key before adding {name}"
-    :wrong_entity(name, entity, key) => "error: {name} is a feature of {entity}, not of {key}"
+    :wrong_entity(column, entity, key) => {
+      "error: {describe_feature(column)} is a feature of {entity}, not of {key}"
+    }
     :needs_labels(key) => "error: pick a label table before the key {key}"
     :unknown_table(name) => "error: there's no label table named {name}"
     :unknown_key(key, labels) => "error: {key} isn't a key column of {labels}"
   }
 }
 
+fn describe_feature(column: Column) -> Text {
+  feature = column.formula.feature
+  if column.name == feature { feature } else { "{feature} (for the column {column.name})" }
+}
+
 fn describe_late_end(column: Column) -> Text {
-  delay = durations.write(column.window.delay)
-  latest = durations.write_end(-column.window.delay)
-  end = durations.write_end(column.window.end)
+  delay = durations.write(column.formula.window.delay)
+  latest = durations.write_end(-column.formula.window.delay)
+  end = durations.write_end(column.formula.window.end)
   "error: with a delay of {delay}, the window of {column.name} has to end by {latest}, not {end}"
 }

@@ -1,15 +1,17 @@
 // The accepted spec, and the one check that every change to it goes through.
-import ./catalog { Catalog }
-import ./join_spec { Column, JoinSpec, Name, Seconds }
+import ./catalog { Catalog, label_columns }
+import ./join_spec { Column, Formula, JoinSpec, Name, Seconds }
 
 pub type Problem =
   | leak(Column)
   | ends_inside_delay(Column)
   | delay_too_short(Column, least: Seconds)
-  | unknown_feature(Name)
+  | unknown_feature(Column)
   | repeated_name(Name)
+  | taken_name(Name, by_feature: Name)
+  | reserved_name(Name)
   | needs_key(Name)
-  | wrong_entity(feature: Name, entity: Name, key: Name)
+  | wrong_entity(Column, entity: Name, key: Name)
   | needs_labels(key: Name)
   | unknown_table(Name)
   | unknown_key(key: Name, labels: Name)
@@ -18,9 +20,11 @@ pub data Refused { problems: List<Problem> }
 
 pub type Workbench { pub readonly catalog: Catalog, pub readonly accepted: JoinSpec }
   // Every window ends no later than the label time minus its declared delay.
-  claim every column in @accepted.columns { column.window.end <= -column.window.delay }
+  claim every column in @accepted.columns {
+    column.formula.window.end <= -column.formula.window.delay
+  }
   // Whatever delay was declared, no window reaches past the label time.
-  claim every column in @accepted.columns { column.window.end <= 0 }
+  claim every column in @accepted.columns { column.formula.window.end <= 0 }
   // So a saved spec is accepted again, as long as the catalog stays the same.
   claim is_acceptable(@accepted, @catalog)
 
@@ -30,7 +34,9 @@ pub spec fn is_acceptable(proposed: JoinSpec, catalog: Catalog) -> Bool {
 
 pub spec fn are_acceptable(columns: [Column], key: Name?, catalog: Catalog) -> Bool {
   (every column in columns {
-    column.window.end <= -column.window.delay and fits_catalog(column, key, catalog)
+    column.formula.window.end <= -column.formula.window.delay
+      and fits_catalog(column, key, catalog)
+      and has_allowed_name(column, key)
   })
     and every i in 0..columns.size {
       every j in 0..i { columns[j].name != columns[i].name }
@@ -46,9 +52,15 @@ pub spec fn has_known_source(proposed: JoinSpec, catalog: Catalog) -> Bool {
 
 // The catalog has this column's feature, for the entity `key`, and its delay has been allowed for.
 pub spec fn fits_catalog(column: Column, key: Name?, catalog: Catalog) -> Bool {
-  catalog.features.get(column.name) is some(entry)
+  catalog.features.get(column.formula.feature) is some(entry)
     and key == entry.entity
-    and column.window.delay >= entry.delay
+    and column.formula.window.delay >= entry.delay
+}
+
+// A name can't be mistaken for one of the label row's own columns, unless its feature has it too.
+pub spec fn has_allowed_name(column: Column, key: Name?) -> Bool {
+  column.name == column.formula.feature
+    or (key != column.name and column.name != "label" and column.name != "label_time")
 }
 
 pub fn Workbench.new(take catalog: Catalog) -> Workbench {
@@ -68,22 +80,22 @@ pub fn Workbench.accept(edit self, proposed: JoinSpec) {
 pub fn find_problems(proposed: JoinSpec, catalog: Catalog) -> List<Problem> {
   // A window that ends after the label time is flagged, whatever else is wrong with the spec.
   claim every column in proposed.columns {
-    if column.window.end > 0 { result.has(:leak(column)) }
+    if column.formula.window.end > 0 { result.has(:leak(column)) }
   }
 
   claim result.is_empty() == is_acceptable(proposed, catalog)
 
-  var problems = List<Problem>(), seen = Set<Text>()
+  var problems = List<Problem>(), feature_by_name = Map<Text, Name>()
   if source_problem(proposed, catalog) is some(problem) { problems.push(problem) }
   for index, column in proposed.columns {
     spec done = proposed.columns[..index]
 
     invariant every earlier in done {
-      if earlier.window.end > 0 { problems.has(:leak(earlier)) }
+      if earlier.formula.window.end > 0 { problems.has(:leak(earlier)) }
     }
 
-    invariant every earlier in done { seen.has(earlier.name) }
-    invariant every name in seen {
+    invariant every earlier in done { feature_by_name.has(earlier.name) }
+    invariant every name, _ in feature_by_name {
       any earlier in done { earlier.name == name }
     }
 
@@ -91,8 +103,12 @@ pub fn find_problems(proposed: JoinSpec, catalog: Catalog) -> List<Problem> {
       == (has_known_source(proposed, catalog) and are_acceptable(done, proposed.key, catalog))
 
     if column_problem(column, proposed.key, catalog) is some(problem) { problems.push(problem) }
-    if seen.has(column.name) { problems.push(:repeated_name(column.name)) }
-    seen.add(column.name)
+    match feature_by_name.get(column.name) {
+      none => feature_by_name[column.name] = column.formula.feature
+      some(feature) if feature == column.formula.feature =>
+        problems.push(:repeated_name(column.name))
+      some(feature) => problems.push(:taken_name(column.name, feature))
+    }
   }
 
   problems
@@ -110,15 +126,21 @@ fn source_problem(proposed: JoinSpec, catalog: Catalog) -> Problem? {
 
 fn column_problem(column: Column, key: Name?, catalog: Catalog) -> Problem? {
   claim (result is none)
-    == (column.window.end <= -column.window.delay and fits_catalog(column, key, catalog))
-  claim (result is some(:leak(_))) == (column.window.end > 0)
+    == (column.formula.window.end <= -column.formula.window.delay
+      and fits_catalog(column, key, catalog)
+      and has_allowed_name(column, key))
+  claim (result is some(:leak(_))) == (column.formula.window.end > 0)
+
+  Formula { feature, window, .. } = column.formula
 
   // This comes first, so that a lesser problem never hides a leak.
-  if column.window.end > 0 { return :leak(column) }
-  entry = catalog.features.get(column.name) else return :unknown_feature(column.name)
+  if window.end > 0 { return :leak(column) }
+  entry = catalog.features.get(feature) else return :unknown_feature(column)
   chosen = key else return :needs_key(column.name)
-  if entry.entity != chosen { return :wrong_entity(column.name, entry.entity, chosen) }
-  if column.window.delay < entry.delay { return :delay_too_short(column, entry.delay) }
-  if column.window.end > -column.window.delay { return :ends_inside_delay(column) }
+  if entry.entity != chosen { return :wrong_entity(column, entry.entity, chosen) }
+  if window.delay < entry.delay { return :delay_too_short(column, entry.delay) }
+  if window.end > -window.delay { return :ends_inside_delay(column) }
+  is_reserved = column.name == chosen or label_columns.has(column.name)
+  if is_reserved and column.name != feature { return :reserved_name(column.name) }
   none
 }

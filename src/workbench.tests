@@ -1,4 +1,5 @@
-import ./samples { by_user, column }
+import ./catalog { Entry }
+import ./samples { by_user, column, named }
 
 fn problems_of(proposed: JoinSpec) -> List<Problem> { find_problems(proposed, samples.catalog()) }
 
@@ -25,11 +26,27 @@ test "a feature has to fit the catalog" {
   hasty = column("user_spend", 3599, -7200)
   logins = column("user_logins", 0, 0)
   expect problems_of(by_user([hasty])) == [:delay_too_short(hasty, 3600)]
-  expect problems_of(by_user([column("typo", 0, 0)])) == [:unknown_feature("typo")]
+  expect problems_of(by_user([column("typo", 0, 0)])) == [:unknown_feature(column("typo", 0, 0))]
   expect problems_of(by_user([column("shop_spend", 0, 0)]))
-    == [:wrong_entity("shop_spend", "shop", "user")]
+    == [:wrong_entity(column("shop_spend", 0, 0), "shop", "user")]
   expect problems_of(by_user([logins, logins])) == [:repeated_name("user_logins")]
   expect problems_of(JoinSpec { labels: "fraud", columns: [logins] }) == [:needs_key("user_logins")]
+}
+
+test "a feature may have many columns, but a name only one" {
+  week = named("week", "user_spend")
+  expect problems_of(by_user([week, named("user_logins", "user_spend")])) == []
+  expect problems_of(by_user([week, week])) == [:repeated_name("week")]
+  expect problems_of(by_user([week, named("week", "user_logins")]))
+    == [:taken_name("week", "user_spend")]
+}
+
+test "only a feature's own name can be the key, label or label_time" {
+  name: Name = each("user", "label", "label_time")
+  var catalog = samples.catalog()
+  catalog.features[name] = Entry { entity: "user", delay: 0 }
+  expect find_problems(by_user([named(name, "user_spend")]), catalog) == [:reserved_name(name)]
+  expect find_problems(by_user([named(name, name), named("shop", name)]), catalog) == []
 }
 
 test "the key has to be a column of the label table" {

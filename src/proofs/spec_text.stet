@@ -61,7 +61,7 @@ proof fn late_end_shows(word: [u8]) {
 // Reading a spec's text passes through the spec without its last line, and so on back to nothing.
 spec fn last_line(whole: JoinSpec) -> Line? {
   if whole.last_comments.last() is some(comment) { return Line.comment(comment) }
-  if whole.columns.last() is some(last) { return Line.state(:add(last.name, last.window)) }
+  if whole.columns.last() is some(last) { return Line.state(:add(last.name, last.formula)) }
   if whole.key is some(key) { return Line.state(:key(key)) }
   whole.labels.map(labels => Line.state(:labels(labels)))
 }
