@@ -200,6 +200,31 @@ test "whatever else is mistyped, a line is flagged exactly if its window ends la
   })
 }
 
+test "whatever take or as follows, a mistyped line is flagged if it ends late" with scenarios {
+  (ending, leaks) = each(
+    ("delay 1h ends label+2h", 1),
+    ("delay -1h", 1),
+    ("delay -1h ends label-2h", 0),
+    ("delay 1h", 0),
+  )
+
+  options = each(
+    "take summ as week",
+    "take",
+    "as",
+    "take ends",
+    "as ends",
+    "as delay",
+    "as a take delay 1h",
+  )
+  line = "add user_spend window {each("1d", "1w")} {ending} {options}"
+  with_tool(() => {
+    expect by_user([line]).stderr.count("LEAK: ") == leaks
+    write_file("my.join", "{saved_spec}{line}\n")
+    expect shell([]).stderr.count("LEAK: ") == leaks
+  })
+}
+
 test "another label table keeps the key only if it has that column" with scenarios {
   with_tool(() => {
     expect by_user(["labels closures", "key shop", "labels fraud"]).stdout.lines() == [

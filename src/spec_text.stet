@@ -86,11 +86,15 @@ pub spec fn means(words: [[u8]], statement: Statement) -> Bool {
 
 // Going by its words alone, the line's window ends after the label time. The rest may be mistyped.
 pub spec fn seems_to_leak(words: [[u8]]) -> Bool {
-  if words.size < 2 or words[0] != "add" { return false }
-  value = words[words.size - 1]
-  field = words[words.size - 2]
-  (field == "ends" and (end_of(value) else 0) > 0)
-    or (field == "delay" and (length_of(value) else 0) < 0)
+  words.first() == "add" and any at in 1..words.size { is_late_at(words, at) }
+}
+
+// The word is a late end, or a negative delay that only `take` or `as` follows.
+spec fn is_late_at(words: [[u8]], at: Int) -> Bool {
+  if not (0 < at < words.size) { return false }
+  is_last = at + 1 == words.size or words[at + 1] == "take" or words[at + 1] == "as"
+  (words[at - 1] == "ends" and (end_of(words[at]) else 0) > 0)
+    or (words[at - 1] == "delay" and (length_of(words[at]) else 0) < 0 and is_last)
 }
 
 pub spec fn is_ignored(line: Str) -> Bool {
@@ -424,12 +428,17 @@ pub fn shows_leak(line: Str) -> Bool {
   claim if seems_to_leak(line.word_list()) { result }
 
   words = line.words().list()
-  proof length_shows(line.word_list().last() else [])
-  proof late_end_shows(line.word_list().last() else [])
   if words.any(word => is_nonzero_after(word, "label+")) { return true }
-  at = words.find_last_where(word => word == "delay") else return false
-  delay = words.get(at + 1) else return false
-  is_nonzero_after(delay, "-") and not words[at..].has("ends")
+
+  // An `ends` that comes after `take` or `as` doesn't count, since it may be the column's name.
+  var has_end = false
+  for at in reverse 1..words.size {
+    if words[at] == "ends" { has_end = true }
+    if words[at] == "take" or words[at] == "as" { has_end = false }
+    if words[at - 1] == "delay" and is_nonzero_after(words[at], "-") and not has_end { return true }
+  }
+
+  false
 }
 
 fn is_nonzero_after(word: Str, sign: Str) -> Bool {
