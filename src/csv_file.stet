@@ -34,6 +34,9 @@ pub fn CsvFile.open(path: Path, required: [Str]) -> CsvFile {
 
 pub fn CsvFile.columns(self) -> [Text] { @rows.names }
 
+// The line that the current row starts on.
+pub fn CsvFile.line(self) -> Int { @rows.line }
+
 // Moves to the next row, and returns false if there is none.
 pub fn CsvFile.next(edit self) -> Bool {
   stop_if_interrupted()
@@ -90,6 +93,8 @@ pub fn CsvFile.label_time(self) -> Timestamp {
 }
 
 // Returns a failure that's about the current row.
-pub fn CsvFile.error(self, reason: Str) -> DataError {
-  DataError { message: "{@name}, line {@rows.line}: {reason}" }
+pub fn CsvFile.error(self, reason: Str) -> DataError { error_at(@name, @line(), reason) }
+
+pub fn error_at(file_name: Str, line: Int, reason: Str) -> DataError {
+  DataError { message: "{file_name}, line {line}: {reason}" }
 }

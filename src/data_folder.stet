@@ -95,6 +95,8 @@ pub fn load_events(folder: Path, labels: Name, key: Name, count: Int) -> List<Ev
   events
 }
 
+pub fn values_path(folder: Path, feature: Name) -> Path { "{folder}/features/{feature}.csv" }
+
 // Returns a feature's values for these events' ids, so a large file needn't fit in memory.
 pub fn load_values(folder: Path, feature: Name, events: [Event]) -> Map<Text, List<Value>> {
   var values_by_id = Map<Text, List<Value>>()
@@ -103,10 +105,14 @@ pub fn load_values(folder: Path, feature: Name, events: [Event]) -> Map<Text, Li
     if not event.id.is_empty() { values_by_id[event.id] = [] }
   }
 
-  var file = CsvFile.open("{folder}/features/{feature}.csv", ["id", "time", "value"])
+  var file = CsvFile.open(values_path(folder, feature), ["id", "time", "value"])
   while file.next() {
     edit values = values_by_id.get(file.cell("id")) else continue
-    values.push(Value { stamp: file.timestamp("time"), text: file.cell("value") })
+    values.push(Value {
+      stamp: file.timestamp("time"),
+      text: file.cell("value"),
+      line: file.line(),
+    })
   }
 
   values_by_id

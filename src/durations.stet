@@ -29,8 +29,16 @@ pub spec fn end_of(word: [u8]) -> Int? {
   if word[5] == '-' { -offset } else if word[5] == '+' { offset } else { none }
 }
 
-// Uses the largest unit that's exact.
+// A length in the largest unit that's exact.
+pub spec fn spelling(seconds: Int) -> [u8] {
+  if seconds % 60 != 0 or seconds == 0 { return signed_decimal(seconds) + "s" }
+  if seconds % 3600 != 0 { return signed_decimal(seconds / 60) + "m" }
+  if seconds % 86_400 != 0 { return signed_decimal(seconds / 3600) + "h" }
+  signed_decimal(seconds / 86_400) + "d"
+}
+
 pub fn write(seconds: Seconds) -> Text {
+  claim result == spelling(seconds)
   claim length_of(result) == seconds and is_word(result)
   claim if seconds >= 0 { result[0] != '-' and result[0] != '+' }
 

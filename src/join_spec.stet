@@ -25,7 +25,7 @@ pub type Length = Seconds where it > 0
 pub data Window { length: Length, delay: Seconds, end: Seconds }
 
 // What a column takes from the rows in its window.
-pub type Kind = | newest
+pub type Kind = newest | count | sum | mean | min | max
 
 // How a column's result is worked out.
 pub data Formula { feature: Name, window: Window, kind: Kind = :newest }

@@ -1,8 +1,8 @@
 // Joins label rows to a spec's features. It holds one feature's values at a time.
 import ./csv_file
 import ./data_folder
-import ./join_spec { Column, Window }
-import ./preview { Event, Row, Value }
+import ./join_spec { Column, Formula }
+import ./preview { Event, NotANumber, Row, Value }
 
 // Returns a row for each event, with a cell for each column.
 pub fn join_events(events: [Event], columns: [Column], folder: Path) -> List<Row> {
@@ -10,9 +10,9 @@ pub fn join_events(events: [Event], columns: [Column], folder: Path) -> List<Row
   claim if succeeds { are_joined(result, events, columns) }
   claim if succeeds {
     every row in result {
-      row.values.size == columns.size and every index, column in columns {
-        if row.values[index] is some(value) {
-          preview.is_inside(value.stamp, column.formula.window, row.event.time)
+      row.cells.size == columns.size and every index, column in columns {
+        if preview.stamp_of(row.cells[index]) is some(stamp) {
+          preview.is_inside(stamp, column.formula.window, row.event.time)
         }
       }
     }
@@ -24,7 +24,14 @@ pub fn join_events(events: [Event], columns: [Column], folder: Path) -> List<Row
     invariant are_joined(rows, events, columns[..index])
 
     values_by_id = data_folder.load_values(folder, column.formula.feature, events)
-    join_all(edit rows, column.formula.window, values_by_id)
+    join_all(edit rows, column.formula, values_by_id) catch NotANumber(bad) {
+      path = data_folder.values_path(folder, column.formula.feature)
+      fail csv_file.error_at(
+        path.display(),
+        bad.line,
+        "value isn't a number, which {column.name} needs",
+      )
+    }
   }
 
   rows
@@ -34,30 +41,30 @@ pub fn join_events(events: [Event], columns: [Column], folder: Path) -> List<Row
 // values that were read for that feature.
 pub spec fn are_joined(rows: [Row], events: [Event], columns: [Column]) -> Bool {
   rows.map(row => row.event) == events
-    and (every row in rows { row.values.size == columns.size })
+    and (every row in rows { row.cells.size == columns.size })
     and every index, column in columns {
       any data_folder.load_values(_, name, asked) returned values_by_id {
         name == column.formula.feature and asked == events and every row in rows {
-          preview.is_right_for(row.values[index], row.event, column.formula.window, values_by_id)
+          preview.is_right_for(row.cells[index], row.event, column.formula, values_by_id)
         }
       }
     }
 }
 
-fn join_all(edit rows: List<Row>, window: Window, values_by_id: Map<Text, List<Value>>) {
-  proved require window.end <= 0
+fn join_all(edit rows: List<Row>, formula: Formula, values_by_id: Map<Text, List<Value>>) {
+  proved require formula.window.end <= 0
   claim rows.size == (old rows).size
   claim if succeeds {
     every at, row in rows {
       row.event == (old rows)[at].event
-        and row.values.size == (old rows)[at].values.size + 1
-        and (old rows)[at].values.is_prefix_of(row.values)
-        and preview.is_right_for(row.values[row.values.size - 1], row.event, window, values_by_id)
+        and row.cells.size == (old rows)[at].cells.size + 1
+        and (old rows)[at].cells.is_prefix_of(row.cells)
+        and preview.is_right_for(row.cells[row.cells.size - 1], row.event, formula, values_by_id)
     }
   }
 
   for edit row in rows {
     csv_file.stop_if_interrupted()
-    row.join(window, values_by_id)
+    row.join(formula, values_by_id)
   }
 }

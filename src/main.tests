@@ -447,6 +447,177 @@ test "a preview says what it's missing" with scenarios {
   })
 }
 
+// Replaces the sample data with a table of churn by user, and these values of `spend`.
+fn write_churn(users: [Str], spend: Str) {
+  labels = users.map(user => "{user},2026-03-10T12:00:00Z,{Int(user == "ann")}\n")
+  write_file("data/catalog.csv", "feature,entity,delay\nspend,user,1h\nlogins,user,0s\n")
+  write_file("data/labels/churn.csv", "user,label_time,label\n{labels.join("")}")
+  write_file("data/features/spend.csv", spend)
+  write_file("my.join", "labels churn\nkey user\n")
+}
+
+// Runs these commands, and leaves out the summaries that they print.
+fn by_churn(lines: [Str]) -> CommandResult {
+  ran = shell(lines)
+  printed = ran.stdout.lines().filter(line => not line.starts_with("churn by user: "))
+  CommandResult { ..ran, stdout: printed.join("\n") }
+}
+
+test "aggregates are previewed beside a newest value, saved and opened again" with scenarios {
+  with_tool(() => {
+    write_churn(["ann", "bob"], """
+      id,time,value
+      ann,2026-03-10T11:00:00Z,0.20
+      ann,2026-02-20T00:00:00Z,100
+      ann,2026-03-03T11:00:00Z,50
+      ann,2026-03-05T09:00:00Z,0.10
+      ann,2026-03-10T11:30:00Z,700
+      ann,2026-03-10T12:05:00Z,9000
+      bob,2026-02-15T00:00:00Z,7.50
+      """)
+    write_file(
+      "data/features/logins.csv",
+      """
+        id,time,value
+        ann,2026-03-10T08:00:00Z,
+        ann,2026-03-10T12:00:00Z,web
+        ann,2026-03-10T12:00:00Z,app
+        bob,2026-03-10T12:00:01Z,web
+        """,
+    )
+    ran = by_churn([
+      "add spend window 7d delay 1h",
+      "add spend window 7d delay 1h take sum",
+      "add spend window 30d delay 1h take sum",
+      "add spend window 7d delay 1h ends label-169h take max as peak_before",
+      "add logins window 24h delay 0s take count",
+      "preview",
+      "save",
+    ])
+    expect ran == CommandResult {
+      stdout: """
+        user=ann label_time=2026-03-10T12:00:00Z label=1
+          spend            0.20   stamped 2026-03-10T11:00:00Z
+          spend_sum_7d     0.3    sum of 2, newest stamped 2026-03-10T11:00:00Z
+          spend_sum_30d    150.3  sum of 4, newest stamped 2026-03-10T11:00:00Z
+          peak_before      50     max of 1, newest stamped 2026-03-03T11:00:00Z
+          logins_count_1d  3      count of 3, newest stamped 2026-03-10T12:00:00Z
+        user=bob label_time=2026-03-10T12:00:00Z label=0
+          spend            -    no value in the window
+          spend_sum_7d     -    no value in the window
+          spend_sum_30d    7.5  sum of 1, newest stamped 2026-02-15T00:00:00Z
+          peak_before      -    no value in the window
+          logins_count_1d  0    no value in the window
+        saved my.join
+        """,
+    }
+
+    expect by_churn(["remove logins", "remove spend", "remove spend_sum_30d", "show"])
+      == CommandResult {
+        exit_code: 1,
+        stderr: "error: no column is named logins; that feature's columns are logins_count_1d\n",
+        stdout: """
+          labels churn
+          key user
+          add spend window 7d delay 1h ends label-1h take sum as spend_sum_7d
+          add spend window 7d delay 1h ends label-169h take max as peak_before
+          add logins window 1d delay 0s ends label take count as logins_count_1d
+          """,
+      }
+  })
+}
+
+test "results are exact and plain, and only a count uses empty values" with scenarios {
+  with_tool(() => {
+    write_churn(["ann", "bob", "cy", "di", "ed"], """
+      id,time,value
+      ann,2026-03-10T01:00:00Z,+09.50
+      ann,2026-03-10T02:00:00Z,10
+      ann,2026-03-10T03:00:00Z,.5
+      ann,2026-03-10T04:00:00Z,
+      bob,2026-03-10T01:00:00Z,-1.5e-05
+      bob,2026-03-10T01:00:00Z,0.00001
+      cy,2026-03-10T01:00:00Z,1E+20
+      cy,2026-03-10T02:00:00Z,0.01
+      di,2026-03-10T01:00:00Z,-4e-7
+      di,2026-03-10T02:00:00Z,-0.0
+      ed,2026-03-10T01:00:00Z,
+      """)
+    adds = ["sum", "mean", "min", "max", "count"].map(
+      kind => "add spend window 1d delay 1h take {kind} as {kind}"
+    )
+    expect by_churn([adds.join("\n"), "preview"]) == CommandResult {
+      stdout: """
+        user=ann label_time=2026-03-10T12:00:00Z label=1
+          sum    20        sum of 3, newest stamped 2026-03-10T03:00:00Z
+          mean   6.666667  mean of 3, newest stamped 2026-03-10T03:00:00Z
+          min    0.5       min of 3, newest stamped 2026-03-10T03:00:00Z
+          max    10        max of 3, newest stamped 2026-03-10T03:00:00Z
+          count  4         count of 4, newest stamped 2026-03-10T04:00:00Z
+        user=bob label_time=2026-03-10T12:00:00Z label=0
+          sum    -0.000005  sum of 2, newest stamped 2026-03-10T01:00:00Z
+          mean   -0.000003  mean of 2, newest stamped 2026-03-10T01:00:00Z
+          min    -0.000015  min of 2, newest stamped 2026-03-10T01:00:00Z
+          max    0.00001    max of 2, newest stamped 2026-03-10T01:00:00Z
+          count  2          count of 2, newest stamped 2026-03-10T01:00:00Z
+        user=cy label_time=2026-03-10T12:00:00Z label=0
+          sum    100000000000000000000.01  sum of 2, newest stamped 2026-03-10T02:00:00Z
+          mean   50000000000000000000.005  mean of 2, newest stamped 2026-03-10T02:00:00Z
+          min    0.01                      min of 2, newest stamped 2026-03-10T02:00:00Z
+          max    100000000000000000000     max of 2, newest stamped 2026-03-10T02:00:00Z
+          count  2                         count of 2, newest stamped 2026-03-10T02:00:00Z
+        user=di label_time=2026-03-10T12:00:00Z label=0
+          sum    -0.0000004  sum of 2, newest stamped 2026-03-10T02:00:00Z
+          mean   0           mean of 2, newest stamped 2026-03-10T02:00:00Z
+          min    -0.0000004  min of 2, newest stamped 2026-03-10T02:00:00Z
+          max    0           max of 2, newest stamped 2026-03-10T02:00:00Z
+          count  2           count of 2, newest stamped 2026-03-10T02:00:00Z
+        user=ed label_time=2026-03-10T12:00:00Z label=0
+          sum    -  no value in the window
+          mean   -  no value in the window
+          min    -  no value in the window
+          max    -  no value in the window
+          count  1  count of 1, newest stamped 2026-03-10T01:00:00Z
+        """,
+    }
+  })
+}
+
+test "a value that isn't a number only fails a preview that needs it" with scenarios {
+  kind = each("sum", "mean", "min", "max")
+  with_tool(() => {
+    write_churn(["ann", "bob"], """
+      id,time,value
+      ann,2026-03-08T09:00:00Z,n/a
+      ann,2026-03-10T09:00:00Z,5
+      ann,2026-03-10T11:30:00Z,pending
+      ann,2026-03-11T09:00:00Z,inf
+      bob,2026-03-10T09:00:00Z,NaN
+      """)
+    adds =
+      "add spend window 1d delay 1h take {kind} as day\nadd spend window 7d delay 1h take count"
+    expect by_churn([adds, "preview 1", "preview 2"]) == CommandResult {
+      exit_code: 1,
+      stderr: "error: data/features/spend.csv, line 6: value isn't a number, which day needs\n",
+      stdout: """
+        user=ann label_time=2026-03-10T12:00:00Z label=1
+          day             5  {kind} of 1, newest stamped 2026-03-10T09:00:00Z
+          spend_count_7d  2  count of 2, newest stamped 2026-03-10T09:00:00Z
+        """,
+    }
+  })
+}
+
+test "a file is refused if two of its columns would get the same name" with scenarios {
+  with_tool(() => {
+    add = "add user_spend window"
+    write_file("my.join", "{saved_spec}{add} 1d delay 1h take sum\n{add} 24h delay 2h take sum\n")
+    ran = shell([])
+    expect ran.exit_code == 1
+      and ran.stderr.lines()[0] == "error: user_spend_sum_1d is in the spec twice"
+  })
+}
+
 // Previews one label, with one value that's in its window unless it's stamped later.
 fn preview_one(label_time: Str, stamp: Str) -> CommandResult {
   write_file("data/labels/fraud.csv", "user,label_time,label\nann,{label_time},1\n")

@@ -5,6 +5,8 @@ import system
 // Stands for `units` times ten to the power `exponent`.
 pub data Number { units: Integer, exponent: Int }
 
+pub fn Number.of(whole: Int) -> Number { Number { units: Integer.from_int(whole), exponent: 0 } }
+
 // Reads a number such as -1.5e-05.
 pub fn read(text: Str) -> Number? {
   (is_negative, unsigned) = read_sign(text)

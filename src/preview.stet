@@ -1,38 +1,67 @@
 // The point-in-time join of a few label rows to their features' values.
 import time { Timestamp }
-import ./join_spec { Window }
+import ./join_spec { Formula, Kind, Window }
+import ./numbers { Number }
+import ./tallies { Tally }
 
 // One row of a label table. `id` is its cell in the key column.
 pub data Event { id: Text, time: Timestamp, label: Text }
 
-pub data Value { stamp: Timestamp, text: Text }
+// One row of a feature's file.
+pub data Value { stamp: Timestamp, text: Text, line: Int }
 
-// `values` has an item for each feature that has been joined.
-pub type Row { pub readonly event: Event, pub readonly values: List<Value?> = [] }
-  // No value is stamped after its row's label time.
-  claim every found in @values {
-    if found is some(value) { value.stamp <= @event.time }
+// A column's result for one label row.
+pub type Cell = no_rows | newest(Value) | aggregate(Aggregate)
+
+// `count` is how many rows were used, and `stamp` is the newest among them.
+pub data Aggregate { number: Number, count: Int, stamp: Timestamp }
+
+pub data NotANumber { line: Int }
+
+pub spec fn stamp_of(cell: Cell) -> Timestamp? {
+  match cell {
+    :no_rows => none
+    :newest(value) => value.stamp
+    :aggregate(aggregate) => aggregate.stamp
+  }
+}
+
+// `cells` has an item for each column that has been joined.
+pub type Row { pub readonly event: Event, pub readonly cells: List<Cell> = [] }
+  // Nothing is stamped after its row's label time.
+  claim every cell in @cells {
+    if stamp_of(cell) is some(stamp) { stamp <= @event.time }
   }
 
 pub fn Row.new(take event: Event) -> Row {
-  claim result.event == event and result.values.is_empty()
+  claim result.event == event and result.cells.is_empty()
 
   Row { event }
 }
 
-// Adds one feature to the row, given that feature's values for each id.
-pub fn Row.join(edit self, window: Window, values_by_id: Map<Text, List<Value>>) {
-  proved require window.end <= 0
+// Adds one column to the row, given its feature's values for each id.
+pub fn Row.join(edit self, formula: Formula, values_by_id: Map<Text, List<Value>>) {
+  proved require formula.window.end <= 0
   claim @event == old @event
-  claim @values.size == (old @values).size + 1 and (old @values).is_prefix_of(@values)
-  claim is_right_for(@values[@values.size - 1], @event, window, values_by_id)
+  claim if succeeds {
+    @cells.size == (old @cells).size + 1
+      and (old @cells).is_prefix_of(@cells)
+      and is_right_for(@cells[@cells.size - 1], @event, formula, values_by_id)
+  }
 
   values = values_by_id.get(@event.id) else {
-    @values.push(none)
+    @cells.push(:no_rows)
     return
   }
 
-  @values.push(newest_in_window(values, window, @event.time))
+  span = Span.of(formula.window, @event.time)
+  @cells.push(match formula.kind {
+    :newest => newest_in(values, span)
+    :count => count_in(values, span)
+    :sum | :mean | :min | :max => {
+      aggregate(formula.kind, tallies.tally(values.filter(value => span.has(value.stamp))))
+    }
+  })
 }
 
 pub spec fn nanos_after(stamp: Timestamp, label_time: Timestamp) -> Int {
@@ -47,49 +76,83 @@ pub spec fn is_inside(stamp: Timestamp, window: Window, label_time: Timestamp) -
   (window.end - window.length) * 1_000_000_000 < after_label <= window.end * 1_000_000_000
 }
 
-// `found` is the newest of this event's own values in the window, or none if it has none there.
-// Of those with the same stamp, it's the last.
+// A window for one label time. Its edges are in the form of a timestamp's parts.
+pub data Span { start: (Int, Int), end: (Int, Int) }
+
+pub fn Span.of(window: Window, label_time: Timestamp) -> Span {
+  claim every stamp: Timestamp { result.has(stamp) == is_inside(stamp, window, label_time) }
+
+  (seconds, nanos) = label_time.to_parts()
+  Span { start: (seconds + window.end - window.length, nanos), end: (seconds + window.end, nanos) }
+}
+
+pub fn Span.has(self, stamp: Timestamp) -> Bool { @start < stamp.to_parts() <= @end }
+
+// The cell is right for this event's own values inside the window. No others come into it.
 pub spec fn is_right_for(
-  found: Value?,
+  cell: Cell,
   event: Event,
-  window: Window,
+  formula: Formula,
   values_by_id: Map<Text, List<Value>>,
 ) -> Bool {
-  values = values_by_id.get(event.id) else return found is none
-  newest = found else return not values.any(value => is_inside(value.stamp, window, event.time))
-  values.last_where(value => value.stamp == newest.stamp) == newest
-    and is_inside(newest.stamp, window, event.time)
-    and every value in values {
-      if is_inside(value.stamp, window, event.time) { value.stamp <= newest.stamp }
-    }
+  values = values_by_id.get(event.id) else return cell is :no_rows
+  is_cell_of(
+    cell,
+    formula.kind,
+    values.filter(value => is_inside(value.stamp, formula.window, event.time)),
+  )
+}
+
+pub spec fn is_cell_of(cell: Cell, kind: Kind, rows: [Value]) -> Bool {
+  used = if kind is :newest | :count { rows } else { rows.filter(row => not row.text.is_empty()) }
+  match cell {
+    :no_rows => used.size == 0
+
+    // Of those with the same stamp, it's the last.
+    :newest(newest) => kind == :newest
+      and is_newest(newest.stamp, used)
+      and used.last_where(row => row.stamp == newest.stamp) == newest
+    :aggregate(found) =>
+      kind != :newest and found.count == used.size and is_newest(found.stamp, used)
+  }
+}
+
+pub spec fn is_newest(stamp: Timestamp, rows: [Value]) -> Bool {
+  rows.any(row => row.stamp == stamp) and rows.all(row => row.stamp <= stamp)
 }
 
 // `values` may be in any order. Of two with the same stamp, the later one wins, as a correction.
-fn newest_in_window(values: [Value], window: Window, label_time: Timestamp) -> Value? {
-  claim (result is none) == not values.any(value => is_inside(value.stamp, window, label_time))
-  claim if result is some(newest) {
-    values.has(newest) and is_inside(newest.stamp, window, label_time)
-  }
+fn newest_in(values: [Value], span: Span) -> Cell {
+  claim is_cell_of(result, :newest, values.filter(value => span.has(value.stamp)))
 
-  claim if result is some(newest) {
-    every value in values {
-      if is_inside(value.stamp, window, label_time) { value.stamp <= newest.stamp }
-    }
-  }
-
-  claim if result is some(newest) {
-    values.last_where(value => value.stamp == newest.stamp) == newest
-  }
-
-  (seconds, nanos) = label_time.to_parts()
-  end = (seconds + window.end, nanos)
-  start = (seconds + window.end - window.length, nanos)
   var newest: Value? = none
   for value in values {
-    if not (start < value.stamp.to_parts() <= end) { continue }
+    if not span.has(value.stamp) { continue }
     if newest is some(best) and value.stamp < best.stamp { continue }
     newest = value
   }
 
-  newest
+  if newest is some(value) { :newest(value) } else { :no_rows }
+}
+
+fn count_in(values: [Value], span: Span) -> Cell {
+  claim is_cell_of(result, :count, values.filter(value => span.has(value.stamp)))
+
+  :newest(newest) = newest_in(values, span) else return :no_rows
+  count = values.count(value => span.has(value.stamp))
+  :aggregate(Aggregate { number: Number.of(count), count, stamp: newest.stamp })
+}
+
+fn aggregate(kind: Kind, tally: Tally) -> Cell {
+  if tally is :not_a_number(line) { fail NotANumber { line } }
+  :totals(totals) = tally else return :no_rows
+  number = match kind {
+    :sum => totals.sum
+    :mean => numbers.mean(totals.sum, totals.count)
+    :min => totals.least
+    :max => totals.greatest
+    :newest | :count => panic("only numbers are tallied")
+  }
+
+  :aggregate(Aggregate { number, count: totals.count, stamp: totals.stamp })
 }

@@ -5,10 +5,13 @@ fn at(text: Str) -> Timestamp {
 // Joins a label at noon to values with these stamps, and returns the position of the one it gets.
 fn joined(stamps: [Str], window: Window) -> Text? {
   var values = List<Value>()
-  for index, stamp in stamps { values.push(Value { stamp: at(stamp), text: "{index}" }) }
+  for index, stamp in stamps {
+    values.push(Value { stamp: at(stamp), text: "{index}", line: index + 2 })
+  }
+
   var row = Row.new(Event { id: "ann", time: at("2026-03-01T12:00:00Z"), label: "1" })
-  row.join(window, Map.of_pairs([("ann", values)]))
-  row.values[0]?.text
+  row.join(Formula { feature: "spend", window }, Map.of_pairs([("ann", values)]))
+  if row.cells[0] is :newest(value) { value.text } else { none }
 }
 
 const last_hour = Window { length: 3600, delay: 0, end: 0 }

@@ -8,9 +8,10 @@ import ./data_folder
 import ./durations
 import ./editor
 import ./history { History }
-import ./join_spec { Column, JoinSpec, Name }
+import ./join_spec { Column, JoinSpec, Kind, Name }
 import ./joining
-import ./preview { Row }
+import ./numbers
+import ./preview { Cell, Row }
 import ./spec_file { SpecFile }
 import ./spec_text { seems_to_leak }
 import ./wording { Refusal }
@@ -312,10 +313,10 @@ fn Session.preview(self, count: Int) {
 
   // It has no value that, going by the catalog, wasn't available yet at the label time.
   claim before print_row(row, _, columns) {
-    row.values.size == columns.size and every index, column in columns {
+    row.cells.size == columns.size and every index, column in columns {
       @bench.catalog.features.get(column.formula.feature) is some(entry)
-        and if row.values[index] is some(value) {
-          preview.nanos_after(value.stamp, row.event.time) + entry.delay * 1_000_000_000 <= 0
+        and if preview.stamp_of(row.cells[index]) is some(stamp) {
+          preview.nanos_after(stamp, row.event.time) + entry.delay * 1_000_000_000 <= 0
         }
     }
   }
@@ -335,13 +336,21 @@ fn print_row(row: Row, key: Name, columns: [Column]) {
   print_line("{key}={row.event.id} label_time={row.event.time} label={row.event.label}")
   var lines = List<List<Text>>()
   for index, column in columns {
-    lines.push(match row.values[index] {
-      some(value) => ["  {column.name}", value.text, "stamped {value.stamp}"]
-      none => ["  {column.name}", "-", "no value in the window"]
-    })
+    (shown, detail) = describe_cell(row.cells[index], column.formula.kind)
+    lines.push(["  {column.name}", shown, detail])
   }
 
   print_table(lines)
+}
+
+fn describe_cell(cell: Cell, kind: Kind) -> (Text, Text) {
+  match cell {
+    :no_rows => (if kind == :count { "0" } else { "-" }, "no value in the window")
+    :newest(value) => (value.text, "stamped {value.stamp}")
+    :aggregate(found) => {
+      (numbers.write(found.number), "{kind.name} of {found.count}, newest stamped {found.stamp}")
+    }
+  }
 }
 
 fn summary(accepted: JoinSpec) -> Text {

@@ -18,7 +18,7 @@ pub table SyntaxError | message: Str {
   bad_length          | "a window's length is a whole number of s, m, h or d, from 1s to 3700000d"
   bad_delay           | "a delay is a whole number of s, m, h or d, up to 3700000d"
   bad_end             | "a window ends at label, or at an offset from it such as label-2h"
-  bad_kind            | "take is newest"
+  bad_kind            | "take is newest, count, sum, mean, min or max"
   bad_comment         | "a comment can't contain a line end other than LF, such as a lone CR"
   second_labels       | "the label table was already given"
   second_key          | "the key was already given"
@@ -81,7 +81,17 @@ pub spec fn means(words: [[u8]], statement: Statement) -> Bool {
     and words.size == (if has_name { as_at + 2 } else { as_at })
     and formula.window.end == (if has_end { end_of(words[7]) } else { -formula.window.delay })
     and (if has_kind { words[take_at + 1] == formula.kind.name } else { formula.kind == :newest })
-    and (if has_name { words[as_at + 1] == name } else { name == formula.feature })
+    and (if has_name { words[as_at + 1] == name } else { is_default_name(name, formula) })
+}
+
+spec fn is_default_name(name: [u8], formula: Formula) -> Bool {
+  if formula.kind == :newest { return name == formula.feature }
+  name
+    == formula.feature.bytes
+      + "_"
+      + formula.kind.name.bytes
+      + "_"
+      + durations.spelling(formula.window.length)
 }
 
 // Going by its words alone, the line's window ends after the label time. The rest may be mistyped.
@@ -475,7 +485,10 @@ pub fn read_statement(words: [Str]) -> Statement {
       if not rest.is_empty() { fail SyntaxError.bad_add }
       window = read_window(length, delay, options.end)
       formula = Formula { feature: read_name(feature), window, kind: read_kind(options.kind) }
-      :add(if options.name is some(name) { read_name(name) } else { formula.feature }, formula)
+      :add(
+        if options.name is some(name) { read_name(name) } else { default_name(formula) },
+        formula,
+      )
     }
     ["labels", ..] => fail SyntaxError.bad_labels
     ["key", ..] => fail SyntaxError.bad_key
@@ -485,6 +498,11 @@ pub fn read_statement(words: [Str]) -> Statement {
 }
 
 fn read_name(word: Str) -> Name { Name.of(word) else fail SyntaxError.bad_name }
+
+fn default_name(formula: Formula) -> Name {
+  if formula.kind == :newest { return formula.feature }
+  "{formula.feature}_{formula.kind.name}_{durations.write(formula.window.length)}"
+}
 
 // The word after each of `ends`, `take` and `as`.
 data Options { end: Str?, kind: Str?, name: Str? }

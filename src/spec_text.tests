@@ -16,11 +16,20 @@ test "a column is written with both take and as, unless it needs neither" {
   (options, written) = each(
     ("take newest", ""),
     ("as a", ""),
+    ("take sum", " take sum as a_sum_1d"),
+    ("take count as a", " take count as a"),
     ("as b", " take newest as b"),
     ("ends label-60m take newest as b", " take newest as b"),
   )
 
   expect write(read("{start} {options}").parsed) == "{start} ends label-1h{written}\n"
+}
+
+test "a column's own name spells its length as show does" {
+  (length, spelled) = each(("1440m", "1d"), ("25h", "25h"), ("5400s", "90m"), ("+07s", "7s"))
+  kind = each("count", "sum", "mean", "min", "max")
+  expect read("add a window {length} delay 0s take {kind}").parsed.columns[0].name
+    == "a_{kind}_{spelled}"
 }
 
 test "any spec reads back the same" (written: JoinSpec) {
