@@ -2,12 +2,14 @@
 import exec
 import file_details
 import system
+import unicode
 import unix
 import extra/tui
 import server/scenarios {
   CommandResult, HostProcess, becomes_true, check_all_or_nothing, main_host, set_disk_fault, wait,
   read_file, run_command, start_command, write_file,
 }
+import ./join_spec { Kind }
 import ./samples
 
 const history_file = "home/.local/state/joinspec/history"
@@ -787,6 +789,135 @@ test "a preview matches a plain model" (
   })
 }
 
+type Cents = Int where -2000 <= it <= 2000
+type Gap = Int where 0 <= it <= 2
+type Sample = plain(Cents) | scientific(Cents) | whole(Hour) | empty
+
+data Reading { is_spend: Bool, id: Id, hour: Hour, sample: Sample }
+data Request { is_spend: Bool, kind: Kind, length: Hour, gap: Gap }
+
+type Requests = List<Request> where it.size <= 6
+
+fn write_millionths(millionths: Int) -> Text {
+  digits = "{millionths.abs() / 1_000_000}.{(millionths.abs() % 1_000_000).zero_pad(6)}"
+  "{if millionths < 0 { "-" } else { "" }}{digits.trim_end_chars("0").trim_suffix(".")}"
+}
+
+fn Sample.millionths(self) -> Int? {
+  match self {
+    :plain(cents) | :scientific(cents) => cents * 10_000
+    :whole(count) => count * 1_000_000
+    :empty => none
+  }
+}
+
+fn Sample.cell(self) -> Text {
+  if self is :scientific(cents) { return "{cents}0E-03" }
+  @millionths().map(millionths => write_millionths(millionths)) else ""
+}
+
+// Returns a column's result and what's said of it, given just the rows in its window.
+fn plain_cells(kind: Kind, inside: [Reading]) -> List<Text> {
+  used = inside.filter(reading => kind is :newest | :count or reading.sample is not :empty)
+  newest = used.sorted_by(reading => reading.hour).last()
+    else return [if kind == :count { "0" } else { "-" }, "no value in the window"]
+  amounts = used.filter_map(reading => reading.sample.millionths()).sorted()
+  total = amounts.sum()
+  millionths = match kind {
+    :newest => return [newest.sample.cell(), "stamped {on_the_hour(newest.hour)}"]
+    :count => used.size * 1_000_000
+    :sum => total
+    :mean => total.sign() * ((2 * total.abs() + used.size) / (2 * used.size))
+    :min => amounts[0]
+    :max => amounts[amounts.size - 1]
+  }
+
+  [
+    write_millionths(millionths),
+    "{kind.name} of {used.size}, newest stamped {on_the_hour(newest.hour)}",
+  ]
+}
+
+test "columns of every kind match a plain model" (
+  events: List<(Id, Hour)>,
+  readings: List<Reading>,
+  requests: Requests,
+  spoiled: Reading?,
+) with scenarios {
+  var labels_file = "user,label_time,label\n", expected = "", is_spoiled = false
+  for (id, hour) in events {
+    labels_file.add("{id.cell},{on_the_hour(hour)},1\n")
+    var lines = List<List<Text>>()
+    for index, request in requests {
+      if spoiled is some(bad)
+          and request.covers(bad, id, hour)
+          and request.kind is not :newest | :count {
+        is_spoiled = true
+      }
+
+      inside = readings.filter(reading => request.covers(reading, id, hour))
+      name: List<Text> = ["  c{index}"]
+      lines.push(name + plain_cells(request.kind, inside))
+    }
+
+    expected.add("user={id.cell} label_time={on_the_hour(hour)} label=1\n")
+    expected.add(unicode.format_table(lines, []))
+  }
+
+  with_tool(() => {
+    write_file("data/labels/fraud.csv", labels_file)
+    write_file("my.join", "labels fraud\nkey user\n{requests_text(requests)}")
+    write_readings(readings, none)
+    ran = shell(["preview 100000"])
+    expect ran.exit_code == 0
+      and ran.stdout.cut('\n').1 == if events.is_empty() { "fraud has no rows\n" } else { expected }
+
+    // A value that isn't a number fails the preview exactly if a column needs it.
+    bad = spoiled else return
+    write_readings(readings, bad)
+    again = shell(["preview 100000"])
+    expect again.exit_code == Int(is_spoiled)
+    expect again.stderr.contains("{feature_of(bad.is_spend)}.csv, line 2: ") == is_spoiled
+  })
+}
+
+fn feature_of(is_spend: Bool) -> Str {
+  if is_spend { "user_spend" } else { "user_logins" }
+}
+
+fn Request.covers(self, reading: Reading, id: Id, label_hour: Hour) -> Bool {
+  reading.is_spend == @is_spend
+    and reading.id == id
+    and id is not :blank
+    and 0 <= label_hour - 1 - @gap - reading.hour <= @length
+}
+
+fn requests_text(requests: [Request]) -> Text {
+  var text = ""
+  for index, request in requests {
+    window = "window {request.length + 1}h delay 1h ends label-{1 + request.gap}h"
+    text.add("add {feature_of(request.is_spend)} {window} take {request.kind.name} as c{index}\n")
+  }
+
+  text
+}
+
+// `spoiled` comes first in its file, and has NaN for its value.
+fn write_readings(readings: [Reading], spoiled: Reading?) {
+  for is_spend in [true, false] {
+    var text = "id,time,value\n"
+    if spoiled is some(bad) and bad.is_spend == is_spend {
+      text.add("{bad.id.cell},{on_the_hour(bad.hour)},NaN\n")
+    }
+
+    for reading in readings.filter(reading => reading.is_spend == is_spend) {
+      text.add("{reading.id.cell},{on_the_hour(reading.hour)},{reading.sample.cell()}\n")
+    }
+
+    write_file("data/features/{feature_of(is_spend)}.csv", text)
+  }
+}
+
 // test/editor.sh has the cases that need a real editor.
 test "edit needs an editor, and discard needs a draft" with scenarios {
   with_tool(() => {
@@ -1391,13 +1522,24 @@ table Remark | lines: Str {
   long       | "  #key shop\n# add user_logins window 1d delay -1h \n"
 }
 
-data Wish { feature: Known, delay: Hours, end: Hours, remark: Remark = :silent }
+type Alias = week | user | user_spend
+
+data Wish {
+  feature: Known,
+  delay: Hours,
+  end: Hours,
+  remark: Remark = :silent,
+  is_sum: Bool = false,
+  alias: Alias? = none,
+}
+
 data Remarks { labels: Remark = :silent, key: Remark = :silent, last: Remark = :silent }
 
 type Step =
   | add(Wish)
-  | add_in_time(Known)  // Few wishes are granted, so this fills the spec.
-  | remove(Known)
+  // Few wishes are granted, so this fills the spec.
+  | add_in_time(Known, is_sum: Bool, alias: Alias?)
+  | remove(Known, is_sum: Bool, alias: Alias?)
   | key(is_user: Bool)
   | edit(List<Wish>, Remarks)
   | empty_edit
@@ -1411,7 +1553,14 @@ data Model { key: Text = "user", wishes: List<Wish> = [], remarks: Remarks = Rem
 fn Wish.lines(self) -> Text {
   delay = if @delay == 0 { "0s" } else { "{@delay}h" }
   end = if @end == 0 { "" } else if @end < 0 { "{@end}h" } else { "+{@end}h" }
-  "{@remark.lines}add {@feature.name} window 1d delay {delay} ends label{end}\n"
+  kind = if @is_sum { "sum" } else { "newest" }
+  options = if @is_sum or @name() != @feature.name { " take {kind} as {@name()}" } else { "" }
+  "{@remark.lines}add {@feature.name} window 1d delay {delay} ends label{end}{options}\n"
+}
+
+fn Wish.name(self) -> Text {
+  if @alias is some(alias) { return alias.name }
+  if @is_sum { "{@feature.name}_sum_1d" } else { @feature.name }
 }
 
 fn Model.text(self) -> Text {
@@ -1424,14 +1573,15 @@ fn Model.is_allowed(self) -> Bool {
     wish => wish.end + wish.delay <= 0
       and wish.delay >= wish.feature.least_delay
       and wish.feature.entity == @key
-      and @wishes.count(other => other.feature == wish.feature) == 1
+      and wish.name() != @key
+      and @wishes.count(other => other.name() == wish.name()) == 1
   )
 }
 
 // The wish is piped, so its own remark is ignored.
 fn Model.with_wish(self, wish: Wish) -> Model {
   var wishes = copy @wishes
-  match wishes.find_where(other => other.feature == wish.feature) {
+  match wishes.find_where(other => other.feature == wish.feature and other.name() == wish.name()) {
     some(at) => wishes[at] = Wish { ..wish, remark: wishes[at].remark }
     none => wishes.push(Wish { ..wish, remark: :silent })
   }
@@ -1453,14 +1603,17 @@ test "a session matches a plain model" (steps: Steps) with scenarios {
           proposed = model.with_wish(wish)
           app.type_text(wish.lines())
         }
-        :add_in_time(feature) => {
-          proposed = model.with_wish(Wish { feature, delay: 1, end: -1 })
-          app.type_text("add {feature.name} window 24h delay 1h\n")
+        :add_in_time(feature, is_sum, alias) => {
+          proposed = model.with_wish(Wish { feature, delay: 1, end: -1, is_sum, alias })
+          kind = if is_sum { " take sum" } else { "" }
+          name = alias.map(given => " as {given.name}") else ""
+          app.type_text("add {feature.name} window 24h delay 1h{kind}{name}\n")
         }
-        :remove(feature) => {
-          proposed.wishes.retain(wish => wish.feature != feature)
+        :remove(feature, is_sum, alias) => {
+          name = Wish { feature, delay: 0, end: 0, is_sum, alias }.name()
+          proposed.wishes.retain(wish => wish.name() != name)
           if proposed == model { is_refused = true }
-          app.type_text("remove {feature.name}\n")
+          app.type_text("remove {name}\n")
         }
         :key(is_user) => {
           proposed.key = if is_user { "user" } else { "shop" }
