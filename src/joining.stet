@@ -1,7 +1,7 @@
 // Joins label rows to a spec's features. It holds one feature's values at a time.
 import ./csv_file
 import ./data_folder
-import ./join_spec { Column, Formula }
+import ./join_spec { Column, Formula, Name }
 import ./preview { Event, NotANumber, Row, Value }
 
 // Returns a row for each event, with a cell for each column.
@@ -18,27 +18,19 @@ pub fn join_events(events: [Event], columns: [Column], folder: Path) -> List<Row
     }
   }
 
-  var rows = events.map(event => Row.new(event))
-  for index, column in columns {
-    // The rows are complete for the columns so far.
-    invariant are_joined(rows, events, columns[..index])
+  var rows = events.map(event => Row.new(event, columns.size))
 
-    values_by_id = data_folder.load_values(folder, column.formula.feature, events)
-    join_all(edit rows, column.formula, values_by_id) catch NotANumber(bad) {
-      path = data_folder.values_path(folder, column.formula.feature)
-      fail csv_file.error_at(
-        path.display(),
-        bad.line,
-        "value isn't a number, which {column.name} needs",
-      )
-    }
+  // A feature's file is read once, however many columns it has.
+  all_positions = List.filled_by(columns.size, at => at)
+  for feature, positions in all_positions.group_by(at => columns[at].formula.feature) {
+    join_feature(edit rows, events, feature, columns, positions, folder)
   }
 
   rows
 }
 
-// The rows are the events, in order. Each cell is right for its own column's window, and for the
-// values that were read for that feature.
+// The rows are the events, in order. Each cell is right for its own column, and for the values that
+// were read for that column's feature.
 pub spec fn are_joined(rows: [Row], events: [Event], columns: [Column]) -> Bool {
   rows.map(row => row.event) == events
     and (every row in rows { row.cells.size == columns.size })
@@ -51,20 +43,43 @@ pub spec fn are_joined(rows: [Row], events: [Event], columns: [Column]) -> Bool 
     }
 }
 
-fn join_all(edit rows: List<Row>, formula: Formula, values_by_id: Map<Text, List<Value>>) {
-  proved require formula.window.end <= 0
+// Fills in the cells at these positions, whose columns are all of this feature.
+fn join_feature(
+  edit rows: List<Row>,
+  events: [Event],
+  feature: Name,
+  columns: [Column],
+  positions: [Int],
+  folder: Path,
+) {
+  values_by_id = data_folder.load_values(folder, feature, events)
+  for at in positions {
+    join_all(edit rows, at, columns[at].formula, values_by_id) catch NotANumber(bad) {
+      reason = "value isn't a number, which {columns[at].name} needs"
+      fail csv_file.error_at(data_folder.values_path(folder, feature).display(), bad.line, reason)
+    }
+  }
+}
+
+fn join_all(
+  edit rows: List<Row>,
+  at: Size,
+  formula: Formula,
+  values_by_id: Map<Text, List<Value>>,
+) {
+  proved require formula.window.end <= 0 and every row in rows { at < row.cells.size }
   claim rows.size == (old rows).size
   claim if succeeds {
-    every at, row in rows {
-      row.event == (old rows)[at].event
-        and row.cells.size == (old rows)[at].cells.size + 1
-        and (old rows)[at].cells.is_prefix_of(row.cells)
-        and preview.is_right_for(row.cells[row.cells.size - 1], row.event, formula, values_by_id)
+    every index, row in rows {
+      row.event == (old rows)[index].event
+        and row.cells.size == (old rows)[index].cells.size
+        and row.cells == (old rows)[index].cells.with_item_at(at, row.cells[at])
+        and preview.is_right_for(row.cells[at], row.event, formula, values_by_id)
     }
   }
 
   for edit row in rows {
     csv_file.stop_if_interrupted()
-    row.join(formula, values_by_id)
+    row.join(at, formula, values_by_id)
   }
 }

@@ -26,42 +26,42 @@ pub spec fn stamp_of(cell: Cell) -> Timestamp? {
   }
 }
 
-// `cells` has an item for each column that has been joined.
-pub type Row { pub readonly event: Event, pub readonly cells: List<Cell> = [] }
+// `cells` has an item for each column.
+pub type Row { pub readonly event: Event, pub readonly cells: List<Cell> }
   // Nothing is stamped after its row's label time.
   claim every cell in @cells {
     if stamp_of(cell) is some(stamp) { stamp <= @event.time }
   }
 
-pub fn Row.new(take event: Event) -> Row {
-  claim result.event == event and result.cells.is_empty()
+pub fn Row.new(take event: Event, column_count: Size) -> Row {
+  claim result.event == event and result.cells.size == column_count
 
-  Row { event }
+  Row { event, cells: List.filled(column_count, Cell.no_rows) }
 }
 
-// Adds one column to the row, given its feature's values for each id.
-pub fn Row.join(edit self, formula: Formula, values_by_id: Map<Text, List<Value>>) {
-  proved require formula.window.end <= 0
+// Fills in the cell of the column at this position, given its feature's values for each id.
+pub fn Row.join(edit self, at: Size, formula: Formula, values_by_id: Map<Text, List<Value>>) {
+  proved require at < @cells.size and formula.window.end <= 0
   claim @event == old @event
   claim if succeeds {
-    @cells.size == (old @cells).size + 1
-      and (old @cells).is_prefix_of(@cells)
-      and is_right_for(@cells[@cells.size - 1], @event, formula, values_by_id)
+    @cells.size == (old @cells).size
+      and @cells == (old @cells).with_item_at(at, @cells[at])
+      and is_right_for(@cells[at], @event, formula, values_by_id)
   }
 
   values = values_by_id.get(@event.id) else {
-    @cells.push(:no_rows)
+    @cells[at] = :no_rows
     return
   }
 
   span = Span.of(formula.window, @event.time)
-  @cells.push(match formula.kind {
+  @cells[at] = match formula.kind {
     :newest => newest_in(values, span)
     :count => count_in(values, span)
     :sum | :mean | :min | :max => {
       aggregate(formula.kind, tallies.tally(values.filter(value => span.has(value.stamp))))
     }
-  })
+  }
 }
 
 pub spec fn nanos_after(stamp: Timestamp, label_time: Timestamp) -> Int {
