@@ -3,6 +3,7 @@ import ./csv_file
 import ./data_folder
 import ./join_spec { Column, Formula, Name }
 import ./preview { Event, NotANumber, Row, Value }
+import ./tallies { Tallies }
 
 // Returns a row for each event, with a cell for each column.
 pub fn join_events(events: [Event], columns: [Column], folder: Path) -> List<Row> {
@@ -53,8 +54,16 @@ fn join_feature(
   folder: Path,
 ) {
   values_by_id = data_folder.load_values(folder, feature, events)
+  tallies_by_id =
+    tallies.tally_windows(values_by_id, events, positions.map(at => columns[at].formula))
   for at in positions {
-    join_all(edit rows, at, columns[at].formula, values_by_id) catch NotANumber(bad) {
+    join_all(
+      edit rows,
+      at,
+      columns[at].formula,
+      values_by_id,
+      tallies_by_id,
+    ) catch NotANumber(bad) {
       reason = "value isn't a number, which {columns[at].name} needs"
       fail csv_file.error_at(data_folder.values_path(folder, feature).display(), bad.line, reason)
     }
@@ -66,6 +75,7 @@ fn join_all(
   at: Size,
   formula: Formula,
   values_by_id: Map<Text, List<Value>>,
+  tallies_by_id: Tallies,
 ) {
   proved require formula.window.end <= 0 and every row in rows { at < row.cells.size }
   claim rows.size == (old rows).size
@@ -80,6 +90,6 @@ fn join_all(
 
   for edit row in rows {
     csv_file.stop_if_interrupted()
-    row.join(at, formula, values_by_id)
+    row.join(at, formula, values_by_id, tallies_by_id)
   }
 }

@@ -14,12 +14,18 @@ pub fn read(text: Str) -> Number? {
   power = if mark < unsigned.size { try read_exponent(unsigned[mark + 1..]) } else { 0 }
   (whole, after_point) = unsigned[..mark].cut('.')
   fraction = after_point else ""
-  magnitude = try Nat.parse_decimal("{whole}{fraction}", system.no_limit)
+  if whole.is_empty() and fraction.is_empty() { return none }
+  exponent = power - fraction.size
+  zeros = padding[..exponent.floor_mod(padding.size)]
+  magnitude = try Nat.parse_decimal("{whole}{fraction}{zeros}", system.no_limit)
   Number {
     units: Integer.from_sign_and_magnitude(is_negative, magnitude),
-    exponent: power - fraction.size,
+    exponent: exponent - zeros.size,
   }
 }
+
+// Exponents are kept to multiples of this size, since numbers that share one are quicker to add.
+const padding = "000000"
 
 const exponent_marks = ascii_set("eE")
 
@@ -43,12 +49,20 @@ pub fn write(number: Number) -> Text {
   if fraction.is_empty() { "{sign}{whole}" } else { "{sign}{whole}.{fraction}" }
 }
 
+// Numbers of the same shape have the same exponent, and about as many digits.
+pub fn Number.shape(self) -> (Int, Int) { (@exponent, @units.magnitude.limbs.size) }
+
 pub fn Number.plus(self, other: Number) -> Number {
+  if @exponent == other.exponent {
+    return Number { units: @units.add(other.units), exponent: @exponent }
+  }
+
   exponent = min(@exponent, other.exponent)
   Number { units: @units_at(exponent).add(other.units_at(exponent)), exponent }
 }
 
 pub fn Number.is_below(self, other: Number) -> Bool {
+  if @exponent == other.exponent { return @units.compare(other.units) < 0 }
   exponent = min(@exponent, other.exponent)
   @units_at(exponent).compare(other.units_at(exponent)) < 0
 }

@@ -2,7 +2,7 @@
 import time { Timestamp }
 import ./join_spec { Formula, Kind, Window }
 import ./numbers { Number }
-import ./tallies { Tally }
+import ./tallies { Tallies, Tally }
 
 // One row of a label table. `id` is its cell in the key column.
 pub data Event { id: Text, time: Timestamp, label: Text }
@@ -40,28 +40,28 @@ pub fn Row.new(take event: Event, column_count: Size) -> Row {
 }
 
 // Fills in the cell of the column at this position, given its feature's values for each id.
-pub fn Row.join(edit self, at: Size, formula: Formula, values_by_id: Map<Text, List<Value>>) {
+pub fn Row.join(
+  edit self,
+  at: Size,
+  formula: Formula,
+  _values_by_id: Map<Text, List<Value>>,
+  tallies_by_id: Tallies,
+) {
   proved require at < @cells.size and formula.window.end <= 0
   claim @event == old @event
   claim if succeeds {
     @cells.size == (old @cells).size
       and @cells == (old @cells).with_item_at(at, @cells[at])
-      and is_right_for(@cells[at], @event, formula, values_by_id)
+      and is_right_for(@cells[at], @event, formula, _values_by_id)
   }
 
-  values = values_by_id.get(@event.id) else {
+  by_span = tallies_by_id.get(@event.id) else {
     @cells[at] = :no_rows
     return
   }
 
-  span = Span.of(formula.window, @event.time)
-  @cells[at] = match formula.kind {
-    :newest => newest_in(values, span)
-    :count => count_in(values, span)
-    :sum | :mean | :min | :max => {
-      aggregate(formula.kind, tallies.tally(values.filter(value => span.has(value.stamp))))
-    }
-  }
+  tally = by_span.get(Span.of(formula.window, @event.time)) else panic("every span was tallied")
+  @cells[at] = cell_of(formula.kind, tally)
 }
 
 pub spec fn nanos_after(stamp: Timestamp, label_time: Timestamp) -> Int {
@@ -86,7 +86,7 @@ pub fn Span.of(window: Window, label_time: Timestamp) -> Span {
   Span { start: (seconds + window.end - window.length, nanos), end: (seconds + window.end, nanos) }
 }
 
-pub fn Span.has(self, stamp: Timestamp) -> Bool { @start < stamp.to_parts() <= @end }
+pub spec fn Span.has(self, stamp: Timestamp) -> Bool { @start < stamp.to_parts() <= @end }
 
 // The cell is right for this event's own values inside the window. No others come into it.
 pub spec fn is_right_for(
@@ -108,10 +108,11 @@ pub spec fn is_cell_of(cell: Cell, kind: Kind, rows: [Value]) -> Bool {
   match cell {
     :no_rows => used.size == 0
 
-    // Of those with the same stamp, it's the last.
+    // Of those with the same stamp, it's the last in the file.
     :newest(newest) => kind == :newest
       and is_newest(newest.stamp, used)
-      and used.last_where(row => row.stamp == newest.stamp) == newest
+      and used.has(newest)
+      and used.all(row => row.stamp != newest.stamp or row.line <= newest.line)
     :aggregate(found) =>
       kind != :newest and found.count == used.size and is_newest(found.stamp, used)
   }
@@ -121,37 +122,29 @@ pub spec fn is_newest(stamp: Timestamp, rows: [Value]) -> Bool {
   rows.any(row => row.stamp == stamp) and rows.all(row => row.stamp <= stamp)
 }
 
-// `values` may be in any order. Of two with the same stamp, the later one wins, as a correction.
-fn newest_in(values: [Value], span: Span) -> Cell {
-  claim is_cell_of(result, :newest, values.filter(value => span.has(value.stamp)))
-
-  var newest: Value? = none
-  for value in values {
-    if not span.has(value.stamp) { continue }
-    if newest is some(best) and value.stamp < best.stamp { continue }
-    newest = value
+fn cell_of(kind: Kind, tally: Tally) -> Cell {
+  newest = tally.newest else return :no_rows
+  if kind == :newest { return :newest(newest) }
+  if kind == :count {
+    return :aggregate(Aggregate {
+      number: Number.of(tally.count),
+      count: tally.count,
+      stamp: newest.stamp,
+    })
   }
 
-  if newest is some(value) { :newest(value) } else { :no_rows }
-}
+  totals = match tally.amounts {
+    :empty => return :no_rows
+    :totals(totals) => totals
+    :not_a_number(line) => fail NotANumber { line }
+    :unread => panic("numbers are read if any column needs them")
+  }
 
-fn count_in(values: [Value], span: Span) -> Cell {
-  claim is_cell_of(result, :count, values.filter(value => span.has(value.stamp)))
-
-  :newest(newest) = newest_in(values, span) else return :no_rows
-  count = values.count(value => span.has(value.stamp))
-  :aggregate(Aggregate { number: Number.of(count), count, stamp: newest.stamp })
-}
-
-fn aggregate(kind: Kind, tally: Tally) -> Cell {
-  if tally is :not_a_number(line) { fail NotANumber { line } }
-  :totals(totals) = tally else return :no_rows
   number = match kind {
-    :sum => totals.sum
     :mean => numbers.mean(totals.sum, totals.count)
     :min => totals.least
     :max => totals.greatest
-    :newest | :count => panic("only numbers are tallied")
+    else => totals.sum
   }
 
   :aggregate(Aggregate { number, count: totals.count, stamp: totals.stamp })

@@ -9,8 +9,11 @@ fn joined(stamps: [Str], window: Window) -> Text? {
     values.push(Value { stamp: at(stamp), text: "{index}", line: index + 2 })
   }
 
-  var row = Row.new(Event { id: "ann", time: at("2026-03-01T12:00:00Z"), label: "1" }, 1)
-  row.join(0, Formula { feature: "spend", window }, Map.of_pairs([("ann", values)]))
+  event = Event { id: "ann", time: at("2026-03-01T12:00:00Z"), label: "1" }
+  formula = Formula { feature: "spend", window }
+  values_by_id = Map<Text, List<Value>>.of_pairs([("ann", values)])
+  var row = Row.new(event, 1)
+  row.join(0, formula, values_by_id, tallies.tally_windows(values_by_id, [event], [formula]))
   if row.cells[0] is :newest(value) { value.text } else { none }
 }
 

@@ -54,5 +54,8 @@ def interrupt(case, features, labels, values):
 
 
 interrupt("reading", 2000, label, "bob,2026-03-01T00:00:00Z,1\n" * 1_000_000)
-interrupt("joining", 2, label * 200_000, "ann,2026-03-01T00:00:00Z,1\n" * 200_000)
+
+# No two rows share a window, so they can't share the work either.
+staggered = "".join(f"ann,2026-03-01T12:00:00.{number:06}Z,1\n" for number in range(200_000))
+interrupt("joining", 2, staggered, staggered)
 interrupt("printing", 20, label * 10_000, "")

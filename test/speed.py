@@ -1,0 +1,39 @@
+#!/usr/bin/env python3
+# Against a million values, ten columns of a feature take at most twice as long to preview as one.
+import os, random, resource, subprocess
+from decimal import Decimal
+from pathlib import Path
+
+os.environ["XDG_STATE_HOME"] = os.path.abspath("state")
+os.makedirs("data/labels")
+os.makedirs("data/features")
+Path("data/catalog.csv").write_text("feature,entity,delay\nspend,user,0s\n")
+
+# This is the hardest case: every value belongs to all five rows, whose windows overlap.
+labels = "".join(f"ann,2026-03-30T1{hour}:00:00Z,1\n" for hour in range(5))
+Path("data/labels/churn.csv").write_text("user,label_time,label\n" + labels)
+random.seed(1)
+values = [(random.randint(1, 29), random.randrange(100_000)) for _ in range(1_000_000)]
+rows = "".join(f"ann,2026-03-{day:02}T{cents % 24:02}:30:00Z,{cents / 100}\n" for day, cents in values)
+Path("data/features/spend.csv").write_text("id,time,value\n" + rows)
+
+
+# Returns the CPU time, which other programs disturb less than the clock's, and the output.
+def preview(kinds):
+    adds = "".join(f"add spend window {30 - n}d delay 0s take {kind}\n" for n, kind in enumerate(kinds))
+    before = resource.getrusage(resource.RUSAGE_CHILDREN)
+    output = subprocess.check_output(
+        [os.environ["PROGRAM"], "data", "my.join"], input=f"labels churn\nkey user\n{adds}preview\n", text=True
+    )
+    after = resource.getrusage(resource.RUSAGE_CHILDREN)
+    return after.ru_utime + after.ru_stime - before.ru_utime - before.ru_stime, output
+
+
+for kinds in (["sum", "mean", "min", "max", "count"] * 2, ["count"] * 10):
+    pairs = [(preview(kinds[:1])[0], preview(kinds)[0]) for _ in range(5)]
+    one, ten = map(min, zip(*pairs))
+    print(f"{kinds[0]} alone: {one:.2f} s, ten columns: {ten:.2f} s")
+    assert ten <= 2 * one
+
+total = (Decimal(sum(cents for _, cents in values)) / 100).normalize()
+assert preview(["sum"])[1].count(f"  spend_sum_30d  {total:f}  sum of 1000000, ") == 5
