@@ -8,7 +8,7 @@ pub table Verb | operands: Str | summary: Str {
   labels       | "TABLE"       | "pick the label table"
   key          | "COLUMN"      | "pick the entity key"
   features     | "[TEXT]"      | "search the key's features"
-  add          | "FEATURE window 7d delay 1h [ends label-2h]" | "add or change a feature"
+  add          | "FEATURE window 7d delay 1h [ends label-2h] [take sum] [as NAME]" | "add or change a column"
   remove       | "NAME"        | "remove a column"
   show         | ""            | "print the spec"
   preview      | "[ROWS]"      | "join the first 5 rows, or ROWS"

@@ -2,13 +2,22 @@
 import extra/fuzzy
 import ./commands { Verb }
 import ./durations
+import ./join_spec { Kind }
 import ./workbench { Workbench }
 
 // Each candidate would replace the text from byte `start` up to the cursor.
 pub data Offer { start: Size, candidates: List<Text> }
 
 // The kind of word that the cursor is in.
-type Slot = verb | labels | key | catalog_feature | column | word(Text) | delay(Text) | nothing
+type Slot =
+  | verb
+  | labels
+  | key
+  | catalog_feature
+  | column
+  | words(List<Text>)
+  | delay(Text)
+  | nothing
 
 pub fn complete(bench: Workbench, before_cursor: Str) -> Offer {
   claim if is_after(before_cursor, "add") or is_after(before_cursor, "features") {
@@ -48,11 +57,21 @@ fn slot_after(words: [Str]) -> Slot {
     ["key"] => :key
     ["add"] | ["features"] => :catalog_feature
     ["remove"] => :column
-    ["add", _] => :word("window")
-    ["add", _, "window", _] => :word("delay")
+    ["add", _] => :words(["window"])
+    ["add", _, "window", _] => :words(["delay"])
     ["add", name, "window", _, "delay"] => :delay(name)
-    ["add", _, "window", _, "delay", _] => :word("ends")
-    ["add", _, "window", _, "delay", _, "ends"] => :word("label-")
+    ["add", _, "window", _, "delay", _, ..] => slot_after_options(words[6..])
+    else => :nothing
+  }
+}
+
+fn slot_after_options(options: [Str]) -> Slot {
+  match options {
+    [] => :words(["ends", "take", "as"])
+    ["ends"] => :words(["label-"])
+    ["ends", _] => :words(["take", "as"])
+    ["take"] | ["ends", _, "take"] => :words(Kind.all.map(kind => "{kind.name}"))
+    ["take", _] | ["ends", _, "take", _] => :words(["as"])
     else => :nothing
   }
 }
@@ -72,7 +91,7 @@ fn fill(bench: Workbench, slot: Slot, typed: Str) -> List<Text> {
     :key => rank(typed, bench.catalog.keys_of(bench.accepted.labels).map(key => "{key}"))
     :catalog_feature => matching_features(bench, typed)
     :column => rank(typed, bench.accepted.columns.map(column => "{column.name}"))
-    :word(word) => starting_with(typed, [word])
+    :words(words) => starting_with(typed, words)
     :delay(name) => {
       entry = bench.catalog.features.get(name) else return []
       starting_with(typed, [durations.write(entry.delay)])

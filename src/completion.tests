@@ -47,8 +47,25 @@ test "each word of a command has its own completions" {
   expect offered(accepted, "add user_spend window ") == []
   expect offered(accepted, "add user_spend window 7d d") == ["delay"]
   expect offered(accepted, "add user_spend window 7d delay ") == ["1h"]
-  expect offered(accepted, "add user_spend window 7d delay 1h ") == ["ends"]
+  expect offered(accepted, "add user_spend window 7d delay 1h ") == ["ends", "take", "as"]
   expect offered(accepted, "add user_spend window 7d delay 1h ends ") == ["label-"]
+}
+
+test "each option is offered wherever it may come, and nowhere else" {
+  start = "add user_spend window 7d delay 1h{each("", " ends label-2h")}"
+  (typed, words): (Str, List<Text>) = each(
+    ("t", ["take"]),
+    ("a", ["as"]),
+    ("take ", ["newest", "count", "sum", "mean", "min", "max"]),
+    ("take m", ["mean", "min", "max"]),
+    ("take sum ", ["as"]),
+    ("take sum as ", []),
+    ("as ", []),
+    ("as take ", []),
+  )
+
+  expect offered(by_user([]), "{start} {typed}") == words
+  expect offered(by_user([]), "add user_spend window 7d delay 1h ends label ") == ["take", "as"]
 }
 
 test "remove is offered the columns' names" {

@@ -1272,7 +1272,7 @@ test "an edit that changes only comments is unsaved work" with scenarios {
     Exec.register("sh", fake_editor())
     app = start_on_terminal()
     expect edit_to(app, text)
-      == "# old\n{saved_spec}\n#: add FEATURE window 7d delay 1h [ends label-2h]\n\n"
+      == "# old\n{saved_spec}\n#: add FEATURE window 7d delay 1h [ends label-2h] [take sum] [as NAME]\n\n"
     press(app, "quit\r", "Leave without saving?")
     app.type_text("\u{3}")
     expect app.wait_for_exit(2s) is not none
@@ -1503,7 +1503,12 @@ test "a history that can't be written gets one warning" with scenarios {
 test "help has a line for each command, and fits a terminal" with scenarios {
   with_tool(() => {
     lines = shell(["help"]).stdout.lines().map(line => "{line}")
-    expect lines.size == 13 and lines.all(line => line.size <= 80)
+    expect lines.size == 14 and lines.all(line => line.size <= 80)
+    expect lines[3..6] == [
+      "add FEATURE window 7d delay 1h [ends label-2h] [take sum] [as NAME]",
+      "                  add or change a column",
+      "remove NAME       remove a column",
+    ]
   })
 }
 

@@ -95,7 +95,7 @@ pub fn Session.run(edit self, line: Str) {
     :discard => @discard_draft()
     :save(overwrites) => @save(overwrites)
     :history => for entry in @history.entries() { print_line(entry) }
-    :help => print_table(Verb.all.map(verb => [verb.usage(), verb.summary]))
+    :help => print_help()
     :quit => @has_ended = true
   }
 }
@@ -350,6 +350,17 @@ fn describe_cell(cell: Cell, kind: Kind) -> (Text, Text) {
     :aggregate(found) => {
       (numbers.write(found.number), "{kind.name} of {found.count}, newest stamped {found.stamp}")
     }
+  }
+}
+
+const usage_width = 16
+
+// A long usage has its summary on the next line, so that both fit a terminal.
+fn print_help() {
+  for verb in Verb.all {
+    var usage = verb.usage()
+    if usage.size > usage_width { print_line(replace(edit usage, "")) }
+    print_line("{usage.pad_end(usage_width)}  {verb.summary}")
   }
 }
 
