@@ -1,7 +1,7 @@
 // Joins label rows to a spec's features. It holds one feature's values at a time.
 import ./csv_file
 import ./data_folder
-import ./join_spec { Column, Formula, Name }
+import ./join_spec { Column, Formula, Name, Window }
 import ./preview { Event, NotANumber, Row, Value }
 import ./tallies { Tallies }
 
@@ -10,86 +10,165 @@ pub fn join_events(events: [Event], columns: [Column], folder: Path) -> List<Row
   proved require every column in columns { column.formula.window.end <= 0 }
   claim if succeeds { are_joined(result, events, columns) }
   claim if succeeds {
-    every row in result {
-      row.cells.size == columns.size and every index, column in columns {
-        if preview.stamp_of(row.cells[index]) is some(stamp) {
-          preview.is_inside(stamp, column.formula.window, row.event.time)
-        }
-      }
-    }
+    every index, column in columns { is_in_window(result, index, column.formula.window) }
   }
 
   var rows = events.map(event => Row.new(event, columns.size))
 
   // A feature's file is read once, however many columns it has.
-  all_positions = List.filled_by(columns.size, at => at)
-  for feature, positions in all_positions.group_by(at => columns[at].formula.feature) {
-    join_feature(edit rows, events, feature, columns, positions, folder)
+  by_feature = positions_by_feature(columns)
+  for feature, positions in by_feature {
+    invariant has_shape(rows, events, columns.size)
+    invariant every at, column in columns {
+      _rest.has(column.formula.feature)
+        or (is_joined(rows, events, at, column.formula)
+          and is_in_window(rows, at, column.formula.window))
+    }
+
+    values_by_id = data_folder.load_values(folder, feature, events)
+    spec loaded = values_by_id
+    tallied = Tallies.new(values_by_id, events, positions.map(at => columns[at].formula))
+    spec earlier = rows
+    join_feature(edit rows, columns, positions, tallied, data_folder.values_path(folder, feature))
+    prove every at, column in columns {
+      if column.formula.feature == feature {
+        are_right(rows, at, column.formula, loaded)
+          and is_in_window(rows, at, column.formula.window)
+      }
+    }
+
+    prove every at, column in columns {
+      if column.formula.feature == feature { is_joined(rows, events, at, column.formula) }
+    }
+
+    prove every at, column in columns {
+      if column.formula.feature != feature {
+        every index, row in rows { row.cells[at] == earlier[index].cells[at] }
+      }
+    }
+
+    prove every at, column in columns {
+      if column.formula.feature != feature and is_joined(earlier, events, at, column.formula) {
+        is_joined(rows, events, at, column.formula)
+      }
+    }
   }
 
   rows
 }
 
+fn positions_by_feature(columns: [Column]) -> Map<Name, List<Int>> {
+  claim every at, column in columns {
+    result.get(column.formula.feature) is some(positions) and positions.has(at)
+  }
+
+  claim every feature, positions in result {
+    every at in positions {
+      0 <= at < columns.size and columns[at].formula.feature == feature
+    }
+  }
+
+  var by_feature = Map<Name, List<Int>>()
+  for at, column in columns {
+    by_feature.get_or_insert(column.formula.feature, []).push(at)
+  }
+
+  by_feature
+}
+
 // The rows are the events, in order. Each cell is right for its own column, and for the values that
 // were read for that column's feature.
 pub spec fn are_joined(rows: [Row], events: [Event], columns: [Column]) -> Bool {
-  rows.map(row => row.event) == events
-    and (every row in rows { row.cells.size == columns.size })
-    and every index, column in columns {
-      any data_folder.load_values(_, name, asked) returned values_by_id {
-        name == column.formula.feature and asked == events and every row in rows {
-          preview.is_right_for(row.cells[index], row.event, column.formula, values_by_id)
-        }
-      }
-    }
+  has_shape(rows, events, columns.size)
+    and every at, column in columns { is_joined(rows, events, at, column.formula) }
 }
 
-// Fills in the cells at these positions, whose columns are all of this feature.
+spec fn has_shape(rows: [Row], events: [Event], column_count: Int) -> Bool {
+  rows.size == events.size and every index, row in rows {
+    row.event == events[index] and row.cells.size == column_count
+  }
+}
+
+spec fn is_joined(rows: [Row], events: [Event], at: Int, formula: Formula) -> Bool {
+  any data_folder.load_values(_, name, asked) returned values_by_id {
+    name == formula.feature and asked == events and are_right(rows, at, formula, values_by_id)
+  }
+}
+
+spec fn are_right(
+  rows: [Row],
+  at: Int,
+  formula: Formula,
+  values_by_id: Map<Text, List<Value>>,
+) -> Bool {
+  every row in rows {
+    0 <= at < row.cells.size
+      and preview.is_right_for(row.cells[at], row.event, formula, values_by_id)
+  }
+}
+
+pub spec fn is_in_window(rows: [Row], at: Int, window: Window) -> Bool {
+  every row in rows {
+    0 <= at < row.cells.size
+      and if preview.stamp_of(row.cells[at]) is some(stamp) {
+        preview.is_inside(stamp, window, row.event.time)
+      }
+  }
+}
+
+// Only the cells at these positions may have changed.
+spec fn is_same_apart_from(positions: [Int], rows: [Row], earlier: [Row]) -> Bool {
+  rows.size == earlier.size and every index, row in rows {
+    row.event == earlier[index].event
+      and row.cells.size == earlier[index].cells.size
+      and every at, cell in row.cells { positions.has(at) or cell == earlier[index].cells[at] }
+  }
+}
+
+// Fills in the cells at these positions, whose columns are all of the feature in the file `path`.
 fn join_feature(
   edit rows: List<Row>,
-  events: [Event],
-  feature: Name,
   columns: [Column],
   positions: [Int],
-  folder: Path,
+  tallied: Tallies,
+  path: Path,
 ) {
-  values_by_id = data_folder.load_values(folder, feature, events)
-  tallies_by_id =
-    tallies.tally_windows(values_by_id, events, positions.map(at => columns[at].formula))
-  for at in positions {
-    join_all(
-      edit rows,
-      at,
-      columns[at].formula,
-      values_by_id,
-      tallies_by_id,
-    ) catch NotANumber(bad) {
+  proved require every at in positions {
+    0 <= at < columns.size and columns[at].formula.window.end <= 0
+  }
+
+  proved require every row in rows { row.cells.size == columns.size }
+  claim if succeeds { is_same_apart_from(positions, rows, old rows) }
+  claim if succeeds {
+    every at in positions {
+      are_right(rows, at, columns[at].formula, tallied.values_by_id)
+        and is_in_window(rows, at, columns[at].formula.window)
+    }
+  }
+
+  for index, at in positions {
+    invariant is_same_apart_from(positions, rows, old rows)
+    invariant every done in positions[..index] {
+      are_right(rows, done, columns[done].formula, tallied.values_by_id)
+        and is_in_window(rows, done, columns[done].formula.window)
+    }
+
+    join_all(edit rows, at, columns[at].formula, tallied) catch NotANumber(bad) {
       reason = "value isn't a number, which {columns[at].name} needs"
-      fail csv_file.error_at(data_folder.values_path(folder, feature).display(), bad.line, reason)
+      fail csv_file.error_at(path.display(), bad.line, reason)
     }
   }
 }
 
-fn join_all(
-  edit rows: List<Row>,
-  at: Size,
-  formula: Formula,
-  values_by_id: Map<Text, List<Value>>,
-  tallies_by_id: Tallies,
-) {
+fn join_all(edit rows: List<Row>, at: Size, formula: Formula, tallied: Tallies) {
   proved require formula.window.end <= 0 and every row in rows { at < row.cells.size }
-  claim rows.size == (old rows).size
+  claim if succeeds { is_same_apart_from([at], rows, old rows) }
   claim if succeeds {
-    every index, row in rows {
-      row.event == (old rows)[index].event
-        and row.cells.size == (old rows)[index].cells.size
-        and row.cells == (old rows)[index].cells.with_item_at(at, row.cells[at])
-        and preview.is_right_for(row.cells[at], row.event, formula, values_by_id)
-    }
+    are_right(rows, at, formula, tallied.values_by_id) and is_in_window(rows, at, formula.window)
   }
 
   for edit row in rows {
     csv_file.stop_if_interrupted()
-    row.join(at, formula, values_by_id, tallies_by_id)
+    row.join(at, formula, tallied)
   }
 }

@@ -5,7 +5,25 @@ import system
 // Stands for `units` times ten to the power `exponent`.
 pub data Number { units: Integer, exponent: Int }
 
-pub fn Number.of(whole: Int) -> Number { Number { units: Integer.from_int(whole), exponent: 0 } }
+// Claims measure a number in the finest unit that there is, so that its value is a whole number.
+pub spec fn Number.value(self) -> Int {
+  opaque
+  @units.value() * unit(@exponent)
+}
+
+pub spec fn unit(exponent: Int) -> Int {
+  opaque
+
+  claim result > 0
+
+  big.power(10, exponent - Int.min_value())
+}
+
+pub fn Number.of(whole: Int) -> Number {
+  claim result.units.value() == whole and result.exponent == 0
+
+  Number { units: Integer.from_int(whole), exponent: 0 }
+}
 
 // Reads a number such as -1.5e-05.
 pub fn read(text: Str) -> Number? {
@@ -53,6 +71,8 @@ pub fn write(number: Number) -> Text {
 pub fn Number.shape(self) -> (Int, Int) { (@exponent, @units.magnitude.limbs.size) }
 
 pub fn Number.plus(self, other: Number) -> Number {
+  claim result.value() == @value() + other.value()
+
   if @exponent == other.exponent {
     return Number { units: @units.add(other.units), exponent: @exponent }
   }
@@ -62,6 +82,8 @@ pub fn Number.plus(self, other: Number) -> Number {
 }
 
 pub fn Number.is_below(self, other: Number) -> Bool {
+  claim result == (@value() < other.value())
+
   if @exponent == other.exponent { return @units.compare(other.units) < 0 }
   exponent = min(@exponent, other.exponent)
   @units_at(exponent).compare(other.units_at(exponent)) < 0
@@ -69,9 +91,15 @@ pub fn Number.is_below(self, other: Number) -> Bool {
 
 const mean_places = 6
 
-// Rounds halves away from zero.
+// It's the nearest whole number of millionths, with halves rounded away from zero.
+pub spec fn is_mean(mean: Number, sum: Int, count: Int) -> Bool {
+  mean.exponent == -6
+    and big.is_rounded_quotient(mean.units.value(), sum, count * unit(-6), :half_up)
+}
+
 pub fn mean(sum: Number, count: Int) -> Number {
   require count > 0
+  claim is_mean(result, sum.value(), count)
 
   exponent = min(sum.exponent, -mean_places)
   divisor = Number { units: Integer.from_int(count), exponent: -mean_places }.units_at(exponent)
@@ -82,6 +110,8 @@ pub fn mean(sum: Number, count: Int) -> Number {
 // Returns the units that the number has if it's given this exponent, which is at most its own.
 fn Number.units_at(self, exponent: Int) -> Integer {
   require exponent <= @exponent
+  claim result.value() * unit(exponent) == @value()
 
+  proof big.exponents_add(10, @exponent - exponent, exponent - Int.min_value())
   @units.mul(Integer.from_int(10).pow(@exponent - exponent))
 }

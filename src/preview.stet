@@ -39,29 +39,31 @@ pub fn Row.new(take event: Event, column_count: Size) -> Row {
   Row { event, cells: List.filled(column_count, Cell.no_rows) }
 }
 
-// Fills in the cell of the column at this position, given its feature's values for each id.
-pub fn Row.join(
-  edit self,
-  at: Size,
-  formula: Formula,
-  _values_by_id: Map<Text, List<Value>>,
-  tallies_by_id: Tallies,
-) {
+// Fills in the cell of the column at this position, given the tallies of its feature.
+pub fn Row.join(edit self, at: Size, formula: Formula, tallied: Tallies) {
   proved require at < @cells.size and formula.window.end <= 0
-  claim @event == old @event
+  claim @event == old @event and @cells.size == (old @cells).size
+  claim every other in 0..@cells.size { other == at or @cells[other] == (old @cells)[other] }
   claim if succeeds {
-    @cells.size == (old @cells).size
-      and @cells == (old @cells).with_item_at(at, @cells[at])
-      and is_right_for(@cells[at], @event, formula, _values_by_id)
+    is_right_for(@cells[at], @event, formula, tallied.values_by_id)
   }
 
-  by_span = tallies_by_id.get(@event.id) else {
-    @cells[at] = :no_rows
-    return
+  claim if succeeds and stamp_of(@cells[at]) is some(stamp) {
+    is_inside(stamp, formula.window, @event.time)
   }
 
-  tally = by_span.get(Span.of(formula.window, @event.time)) else panic("every span was tallied")
-  @cells[at] = cell_of(formula.kind, tally)
+  // It only fails for a value in this cell's own window.
+  claim if fails bad {
+    is_spoiled(bad.line, formula.kind, own_rows(@event, formula.window, tallied.values_by_id))
+  }
+
+  span = Span.of(formula.window, @event.time)
+  tally = tallied.get(@event.id, span)
+  spec rows = own_rows(@event, formula.window, tallied.values_by_id)
+  prove is_permutation(tally.rows, rows)
+  cell = cell_of(formula.kind, tally)
+  proof order_is_ignored(cell, formula.kind, tally.rows, rows)
+  @cells[at] = cell
 }
 
 pub spec fn nanos_after(stamp: Timestamp, label_time: Timestamp) -> Int {
@@ -88,41 +90,107 @@ pub fn Span.of(window: Window, label_time: Timestamp) -> Span {
 
 pub spec fn Span.has(self, stamp: Timestamp) -> Bool { @start < stamp.to_parts() <= @end }
 
-// The cell is right for this event's own values inside the window. No others come into it.
+pub spec fn rows_in(values: [Value], span: Span) -> [Value] {
+  values.filter(value => span.has(value.stamp))
+}
+
+// The rows of the event's id that are stamped inside the window.
+pub spec fn own_rows(
+  event: Event,
+  window: Window,
+  values_by_id: Map<Text, List<Value>>,
+) -> [Value] {
+  values = values_by_id.get(event.id) else return []
+  values.filter(value => is_inside(value.stamp, window, event.time))
+}
+
+// A cell is judged by its own rows alone.
 pub spec fn is_right_for(
   cell: Cell,
   event: Event,
   formula: Formula,
   values_by_id: Map<Text, List<Value>>,
 ) -> Bool {
-  values = values_by_id.get(event.id) else return cell is :no_rows
-  is_cell_of(
-    cell,
-    formula.kind,
-    values.filter(value => is_inside(value.stamp, formula.window, event.time)),
-  )
+  opaque
+  is_cell_of(cell, formula.kind, own_rows(event, formula.window, values_by_id))
 }
 
 pub spec fn is_cell_of(cell: Cell, kind: Kind, rows: [Value]) -> Bool {
-  used = if kind is :newest | :count { rows } else { rows.filter(row => not row.text.is_empty()) }
+  used = if kind is :newest | :count { rows } else { filled(rows) }
   match cell {
     :no_rows => used.size == 0
-
-    // Of those with the same stamp, it's the last in the file.
-    :newest(newest) => kind == :newest
-      and is_newest(newest.stamp, used)
-      and used.has(newest)
-      and used.all(row => row.stamp != newest.stamp or row.line <= newest.line)
-    :aggregate(found) =>
-      kind != :newest and found.count == used.size and is_newest(found.stamp, used)
+    :newest(newest) => kind == :newest and is_last(newest, used)
+    :aggregate(found) => found.count == used.size
+      and is_newest(found.stamp, used)
+      and (kind == :count or not used.any(row => is_bad(row)))
+      and is_result_of(found.number, kind, used)
   }
+}
+
+spec fn is_result_of(number: Number, kind: Kind, used: [Value]) -> Bool {
+  match kind {
+    :newest => false
+    :count => number.exponent == 0 and number.units.value() == used.size
+    :sum => number.value() == used.sum(row => amount_of(row))
+    :mean => numbers.is_mean(number, used.sum(row => amount_of(row)), used.size)
+    :min => is_least(number.value(), used)
+    :max => is_greatest(number.value(), used)
+  }
+}
+
+// The column needs numbers, and the value on this line isn't one.
+pub spec fn is_spoiled(line: Int, kind: Kind, rows: [Value]) -> Bool {
+  kind is not :newest | :count and filled(rows).any(row => is_bad(row) and row.line == line)
+}
+
+pub spec fn filled(rows: [Value]) -> [Value] { rows.filter(row => not row.text.is_empty()) }
+
+pub spec fn is_bad(row: Value) -> Bool {
+  opaque
+  numbers.read(row.text) is none
+}
+
+pub spec fn amount_of(row: Value) -> Int {
+  opaque
+  if numbers.read(row.text) is some(number) { number.value() } else { 0 }
+}
+
+pub spec fn is_least(amount: Int, rows: [Value]) -> Bool {
+  rows.any(row => amount_of(row) == amount) and rows.all(row => amount <= amount_of(row))
+}
+
+pub spec fn is_greatest(amount: Int, rows: [Value]) -> Bool {
+  rows.any(row => amount_of(row) == amount) and rows.all(row => amount_of(row) <= amount)
 }
 
 pub spec fn is_newest(stamp: Timestamp, rows: [Value]) -> Bool {
   rows.any(row => row.stamp == stamp) and rows.all(row => row.stamp <= stamp)
 }
 
+// It's the newest, and of those with the same stamp, the last in the file.
+pub spec fn is_last(newest: Value, rows: [Value]) -> Bool {
+  rows.has(newest)
+    and rows.all(
+      row => row.stamp < newest.stamp or (row.stamp == newest.stamp and row.line <= newest.line)
+    )
+}
+
+proof fn order_is_ignored(cell: Cell, kind: Kind, rows: [Value], reordered: [Value]) {
+  require is_permutation(rows, reordered) and is_cell_of(cell, kind, rows)
+  claim is_cell_of(cell, kind, reordered)
+
+  permutation_filter(rows, reordered, row => not row.text.is_empty())
+  permutation_size(rows, reordered)
+  permutation_size(filled(rows), filled(reordered))
+  permutation_sum(filled(rows), filled(reordered), row => amount_of(row))
+  permutation_has_same_items(rows, reordered)
+  permutation_has_same_items(filled(rows), filled(reordered))
+}
+
 fn cell_of(kind: Kind, tally: Tally) -> Cell {
+  claim if fails bad { is_spoiled(bad.line, kind, tally.rows) }
+  claim if succeeds { is_cell_of(result, kind, tally.rows) }
+
   newest = tally.newest else return :no_rows
   if kind == :newest { return :newest(newest) }
   if kind == :count {

@@ -438,11 +438,22 @@ pub fn shows_leak(line: Str) -> Bool {
   claim if seems_to_leak(line.word_list()) { result }
 
   words = line.words().list()
+  prove every word in line.word_list() { is_offset_shown(word) } by {
+    length_shows(word)
+    late_end_shows(word)
+  }
+
   if words.any(word => is_nonzero_after(word, "label+")) { return true }
 
   // An `ends` that comes after `take` or `as` doesn't count, since it may be the column's name.
   var has_end = false
   for at in reverse 1..words.size {
+    invariant if has_end {
+      at < words.size and words[at] != "take" and words[at] != "as"
+    }
+
+    invariant every later in at..words.size { not is_late_at(line.word_list(), later) }
+
     if words[at] == "ends" { has_end = true }
     if words[at] == "take" or words[at] == "as" { has_end = false }
     if words[at - 1] == "delay" and is_nonzero_after(words[at], "-") and not has_end { return true }
@@ -500,6 +511,8 @@ pub fn read_statement(words: [Str]) -> Statement {
 fn read_name(word: Str) -> Name { Name.of(word) else fail SyntaxError.bad_name }
 
 fn default_name(formula: Formula) -> Name {
+  claim is_default_name(result, formula)
+
   if formula.kind == :newest { return formula.feature }
   "{formula.feature}_{formula.kind.name}_{durations.write(formula.window.length)}"
 }

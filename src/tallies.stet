@@ -1,11 +1,22 @@
 // All that any column needs to know of an id's rows, for many windows at once.
+part proofs/tallies
+
 import time { Timestamp }
 import ./csv_file
 import ./join_spec { Formula }
 import ./numbers { Number }
-import ./preview { Event, Span, Value }
+import ./preview { Event, Span, Value, amount_of, filled, is_bad, is_last, is_newest, rows_in }
 
-pub data Tally { count: Size = 0, newest: Value? = none, amounts: Amounts = :empty }
+// `rows` are the ones that were tallied, which only proofs keep.
+pub type Tally {
+  pub readonly count: Size = 0,
+  pub readonly newest: Value? = none,
+  pub readonly amounts: Amounts = :empty,
+  pub readonly rows: ProofOnly<List<Value>> = proof_only([]),
+}
+  claim @count == @rows.size
+  claim if @newest is some(newest) { is_last(newest, @rows) } else { @rows.size == 0 }
+  claim are_amounts_of(@amounts, filled(@rows))
 
 pub type Amounts =
   | empty  // No row has a value.
@@ -16,15 +27,54 @@ pub type Amounts =
 // These leave out rows with empty values. `stamp` is the newest among the rest.
 pub data Totals { count: Size, stamp: Timestamp, sum: Number, least: Number, greatest: Number }
 
-// For each id, the tally of its values in each span.
-pub type Tallies = Map<Text, Map<Span, Tally>>
+// It has each of these rows once, and no others.
+pub spec fn is_tally_of(tally: Tally, rows: [Value]) -> Bool { is_permutation(tally.rows, rows) }
+
+pub spec fn are_amounts_of(amounts: Amounts, rows: [Value]) -> Bool {
+  match amounts {
+    :empty => rows.size == 0
+    :totals(totals) => not rows.any(row => is_bad(row)) and are_totals_of(totals, rows)
+    :not_a_number(line) => rows.any(row => is_bad(row) and row.line == line)
+    :unread => true
+  }
+}
+
+pub spec fn are_totals_of(totals: Totals, rows: [Value]) -> Bool {
+  totals.count == rows.size
+    and is_newest(totals.stamp, rows)
+    and totals.sum.value() == rows.sum(row => amount_of(row))
+    and preview.is_least(totals.least.value(), rows)
+    and preview.is_greatest(totals.greatest.value(), rows)
+}
+
+// One feature's values for each id, and their tallies in the spans that its columns need.
+pub type Tallies {
+  pub readonly values_by_id: Map<Text, List<Value>>,
+  by_id: Map<Text, Map<Span, Tally>>,
+}
+  claim are_tallied(@by_id, @values_by_id)
+
+spec fn are_tallied(
+  by_id: Map<Text, Map<Span, Tally>>,
+  values_by_id: Map<Text, List<Value>>,
+) -> Bool {
+  every id, by_span in by_id {
+    values_by_id.get(id) is some(values) and are_spans_tallied(by_span, values)
+  }
+}
+
+spec fn are_spans_tallied(by_span: Map<Span, Tally>, values: [Value]) -> Bool {
+  every span, tally in by_span { is_tally_of(tally, rows_in(values, span)) }
+}
 
 // Tallies the window of each of a feature's columns, for each event.
-pub fn tally_windows(
-  values_by_id: Map<Text, List<Value>>,
+pub fn Tallies.new(
+  take values_by_id: Map<Text, List<Value>>,
   events: [Event],
   formulas: [Formula],
 ) -> Tallies {
+  claim if succeeds { identical(result.values_by_id, values_by_id) }
+
   var spans_by_id = Map<Text, Set<Span>>()
   for event in events {
     csv_file.stop_if_interrupted()
@@ -33,18 +83,32 @@ pub fn tally_windows(
   }
 
   reads_numbers = formulas.any(formula => formula.kind is not :newest | :count)
-  var tallies_by_id: Tallies = Map()
+  var by_id = Map<Text, Map<Span, Tally>>()
   for id, spans in spans_by_id {
+    invariant are_tallied(by_id, values_by_id)
+
     values = values_by_id.get(id) else continue
-    tallies_by_id[id] = tally_spans(values, spans, reads_numbers)
+    by_id[id] = tally_spans(values, spans, reads_numbers)
   }
 
-  tallies_by_id
+  Tallies { values_by_id, by_id }
+}
+
+pub fn Tallies.get(self, id: Str, span: Span) -> Tally {
+  claim is_tally_of(
+    result,
+    if @values_by_id.get(id) is some(values) { rows_in(values, span) } else { [] },
+  )
+
+  if not @values_by_id.has(id) { return Tally {} }
+  @by_id.get(id)?.get(span) else panic("each event's spans were tallied")
 }
 
 // The spans' edges cut time into periods, and each period is wholly inside a span or outside it.
 // So a value is only read and added once, however many spans it's in.
 fn tally_spans(values: [Value], spans: Set<Span>, reads_numbers: Bool) -> Map<Span, Tally> {
+  claim if succeeds { are_spans_tallied(result, values) }
+
   var edges = List<(Int, Int)>()
   for span in spans { edges += [span.start, span.end] }
   edges.sort()
@@ -52,9 +116,12 @@ fn tally_spans(values: [Value], spans: Set<Span>, reads_numbers: Bool) -> Map<Sp
   by_period = merge_batches(tally_batches(values, edges, reads_numbers))
   var by_span = Map<Span, Tally>()
   for span in spans {
+    invariant are_spans_tallied(by_span, values)
+
     csv_file.stop_if_interrupted()
-    by_span[span] =
-      merge_periods(by_period, period_of(span.start, edges), period_of(span.end, edges))
+    tally = merge_periods(by_period, span, edges)
+    proof has_rows_in(tally, values, span)
+    by_span[span] = tally
   }
 
   by_span
@@ -69,56 +136,118 @@ fn period_of(time: (Int, Int), edges: [(Int, Int)]) -> Int {
 data Batch { period: Int, shape: (Int, Int) }
 
 fn tally_batches(values: [Value], edges: [(Int, Int)], reads_numbers: Bool) -> Map<Batch, Tally> {
+  claim if succeeds {
+    every batch, tally in result { is_in_period(tally, batch.period, edges) }
+  }
+
+  claim if succeeds {
+    every row: Value { times_tallied(result.values(), row) == values.count_of(row) }
+  }
+
   var by_batch = Map<Batch, Tally>()
   for index, value in values {
+    invariant every batch, tally in by_batch { is_in_period(tally, batch.period, edges) }
+    invariant every row: Value {
+      times_tallied(by_batch.values(), row) == values[..index].count_of(row)
+    }
+
     // Yielding takes longer than adding a value does.
     if index % 4096 == 0 { csv_file.stop_if_interrupted() }
     amounts = if reads_numbers { read_amounts(value) } else { Amounts.unread }
     shape = if amounts is :totals(totals) { totals.sum.shape() } else { (0, 0) }
     batch = Batch { period: period_of(value.stamp.to_parts(), edges), shape }
-    by_batch.get_or_insert(batch, Tally {}).add(1, value, amounts)
+    by_batch.get_or_insert(batch, Tally {}).add(value, amounts)
   }
 
   by_batch
 }
 
 fn read_amounts(value: Value) -> Amounts {
+  claim are_amounts_of(result, filled([value]))
+
   if value.text.is_empty() { return :empty }
   number = numbers.read(value.text) else return :not_a_number(value.line)
   :totals(Totals { count: 1, stamp: value.stamp, sum: number, least: number, greatest: number })
 }
 
 fn merge_batches(by_batch: Map<Batch, Tally>) -> Map<Int, Tally> {
+  claim every row: Value {
+    times_tallied(result.values(), row) == times_tallied(by_batch.values(), row)
+  }
+
+  claim every period, merged in result {
+    every row in merged.rows {
+      any batch, tally in by_batch { batch.period == period and tally.rows.has(row) }
+    }
+  }
+
   var by_period = Map<Int, Tally>()
   for batch, tally in by_batch { by_period.get_or_insert(batch.period, Tally {}).merge(tally) }
   by_period
 }
 
-fn merge_periods(by_period: Map<Int, Tally>, after: Int, last: Int) -> Tally {
+fn merge_periods(by_period: Map<Int, Tally>, span: Span, edges: [(Int, Int)]) -> Tally {
+  proved require edges.is_sorted() and edges.has(span.start) and edges.has(span.end)
+  proved require every period, tally in by_period { is_in_period(tally, period, edges) }
+  claim every row: Value {
+    result.rows.count_of(row)
+      == if span.has(row.stamp) { times_tallied(by_period.values(), row) } else { 0 }
+  }
+
+  after = period_of(span.start, edges)
+  last = period_of(span.end, edges)
+  prove every row: Value {
+    span.has(row.stamp) == (after < period_of(row.stamp.to_parts(), edges) <= last)
+  }
+
   var merged = Tally {}
   for period, tally in by_period {
+    invariant every row: Value {
+      merged.rows.count_of(row)
+        == if span.has(row.stamp) {
+          times_tallied(by_period.values(), row)
+            - _rest.entry_list().sum(entry => entry.value.rows.count_of(row))
+        } else {
+          0
+        }
+    }
+
     if after < period <= last { merged.merge(tally) }
   }
 
   merged
 }
 
+fn Tally.add(edit self, value: Value, amounts: Amounts) {
+  proved require are_amounts_of(amounts, filled([value]))
+  claim @rows == old @rows + [value]
+
+  @count += 1
+  keep_newer(edit @newest, value)
+  @amounts.merge(amounts)
+  proof amounts_add_up(old @amounts, old @rows, amounts, [value], @amounts)
+  @rows = proof_only(@rows + [value])
+}
+
 fn Tally.merge(edit self, other: Tally) {
-  if other.newest is some(newest) { @add(other.count, newest, other.amounts) }
+  claim @rows == old @rows + other.rows
+
+  @count += other.count
+  if other.newest is some(value) { keep_newer(edit @newest, value) }
+  @amounts.merge(other.amounts)
+  proof amounts_add_up(old @amounts, old @rows, other.amounts, other.rows, @amounts)
+  @rows = proof_only(@rows + other.rows)
 }
 
 // Of two rows with the same stamp, the one that's later in the file is newer, as a correction.
-fn Tally.add(edit self, count: Size, newest: Value, amounts: Amounts) {
-  @count += count
-  if @newest is not some(had) or (had.stamp, had.line) < (newest.stamp, newest.line) {
-    @newest = newest
-  }
-
-  @amounts.merge(amounts)
+fn keep_newer(edit newest: Value?, value: Value) {
+  if newest is not some(had) or (had.stamp, had.line) < (value.stamp, value.line) { newest = value }
 }
 
 // Of two values that aren't numbers, it keeps the one that's earlier in the file.
 fn Amounts.merge(edit self, other: Amounts) {
+  claim is_merge_of(self, old self, other)
+
   match (self, other) {
     (:unread, _) | (_, :empty) | (:not_a_number(_), :totals(_)) => {}
     (:not_a_number(line), :not_a_number(other_line)) => self = :not_a_number(min(line, other_line))

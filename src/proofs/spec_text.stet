@@ -42,6 +42,19 @@ proof fn zeros_are_zero(digits: [u8]) {
   if digits.size > 0 { zeros_are_zero(digits[..digits.size - 1]) }
 }
 
+spec fn is_offset_shown(word: [u8]) -> Bool {
+  (if (length_of(word) else 0) < 0 {
+    word.starts_with("-") and has_nonzero_digit(word)
+  } else {
+    true
+  })
+    and if (end_of(word) else 0) > 0 {
+      word.starts_with("label+") and has_nonzero_digit(word)
+    } else {
+      true
+    }
+}
+
 proof fn length_shows(word: [u8]) {
   claim if (length_of(word) else 0) != 0 { has_nonzero_digit(word) }
   claim if (length_of(word) else 0) < 0 { word.starts_with("-") }
