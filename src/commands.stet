@@ -78,9 +78,24 @@ pub fn Verb.usage(self) -> Text {
   if @operands.is_empty() { @name } else { "{@name} {@operands}" }
 }
 
+// Apart from the column that the change names, they're all as they were, and in the same order.
+pub spec fn keeps_other_columns(change: Change, earlier: [Column], later: [Column]) -> Bool {
+  match change {
+    :state(:labels(_) | :key(_)) => later == earlier
+    :state(:add(name, _)) => all_but(name, later) == all_but(name, earlier)
+    :remove(name) => all_but(name, later) == all_but(name, earlier)
+  }
+}
+
+spec fn all_but(name: Str, columns: [Column]) -> [Column] {
+  columns.filter(column => column.name != name)
+}
+
 // Returns the spec with this change made. The workbench may still refuse it.
 pub fn Change.propose(self, current: JoinSpec, catalog: Catalog) -> JoinSpec {
   claim if self is :state(statement) { succeeds and spec_text.has_statement(result, statement) }
+
+  claim if succeeds { keeps_other_columns(self, current.columns, result.columns) }
 
   // Comments are only lost along with their line.
   claim if succeeds {

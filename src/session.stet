@@ -149,6 +149,18 @@ fn Session.apply(edit self, change: Change) {
     fails refusal and wording.flags_leak(refusal, Column { name, formula })
   }
 
+  claim commands.keeps_other_columns(change, (old @bench).accepted.columns, @bench.accepted.columns)
+
+  // A name that's added again keeps its place and its feature.
+  claim if succeeds and change is :state(:add(name, formula)) {
+    every at, had in (old @bench).accepted.columns {
+      if had.name == name {
+        had.formula.feature == formula.feature
+          and @bench.accepted.columns.get(at) == Column { ..had, formula }
+      }
+    }
+  }
+
   @accept(@propose(change))
   print_line(summary(@bench.accepted))
 }

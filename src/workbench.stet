@@ -25,6 +25,10 @@ pub type Workbench { pub readonly catalog: Catalog, pub readonly accepted: JoinS
   }
   // Whatever delay was declared, no window reaches past the label time.
   claim every column in @accepted.columns { column.formula.window.end <= 0 }
+  // No two columns share a name.
+  claim every i, first in @accepted.columns {
+    every j, second in @accepted.columns { i == j or first.name != second.name }
+  }
   // So a saved spec is accepted again, as long as the catalog stays the same.
   claim is_acceptable(@accepted, @catalog)
 
