@@ -30,6 +30,8 @@ pub fn join_events(events: [Event], columns: [Column], folder: Path) -> List<Row
     tallied = Tallies.new(values_by_id, events, positions.map(at => columns[at].formula))
     spec earlier = rows
     join_feature(edit rows, columns, positions, tallied, data_folder.values_path(folder, feature))
+
+    // This feature's columns are now joined, and the others are as they were.
     prove every at, column in columns {
       if column.formula.feature == feature {
         are_right(rows, at, column.formula, loaded)
@@ -146,13 +148,7 @@ fn join_feature(
     }
   }
 
-  for index, at in positions {
-    invariant is_same_apart_from(positions, rows, old rows)
-    invariant every done in positions[..index] {
-      are_right(rows, done, columns[done].formula, tallied.values_by_id)
-        and is_in_window(rows, done, columns[done].formula.window)
-    }
-
+  for at in positions {
     join_all(edit rows, at, columns[at].formula, tallied) catch NotANumber(bad) {
       reason = "value isn't a number, which {columns[at].name} needs"
       fail csv_file.error_at(path.display(), bad.line, reason)

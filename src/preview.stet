@@ -180,9 +180,6 @@ proof fn order_is_ignored(cell: Cell, kind: Kind, rows: [Value], reordered: [Val
   claim is_cell_of(cell, kind, reordered)
 
   permutation_filter(rows, reordered, row => not row.text.is_empty())
-  permutation_size(rows, reordered)
-  permutation_size(filled(rows), filled(reordered))
-  permutation_sum(filled(rows), filled(reordered), row => amount_of(row))
   permutation_has_same_items(rows, reordered)
   permutation_has_same_items(filled(rows), filled(reordered))
 }

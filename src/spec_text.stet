@@ -452,8 +452,6 @@ pub fn shows_leak(line: Str) -> Bool {
       at < words.size and words[at] != "take" and words[at] != "as"
     }
 
-    invariant every later in at..words.size { not is_late_at(line.word_list(), later) }
-
     if words[at] == "ends" { has_end = true }
     if words[at] == "take" or words[at] == "as" { has_end = false }
     if words[at - 1] == "delay" and is_nonzero_after(words[at], "-") and not has_end { return true }

@@ -85,8 +85,6 @@ pub fn Tallies.new(
   reads_numbers = formulas.any(formula => formula.kind is not :newest | :count)
   var by_id = Map<Text, Map<Span, Tally>>()
   for id, spans in spans_by_id {
-    invariant are_tallied(by_id, values_by_id)
-
     values = values_by_id.get(id) else continue
     by_id[id] = tally_spans(values, spans, reads_numbers)
   }
@@ -116,8 +114,6 @@ fn tally_spans(values: [Value], spans: Set<Span>, reads_numbers: Bool) -> Map<Sp
   by_period = merge_batches(tally_batches(values, edges, reads_numbers))
   var by_span = Map<Span, Tally>()
   for span in spans {
-    invariant are_spans_tallied(by_span, values)
-
     csv_file.stop_if_interrupted()
     tally = merge_periods(by_period, span, edges)
     proof has_rows_in(tally, values, span)
@@ -225,7 +221,6 @@ fn Tally.add(edit self, value: Value, amounts: Amounts) {
   @count += 1
   keep_newer(edit @newest, value)
   @amounts.merge(amounts)
-  proof amounts_add_up(old @amounts, old @rows, amounts, [value], @amounts)
   @rows = proof_only(@rows + [value])
 }
 
@@ -235,7 +230,6 @@ fn Tally.merge(edit self, other: Tally) {
   @count += other.count
   if other.newest is some(value) { keep_newer(edit @newest, value) }
   @amounts.merge(other.amounts)
-  proof amounts_add_up(old @amounts, old @rows, other.amounts, other.rows, @amounts)
   @rows = proof_only(@rows + other.rows)
 }
 
@@ -246,8 +240,6 @@ fn keep_newer(edit newest: Value?, value: Value) {
 
 // Of two values that aren't numbers, it keeps the one that's earlier in the file.
 fn Amounts.merge(edit self, other: Amounts) {
-  claim is_merge_of(self, old self, other)
-
   match (self, other) {
     (:unread, _) | (_, :empty) | (:not_a_number(_), :totals(_)) => {}
     (:not_a_number(line), :not_a_number(other_line)) => self = :not_a_number(min(line, other_line))

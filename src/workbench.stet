@@ -103,6 +103,7 @@ pub fn find_problems(proposed: JoinSpec, catalog: Catalog) -> List<Problem> {
       any earlier in done { earlier.name == name }
     }
 
+    // There's no problem exactly if the spec is acceptable so far.
     invariant problems.is_empty()
       == (has_known_source(proposed, catalog) and are_acceptable(done, proposed.key, catalog))
 
