@@ -1,12 +1,14 @@
 # Notes
 
 ## Open questions
-There are none.
+- A nearest value "may be on either side of the window", but rule 3 and SPEC.md forbid showing one from after
+  the label time. They win, so `near` passes over such values, and an id that has only those looks like one with
+  no data. Should its line say that there are later values, without giving them?
 
 ## Rules that must always hold
 1. My spec never has a column whose window ends later than the label time minus its delay.
 2. Any window that ends after the label time is flagged, whether I typed it, edited it or opened it.
-3. A preview never shows me a value that's stamped after its row's label time, by however little.
+3. A preview never shows me a value that's stamped after its row's label time, by however little, even with `near`.
 4. Completion only offers me features whose entity is my spec's key.
 5. A spec that I save reads back as the same spec, comments included, and no comment is ever read as a
    command.
@@ -15,6 +17,8 @@ There are none.
 8. A column's result depends only on the rows of its id that are stamped inside its own window.
 9. No two columns share a name, and adding, changing or removing one never changes another.
 10. A spec that was accepted before columns had names is still accepted, and previews and saves as it did.
+11. `near` changes no column's result, and a preview without it gives no nearest value.
+12. A nearest value is always one of that row's id, from that column's feature.
 
 ## Other rules
 - The engineer declares each column's delay, which is at least the catalog's for its feature.
@@ -23,6 +27,9 @@ There are none.
   `as`. A summary such as `3 features` counts columns.
 - Without `as`, a `newest` column has its feature's name, and any other is named like `spend_sum_7d`. Unless a
   name is its feature's own, it can't be the key, `label` or `label_time`. It may be another feature's.
+- Unless a name is its feature's own, it can't have a space or a line end of any kind: Unicode's white space, such
+  as U+00A0 or U+2028, or the zero-width spaces U+200B and U+FEFF. So an aggregate of a feature whose name has one
+  needs `as`.
 - Adding a name again changes that column in place, unless it's a column of another feature, which is refused.
   So is an edit or a file that has a name twice.
 - `remove` takes a column's name, and completes those. Given a feature whose columns all have other names, it's
@@ -37,8 +44,13 @@ There are none.
 - Results are exact, except that a mean is rounded to six places, with halves away from zero. They're printed
   with no exponent, plus sign, needless zeros or `-0`.
 - A preview says how many rows a result used, and their newest stamp. With none, it shows `-`, or `0` for a count.
+- With `near`, which comes last, a line that says `no value in the window` goes on to give the id's value that's
+  nearest to the window, if there is one. Its distance is from its stamp to the closer edge. Of two that are
+  equally near it gives the newer, and of two with the same stamp, the one that's later in the file.
+- A nearest value is printed as `newest` prints it, and needn't be a number. Empty values are passed over, and so
+  are those stamped after the label time. One that's stamped inside the delay, or at the label time, can be given.
 - Against a million values, previewing five rows with ten columns of one feature takes at most twice as long as
-  with one.
+  with one, unless values have thousands of digits.
 - A change of key or label table is refused while it would strand a column. With no columns, a table
   that lacks the key's column clears the key.
 - An edit or an opened file is accepted or refused whole. Refused text is kept as a draft, and changes
