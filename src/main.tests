@@ -620,6 +620,37 @@ test "a file is refused if two of its columns would get the same name" with scen
   })
 }
 
+test "a name with a space or a line end is refused, whether typed, edited or opened"
+    with scenarios {
+  (name, shown) = each(("week\u{a0}", "week\u{a0}"), ("a\u{2028}b", "a\u{fffd}b"))
+  line = "add user_spend window 7d delay 1h{each("", " take max")} as {name}"
+  message = "error: a column can't be named \"{shown}\", which has a space or a line end in it\n"
+  with_tool(() => {
+    expect by_user([line, "show"])
+      == CommandResult { exit_code: 1, stdout: "labels fraud\nkey user\n", stderr: message }
+    expect by_user([line.replace("delay 1h", "delay -1h")]).stderr.starts_with("LEAK: ")
+
+    Exec.register("sh", fake_editor())
+    app = start_command("EDITOR=vi data my.join")
+    _ = edit_to(app, saved_spec + line)
+    expect app.stderr().starts_with(message)
+
+    write_file("my.join", saved_spec + line)
+    opened = shell([])
+    expect opened.exit_code == 1 and opened.stderr.starts_with(message)
+  })
+}
+
+test "a feature with a space in its name keeps it, but its aggregates need as" with scenarios {
+  with_tool(() => {
+    write_file("data/catalog.csv", "feature,entity,delay\na\u{a0}b,user,0s\n")
+    add = "add a\u{a0}b window 1d delay 0s"
+    expect by_user([add, "{add} take sum", "{add} take sum as day", "save"]).stderr
+      == "error: a column can't be named \"a\u{a0}b_sum_1d\", which has a space or a line end in it\n"
+    expect shell([]) == CommandResult { stdout: "fraud by user: 2 features\n" }
+  })
+}
+
 // Previews one label, with one value that's in its window unless it's stamped later.
 fn preview_one(label_time: Str, stamp: Str) -> CommandResult {
   write_file("data/labels/fraud.csv", "user,label_time,label\nann,{label_time},1\n")

@@ -73,6 +73,9 @@ fn describe(problem: Problem) -> Text {
     :repeated_name(name) => "error: {name} is in the spec twice"
     :taken_name(name, feature) => "error: {name} is already a column of {feature}"
     :reserved_name(name) => "error: a column can't be named {name}, which the label table has"
+    :spaced_name(name) => {
+      "error: a column can't be named \"{name}\", which has a space or a line end in it"
+    }
     :needs_key(name) => "error: pick a key before adding {name}"
     :wrong_entity(column, entity, key) => {
       "error: {describe_feature(column)} is a feature of {entity}, not of {key}"

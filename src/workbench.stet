@@ -10,6 +10,7 @@ pub type Problem =
   | repeated_name(Name)
   | taken_name(Name, by_feature: Name)
   | reserved_name(Name)
+  | spaced_name(Name)
   | needs_key(Name)
   | wrong_entity(Column, entity: Name, key: Name)
   | needs_labels(key: Name)
@@ -61,11 +62,18 @@ pub spec fn fits_catalog(column: Column, key: Name?, catalog: Catalog) -> Bool {
     and column.formula.window.delay >= entry.delay
 }
 
-// A name can't be mistaken for one of the label row's own columns, unless its feature has it too.
+// A name can't be mistaken for one of the label row's own columns, or for two words, unless its
+// feature has it too.
 pub spec fn has_allowed_name(column: Column, key: Name?) -> Bool {
   column.name == column.formula.feature
-    or (key != column.name and column.name != "label" and column.name != "label_time")
+    or (key != column.name
+      and column.name != "label"
+      and column.name != "label_time"
+      and not column.name.chars.remaining().any(c => is_space_or_line_end(c)))
 }
+
+// Unicode's white space has the line ends, but not the two zero-width spaces.
+fn is_space_or_line_end(c: Char) -> Bool { c.is_space() or c is '\u{200b}' | '\u{feff}' }
 
 pub fn Workbench.new(take catalog: Catalog) -> Workbench {
   Workbench { catalog, accepted: JoinSpec {} }
@@ -145,7 +153,8 @@ fn column_problem(column: Column, key: Name?, catalog: Catalog) -> Problem? {
   if entry.entity != chosen { return :wrong_entity(column, entry.entity, chosen) }
   if window.delay < entry.delay { return :delay_too_short(column, entry.delay) }
   if window.end > -window.delay { return :ends_inside_delay(column) }
-  is_reserved = column.name == chosen or label_columns.has(column.name)
-  if is_reserved and column.name != feature { return :reserved_name(column.name) }
+  if column.name == feature { return none }
+  if column.name == chosen or label_columns.has(column.name) { return :reserved_name(column.name) }
+  if column.name.chars.any(c => is_space_or_line_end(c)) { return :spaced_name(column.name) }
   none
 }

@@ -49,6 +49,23 @@ test "only a feature's own name can be the key, label or label_time" {
   expect find_problems(by_user([named(name, name), named("shop", name)]), catalog) == []
 }
 
+test "only a feature's own name can have a space or a line end of any kind" {
+  odd = each(
+    "\u{85}\u{a0}\u{1680}\u{2000}\u{2001}\u{2002}\u{2003}\u{2004}\u{2005}\u{2006}\u{2007}".char_list()
+      + "\u{2008}\u{2009}\u{200a}\u{200b}\u{2028}\u{2029}\u{202f}\u{205f}\u{3000}\u{feff}".char_list()
+  )
+  name = Name.of(each("{odd}", "{odd}a", "a{odd}b", "a{odd}")) else panic("it has no ASCII space")
+  var catalog = samples.catalog()
+  catalog.features[name] = Entry { entity: "user", delay: 0 }
+  expect find_problems(by_user([named(name, "user_spend")]), catalog) == [:spaced_name(name)]
+  expect find_problems(by_user([named(name, name, :sum), named("week", name)]), catalog) == []
+}
+
+test "a name may have letters whose bytes are also in a space's" {
+  expect problems_of(by_user([named(each("voilà", "Åland", "週", "a\u{2027}b"), "user_spend")]))
+    == []
+}
+
 test "the key has to be a column of the label table" {
   expect problems_of(JoinSpec {}) == []
   expect problems_of(JoinSpec { labels: "typo" }) == [:unknown_table("typo")]
