@@ -4,20 +4,20 @@ import ./join_spec { Column, JoinSpec }
 import ./spec_text { Statement }
 import ./wording { Refusal }
 
-pub table Verb | operands: Str | summary: Str {
-  labels       | "TABLE"       | "pick the label table"
-  key          | "COLUMN"      | "pick the entity key"
-  features     | "[TEXT]"      | "search the key's features"
+pub table Verb | operands: Str   | summary: Str {
+  labels       | "TABLE"         | "pick the label table"
+  key          | "COLUMN"        | "pick the entity key"
+  features     | "[TEXT]"        | "search the key's features"
   add          | "FEATURE window 7d delay 1h [ends label-2h] [take sum] [as NAME]" | "add or change a column"
-  remove       | "NAME"        | "remove a column"
-  show         | ""            | "print the spec"
-  preview      | "[ROWS]"      | "join the first 5 rows, or ROWS"
-  edit         | ""            | "open the spec in your editor"
-  discard      | ""            | "give up a refused draft"
-  save         | "[force]"     | "write the spec to its file"
-  history      | ""            | "list past sessions' commands"
-  help         | ""            | "print this list"
-  quit         | ""            | "leave, as Ctrl-D does"
+  remove       | "NAME"          | "remove a column"
+  show         | ""              | "print the spec"
+  preview      | "[ROWS] [near]" | "join 5 rows, or ROWS; near adds what empty windows missed"
+  edit         | ""              | "open the spec in your editor"
+  discard      | ""              | "give up a refused draft"
+  save         | "[force]"       | "write the spec to its file"
+  history      | ""              | "list past sessions' commands"
+  help         | ""              | "print this list"
+  quit         | ""              | "leave, as Ctrl-D does"
 }
 
 pub type Command =
@@ -25,7 +25,7 @@ pub type Command =
   | change(Change)
   | features(typed: Text)
   | show
-  | preview(rows: Int)
+  | preview(rows: Int, is_near: Bool)
   | edit
   | discard
   | save(overwrites: Bool)
@@ -61,8 +61,10 @@ pub fn parse(line: Str) -> Command {
     (:remove, [name]) => :change(:remove(name))
     (:features, terms) => :features(terms.join(" "))
     (:show, []) => :show
-    (:preview, []) => :preview(5)
-    (:preview, [count]) if count.to_int() is some(rows) and rows > 0 => :preview(rows)
+    (:preview, [] | ["near"]) => :preview(5, words.last() == "near")
+    (:preview, [count] | [count, "near"]) if count.to_int() is some(rows) and rows > 0 => {
+      :preview(rows, words.last() == "near")
+    }
     (:edit, []) => :edit
     (:discard, []) => :discard
     (:save, []) => :save(false)

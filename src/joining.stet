@@ -5,8 +5,9 @@ import ./join_spec { Column, Formula, Name, Window }
 import ./preview { Event, NotANumber, Row, Value }
 import ./tallies { Tallies }
 
-// Returns a row for each event, with a cell for each column.
-pub fn join_events(events: [Event], columns: [Column], folder: Path) -> List<Row> {
+// Returns a row for each event, with a cell for each column. With `is_near`, a cell that has no
+// rows gets the value that's nearest to its window.
+pub fn join_events(events: [Event], columns: [Column], folder: Path, is_near: Bool) -> List<Row> {
   proved require every column in columns { column.formula.window.end <= 0 }
   claim if succeeds { are_joined(result, events, columns) }
   claim if succeeds {
@@ -27,7 +28,7 @@ pub fn join_events(events: [Event], columns: [Column], folder: Path) -> List<Row
 
     values_by_id = data_folder.load_values(folder, feature, events)
     spec loaded = values_by_id
-    tallied = Tallies.new(values_by_id, events, positions.map(at => columns[at].formula))
+    tallied = Tallies.new(values_by_id, events, positions.map(at => columns[at].formula), is_near)
     spec earlier = rows
     join_feature(edit rows, columns, positions, tallied, data_folder.values_path(folder, feature))
 

@@ -439,7 +439,7 @@ test "a preview says what it's missing" with scenarios {
     expect shell(["preview"]).stderr == "error: pick a label table first\n"
     expect shell(["labels fraud", "preview"]).stderr == "error: pick a key first\n"
     expect shell(["labels closures", "key shop", "preview"]).stdout.ends_with("has no rows\n")
-    expect shell(["preview 0"]).stderr == "error: usage: preview [ROWS]\n"
+    expect shell(["preview 0"]).stderr == "error: usage: preview [ROWS] [near]\n"
 
     logins = ["add user_logins window 7d delay 0s", "preview"]
     expect by_user(logins).stderr
@@ -610,6 +610,155 @@ test "a value that isn't a number only fails a preview that needs it" with scena
   })
 }
 
+test "near gives the value that an empty window missed, and comes last" with scenarios {
+  with_tool(() => {
+    write_churn(["ann", "bob", "cy", ""], """
+      id,time,value
+      bob,2026-03-01T09:00:00Z,42.50
+      ann,2026-03-09T08:00:00Z,20.00
+      bob,2026-02-15T00:00:00Z,7.50
+      ann,2026-03-02T00:00:00Z,5
+      ,2026-03-02T00:00:00Z,1
+      """)
+    missed = "; nearest is 42.50, stamped 2026-03-01T09:00:00Z"
+    near = """
+      user=ann label_time=2026-03-10T12:00:00Z label=1
+        spend  20.00  stamped 2026-03-09T08:00:00Z
+      user=bob label_time=2026-03-10T12:00:00Z label=0
+        spend  -  no value in the window{missed}
+      user=cy label_time=2026-03-10T12:00:00Z label=0
+        spend  -  no value in the window
+      user= label_time=2026-03-10T12:00:00Z label=0
+        spend  -  no value in the window
+      """
+    expect by_churn(["add spend window 7d delay 1h", "preview near", "preview", "save"])
+      == CommandResult { stdout: "{near}\n{near.replace(missed, "")}\nsaved my.join" }
+
+    mistyped = ["near 2", "2 nearby", "near near", "0 near", "2 near near"]
+    expect by_churn(["preview 2 near", mistyped.map(words => "preview {words}").join("\n")])
+      == CommandResult {
+        exit_code: 1,
+        stdout: near.lines()[..4].join("\n"),
+        stderr: "error: usage: preview [ROWS] [near]\n".repeat(mistyped.size),
+      }
+  })
+}
+
+test "a nearest value may be on either side of the window" with scenarios {
+  with_tool(() => {
+    write_churn(["ann", "bob", "cy", "di"], """
+      id,time,value
+      ann,2026-03-01T12:00:00Z,1
+      ann,2026-03-06T12:00:00Z,2
+      ann,2026-03-08T12:00:00Z,3
+      bob,2026-03-07T12:00:00Z,4
+      bob,2026-03-04T00:00:00Z,5
+      cy,2026-03-06T12:00:00Z,6
+      cy,2026-03-03T12:00:00Z,7
+      di,2026-03-04T12:00:00Z,8
+      di,2026-03-05T12:00:01Z,9
+      """)
+    expect by_churn(["add spend window 1d delay 1h ends label-5d", "preview near"])
+      == CommandResult {
+        stdout: """
+          user=ann label_time=2026-03-10T12:00:00Z label=1
+            spend  -  no value in the window; nearest is 2, stamped 2026-03-06T12:00:00Z
+          user=bob label_time=2026-03-10T12:00:00Z label=0
+            spend  -  no value in the window; nearest is 5, stamped 2026-03-04T00:00:00Z
+          user=cy label_time=2026-03-10T12:00:00Z label=0
+            spend  -  no value in the window; nearest is 6, stamped 2026-03-06T12:00:00Z
+          user=di label_time=2026-03-10T12:00:00Z label=0
+            spend  -  no value in the window; nearest is 8, stamped 2026-03-04T12:00:00Z
+          """,
+      }
+  })
+}
+
+test "a nearest value may be inside the delay, but never after the label time" with scenarios {
+  with_tool(() => {
+    write_churn(["ann", "bob", "cy"], """
+      id,time,value
+      ann,2026-03-10T11:30:00Z,inside the delay
+      bob,2026-03-10T12:00:00.000000001Z,leak
+      bob,2025-01-01T00:00:00Z,old
+      cy,2026-03-10T12:00:01Z,leak
+      """)
+    expect by_churn(["add spend window 1d delay 1h", "preview near"]) == CommandResult {
+      stdout: """
+        user=ann label_time=2026-03-10T12:00:00Z label=1
+          spend  -  no value in the window; nearest is inside the delay, stamped 2026-03-10T11:30:00Z
+        user=bob label_time=2026-03-10T12:00:00Z label=0
+          spend  -  no value in the window; nearest is old, stamped 2025-01-01T00:00:00Z
+        user=cy label_time=2026-03-10T12:00:00Z label=0
+          spend  -  no value in the window
+        """,
+    }
+  })
+}
+
+test "whatever a column takes, a nearest value is printed as it's written" with scenarios {
+  with_tool(() => {
+    write_churn(["ann", "bob"], """
+      id,time,value
+      ann,2026-03-05T00:00:00Z,3
+      ann,2026-03-05T00:00:00Z,+09.50
+      ann,2026-03-07T00:00:00Z,
+      ann,2026-03-10T00:00:00Z,
+      bob,2026-01-01T00:00:00Z,NaN
+      """)
+    write_file(
+      "data/features/logins.csv",
+      "id,time,value\nann,2026-03-08T00:00:00Z,web\nbob,2026-03-08T00:00:00Z,\n",
+    )
+    ran = by_churn([
+      "add spend window 1d delay 1h take sum as day",
+      "add spend window 7d delay 1h take sum as week",
+      "add spend window 1d delay 1h take count as rows",
+      "add logins window 1d delay 0s take count as visits",
+      "preview near",
+    ])
+    expect ran == CommandResult {
+      stdout: """
+        user=ann label_time=2026-03-10T12:00:00Z label=1
+          day     -     no value in the window; nearest is +09.50, stamped 2026-03-05T00:00:00Z
+          week    12.5  sum of 2, newest stamped 2026-03-05T00:00:00Z
+          rows    1     count of 1, newest stamped 2026-03-10T00:00:00Z
+          visits  0     no value in the window; nearest is web, stamped 2026-03-08T00:00:00Z
+        user=bob label_time=2026-03-10T12:00:00Z label=0
+          day     -  no value in the window; nearest is NaN, stamped 2026-01-01T00:00:00Z
+          week    -  no value in the window; nearest is NaN, stamped 2026-01-01T00:00:00Z
+          rows    0  no value in the window; nearest is NaN, stamped 2026-01-01T00:00:00Z
+          visits  0  no value in the window
+        """,
+    }
+  })
+}
+
+test "each row and each column has its own nearest value" with scenarios {
+  with_tool(() => {
+    write_churn([], "id,time,value\nann,2026-03-08T00:00:00Z,2\nann,2026-03-04T11:30:00+05:30,1\n")
+    write_file(
+      "data/labels/churn.csv",
+      "user,label_time,label\nann,2026-03-10T12:00:00Z,1\nann,2026-03-12T12:00:00Z,0\n",
+    )
+    ran = by_churn([
+      "add spend window 1d delay 1h ends label-5d as early",
+      "add spend window 1d delay 1h ends label-1d as late",
+      "preview near",
+    ])
+    expect ran == CommandResult {
+      stdout: """
+        user=ann label_time=2026-03-10T12:00:00Z label=1
+          early  -  no value in the window; nearest is 1, stamped 2026-03-04T06:00:00Z
+          late   -  no value in the window; nearest is 2, stamped 2026-03-08T00:00:00Z
+        user=ann label_time=2026-03-12T12:00:00Z label=0
+          early  -  no value in the window; nearest is 2, stamped 2026-03-08T00:00:00Z
+          late   -  no value in the window; nearest is 2, stamped 2026-03-08T00:00:00Z
+        """,
+    }
+  })
+}
+
 test "a file is refused if two of its columns would get the same name" with scenarios {
   with_tool(() => {
     add = "add user_spend window"
@@ -775,6 +924,8 @@ test "control characters from files are replaced in all that a preview prints" w
       "user=a\u{fffd}b label_time={noon} label=c\u{fffd}d",
       "  user_logins  e\u{fffd}f  stamped {noon}",
     ]
+    expect by_user(["add user_logins window 1d delay 1s", "preview near"]).stdout.lines()[2..]
+      == ["  user_logins  -  no value in the window; nearest is e\u{fffd}f, stamped {noon}"]
   })
 }
 
@@ -1534,12 +1685,13 @@ test "a history that can't be written gets one warning" with scenarios {
 test "help has a line for each command, and fits a terminal" with scenarios {
   with_tool(() => {
     lines = shell(["help"]).stdout.lines().map(line => "{line}")
-    expect lines.size == 14 and lines.all(line => line.size <= 80)
+    expect lines.size == 15 and lines.all(line => line.size <= 80)
     expect lines[3..6] == [
       "add FEATURE window 7d delay 1h [ends label-2h] [take sum] [as NAME]",
       "                  add or change a column",
       "remove NAME       remove a column",
     ]
+    expect lines[7] == "preview [ROWS] [near]"
   })
 }
 

@@ -10,8 +10,9 @@ pub data Event { id: Text, time: Timestamp, label: Text }
 // One row of a feature's file.
 pub data Value { stamp: Timestamp, text: Text, line: Int }
 
-// A column's result for one label row.
-pub type Cell = no_rows | newest(Value) | aggregate(Aggregate)
+// A column's result for one label row. `nearest` isn't part of the result, and is none unless it
+// was asked for.
+pub type Cell = no_rows(nearest: Value?) | newest(Value) | aggregate(Aggregate)
 
 // `count` is how many rows were used, and `stamp` is the newest among them.
 pub data Aggregate { number: Number, count: Int, stamp: Timestamp }
@@ -20,7 +21,7 @@ pub data NotANumber { line: Int }
 
 pub spec fn stamp_of(cell: Cell) -> Timestamp? {
   match cell {
-    :no_rows => none
+    :no_rows(_) => none
     :newest(value) => value.stamp
     :aggregate(aggregate) => aggregate.stamp
   }
@@ -36,7 +37,7 @@ pub type Row { pub readonly event: Event, pub readonly cells: List<Cell> }
 pub fn Row.new(take event: Event, column_count: Size) -> Row {
   claim result.event == event and result.cells.size == column_count
 
-  Row { event, cells: List.filled(column_count, Cell.no_rows) }
+  Row { event, cells: List.filled(column_count, Cell.no_rows(none)) }
 }
 
 // Fills in the cell of the column at this position, given the tallies of its feature.
@@ -63,7 +64,11 @@ pub fn Row.join(edit self, at: Size, formula: Formula, tallied: Tallies) {
   prove is_permutation(tally.rows, rows)
   cell = cell_of(formula.kind, tally)
   proof order_is_ignored(cell, formula.kind, tally.rows, rows)
-  @cells[at] = cell
+  @cells[at] = if cell is :no_rows(_) {
+    :no_rows(tallied.nearest(@event, formula.window))
+  } else {
+    cell
+  }
 }
 
 pub spec fn nanos_after(stamp: Timestamp, label_time: Timestamp) -> Int {
@@ -118,7 +123,7 @@ pub spec fn is_right_for(
 pub spec fn is_cell_of(cell: Cell, kind: Kind, rows: [Value]) -> Bool {
   used = if kind is :newest | :count { rows } else { filled(rows) }
   match cell {
-    :no_rows => used.size == 0
+    :no_rows(_) => used.size == 0
     :newest(newest) => kind == :newest and is_last(newest, used)
     :aggregate(found) => found.count == used.size
       and is_newest(found.stamp, used)
@@ -188,7 +193,7 @@ fn cell_of(kind: Kind, tally: Tally) -> Cell {
   claim if fails bad { is_spoiled(bad.line, kind, tally.rows) }
   claim if succeeds { is_cell_of(result, kind, tally.rows) }
 
-  newest = tally.newest else return :no_rows
+  newest = tally.newest else return :no_rows(none)
   if kind == :newest { return :newest(newest) }
   if kind == :count {
     return :aggregate(Aggregate {
@@ -199,7 +204,7 @@ fn cell_of(kind: Kind, tally: Tally) -> Cell {
   }
 
   totals = match tally.amounts {
-    :empty => return :no_rows
+    :empty => return :no_rows(none)
     :totals(totals) => totals
     :not_a_number(line) => fail NotANumber { line }
     :unread => panic("numbers are read if any column needs them")

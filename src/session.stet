@@ -90,7 +90,9 @@ pub fn Session.run(edit self, line: Str) {
     :change(change) => @apply(change)
     :features(typed) => @list_features(typed)
     :show => print_lines(spec_text.write(@bench.accepted))
-    :preview(count) => @preview(count) catch DataError(e) { fail Refusal.of(e.message) }
+    :preview(count, is_near) => {
+      @preview(count, is_near) catch DataError(e) { fail Refusal.of(e.message) }
+    }
     :edit => @open_editor()
     :discard => @discard_draft()
     :save(overwrites) => @save(overwrites)
@@ -315,10 +317,10 @@ fn Session.save(edit self, overwrites: Bool) {
   print_line("saved {@file.path}")
 }
 
-fn Session.preview(self, count: Int) {
+fn Session.preview(self, count: Int, is_near: Bool) {
   // What's printed is a row of the accepted spec's join.
   claim before print_row(row, _, columns) {
-    columns == @bench.accepted.columns and any joining.join_events(_, joined, _) returned rows {
+    columns == @bench.accepted.columns and any joining.join_events(_, joined, _, _) returned rows {
       joined == columns and rows.has(row)
     }
   }
@@ -335,7 +337,7 @@ fn Session.preview(self, count: Int) {
 
   (labels, key) = @labels_and_key()
   events = data_folder.load_events(@folder, labels, key, count)
-  rows = joining.join_events(events, @bench.accepted.columns, @folder)
+  rows = joining.join_events(events, @bench.accepted.columns, @folder, is_near)
   if rows.is_empty() { print_line("{labels} has no rows") }
   for row in rows {
     csv_file.stop_if_interrupted()
@@ -357,7 +359,10 @@ fn print_row(row: Row, key: Name, columns: [Column]) {
 
 fn describe_cell(cell: Cell, kind: Kind) -> (Text, Text) {
   match cell {
-    :no_rows => (if kind == :count { "0" } else { "-" }, "no value in the window")
+    :no_rows(nearest) => {
+      missed = nearest.map(value => "; nearest is {value.text}, stamped {value.stamp}") else ""
+      (if kind == :count { "0" } else { "-" }, "no value in the window{missed}")
+    }
     :newest(value) => (value.text, "stamped {value.stamp}")
     :aggregate(found) => {
       (numbers.write(found.number), "{kind.name} of {found.count}, newest stamped {found.stamp}")

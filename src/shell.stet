@@ -118,7 +118,7 @@ fn run_lines(edit session: Session, text: Str) {
 
 // Ctrl-C during a slow preview stops only the preview, and not the shell with its unsaved work.
 fn run_interruptibly(edit session: Session, line: Str) {
-  is_preview = (commands.parse(line) is :preview(_)) catch _ { false }
+  is_preview = (commands.parse(line) is :preview(_, _)) catch _ { false }
   if is_preview {
     // The signal is ignored outside, so that `run` doesn't see it too.
     _ = sockets.ignore_signals(

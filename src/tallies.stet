@@ -3,9 +3,10 @@ part proofs/tallies
 
 import time { Timestamp }
 import ./csv_file
-import ./join_spec { Formula }
+import ./join_spec { Formula, Window }
 import ./numbers { Number }
 import ./preview { Event, Span, Value, amount_of, filled, is_bad, is_last, is_newest, rows_in }
+import ./timeline { Timeline }
 
 // `rows` are the ones that were tallied, which only proofs keep.
 pub type Tally {
@@ -51,6 +52,7 @@ pub spec fn are_totals_of(totals: Totals, rows: [Value]) -> Bool {
 pub type Tallies {
   pub readonly values_by_id: Map<Text, List<Value>>,
   by_id: Map<Text, Map<Span, Tally>>,
+  timelines: Map<Text, Timeline>,  // It's empty unless nearest values were asked for.
 }
   claim are_tallied(@by_id, @values_by_id)
 
@@ -72,6 +74,7 @@ pub fn Tallies.new(
   take values_by_id: Map<Text, List<Value>>,
   events: [Event],
   formulas: [Formula],
+  is_near: Bool,
 ) -> Tallies {
   claim if succeeds { identical(result.values_by_id, values_by_id) }
 
@@ -89,7 +92,23 @@ pub fn Tallies.new(
     by_id[id] = tally_spans(values, spans, reads_numbers)
   }
 
-  Tallies { values_by_id, by_id }
+  timelines = if is_near { timelines_of(values_by_id) } else { Map<Text, Timeline>() }
+  Tallies { values_by_id, by_id, timelines }
+}
+
+fn timelines_of(values_by_id: Map<Text, List<Value>>) -> Map<Text, Timeline> {
+  var timelines = Map<Text, Timeline>()
+  for id, values in values_by_id {
+    csv_file.stop_if_interrupted()
+    timelines[id] = Timeline.new(values)
+  }
+
+  timelines
+}
+
+pub fn Tallies.nearest(self, event: Event, window: Window) -> Value? {
+  timeline = try @timelines.get(event.id)
+  timeline.nearest(window, event.time)
 }
 
 pub fn Tallies.get(self, id: Str, span: Span) -> Tally {
