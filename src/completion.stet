@@ -57,6 +57,8 @@ fn slot_after(words: [Str]) -> Slot {
     ["key"] => :key
     ["add"] | ["features"] => :catalog_feature
     ["remove"] => :column
+    ["preview"] => :words(["near"])
+    ["preview", rows] if rows != "near" => :words(["near"])
     ["add", _] => :words(["window"])
     ["add", _, "window", _] => :words(["delay"])
     ["add", name, "window", _, "delay"] => :delay(name)

@@ -68,6 +68,12 @@ test "each option is offered wherever it may come, and nowhere else" {
   expect offered(by_user([]), "add user_spend window 7d delay 1h ends label ") == ["take", "as"]
 }
 
+test "near is offered as a preview's last word" {
+  expect offered(by_user([]), each("preview ", "preview n", "preview 20 ", "preview 20 ne"))
+    == ["near"]
+  expect offered(by_user([]), each("preview 2", "preview near ", "preview 20 near ")) == []
+}
+
 test "remove is offered the columns' names" {
   accepted = by_user([named("week", "user_spend"), named("day", "user_spend")])
   expect offered(accepted, "remove ") == ["week", "day"]
