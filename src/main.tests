@@ -999,10 +999,10 @@ fn Sample.cell(self) -> Text {
 }
 
 // Returns a column's result and what's said of it, given just the rows in its window.
-fn plain_cells(kind: Kind, inside: [Reading]) -> List<Text> {
+fn plain_cells(kind: Kind, inside: [Reading], missed: Str) -> List<Text> {
   used = inside.filter(reading => kind is :newest | :count or reading.sample is not :empty)
   newest = used.sorted_by(reading => reading.hour).last()
-    else return [if kind == :count { "0" } else { "-" }, "no value in the window"]
+    else return [if kind == :count { "0" } else { "-" }, "no value in the window{missed}"]
   amounts = used.filter_map(reading => reading.sample.millionths()).sorted()
   total = amounts.sum()
   millionths = match kind {
@@ -1020,12 +1020,31 @@ fn plain_cells(kind: Kind, inside: [Reading]) -> List<Text> {
   ]
 }
 
-test "columns of every kind match a plain model" (
+// Returns what `near` adds to this column's line, if it has no value in its window.
+fn plain_nearest(request: Request, readings: [Reading], id: Id, label_hour: Hour) -> Text {
+  end = label_hour - 1 - request.gap
+  start = end - 1 - request.length
+  var missed = "", best = (Int.max_value(), 0)
+  for reading in readings {
+    if reading.is_spend != request.is_spend or reading.id != id or id is :blank { continue }
+    if reading.sample is :empty or reading.hour > label_hour { continue }
+    rank = (min((reading.hour - start).abs(), (reading.hour - end).abs()), -reading.hour)
+    if rank > best { continue }
+    best = rank
+    missed = "; nearest is {reading.sample.cell()}, stamped {on_the_hour(reading.hour)}"
+  }
+
+  missed
+}
+
+test "columns of every kind match a plain model, with near and without" (
   events: List<(Id, Hour)>,
   readings: List<Reading>,
   requests: Requests,
   spoiled: Reading?,
 ) with scenarios {
+  is_near = each(false, true)
+  command = if is_near { "preview 100000 near" } else { "preview 100000" }
   var labels_file = "user,label_time,label\n", expected = "", is_spoiled = false
   for (id, hour) in events {
     labels_file.add("{id.cell},{on_the_hour(hour)},1\n")
@@ -1039,7 +1058,8 @@ test "columns of every kind match a plain model" (
 
       inside = readings.filter(reading => request.covers(reading, id, hour))
       name: List<Text> = ["  c{index}"]
-      lines.push(name + plain_cells(request.kind, inside))
+      missed = if is_near { plain_nearest(request, readings, id, hour) } else { "" }
+      lines.push(name + plain_cells(request.kind, inside, missed))
     }
 
     expected.add("user={id.cell} label_time={on_the_hour(hour)} label=1\n")
@@ -1050,14 +1070,14 @@ test "columns of every kind match a plain model" (
     write_file("data/labels/fraud.csv", labels_file)
     write_file("my.join", "labels fraud\nkey user\n{requests_text(requests)}")
     write_readings(readings, none)
-    ran = shell(["preview 100000"])
+    ran = shell([command])
     expect ran.exit_code == 0
       and ran.stdout.cut('\n').1 == if events.is_empty() { "fraud has no rows\n" } else { expected }
 
     // A value that isn't a number fails the preview exactly if a column needs it.
     bad = spoiled else return
     write_readings(readings, bad)
-    again = shell(["preview 100000"])
+    again = shell([command])
     expect again.exit_code == Int(is_spoiled)
     expect again.stderr.contains("{feature_of(bad.is_spend)}.csv, line 2: ") == is_spoiled
   })

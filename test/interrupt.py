@@ -17,7 +17,7 @@ def wait_for(terminal, *texts):
 
 # Every feature has the same values. Each case keeps the preview in one stage for over a minute, or
 # until the terminal is read.
-def interrupt(case, features, labels, values):
+def interrupt(case, features, labels, values, command=b"preview 1000000\r"):
     print(case, flush=True)
     signal.alarm(30)
     os.makedirs(top / case / "data/labels")
@@ -40,7 +40,7 @@ def interrupt(case, features, labels, values):
     wait_for(terminal, b"join>")
     os.write(terminal, b"remove f0\r")
     wait_for(terminal, b" feature", b"join>")
-    os.write(terminal, b"preview 1000000\r")
+    os.write(terminal, command)
     while "preview" not in Path("state/joinspec/history").read_text():
         time.sleep(0.05)
     time.sleep(1)
@@ -59,3 +59,4 @@ interrupt("reading", 2000, label, "bob,2026-03-01T00:00:00Z,1\n" * 1_000_000)
 staggered = "".join(f"ann,2026-03-01T12:00:00.{number:06}Z,1\n" for number in range(200_000))
 interrupt("joining", 2, staggered, staggered)
 interrupt("printing", 20, label * 10_000, "")
+interrupt("near", 2, staggered, staggered, b"preview 1000000 near\r")

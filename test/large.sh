@@ -21,9 +21,10 @@ awk 'BEGIN {
     printf "u%d,%d-03-%02dT00:00:00Z,%d\n", i, year, day, day
 }' > data/features/f0.csv
 
-printf '%s\n' 'labels churn' 'key user' 'add f0 window 30d delay 1d' 'preview 10000' |
-  "$PROGRAM" data one.join > out
+printf '%s\n' 'labels churn' 'key user' 'add f0 window 30d delay 1d' 'preview 10000' \
+  'add f0 window 1h delay 1h' 'preview 10000 near' | "$PROGRAM" data one.join > out
 test "$(grep -cx '  f0  14  stamped 2026-03-14T00:00:00Z' out)" = 10000
+test "$(grep -cx '  f0  -  no value in the window; nearest is 15, stamped 2026-03-15T00:00:00Z' out)" = 10000
 
 awk 'BEGIN {
   print "labels churn\nkey user"

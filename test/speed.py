@@ -19,21 +19,26 @@ Path("data/features/spend.csv").write_text("id,time,value\n" + rows)
 
 
 # Returns the CPU time, which other programs disturb less than the clock's, and the output.
-def preview(kinds):
-    adds = "".join(f"add spend window {30 - n}d delay 0s take {kind}\n" for n, kind in enumerate(kinds))
+def preview(kinds, unit="d", command="preview"):
+    adds = "".join(f"add spend window {30 - n}{unit} delay 0s take {kind}\n" for n, kind in enumerate(kinds))
     before = resource.getrusage(resource.RUSAGE_CHILDREN)
     output = subprocess.check_output(
-        [os.environ["PROGRAM"], "data", "my.join"], input=f"labels churn\nkey user\n{adds}preview\n", text=True
+        [os.environ["PROGRAM"], "data", "my.join"], input=f"labels churn\nkey user\n{adds}{command}\n", text=True
     )
     after = resource.getrusage(resource.RUSAGE_CHILDREN)
     return after.ru_utime + after.ru_stime - before.ru_utime - before.ru_stime, output
 
 
-for kinds in (["sum", "mean", "min", "max", "count"] * 2, ["count"] * 10):
-    pairs = [(preview(kinds[:1])[0], preview(kinds)[0]) for _ in range(5)]
+# Windows of a few seconds are all empty, so each of their cells needs a nearest value.
+mixed = ["sum", "mean", "min", "max", "count"] * 2
+for kinds, *how in ((mixed, "d", "preview"), (["count"] * 10, "d", "preview"), (mixed, "s", "preview near")):
+    pairs = [(preview(kinds[:1], *how)[0], preview(kinds, *how)[0]) for _ in range(5)]
     one, ten = map(min, zip(*pairs))
-    print(f"{kinds[0]} alone: {one:.2f} s, ten columns: {ten:.2f} s")
+    print(f"{how[1]}, {kinds[0]} alone: {one:.2f} s, ten columns: {ten:.2f} s")
     assert ten <= 2 * one
 
 total = (Decimal(sum(cents for _, cents in values)) / 100).normalize()
 assert preview(["sum"])[1].count(f"  spend_sum_30d  {total:f}  sum of 1000000, ") == 5
+
+last = next(cents for day, cents in reversed(values) if (day, cents % 24) == (29, 23))
+assert preview(["sum"], "s", "preview near")[1].count(f"; nearest is {last / 100}, stamped 2026-03-29T23:30:00Z\n") == 5
