@@ -9,7 +9,7 @@ import ./tallies { Tallies }
 // rows gets the value that's nearest to its window.
 pub fn join_events(events: [Event], columns: [Column], folder: Path, is_near: Bool) -> List<Row> {
   proved require every column in columns { column.formula.window.end <= 0 }
-  claim if succeeds { are_joined(result, events, columns) }
+  claim if succeeds { are_joined(result, events, columns, is_near) }
   claim if succeeds {
     every index, column in columns { is_in_window(result, index, column.formula.window) }
   }
@@ -22,7 +22,7 @@ pub fn join_events(events: [Event], columns: [Column], folder: Path, is_near: Bo
     invariant has_shape(rows, events, columns.size)
     invariant every at, column in columns {
       _rest.has(column.formula.feature)
-        or (is_joined(rows, events, at, column.formula)
+        or (is_joined(rows, events, at, column.formula, is_near)
           and is_in_window(rows, at, column.formula.window))
     }
 
@@ -35,13 +35,13 @@ pub fn join_events(events: [Event], columns: [Column], folder: Path, is_near: Bo
     // This feature's columns are now joined, and the others are as they were.
     prove every at, column in columns {
       if column.formula.feature == feature {
-        are_right(rows, at, column.formula, loaded)
+        are_right(rows, at, column.formula, loaded, is_near)
           and is_in_window(rows, at, column.formula.window)
       }
     }
 
     prove every at, column in columns {
-      if column.formula.feature == feature { is_joined(rows, events, at, column.formula) }
+      if column.formula.feature == feature { is_joined(rows, events, at, column.formula, is_near) }
     }
 
     prove every at, column in columns {
@@ -51,8 +51,9 @@ pub fn join_events(events: [Event], columns: [Column], folder: Path, is_near: Bo
     }
 
     prove every at, column in columns {
-      if column.formula.feature != feature and is_joined(earlier, events, at, column.formula) {
-        is_joined(rows, events, at, column.formula)
+      if column.formula.feature != feature
+          and is_joined(earlier, events, at, column.formula, is_near) {
+        is_joined(rows, events, at, column.formula, is_near)
       }
     }
   }
@@ -81,9 +82,9 @@ fn positions_by_feature(columns: [Column]) -> Map<Name, List<Int>> {
 
 // The rows are the events, in order. Each cell is right for its own column, and for the values that
 // were read for that column's feature.
-pub spec fn are_joined(rows: [Row], events: [Event], columns: [Column]) -> Bool {
+pub spec fn are_joined(rows: [Row], events: [Event], columns: [Column], is_near: Bool) -> Bool {
   has_shape(rows, events, columns.size)
-    and every at, column in columns { is_joined(rows, events, at, column.formula) }
+    and every at, column in columns { is_joined(rows, events, at, column.formula, is_near) }
 }
 
 spec fn has_shape(rows: [Row], events: [Event], column_count: Int) -> Bool {
@@ -92,9 +93,11 @@ spec fn has_shape(rows: [Row], events: [Event], column_count: Int) -> Bool {
   }
 }
 
-spec fn is_joined(rows: [Row], events: [Event], at: Int, formula: Formula) -> Bool {
+spec fn is_joined(rows: [Row], events: [Event], at: Int, formula: Formula, is_near: Bool) -> Bool {
   any data_folder.load_values(_, name, asked) returned values_by_id {
-    name == formula.feature and asked == events and are_right(rows, at, formula, values_by_id)
+    name == formula.feature
+      and asked == events
+      and are_right(rows, at, formula, values_by_id, is_near)
   }
 }
 
@@ -103,10 +106,11 @@ spec fn are_right(
   at: Int,
   formula: Formula,
   values_by_id: Map<Text, List<Value>>,
+  is_near: Bool,
 ) -> Bool {
   every row in rows {
     0 <= at < row.cells.size
-      and preview.is_right_for(row.cells[at], row.event, formula, values_by_id)
+      and preview.is_right_for(row.cells[at], row.event, formula, values_by_id, is_near)
   }
 }
 
@@ -144,7 +148,7 @@ fn join_feature(
   claim if succeeds { is_same_apart_from(positions, rows, old rows) }
   claim if succeeds {
     every at in positions {
-      are_right(rows, at, columns[at].formula, tallied.values_by_id)
+      are_right(rows, at, columns[at].formula, tallied.values_by_id, tallied.is_near())
         and is_in_window(rows, at, columns[at].formula.window)
     }
   }
@@ -161,7 +165,8 @@ fn join_all(edit rows: List<Row>, at: Size, formula: Formula, tallied: Tallies) 
   proved require formula.window.end <= 0 and every row in rows { at < row.cells.size }
   claim if succeeds { is_same_apart_from([at], rows, old rows) }
   claim if succeeds {
-    are_right(rows, at, formula, tallied.values_by_id) and is_in_window(rows, at, formula.window)
+    are_right(rows, at, formula, tallied.values_by_id, tallied.is_near())
+      and is_in_window(rows, at, formula.window)
   }
 
   for edit row in rows {

@@ -3,6 +3,7 @@ import time { Timestamp }
 import ./join_spec { Formula, Kind, Window }
 import ./numbers { Number }
 import ./tallies { Tallies, Tally }
+import ./timeline
 
 // One row of a label table. `id` is its cell in the key column.
 pub data Event { id: Text, time: Timestamp, label: Text }
@@ -33,6 +34,10 @@ pub type Row { pub readonly event: Event, pub readonly cells: List<Cell> }
   claim every cell in @cells {
     if stamp_of(cell) is some(stamp) { stamp <= @event.time }
   }
+  // Nor is a nearest value, though it's outside its window.
+  claim every cell in @cells {
+    if cell is :no_rows(some(nearest)) { nearest.stamp <= @event.time }
+  }
 
 pub fn Row.new(take event: Event, column_count: Size) -> Row {
   claim result.event == event and result.cells.size == column_count
@@ -46,7 +51,7 @@ pub fn Row.join(edit self, at: Size, formula: Formula, tallied: Tallies) {
   claim @event == old @event and @cells.size == (old @cells).size
   claim every other in 0..@cells.size { other == at or @cells[other] == (old @cells)[other] }
   claim if succeeds {
-    is_right_for(@cells[at], @event, formula, tallied.values_by_id)
+    is_right_for(@cells[at], @event, formula, tallied.values_by_id, tallied.is_near())
   }
 
   claim if succeeds and stamp_of(@cells[at]) is some(stamp) {
@@ -109,15 +114,34 @@ pub spec fn own_rows(
   values.filter(value => is_inside(value.stamp, window, event.time))
 }
 
-// A cell is judged by its own rows alone.
+// A cell's result is judged by its own rows alone, with `near` or without.
 pub spec fn is_right_for(
   cell: Cell,
   event: Event,
   formula: Formula,
   values_by_id: Map<Text, List<Value>>,
+  is_near: Bool,
 ) -> Bool {
   opaque
   is_cell_of(cell, formula.kind, own_rows(event, formula.window, values_by_id))
+    and if cell is :no_rows(nearest) {
+      is_nearest_for(nearest, event, formula.window, values_by_id, is_near)
+    }
+}
+
+// It's the nearest of the values of the event's id, or none if it wasn't asked for.
+pub spec fn is_nearest_for(
+  nearest: Value?,
+  event: Event,
+  window: Window,
+  values_by_id: Map<Text, List<Value>>,
+  is_near: Bool,
+) -> Bool {
+  if is_near and values_by_id.get(event.id) is some(values) {
+    timeline.is_nearest(nearest, window, event.time, values)
+  } else {
+    nearest is none
+  }
 }
 
 pub spec fn is_cell_of(cell: Cell, kind: Kind, rows: [Value]) -> Bool {

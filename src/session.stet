@@ -320,12 +320,13 @@ fn Session.save(edit self, overwrites: Bool) {
 fn Session.preview(self, count: Int, is_near: Bool) {
   // What's printed is a row of the accepted spec's join.
   claim before print_row(row, _, columns) {
-    columns == @bench.accepted.columns and any joining.join_events(_, joined, _, _) returned rows {
-      joined == columns and rows.has(row)
-    }
+    columns == @bench.accepted.columns
+      and any joining.join_events(_, joined, _, near) returned rows {
+        joined == columns and near == is_near and rows.has(row)
+      }
   }
 
-  // It has no value that, going by the catalog, wasn't available yet at the label time.
+  // No result uses a value that, going by the catalog, wasn't available yet at the label time.
   claim before print_row(row, _, columns) {
     row.cells.size == columns.size and every index, column in columns {
       @bench.catalog.features.get(column.formula.feature) is some(entry)

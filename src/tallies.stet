@@ -52,9 +52,22 @@ pub spec fn are_totals_of(totals: Totals, rows: [Value]) -> Bool {
 pub type Tallies {
   pub readonly values_by_id: Map<Text, List<Value>>,
   by_id: Map<Text, Map<Span, Tally>>,
-  timelines: Map<Text, Timeline>,  // It's empty unless nearest values were asked for.
+  timelines: Map<Text, Timeline>?,
 }
   claim are_tallied(@by_id, @values_by_id)
+  claim if @timelines is some(timelines) { are_timelines_of(timelines, @values_by_id) }
+
+// Nearest values were asked for.
+pub spec fn Tallies.is_near(self) -> Bool { @timelines is not none }
+
+spec fn are_timelines_of(
+  timelines: Map<Text, Timeline>,
+  values_by_id: Map<Text, List<Value>>,
+) -> Bool {
+  (every id, _ in values_by_id { timelines.has(id) }) and every id, timeline in timelines {
+    values_by_id.get(id) is some(values) and timeline.is_of(values)
+  }
+}
 
 spec fn are_tallied(
   by_id: Map<Text, Map<Span, Tally>>,
@@ -76,7 +89,9 @@ pub fn Tallies.new(
   formulas: [Formula],
   is_near: Bool,
 ) -> Tallies {
-  claim if succeeds { identical(result.values_by_id, values_by_id) }
+  claim if succeeds {
+    identical(result.values_by_id, values_by_id) and result.is_near() == is_near
+  }
 
   var spans_by_id = Map<Text, Set<Span>>()
   for event in events {
@@ -92,11 +107,13 @@ pub fn Tallies.new(
     by_id[id] = tally_spans(values, spans, reads_numbers)
   }
 
-  timelines = if is_near { timelines_of(values_by_id) } else { Map<Text, Timeline>() }
+  timelines = if is_near { timelines_of(values_by_id) } else { none }
   Tallies { values_by_id, by_id, timelines }
 }
 
 fn timelines_of(values_by_id: Map<Text, List<Value>>) -> Map<Text, Timeline> {
+  claim if succeeds { are_timelines_of(result, values_by_id) }
+
   var timelines = Map<Text, Timeline>()
   for id, values in values_by_id {
     csv_file.stop_if_interrupted()
@@ -107,7 +124,13 @@ fn timelines_of(values_by_id: Map<Text, List<Value>>) -> Map<Text, Timeline> {
 }
 
 pub fn Tallies.nearest(self, event: Event, window: Window) -> Value? {
-  timeline = try @timelines.get(event.id)
+  proved require window.end <= 0
+  claim if result is some(nearest) { nearest.stamp <= event.time }
+  claim if filled(preview.own_rows(event, window, @values_by_id)).size == 0 {
+    preview.is_nearest_for(result, event, window, @values_by_id, @is_near())
+  }
+
+  timeline = try @timelines?.get(event.id)
   timeline.nearest(window, event.time)
 }
 
