@@ -69,11 +69,13 @@ pub spec fn has_allowed_name(column: Column, key: Name?) -> Bool {
     or (key != column.name
       and column.name != "label"
       and column.name != "label_time"
-      and not column.name.chars.remaining().any(c => is_space_or_line_end(c)))
+      and not column.name.chars.remaining().any(c => may_split_a_name(c)))
 }
 
-// Unicode's white space has the line ends, but not the two zero-width spaces.
-fn is_space_or_line_end(c: Char) -> Bool { c.is_space() or c is '\u{200b}' | '\u{feff}' }
+spec fn may_split_a_name(c: Char) -> Bool {
+  c is '\t'..='\r' | ' ' | '\u{85}' | '\u{a0}' | '\u{1680}' | '\u{2000}'..='\u{200b}'
+    or c is '\u{2028}' | '\u{2029}' | '\u{202f}' | '\u{205f}' | '\u{3000}' | '\u{feff}'
+}
 
 pub fn Workbench.new(take catalog: Catalog) -> Workbench {
   Workbench { catalog, accepted: JoinSpec {} }
@@ -158,3 +160,6 @@ fn column_problem(column: Column, key: Name?, catalog: Catalog) -> Problem? {
   if column.name.chars.any(c => is_space_or_line_end(c)) { return :spaced_name(column.name) }
   none
 }
+
+// Unicode's white space has the line ends, but not the two zero-width spaces.
+fn is_space_or_line_end(c: Char) -> Bool { c.is_space() or c is '\u{200b}' | '\u{feff}' }
