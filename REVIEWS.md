@@ -68,3 +68,64 @@ I saw each of these. Most look deliberate, but could hurt a user.
 - On a terminal: completion, pastes, typing ahead, Ctrl-C in the editor, SIGTERM, and closing the terminal.
 - A million values, a number of a million digits, 100,000 features, and a spec of 50,000 columns. Each took under
   a second.
+
+## 2027-01-07, at c27bdb8
+A second review, of what the first left out. I found one more bug, and no leak or wrong result. The code hasn't
+changed, so the two bugs above are still open.
+
+### Bug
+**3. Pressing Ctrl-C twice at a busy preview ends the shell, and the unsaved spec is lost.** This makes five million
+values of one id, in no order:
+
+    import os, datetime as D
+    n = 5_000_000
+    t = lambda s: (D.datetime(2026, 1, 1) + D.timedelta(seconds=s)).isoformat() + "Z"
+    os.makedirs("q/labels"); os.makedirs("q/features")
+    open("q/catalog.csv", "w").write("feature,entity,delay\nx,u,1h\n")
+    open("q/labels/t.csv", "w").write(f"u,label_time,label\nm,{t(30_000_000)},0\n")
+    open("q/features/x.csv", "w").write("id,time,value\n" + "".join(f"m,{t(i * i * 7919 % 31_000_003)},1\n" for i in range(n)))
+    open("q/s.join", "w").write("labels t\nkey u\n")
+
+On a terminal, run `tmp/main q q/s.join`, and type `add x window 3d delay 1h as mine` and `preview near`. The preview
+takes 3 s. Press Ctrl-C after 2 s, and since nothing happens, again 0.4 s later.
+- The prompt should come back, or at least the spec should be set aside. NOTES.md says that Ctrl-C stops a preview,
+  and that whenever the shell ends without a yes, an unsaved spec goes to a file in the temporary folder.
+- The shell died of SIGINT, with no question, no message and no `joinspec-spec-*.join`. It did so in all five tries
+  where the first press came between 1.5 and 2.5 s. One press alone works, but took 1.5 s. With a million values it
+  died in one try of four.
+- It needs neither `near` nor large files if the terminal is behind, as on a stalled SSH link. I ran `preview 2000`
+  on 2,000 labels, stopped reading the terminal, and pressed Ctrl-C twice, 0.5 s apart. That lost the spec in three
+  tries of three. So did a terminal that took 2 kB a second, though not one that took 10 kB.
+- SIGTERM and a closed terminal can lose it too, and NOTES.md names both. With `n = 20_000_000` the preview takes
+  13 s, and either of them at 7 s left no file. Nor did SIGTERM while the terminal was stalled.
+
+### For the owner to decide
+I saw each of these, and none breaks a written rule.
+- **Should a default name follow its column in the editor?** `edit` shows `window 7d … take sum as x_sum_7d`. Change
+  `7d` to `30d`, and a 30-day sum is accepted as `x_sum_7d`, with no warning.
+- **Should checking a saved spec have its own flag?** It depends on empty input. In `… | while read f; do joinspec
+  data $f; done`, the first run reads the other names as commands, so a second spec that leaks is never opened. With
+  only a comment as input, a spec that doesn't exist gives exit code 0.
+- **Should the check pass a spec whose feature has no file?** It does, and so does `save`.
+- **Should a paste stop at a refused line?** Paste a good `add`, one that leaks, `save` and `quit`. The leak is
+  flagged, but the spec is saved without that column and the exit code is 0. Piped commands give 1 after a refusal.
+- **Should `save` look at the catalog again?** If a feature's delay is raised from 1h to 6h during a session,
+  `delay 1h` is still accepted, previewed and saved. The next start refuses that file.
+- **Should the shell say when an edit changed nothing?** An editor that returns at once, as `code` does without
+  `--wait`, looks like an accepted edit. What's saved there later goes to a `tmp-*-draft.join` that nothing reads.
+- **Should Ctrl-\ set work aside?** During a preview it ends the shell, and the unsaved spec is lost.
+
+### What I tried
+Apart from the above, these all behaved, or were refused with a reason.
+- Ctrl-C once, twice and held down, SIGTERM and a closed terminal, while a preview read, sorted and printed. Also
+  closing the terminal at the question, on a dumb terminal, and with both a draft and an unsaved spec.
+- In tmux: a long `LEAK:` message at 80 columns, Ctrl-Z at the prompt and in vim, pasted commands, and completing
+  or searching for names with capitals, accents, CJK, `$`, `^` or `!`.
+- CSV files in Latin-1, or with CR line ends, stray quotes, NULs, blank lines, ragged rows or unnamed columns. A pipe
+  and a folder among the label tables.
+- Saving to a missing folder, a dangling link, a hard link, /dev/null, and long or non-UTF-8 names. Eight sessions
+  saving one file at once, five times: exactly one saved each time, and the file was that one's.
+- Editors that are missing, delete the file or read the piped commands, odd values of `TMPDIR` and `XDG_STATE_HOME`,
+  and a full or closed standard output.
+- 4,000 piped `add` lines (1.2 s), and a history of a million lines (0.4 s to start). If the history's last line is
+  cut short, the next command is joined to it, which spoils only that entry.
