@@ -1636,6 +1636,65 @@ test "however a piped session ends, its refused edit is kept" with scenarios {
   })
 }
 
+// Starts a preview that can't notice a signal, with an unsaved spec and perhaps a draft.
+fn start_stuck_preview(term: Str?, has_draft: Bool) -> HostProcess {
+  app = start_command(
+    "TERM={term else "xterm"} EDITOR=vi data my.join",
+    has_terminal: term is not none,
+  )
+  _ = edit_to(app, saved_spec)
+  if has_draft { _ = edit_to(app, leaking_spec) }
+  set_disk_fault(:stalled("data/features"))
+  app.type_text("preview\n")
+  wait(1s)
+  app
+}
+
+test "whatever signals end a stuck preview, unsaved work is set aside once" with scenarios {
+  has_draft = each(false, true)
+  term: Str? = each("xterm", "dumb", none)
+  first: unix.SignalKind = each(:int, :term, :hup)
+  last: unix.SignalKind = if term == "xterm" { each(:term, :hup) } else { each(:int, :term, :hup) }
+  recovers = each(false, true)
+  with_tool(() => {
+    Exec.register("sh", fake_editor())
+    app = start_stuck_preview(term, has_draft)
+    for kind in [first, last] {
+      app.signal(kind)
+      wait(400ms)
+    }
+
+    // A real program is killed once its grace period ends, but a simulated one isn't.
+    if not recovers { app.signal(:kill) }
+    set_disk_fault(:ok)
+    expect app.wait_for_exit(10s) is some(code) and code != 0
+    var expected: List<Text> = if has_draft { [leaking_spec] } else { [] }
+    if term is not none { expected.push(saved_spec) }
+    expect temp_files().filter_map(path => read_file(path)).sorted() == expected
+  })
+}
+
+test "after any number of Ctrl-Cs, the prompt comes back with the work and leaves no file"
+    with scenarios {
+  has_draft = each(false, true)
+  presses = each(0..4)
+  pause = each(400ms, 2m)
+  with_tool(() => {
+    Exec.register("sh", fake_editor())
+    app = start_stuck_preview("xterm", has_draft)
+    for _ in 0..presses {
+      app.signal(:int)
+      wait(pause)
+    }
+
+    set_disk_fault(:ok)
+    press(app, "", if presses == 0 { "user=bob" } else { "error: " })
+    wait(1s)
+    expect temp_files() == []
+    expect edit_to(app, "").starts_with(if has_draft { leaking_spec } else { saved_spec })
+  })
+}
+
 test "a yes to leaving keeps nothing" with scenarios {
   with_tool(() => {
     Exec.register("sh", fake_editor())

@@ -1,15 +1,16 @@
 #!/usr/bin/env python3
 # Interrupts the shell on a real terminal that has stopped taking output, and looks for its work.
-import os, pty, signal, tempfile, time
+import itertools, os, pty, signal, tempfile, time
+from concurrent.futures import ProcessPoolExecutor
 from pathlib import Path
 
 top = Path.cwd()
-saved = "labels churn\nkey user\n"
+saved = "# This makes show print more than a terminal holds.\n" * 2000 + "labels churn\nkey user\n"
 mine = "add x window 3d delay 1h ends label-1h take newest as mine\n"
 
 os.makedirs("data/labels")
 os.makedirs("data/features")
-Path("data/catalog.csv").write_text("feature,entity,delay\nx,user,1h\n")
+Path("data/catalog.csv").write_text("feature,entity,delay\nx,user,1h\n" + "".join(f"f{n},user,0s\n" for n in range(9000)))
 Path("data/labels/churn.csv").write_text("user,label_time,label\n" + "ann,2026-03-01T12:00:00Z,1\n" * 2000)
 Path("data/features/x.csv").write_text("id,time,value\n")
 
@@ -23,18 +24,19 @@ def wait_for(terminal, *texts):
 
 
 # Returns once the command has begun, with an unsaved column. Nothing reads what it prints.
-def start(command):
+def start(command, term="xterm"):
     signal.alarm(60)
     os.chdir(tempfile.mkdtemp(dir=top))
     Path("my.join").write_text(saved)
     pid, terminal = pty.fork()
     if pid == 0:
-        os.environ.update(TERM="xterm", TMPDIR=os.getcwd(), XDG_STATE_HOME=os.path.abspath("state"))
+        os.environ.update(TERM=term, TMPDIR=os.getcwd(), XDG_STATE_HOME=os.path.abspath("state"))
         os.execv(os.environ["PROGRAM"], ["joinspec", str(top / "data"), "my.join"])
 
-    wait_for(terminal, b"join>")
+    prompt = [b"join>"] if term == "xterm" else []
+    wait_for(terminal, b"0 features", *prompt)
     os.write(terminal, mine.replace("\n", "\r").encode())
-    wait_for(terminal, b"1 feature", b"join>")
+    wait_for(terminal, b"1 feature", *prompt)
     os.write(terminal, f"{command}\r".encode())
     while not Path("state/joinspec/history").read_text().endswith(f"{command}\n"):
         time.sleep(0.05)
@@ -46,9 +48,9 @@ def set_aside():
     return [path.read_text() for path in sorted(Path().glob("joinspec-*"))]
 
 
-def the_prompt_comes_back():
+def the_prompt_comes_back(presses):
     pid, terminal = start("preview 2000")
-    for _ in range(2):
+    for _ in range(presses):
         os.write(terminal, b"\x03")
         time.sleep(0.5)
     wait_for(terminal, b"error: interrupted", b"join>")
@@ -60,4 +62,25 @@ def the_prompt_comes_back():
     assert Path("my.join").read_text() == saved + mine
 
 
-the_prompt_comes_back()
+def the_work_is_set_aside(command, term, ending):
+    pid, terminal = start(command, term)
+    if ending == "close":
+        os.close(terminal)
+    else:
+        # Unlike Ctrl-C itself, a SIGINT doesn't make room by dropping the output.
+        for _ in range(2):
+            os.kill(pid, ending)
+            time.sleep(0.5)
+    assert os.waitpid(pid, 0)[1] != 0
+    assert set_aside() == [saved + mine], (command, term, ending)
+
+
+commands = ["preview 2000", "show", "features"]
+cases = itertools.product(commands, ["xterm", "dumb"], [signal.SIGTERM, signal.SIGINT, "close"])
+with ProcessPoolExecutor(8) as pool:
+    runs = [pool.submit(the_prompt_comes_back, presses) for presses in (1, 2, 5)]
+    for case in cases:
+        if case != ("preview 2000", "xterm", signal.SIGINT):  # That one only stops the preview.
+            runs.append(pool.submit(the_work_is_set_aside, *case))
+    failures = [run.exception() for run in runs if run.exception()]
+    assert not failures, failures
