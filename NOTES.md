@@ -1,9 +1,9 @@
 # Notes
 
 ## Open questions
-- A nearest value "may be on either side of the window", but rule 3 and SPEC.md forbid showing one from after
-  the label time. They win, so `near` passes over such values, and an id that has only those looks like one with
-  no data. Should its line say that there are later values, without giving them?
+- SIGTERM should "always" set work aside, but nothing may be left behind while the prompt is up. If the terminal
+  stops taking output just as the prompt or a change's reply is being written, the shell can't do anything more, and
+  SIGTERM kills it with nothing set aside. Should a copy of unsaved work be kept at the prompt too?
 
 ## Rules that must always hold
 1. My spec never has a column whose window ends later than the label time minus its delay.
@@ -19,6 +19,7 @@
 10. A spec that was accepted before columns had names is still accepted, and previews and saves as it did.
 11. `near` changes no column's result, and a preview without it gives no nearest value.
 12. A nearest value is always one of that row's id, from that column's feature.
+13. Stopping a preview never costs me work.
 
 ## Other rules
 - The engineer declares each column's delay, which is at least the catalog's for its feature.
@@ -49,6 +50,7 @@
   equally near it gives the newer, and of two with the same stamp, the one that's later in the file.
 - A nearest value is printed as `newest` prints it, and needn't be a number. Empty values are passed over, and so
   are those stamped after the label time. One that's stamped inside the delay, or at the label time, can be given.
+  Nothing says that an id has later values.
 - Against a million values, previewing five rows with ten columns of one feature takes at most twice as long as
   with one, unless values have thousands of digits.
 - A change of key or label table is refused while it would strand a column. With no columns, a table
@@ -73,11 +75,15 @@
   CR or U+2028, since the pipeline might read what follows as a line.
 - A save needs a label table and a key. It doesn't overwrite a file that has changed since it was
   read, unless it's `save force`.
-- On a terminal with line editing, leaving with unsaved work asks first, and Ctrl-C stops a preview.
+- On a terminal with line editing, leaving with unsaved work asks first, and Ctrl-C stops only a preview,
+  however often it's pressed.
 - In a pipe or on a dumb terminal, leaving doesn't ask. Whenever the shell ends without a yes, as it also
   does at Ctrl-C or Ctrl-D at the question, a closed terminal or pipe, or SIGTERM, a refused edit goes to a
   private file in the temporary folder. So does an unsaved spec, unless the commands were piped. The shell
   says where, or prints the text if that fails, and its exit code isn't 0.
+- While `preview`, `show`, `features`, `history` or `help` runs, those files already exist, and they're removed if the
+  shell carries on. So if it's too busy to notice a signal, or its terminal has stalled, it's killed with its work
+  set aside, but doesn't say where. That's 5 s after the signal, or at a second Ctrl-C that's ending the shell.
 - There's no autosave.
 - Piped commands carry on after one is refused, so a later `save` saves what was accepted.
 - Piped input that's only blank lines counts as no input, so it checks the saved spec. A spec with no

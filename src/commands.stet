@@ -76,6 +76,14 @@ pub fn parse(line: Str) -> Command {
   }
 }
 
+// A report changes nothing, but may take long or print a lot.
+pub fn Command.is_report(self) -> Bool {
+  match self {
+    :features(_) | :show | :preview(_, _) | :history | :help => true
+    :nothing | :change(_) | :edit | :discard | :save(_) | :quit => false
+  }
+}
+
 pub fn Verb.usage(self) -> Text {
   if @operands.is_empty() { @name } else { "{@name} {@operands}" }
 }

@@ -1,5 +1,4 @@
 // Opens a spec's text in the user's editor.
-import codec
 import io
 import printf
 import user
@@ -30,13 +29,6 @@ pub fn open(text: Str, notes: [Text]) -> Text {
       fail Refusal.of("the editor failed, so nothing has changed; what you wrote is in {path}")
     }
   }
-}
-
-// Writes unsaved text to a file of its own, which outlasts the session.
-pub fn set_aside(kind: Str, text: Str) -> Path {
-  path: Path = "{io.temp_folder()}/joinspec-{kind}-{codec.hex(Random.bytes(8))}.join"
-  io.save_private(path, text)
-  path
 }
 
 // The last line is blank, since vi would carry the mark over to a line that's added after a note.

@@ -1,6 +1,7 @@
 // Carries out the shell's commands.
 import printf
 import unicode
+import ./aside { Aside, Work }
 import ./commands { Change, Verb }
 import ./completion
 import ./csv_file { DataError }
@@ -27,6 +28,7 @@ pub type Session {
   folder: Path,
   file: SpecFile,
   pub history: History,
+  pub aside: Aside = Aside.new(),
   saved: JoinSpec = JoinSpec {},
   draft: Draft? = none,
   pub has_ended: Bool = false,
@@ -126,24 +128,16 @@ fn Session.unsaved_draft(self) -> Str? {
   if @draft is some(draft) and @file.text != draft.text { draft.text } else { none }
 }
 
-// These two are for a shell that ends without asking. If there's unsaved work, they say where it
-// went.
-pub fn Session.set_draft_aside(self) {
-  text = @unsaved_draft() else return
-  fail Refusal.of("the draft wasn't mended; what you wrote is in {set_aside("draft", text)}")
-}
-
-pub fn Session.set_spec_aside(self) {
-  if @bench.accepted == @saved { return }
-  path = set_aside("spec", spec_text.write(@bench.accepted))
-  fail Refusal.of("the spec wasn't saved; it is in {path}")
-}
-
-fn set_aside(kind: Str, text: Str) -> Path {
-  editor.set_aside(kind, text) catch e {
-    heading = Refusal.of("the {kind} couldn't be kept, so here it is: {e.unquoted()}")
-    fail Refusal { lines: heading.lines + text.lines().map(line => "error: | {line}") }
+// For a shell that may end without asking. Returns the lines that say where any unsaved work went.
+// A script can build its spec again, so only a typed one is kept.
+pub fn Session.set_work_aside(edit self, is_typed: Bool) -> List<Text> {
+  var notices = List<Text>()
+  if @unsaved_draft() is some(text) { notices += @aside.put(Work { kind: :draft, text }) }
+  if is_typed and @bench.accepted != @saved {
+    notices += @aside.put(Work { kind: :spec, text: spec_text.write(@bench.accepted) })
   }
+
+  notices
 }
 
 fn Session.apply(edit self, change: Change) {

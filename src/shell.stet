@@ -29,12 +29,12 @@ fn run_to_end(edit session: Session) -> Bool {
   has_resumed = attempt(() => session.resume())
   is_typed = Terminal.is_terminal(:input)
   outcome = read_commands(edit session, is_typed) catch e {
-    _ = keep_work(session, is_typed)
+    _ = keep_work(edit session, is_typed)
     fail e
   }
 
   if outcome is :left { return true }
-  had_no_work = keep_work(session, is_typed)
+  had_no_work = keep_work(edit session, is_typed)
   had_no_work and has_resumed and match outcome {
     :no_input => is_typed or attempt(() => session.check_file())
     :all_ran | :left => true
@@ -50,25 +50,23 @@ type Outcome =
   | cut_off
 
 fn read_commands(edit session: Session, is_typed: Bool) -> Outcome {
-  if not is_typed { return run_plain(edit session) }
+  if not is_typed { return run_plain(edit session, is_typed) }
   (run_on_terminal(edit session) catch Interrupted(_) { return :cut_off }) catch NoTerminal(_) {
-    return run_plain(edit session)
+    return run_plain(edit session, is_typed)
   }
 
   :left
 }
 
-// Returns false if there was anything to set aside. A script can build its spec again, so only a
-// typed one is kept.
-fn keep_work(session: Session, is_typed: Bool) -> Bool {
-  as_cleanup(() => {
-    had_no_draft = attempt(() => session.set_draft_aside())
-    had_no_spec = not is_typed or attempt(() => session.set_spec_aside())
-    had_no_draft and had_no_spec
-  })
+// Returns false if there was anything to set aside. It's all written before any of it is reported,
+// since a print may block.
+fn keep_work(edit session: Session, is_typed: Bool) -> Bool {
+  notices = as_cleanup(() => session.set_work_aside(is_typed))
+  if not notices.is_empty() { report(Refusal { lines: notices }) }
+  notices.is_empty()
 }
 
-fn run_plain(edit session: Session) -> Outcome {
+fn run_plain(edit session: Session, is_typed: Bool) -> Outcome {
   var input = io.stdin(), outcome = Outcome.no_input
   while not session.has_ended {
     bytes = input.read_line() catch io.Error { reason: :canceled, .. } { return :cut_off }
@@ -76,7 +74,7 @@ fn run_plain(edit session: Session) -> Outcome {
     line = (bytes else break).utf8_lossy()
     if line.is_blank() { continue }
     if outcome is :no_input { outcome = :all_ran }
-    if not attempt(() => session.run(line)) { outcome = :some_refused }
+    if not run_command(edit session, line, is_typed) { outcome = :some_refused }
   }
 
   outcome
@@ -112,22 +110,47 @@ fn run_on_terminal(edit session: Session) {
 fn run_lines(edit session: Session, text: Str) {
   for line in text.lines() {
     if session.has_ended or tasks.is_canceled() { return }
-    _ = attempt(() => run_interruptibly(edit session, line))
+    run_interruptibly(edit session, line)
   }
 }
 
 // Ctrl-C during a slow preview stops only the preview, and not the shell with its unsaved work.
 fn run_interruptibly(edit session: Session, line: Str) {
   is_preview = (commands.parse(line) is :preview(_, _)) catch _ { false }
-  if is_preview {
-    // The signal is ignored outside, so that `run` doesn't see it too.
-    _ = sockets.ignore_signals(
-      [:int],
-      () => sockets.until_signal([:int], 1m, () => session.run(line)),
-    )
-  } else {
-    session.run(line)
+  if not is_preview {
+    _ = run_command(edit session, line, is_typed: true)
+    return
   }
+
+  // The signal is ignored outside, so that `run` doesn't see it too. It's read from a queue, since
+  // `until_signal` would let a second one kill the shell.
+  _ = sockets.ignore_signals([:int], () => sockets.receive_signals([:int], signals => {
+    with_work_aside(edit session, true, (edit guarded) => {
+      tasks.cancel_when(() => guarded.run(line), () => { _ = signals.next() })
+    })
+  }))
+}
+
+// Returns false if the command was refused.
+fn run_command(edit session: Session, line: Str, is_typed: Bool) -> Bool {
+  is_report = commands.parse(line).is_report() catch _ { false }
+  if not is_report { return attempt(() => session.run(line)) }
+  with_work_aside(edit session, is_typed, (edit guarded) => guarded.run(line))
+}
+
+// A signal kills a shell that's too busy to notice it, or whose print is blocked. So unsaved work
+// is set aside before such an action, which mustn't change it, and stays there if the shell is
+// ending.
+fn with_work_aside(
+  edit session: Session,
+  is_typed: Bool,
+  action: fn(edit Session) fails Refusal,
+) -> Bool {
+  _ = session.set_work_aside(is_typed)
+  has_run = attempt(() => action(edit session))
+  _ = Stdout.flush()
+  if tasks.yield_now() { session.aside.remove_files() }
+  has_run
 }
 
 fn complete(session: Session, before_cursor: Str) -> ui.Completions {
