@@ -759,6 +759,36 @@ test "each row and each column has its own nearest value" with scenarios {
   })
 }
 
+test "a name that gives another window is kept, with a warning" with scenarios {
+  with_tool(() => {
+    write_churn(
+      ["ann"],
+      "id,time,value\nann,2026-03-09T08:00:00Z,20.00\nann,2026-03-01T00:00:00Z,5\n",
+    )
+    stderr = "warning: spend_sum_7d takes sum over 30d\n"
+    expect by_churn(["add spend window 30d delay 1h take sum as spend_sum_7d", "preview", "save"])
+      == CommandResult {
+        stderr,
+        stdout: """
+          user=ann label_time=2026-03-10T12:00:00Z label=1
+            spend_sum_7d  25  sum of 2, newest stamped 2026-03-09T08:00:00Z
+          saved my.join
+          """,
+      }
+
+    expect shell([]) == CommandResult { stdout: "churn by user: 1 feature\n", stderr }
+
+    write_file(
+      "my.join",
+      "labels churn\nkey user\nadd spend window 24h delay 1h take max as spend_sum_24h\n",
+    )
+    expect by_churn(["show"]) == CommandResult {
+      stderr: "warning: spend_sum_24h takes max over 1d\n",
+      stdout: "labels churn\nkey user\nadd spend window 1d delay 1h ends label-1h take max as spend_sum_24h",
+    }
+  })
+}
+
 test "a file is refused if two of its columns would get the same name" with scenarios {
   with_tool(() => {
     add = "add user_spend window"
