@@ -789,6 +789,59 @@ test "a name that gives another window is kept, with a warning" with scenarios {
   })
 }
 
+// `hours` is none for a word that isn't a duration.
+table NamedLength | word: Str | hours: Int? {
+  day             | "1d"      | 24
+  day_in_hours    | "24h"     | 24
+  week            | "7d"      | 168
+  nothing         | "0s"      | 0
+  typo            | "7w"      | none
+  longer_name     | "7d_old"  | none
+}
+
+data Naming { is_own_feature: Bool, kind: Kind, length: NamedLength }
+
+test "however a column arrives, it gets one warning exactly if its name misleads" (
+  naming: Naming,
+  kind: Kind,
+  is_week: Bool,
+) with scenarios {
+  name = "{feature_of(naming.is_own_feature)}_{naming.kind.name}_{naming.length.word}"
+  (window, hours) = if is_week { ("7d", 168) } else { ("1d", 24) }
+  misleads = naming.is_own_feature
+    and naming.kind != :newest
+    and naming.length.hours is some(named_hours)
+    and (naming.kind, named_hours) != (kind, hours)
+  warning = if misleads { "warning: {name} takes {kind.name} over {window}\n" } else { "" }
+  add = "add user_spend window {window} delay 1h take {kind.name} as {name}\n"
+  with_tool(() => {
+    typed = by_user([add, "add user_logins window 1d delay 0s", "key user", "show", "save"])
+    expect typed.exit_code == 0 and typed.stderr == warning
+    expect shell([]) == CommandResult { stdout: "fraud by user: 2 features\n", stderr: warning }
+
+    write_file("my.join", saved_spec)
+    expect not shell([add.replace("delay 1h", "delay 0s")]).stderr.contains("warning")
+    Exec.register("sh", fake_editor())
+    app = start_command("EDITOR=vi data my.join")
+    _ = edit_to(app, "{saved_spec}{add}oops\n")
+    refusal = app.stderr()
+    _ = edit_to(app, saved_spec + add)
+    expect not refusal.contains("warning") and app.stderr() == refusal + warning
+  })
+}
+
+test "each misleading name has its own warning, which can't control the terminal" with scenarios {
+  with_tool(() => {
+    write_file("data/catalog.csv", "feature,entity,delay\na\u{202e},user,0s\n")
+    adds = ["min", "max"].map(kind => "add a\u{202e} window 1h delay 0s as a\u{202e}_{kind}_1h\n")
+    write_file("my.join", "labels fraud\nkey user\n{adds.join("")}")
+    expect shell([]).stderr.lines() == [
+      "warning: a\u{fffd}_min_1h takes newest over 1h",
+      "warning: a\u{fffd}_max_1h takes newest over 1h",
+    ]
+  })
+}
+
 test "a file is refused if two of its columns would get the same name" with scenarios {
   with_tool(() => {
     add = "add user_spend window"
