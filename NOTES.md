@@ -31,6 +31,9 @@
 - Unless a name is its feature's own, it can't have a space or a line end of any kind: Unicode's white space, such
   as U+00A0 or U+2028, or the zero-width spaces U+200B and U+FEFF. So an aggregate of a feature whose name has one
   needs `as`.
+- A name that's its own feature's, then `_count_`, `_sum_`, `_mean_`, `_min_` or `_max_`, then a duration, gets a
+  warning if its column has another kind or length. That's once each time its `add`, an edit or an opened file is
+  accepted. A warning goes to standard error, and changes neither the result nor the exit code.
 - Adding a name again changes that column in place, unless it's a column of another feature, which is refused.
   So is an edit or a file that has a name twice.
 - `remove` takes a column's name, and completes those. Given a feature whose columns all have other names, it's

@@ -1,4 +1,5 @@
 // Carries out the shell's commands.
+import io
 import printf
 import unicode
 import ./aside { Aside, Work }
@@ -15,6 +16,7 @@ import ./numbers
 import ./preview { Cell, Row }
 import ./spec_file { SpecFile }
 import ./spec_text { seems_to_leak }
+import ./warnings
 import ./wording { Refusal }
 import ./workbench { Workbench }
 
@@ -158,6 +160,7 @@ fn Session.apply(edit self, change: Change) {
   }
 
   @accept(@propose(change))
+  if change is :state(:add(name, formula)) { warn(warnings.of_name(Column { name, formula })) }
   print_line(summary(@bench.accepted))
 }
 
@@ -279,6 +282,7 @@ fn Session.accept_text(edit self, text: Str) {
 
   @accept(reading.parsed)
   @draft = none
+  for column in reading.parsed.columns { warn(warnings.of_name(column)) }
 }
 
 fn Session.discard_draft(edit self) {
@@ -390,3 +394,9 @@ fn print_lines(text: Str) {
 
 // Names and values come from files, so they mustn't be able to control the terminal.
 fn print_line(line: Str) { Console.print(printf.replace_control_chars(line)) }
+
+fn warn(warning: Text?) {
+  if warning is some(text) {
+    io.print_error(printf.replace_control_chars("warning: {text}"))
+  }
+}
