@@ -789,6 +789,32 @@ test "a name that gives another window is kept, with a warning" with scenarios {
   })
 }
 
+test "an add without as gives the line that it replaced, if that was different" with scenarios {
+  with_tool(() => {
+    write_churn([], "")
+    add = "add spend window 7d delay 1h"
+    expect by_churn(["{add} take sum", "{add} ends label-7d take sum", "show"]) == CommandResult {
+      stderr: "warning: replaced {add} ends label-1h take sum as spend_sum_7d\n",
+      stdout: "labels churn\nkey user\n{add} ends label-7d take sum as spend_sum_7d",
+    }
+
+    expect by_churn([
+      "{add} take sum",
+      "add spend window 168h delay 60m take sum",
+      "{add} ends label-7d take sum as spend_sum_7d",
+      "add spend window 24h delay 1h take sum as spend_sum_1d",
+      "{add} take max as logins_sum_7d",
+    ]) == CommandResult {}
+
+    source = "labels churn\nkey user\n# The batch is late.\n"
+    write_file("my.join", "{source}add spend window 7d delay 2h\n")
+    expect by_churn(["add spend window 30d delay 1h", "show"]) == CommandResult {
+      stderr: "warning: replaced add spend window 7d delay 2h ends label-2h\n",
+      stdout: "{source}add spend window 30d delay 1h ends label-1h",
+    }
+  })
+}
+
 // `hours` is none for a word that isn't a duration.
 table NamedLength | word: Str | hours: Int? {
   day             | "1d"      | 24
