@@ -815,6 +815,21 @@ test "an add without as gives the line that it replaced, if that was different" 
   })
 }
 
+test "whatever an add changes, the old column is kept, named or reported" with scenarios {
+  windows = ["7d delay 1h", "1d delay 1h", "7d delay 2h ends label-2h", "7d delay 1h ends label-2h"]
+  endings = ["", " take sum", " take max as user_spend", " take sum as user_spend_sum_7d"]
+  first = "add user_spend window {windows[0]}{each(endings)}"
+  second = "add user_spend window {each(windows)}{each(endings)}"
+  with_tool(() => {
+    had = by_user([first, "show"]).stdout.lines()[3..].join("")
+    ran = by_user([first, second, "show"])
+    is_lost = not ran.stdout.lines().has(had) and not second.contains(" as ")
+    expect ran.exit_code == 0
+    expect ran.stderr.lines().filter(line => line.starts_with("warning: replaced")).join("\n")
+      == if is_lost { "warning: replaced {had}" } else { "" }
+  })
+}
+
 // `hours` is none for a word that isn't a duration.
 table NamedLength | word: Str | hours: Int? {
   day             | "1d"      | 24
@@ -1891,6 +1906,7 @@ table Known   | entity: Str | least_delay: Int {
 }
 
 type Hours = Int where -2 <= it <= 2
+type SafeDelay = Int where 1 <= it <= 2
 
 table Remark | lines: Str {
   silent     | ""
@@ -1914,7 +1930,7 @@ data Remarks { labels: Remark = :silent, key: Remark = :silent, last: Remark = :
 type Step =
   | add(Wish)
   // Few wishes are granted, so this fills the spec.
-  | add_in_time(Known, is_sum: Bool, alias: Alias?)
+  | add_in_time(Known, SafeDelay, is_sum: Bool, alias: Alias?)
   | remove(Known, is_sum: Bool, alias: Alias?)
   | key(is_user: Bool)
   | edit(List<Wish>, Remarks)
@@ -1965,6 +1981,14 @@ fn Model.with_wish(self, wish: Wish) -> Model {
   Model { ..self, wishes }
 }
 
+// A column is never lost in silence, unless the user named it.
+fn Model.warning_for(self, wish: Wish, typed: Str) -> Text {
+  had = @wishes.first_where(other => other.name() == wish.name()) else return ""
+  lost = Wish { ..had, remark: :silent }.lines()
+  if typed.contains(" as ") or lost == Wish { ..wish, remark: :silent }.lines() { return "" }
+  "warning: replaced {lost}"
+}
+
 test "a session matches a plain model" (steps: Steps) with scenarios {
   with_tool(() => {
     var model = Model {}, on_disk = Model {}, draft: Text? = none, has_refused = false
@@ -1973,17 +1997,21 @@ test "a session matches a plain model" (steps: Steps) with scenarios {
     app = start_command("EDITOR=vi data my.join")
     for step in steps {
       errors_before = app.stderr().size
-      var proposed = copy model, is_refused = draft is not none
+      var proposed = copy model, is_refused = draft is not none, warning = ""
       match step {
         :add(wish) => {
           proposed = model.with_wish(wish)
+          warning = model.warning_for(wish, wish.lines())
           app.type_text(wish.lines())
         }
-        :add_in_time(feature, is_sum, alias) => {
-          proposed = model.with_wish(Wish { feature, delay: 1, end: -1, is_sum, alias })
+        :add_in_time(feature, delay, is_sum, alias) => {
+          wish = Wish { feature, delay, end: -delay, is_sum, alias }
+          proposed = model.with_wish(wish)
           kind = if is_sum { " take sum" } else { "" }
           name = alias.map(given => " as {given.name}") else ""
-          app.type_text("add {feature.name} window 24h delay 1h{kind}{name}\n")
+          typed = "add {feature.name} window 24h delay {delay}h{kind}{name}\n"
+          warning = model.warning_for(wish, typed)
+          app.type_text(typed)
         }
         :remove(feature, is_sum, alias) => {
           name = Wish { feature, delay: 0, end: 0, is_sum, alias }.name()
@@ -2019,7 +2047,12 @@ test "a session matches a plain model" (steps: Steps) with scenarios {
       wait(1s)
       if not proposed.is_allowed() { is_refused = true }
       errors = "{app.stderr()[errors_before..]}"
-      expect errors.is_empty() == not is_refused
+      if is_refused {
+        expect not errors.is_empty() and not errors.contains("warning: ")
+      } else {
+        expect errors == warning
+      }
+
       expect errors.count("LEAK: ") == proposed.wishes.count(wish => wish.end > 0)
       if is_refused { has_refused = true } else { model = proposed }
 
