@@ -35,7 +35,8 @@
   warning if its column has another kind or length. That's once each time its `add`, an edit or an opened file is
   accepted. A warning goes to standard error, and changes neither the result nor the exit code.
 - Adding a name again changes that column in place, unless it's a column of another feature, which is refused.
-  So is an edit or a file that has a name twice.
+  So is an edit or a file that has a name twice. If an `add` without `as` replaces a column with a different one, a
+  warning gives the old line, without its comments.
 - `remove` takes a column's name, and completes those. Given a feature whose columns all have other names, it's
   refused, and lists them.
 - A column's refusal gives its name. A line that can't be read has no column yet, so its refusal doesn't.

@@ -40,6 +40,7 @@ test "features are added, changed in place and removed" with scenarios {
     ])
 
     expect ran == CommandResult {
+      stderr: "warning: replaced add user_spend window 7d delay 1h ends label-1h\n",
       stdout: """
         fraud by user: 1 feature
         fraud by user: 2 features

@@ -91,7 +91,7 @@ pub fn Session.run(edit self, line: Str) {
   @history.record(line)
   match commands.parse(line) {
     :nothing => {}
-    :change(change) => @apply(change)
+    :change(change) => @apply(change, line)
     :features(typed) => @list_features(typed)
     :show => print_lines(spec_text.write(@bench.accepted))
     :preview(count, is_near) => {
@@ -142,7 +142,7 @@ pub fn Session.set_work_aside(edit self, is_typed: Bool) -> List<Text> {
   notices
 }
 
-fn Session.apply(edit self, change: Change) {
+fn Session.apply(edit self, change: Change, line: Str) {
   claim if change is :state(:add(name, formula)) and formula.window.end > 0 {
     fails refusal and wording.flags_leak(refusal, Column { name, formula })
   }
@@ -159,8 +159,9 @@ fn Session.apply(edit self, change: Change) {
     }
   }
 
+  noticed = warnings.of_change(change, line, @bench.accepted)
   @accept(@propose(change))
-  if change is :state(:add(name, formula)) { warn(warnings.of_name(Column { name, formula })) }
+  warn(noticed)
   print_line(summary(@bench.accepted))
 }
 
@@ -282,7 +283,7 @@ fn Session.accept_text(edit self, text: Str) {
 
   @accept(reading.parsed)
   @draft = none
-  for column in reading.parsed.columns { warn(warnings.of_name(column)) }
+  warn(reading.parsed.columns.filter_map(column => warnings.of_name(column)))
 }
 
 fn Session.discard_draft(edit self) {
@@ -395,8 +396,8 @@ fn print_lines(text: Str) {
 // Names and values come from files, so they mustn't be able to control the terminal.
 fn print_line(line: Str) { Console.print(printf.replace_control_chars(line)) }
 
-fn warn(warning: Text?) {
-  if warning is some(text) {
+fn warn(texts: [Text]) {
+  for text in texts {
     io.print_error(printf.replace_control_chars("warning: {text}"))
   }
 }

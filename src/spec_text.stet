@@ -266,7 +266,7 @@ fn write_line(line: Line) -> Text {
   }
 }
 
-fn write_statement(statement: Statement) -> Text {
+pub fn write_statement(statement: Statement) -> Text {
   claim says(result.word_list(), statement) and has_no_controls(result)
 
   match statement {
@@ -505,6 +505,9 @@ pub fn read_statement(words: [Str]) -> Statement {
     else => fail SyntaxError.unknown_statement
   }
 }
+
+// For an `add` line that can be read. It's true if the line has `as`, which is the last option.
+pub fn gives_name(line: Str) -> Bool { line.words().list().last_items(2).first() == "as" }
 
 fn read_name(word: Str) -> Name { Name.of(word) else fail SyntaxError.bad_name }
 

@@ -1,6 +1,20 @@
 // What the shell points out about a change that it accepts.
+import ./commands { Change }
 import ./durations
-import ./join_spec { Column, Formula, Kind, Seconds }
+import ./join_spec { Column, Formula, JoinSpec, Kind, Seconds }
+import ./spec_text
+
+// `line` is the command that asks for the change.
+pub fn of_change(change: Change, line: Str, current: JoinSpec) -> List<Text> {
+  :state(:add(name, formula)) = change else return []
+  if spec_text.gives_name(line) {
+    return if of_name(Column { name, formula }) is some(warning) { [warning] } else { [] }
+  }
+
+  // A default name never misleads, but two different columns can have the same one.
+  had = current.columns[current.find(name) else return []].formula
+  if had == formula { [] } else { ["replaced {spec_text.write_statement(:add(name, had))}"] }
+}
 
 // A name such as spend_sum_7d says what its column takes. It's kept even if that's wrong, since the
 // pipeline may use it.
