@@ -1565,7 +1565,7 @@ fn temp_files() -> List<Text> {
 fn fake_editor(code: Int = 0) -> exec.Script { exec.Script { code, steps: [:sleep(1s)] } }
 
 // Runs `edit`, and saves `text` in the fake editor. Returns what the editor was given.
-fn edit_to(app: HostProcess, text: Str) -> Text {
+fn edit_to(app: HostProcess, text: [u8]) -> Text {
   app.type_text("edit\n")
   wait(500ms)
   path = temp_files().last() else panic("the editor has no file")
@@ -1637,6 +1637,44 @@ test "a draft outlasts a failed editor and every refused command" with scenarios
     expect edit_to(app, "labels closures").starts_with(leaking_spec)
     expect app.stderr().count("the draft was refused") == 5
     expect read_file("my.join") == saved_spec
+  })
+}
+
+// Each Char of the text becomes one byte.
+fn latin_1(text: Str) -> List<u8> { text.char_list().map(c => u8(Int(c))) }
+
+test "a piped command that isn't UTF-8 is refused, and the rest carry on" with scenarios {
+  with_tool(() => {
+    input = latin_1("labels fraud\nkey user\nadd user_spend window 7d delay 1h as coût\nsave\n")
+    ran = run_command("data my.join", input: input)
+    expect ran.exit_code == 1 and read_file("my.join") == "labels fraud\nkey user\n"
+    expect ran.stderr
+      == "error: this isn't UTF-8 text: add user_spend window 7d delay 1h as co\u{fffd}t\n"
+  })
+}
+
+test "an edit that isn't UTF-8 is refused by its line, and kept as a draft" with scenarios {
+  with_tool(() => {
+    write_file("my.join", saved_spec)
+    Exec.register("sh", fake_editor())
+    app = start_command("EDITOR=vi data my.join")
+    edited = "{saved_spec}# café\nadd user_logins window 1d delay 0s\n"
+    _ = edit_to(app, latin_1(edited))
+    app.type_text("save\n")
+    app.close_input()
+    expect app.wait_for_exit(2s) == 1 and read_file("my.join") == saved_spec
+    expect app.stderr().starts_with("error: line 4: this isn't UTF-8 text")
+    expect temp_files().filter_map(path => read_file(path)) == [edited.replace("é", "\u{fffd}")]
+  })
+}
+
+test "a file that has U+FFFD still opens, and commands may have any letters" with scenarios {
+  with_tool(() => {
+    text = "# caf\u{fffd}\n{saved_spec}"
+    write_file("my.join", text)
+    add = "add user_spend window 7d delay 1h ends label-1h take sum as co{each("û", "\u{fffd}")}t\n"
+    ran = shell([add, "save"])
+    expect ran.exit_code == 0 and ran.stderr == "" and read_file("my.join") == text + add
   })
 }
 
