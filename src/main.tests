@@ -1678,6 +1678,63 @@ test "a file that has U+FFFD still opens, and commands may have any letters" wit
   })
 }
 
+// Side by side, the pieces of a letter may make a whole one.
+table Piece  | bytes: [u8] {
+  ascii      | [0x61]
+  two_bytes  | [0xc3, 0xbb]
+  four_bytes | [0xf0, 0xa0, 0x80, 0x80]
+  first_byte | [0xc3]
+  cut_short  | [0xe9, 0x80]
+  last_byte  | [0xb1]
+  never_used | [0xfb]
+  surrogate  | [0xed, 0xa0, 0x80]
+}
+
+type Pieces = List<Piece> where it.size <= 3
+type Route = piped | dumb_terminal | typed | pasted | edited
+
+test "however bytes arrive, they're saved as they are or refused, and hide no leak" (
+  pieces: Pieces,
+  leaks: Bool,
+) with scenarios {
+  route = each(Route.all)
+  start =
+    "add user_spend window 7d delay 1h ends label{if leaks { "+" } else { "-" }}1h take sum as n"
+  line = concat([start, pieces.flat_map(piece => copy piece.bytes)])
+  source = "labels fraud\nkey user\n"
+  with_tool(() => {
+    write_file("my.join", source)
+    Exec.register("sh", fake_editor())
+    term = if route is :dumb_terminal { "dumb" } else { "xterm" }
+    has_terminal = route is not :piped | :edited
+    app = start_command("TERM={term} EDITOR=vi data my.join", has_terminal: has_terminal)
+    wait(1s)
+    match route {
+      :piped | :dumb_terminal => app.type_bytes(concat([line, "\n"]))
+
+      // Ctrl-C clears a line that the prompt has refused in place. Up mustn't bring back a bad one.
+      :typed => app.type_bytes(concat([line, "\r\u{3}\u{1b}[A\r\u{3}"]))
+      :pasted => app.type_bytes(concat(["\u{1b}[200~", line, "\n\u{1b}[201~\r\u{1b}[A\r"]))
+      :edited => {
+        // A draft that comes back with its marks is still refused.
+        _ = edit_to(app, concat([source, line]))
+        _ = edit_to(app, concat([source, line]).utf8_lossy())
+      }
+    }
+
+    app.type_text("save\n")
+    wait(5s)
+    is_utf8 = line.utf8() is not none
+    expect scenarios.read_file_bytes("my.join")
+      == if is_utf8 and not leaks { concat([source, line, "\n"]) } else { copy source.bytes }
+    shown = if has_terminal { app.terminal_output() } else { app.stderr() }
+    expect shown.contains("LEAK: ") == leaks
+
+    // The prompt gives a leak in place, before the line is entered.
+    if route is not :typed or not leaks { expect shown.contains("isn't UTF-8 text") != is_utf8 }
+  })
+}
+
 const empty_edit = "error: the edit was empty, so nothing has changed\n"
 
 test "an empty edit is called off, and leaves the spec and any draft" with scenarios {
