@@ -20,6 +20,7 @@
 11. `near` changes no column's result, and a preview without it gives no nearest value.
 12. A nearest value is always one of that row's id, from that column's feature.
 13. Stopping a preview never costs me work.
+14. Letters that I wrote are never saved as other letters.
 
 ## Other rules
 - The engineer declares each column's delay, which is at least the catalog's for its feature.
@@ -65,6 +66,10 @@
   they were, and it doesn't become a draft. One with only comments isn't empty, and an empty file opens.
 - A line that can't be read is refused as a typo. It's flagged as a leak too if it has a word such as
   `label+2h`, or a negative delay with no `ends` between it and the next `take`, `as` or the line's end.
+- A command that isn't UTF-8 is refused, even a comment, and any leak in it is still flagged. At the prompt, that
+  goes for all that one Enter submits, even if the bad letter was rubbed out. It isn't added to the history.
+- An edit is refused for each line that isn't UTF-8 or has U+FFFD, apart from the editor's notes. Its draft has U+FFFD
+  in those places. A command or an opened file may have U+FFFD.
 - Control characters in names and values are printed as U+FFFD. The prompt shows `?` or leaves them out.
 - A line whose first word begins with `#` is a comment. In an opened file or an accepted edit, it belongs to
   the first `labels`, `key` or `add` line below it. With no such line, it stays at the end, after any columns

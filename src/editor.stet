@@ -3,6 +3,7 @@ import io
 import printf
 import user
 import ./comments { is_note, note_mark }
+import ./spec_text { BadLine }
 import ./wording { Refusal }
 
 // The notes go below the text, so that the line numbers in them stay right.
@@ -29,6 +30,17 @@ pub fn open(text: Str, notes: [Text]) -> Text {
       fail Refusal.of("the editor failed, so nothing has changed; what you wrote is in {path}")
     }
   }
+}
+
+// The editor's text comes back with U+FFFD for any bytes that weren't UTF-8, and that can't be told
+// from a U+FFFD that the user wrote.
+pub fn find_garbled(edited: Str) -> List<BadLine> {
+  var garbled = List<BadLine>()
+  for index, line in edited.lines() {
+    if line.contains("\u{fffd}") { garbled.push(BadLine { number: index + 1, error: :garbled }) }
+  }
+
+  garbled
 }
 
 // The last line is blank, since vi would carry the mark over to a line that's added after a note.

@@ -1714,7 +1714,7 @@ test "however bytes arrive, they're saved as they are or refused, and hide no le
 
       // Ctrl-C clears a line that the prompt has refused in place. Up mustn't bring back a bad one.
       :typed => app.type_bytes(concat([line, "\r\u{3}\u{1b}[A\r\u{3}"]))
-      :pasted => app.type_bytes(concat(["\u{1b}[200~", line, "\n\u{1b}[201~\r\u{1b}[A\r"]))
+      :pasted => app.type_bytes(concat(["\u{1b}[200~key user\n", line, "\u{1b}[201~\r\u{1b}[A\r"]))
       :edited => {
         // A draft that comes back with its marks is still refused.
         _ = edit_to(app, concat([source, line]))

@@ -15,7 +15,7 @@ import ./joining
 import ./numbers
 import ./preview { Cell, Row }
 import ./spec_file { SpecFile }
-import ./spec_text { seems_to_leak }
+import ./spec_text { BadLine, seems_to_leak }
 import ./warnings
 import ./wording { Refusal }
 import ./workbench { Workbench }
@@ -62,7 +62,7 @@ pub fn Session.resume(edit self) {
   }
 
   text = @file.text else return
-  @accept_text(text)
+  @accept_text(text, garbled: [])
   @saved = @bench.accepted
   print_line(summary(@bench.accepted))
 }
@@ -115,6 +115,16 @@ pub fn Session.rehearse(self, line: Str) {
   proposed = @propose(change)
   problems = workbench.find_problems(proposed, @bench.catalog)
   if not problems.is_empty() { fail Refusal.of_problems(problems) }
+}
+
+// For a command whose bytes weren't UTF-8. `line` is as much of it as could be read.
+pub fn Session.refuse_garbled(self, line: Str) -> Refusal {
+  claim flags_leak_in(result, line)
+  claim if seems_to_leak(line.word_list()) { wording.has_leak_line(result) }
+
+  garbled = Refusal.of("this isn't UTF-8 text: {line}")
+  @rehearse(line) catch refusal { return Refusal { lines: garbled.lines + refusal.lines } }
+  garbled
 }
 
 pub fn Session.has_unsaved_work(self) -> Bool {
@@ -206,6 +216,11 @@ fn Session.open_editor(edit self) {
     }
   }
 
+  // The editor's text has U+FFFD wherever its bytes weren't UTF-8.
+  claim every editor.open(_, _) returned text {
+    fails or every line in text.lines() { not line.contains("\u{fffd}") }
+  }
+
   claim before editor.open(text, _) {
     if old @draft is some(draft) {
       text == draft.text
@@ -220,7 +235,7 @@ fn Session.open_editor(edit self) {
     none => editor.open(spec_text.write(@bench.accepted), hints)
   }
 
-  @accept_text(edited)
+  @accept_text(edited, editor.find_garbled(edited))
   print_line(summary(@bench.accepted))
 }
 
@@ -248,8 +263,9 @@ pub spec fn flags_leak_in(refusal: Refusal, line: Str) -> Bool {
 
 spec fn Session.has_draft(self, text: Str) -> Bool { @draft is some(draft) and draft.text == text }
 
-// Replaces the whole spec, or else keeps the text as the draft.
-fn Session.accept_text(edit self, text: Str) {
+// Replaces the whole spec, or else keeps the text as the draft. `garbled` has the lines that may
+// not be what the user wrote.
+fn Session.accept_text(edit self, text: Str, garbled: [BadLine]) {
   claim if fails { @bench.accepted == (old @bench).accepted }
   claim if succeeds { is_spec_of(@bench.accepted, text) and @draft is none }
   claim if fails refusal { flags_leaks_in(refusal, text) and @has_draft(text) }
@@ -259,13 +275,14 @@ fn Session.accept_text(edit self, text: Str) {
 
   // Good text isn't refused.
   claim succeeds
-    == (spec_text.read(text).bad_lines.is_empty()
+    == (garbled.is_empty()
+      and spec_text.read(text).bad_lines.is_empty()
       and workbench.is_acceptable(spec_text.read(text).parsed, (old @bench).catalog))
 
   reading = spec_text.read(text)
   problems = workbench.find_problems(reading.parsed, @bench.catalog)
-  if not reading.bad_lines.is_empty() or not problems.is_empty() {
-    refusal = Refusal.of_text(reading.bad_lines, problems)
+  if not garbled.is_empty() or not reading.bad_lines.is_empty() or not problems.is_empty() {
+    refusal = Refusal.of_text(garbled + reading.bad_lines[..], problems)
 
     // These keep the search short.
     prove every column in reading.parsed.columns {

@@ -10,6 +10,7 @@ import extra/term_ui as ui
 import ./commands
 import ./completion
 import ./session { Session }
+import ./typing { KeyLog, Keys, WatchedScreen }
 import ./wording { Refusal }
 
 // Returns false if anything was refused in a script, where nobody may have seen the message, or if
@@ -71,10 +72,16 @@ fn run_plain(edit session: Session, is_typed: Bool) -> Outcome {
   while not session.has_ended {
     bytes = input.read_line() catch io.Error { reason: :canceled, .. } { return :cut_off }
     if not tasks.yield_now() { return :cut_off }
-    line = (bytes else break).utf8_lossy()
-    if line.is_blank() { continue }
+    line = bytes else break
+    text = line.utf8() else {
+      report(session.refuse_garbled(line.utf8_lossy()))
+      outcome = :some_refused
+      continue
+    }
+
+    if text.is_blank() { continue }
     if outcome is :no_input { outcome = :all_ran }
-    if not run_command(edit session, line, is_typed) { outcome = :some_refused }
+    if not run_command(edit session, text, is_typed) { outcome = :some_refused }
   }
 
   outcome
@@ -88,15 +95,14 @@ fn run_on_terminal(edit session: Session) {
   var input = prompt.Input.new("join> ", session.history.entries())
   Console.print("Type help for the commands. Tab completes names.")
   loop {
-    entered = terminal.prompt(screen => with ScreenIo = screen {
-      input.read(
-        before => complete(session, before),
-        (before, after) => validate(session, before + after),
-      )
-    })
-
+    (entered, is_utf8) = read_entry(edit input, session)
     match entered {
-      :text(text) => run_lines(edit session, text)
+      :text(text) if is_utf8 => run_lines(edit session, text)
+      :text(text) => {
+        // Otherwise Up would bring it back as good text.
+        if not text.is_blank() { input.pop_history() }
+        for line in text.lines() { report(session.refuse_garbled(line)) }
+      }
       :interrupted => {}
       :eof => session.has_ended = true
     }
@@ -104,6 +110,20 @@ fn run_on_terminal(edit session: Session) {
     if session.has_ended and (not session.has_unsaved_work() or confirm_leaving()) { return }
     session.has_ended = false
   }
+}
+
+// Also returns false if any of the bytes that were typed or pasted weren't UTF-8.
+fn read_entry(edit input: prompt.Input, session: Session) -> (prompt.LineResult, Bool) {
+  terminal.prompt(screen => with Keys = KeyLog {}, ScreenIo = screen {
+    entered = with ScreenIo = WatchedScreen {} {
+      input.read(
+        before => complete(session, before),
+        (before, after) => validate(session, before + after),
+      )
+    }
+
+    (entered, Keys.is_utf8())
+  })
 }
 
 // A paste may hold several commands.
