@@ -35,6 +35,8 @@ pub fn open(text: Str, notes: [Text]) -> Text {
 // The editor's text comes back with U+FFFD for any bytes that weren't UTF-8, and that can't be told
 // from a U+FFFD that the user wrote.
 pub fn find_garbled(edited: Str) -> List<BadLine> {
+  claim result.is_empty() == every line in edited.lines() { not line.contains("\u{fffd}") }
+
   var garbled = List<BadLine>()
   for index, line in edited.lines() {
     if line.contains("\u{fffd}") { garbled.push(BadLine { number: index + 1, error: :garbled }) }
