@@ -58,6 +58,8 @@
   Nothing says that an id has later values.
 - Against a million values, previewing five rows with ten columns of one feature takes at most twice as long as
   with one, unless values have thousands of digits.
+- A long preview takes at most three times as long with one id or a few as with 1,000, for every kind, with or without
+  `near`, and in any order of rows.
 - A change of key or label table is refused while it would strand a column. With no columns, a table
   that lacks the key's column clears the key.
 - An edit or an opened file is accepted or refused whole. Refused text is kept as a draft, and changes

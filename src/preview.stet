@@ -89,7 +89,7 @@ pub spec fn is_inside(stamp: Timestamp, window: Window, label_time: Timestamp) -
 }
 
 // A window for one label time. Its edges are in the form of a timestamp's parts.
-pub data Span { start: (Int, Int), end: (Int, Int) }
+pub data Span { start: (Int, Int), end: (Int, Int) } where start <= end
 
 pub fn Span.of(window: Window, label_time: Timestamp) -> Span {
   claim every stamp: Timestamp { result.has(stamp) == is_inside(stamp, window, label_time) }

@@ -1,5 +1,5 @@
 // All that any column needs to know of an id's rows, for many windows at once.
-part proofs/tallies
+part slider, proofs/tallies
 
 import time { Timestamp }
 import ./csv_file
@@ -153,12 +153,21 @@ fn tally_spans(values: [Value], spans: Set<Span>, reads_numbers: Bool) -> Map<Sp
   for span in spans { edges += [span.start, span.end] }
   edges.sort()
 
-  by_period = merge_batches(tally_batches(values, edges, reads_numbers))
-  var by_span = Map<Span, Tally>()
-  for span in spans {
+  (periods, pieces) = in_order(merge_batches(tally_batches(values, edges, reads_numbers)))
+  spec all_pieces = pieces
+  prove every row: Value { times_tallied(pieces, row) == values.count_of(row) }
+  prove are_in_periods(pieces, periods, edges)
+  var slider = Slider { pieces }, by_span = Map<Span, Tally>()
+
+  // In this order, the spans of each length slide forward.
+  for span in spans.keys().sorted_by(span => (span.end.0 - span.start.0, span.start)) {
+    invariant identical(slider.pieces, all_pieces) and are_spans_tallied(by_span, values)
+
     csv_file.stop_if_interrupted()
-    tally = merge_periods(by_period, span, edges)
-    proof has_rows_in(tally, values, span)
+    from = count_until(span.start, periods, edges)
+    to = count_until(span.end, periods, edges)
+    tally = slider.merge(from, to)
+    proof run_is_span(tally, slider.pieces, from, to, span, values)
     by_span[span] = tally
   }
 
@@ -224,36 +233,34 @@ fn merge_batches(by_batch: Map<Batch, Tally>) -> Map<Int, Tally> {
   by_period
 }
 
-fn merge_periods(by_period: Map<Int, Tally>, span: Span, edges: [(Int, Int)]) -> Tally {
-  proved require edges.is_sorted() and edges.has(span.start) and edges.has(span.end)
-  proved require every period, tally in by_period { is_in_period(tally, period, edges) }
+// Returns the periods that have rows, earliest first, and the tally of each.
+fn in_order(by_period: Map<Int, Tally>) -> (List<Int>, List<Tally>) {
+  claim result.0.is_sorted() and result.0.size == result.1.size
+  claim every at, tally in result.1 {
+    any period, had in by_period { period == result.0[at] and identical(had, tally) }
+  }
+
   claim every row: Value {
-    result.rows.count_of(row)
-      == if span.has(row.stamp) { times_tallied(by_period.values(), row) } else { 0 }
+    times_tallied(result.1, row) == times_tallied(by_period.values(), row)
   }
 
-  after = period_of(span.start, edges)
-  last = period_of(span.end, edges)
-  prove every row: Value {
-    span.has(row.stamp) == (after < period_of(row.stamp.to_parts(), edges) <= last)
-  }
+  var entries = by_period.entry_list()
+  entries.sort_by_int(entry => entry.key)
+  (entries.map(entry => entry.key), entries.map(entry => entry.value))
+}
 
-  var merged = Tally {}
-  for period, tally in by_period {
-    invariant every row: Value {
-      merged.rows.count_of(row)
-        == if span.has(row.stamp) {
-          times_tallied(by_period.values(), row)
-            - _rest.entry_list().sum(entry => entry.value.rows.count_of(row))
-        } else {
-          0
-        }
+// Returns how many of the periods end no later than this edge.
+fn count_until(edge: (Int, Int), periods: [Int], edges: [(Int, Int)]) -> Size {
+  proved require periods.is_sorted() and edges.is_sorted() and edges.has(edge)
+  claim result <= periods.size
+  claim every at, period in periods {
+    every time: (Int, Int) {
+      if period_of(time, edges) == period { (at < result) == (time <= edge) }
     }
-
-    if after < period <= last { merged.merge(tally) }
   }
 
-  merged
+  last = period_of(edge, edges)
+  periods.partition_point(period => period <= last)
 }
 
 fn Tally.add(edit self, value: Value, amounts: Amounts) {

@@ -37,10 +37,10 @@ def preview(folder, size, columns, near):
     return after.ru_utime + after.ru_stime - before.ru_utime - before.ru_stime
 
 
-def compare(ids, size, is_shuffled, cases):
+def compare(ids, size, is_shuffled, cases, tries=2):
     folders = [write_data(count, size, is_shuffled) for count in (1000, ids)]
     for case in cases:
-        many, few = map(min, zip(*([preview(folder, size, *case) for folder in folders] for _ in range(2))))
+        many, few = map(min, zip(*([preview(folder, size, *case) for folder in folders] for _ in range(tries))))
         print(f"{case}: {many:.2f} s with 1000 ids, {few:.2f} s with {ids}", flush=True)
         assert few <= 3 * many
 
@@ -50,4 +50,5 @@ cases = [([(kind, "365d")], near) for kind in kinds for near in ("", "near")]
 cases.append(([(kind, f"{n + 1}s") for n, kind in enumerate(kinds)], "near"))
 compare(3, 20_000, False, cases)
 compare(1, 20_000, True, cases)
-compare(3, 100_000, False, [([("sum", f"{days}d") for days in (1, 3, 7, 14, 30, 60, 90, 120, 180, 365)], "")])
+sums = [("sum", f"{days}d") for days in (1, 3, 7, 14, 30, 60, 90, 120, 180, 365)]
+compare(3, 100_000, False, [(sums, "")], tries=1)
