@@ -1,6 +1,6 @@
 #!/usr/bin/env python3
 # Interrupts the shell on a real terminal that has stopped taking output, and looks for its work.
-import itertools, os, pty, signal, tempfile, time
+import itertools, os, pty, signal, tempfile, termios, time
 from concurrent.futures import ProcessPoolExecutor
 from pathlib import Path
 
@@ -75,10 +75,35 @@ def the_work_is_set_aside(command, term, ending):
     assert set_aside() == [saved + mine], (command, term, ending)
 
 
+# The terminal stalls under the prompt's own drawing, or a change's reply, and takes output again
+# only after a signal would have killed the shell.
+def the_work_outlasts_the_stall(term, ending):
+    pid, terminal = start("key user", term)
+    if ending == "keys":
+        for _ in range(200):
+            os.write(terminal, b"\x03")
+            time.sleep(0.02)
+    else:
+        device = os.open(f"/proc/{pid}/fd/0", os.O_RDWR | os.O_NOCTTY)
+        termios.tcflow(device, termios.TCOOFF)
+        os.write(terminal, b"key user\r")
+        for _ in range(2):
+            time.sleep(0.5)
+            os.kill(pid, ending)
+        time.sleep(6)
+        termios.tcflow(device, termios.TCOON)
+        os.close(device)
+    os.close(terminal)
+    assert os.waitpid(pid, 0)[1] != 0
+    assert set_aside() == [saved + mine], (term, ending)
+
+
 commands = ["preview 2000", "show", "features"]
 cases = itertools.product(commands, ["xterm", "dumb"], [signal.SIGTERM, signal.SIGINT, "close"])
 with ProcessPoolExecutor(8) as pool:
     runs = [pool.submit(the_prompt_comes_back, presses) for presses in (1, 2, 5)]
+    for case in [("xterm", "keys"), *itertools.product(["xterm", "dumb"], [signal.SIGTERM, signal.SIGINT])]:
+        runs.append(pool.submit(the_work_outlasts_the_stall, *case))
     for case in cases:
         if case != ("preview 2000", "xterm", signal.SIGINT):  # That one only stops the preview.
             runs.append(pool.submit(the_work_is_set_aside, *case))
