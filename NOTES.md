@@ -1,9 +1,9 @@
 # Notes
 
 ## Open questions
-- SIGTERM should "always" set work aside, but nothing may be left behind while the prompt is up. If the terminal
-  stops taking output just as the prompt or a change's reply is being written, the shell can't do anything more, and
-  SIGTERM kills it with nothing set aside. Should a copy of unsaved work be kept at the prompt too?
+- SIGTERM should "always" set work aside, but nothing may be left behind while the prompt is up. So if a stalled
+  terminal is holding up the prompt itself, or a change's reply, the shell only sets its work aside and ends once the
+  terminal moves again or closes. A SIGKILL before then loses it. Should a copy be kept at the prompt too?
 
 ## Rules that must always hold
 1. My spec never has a column whose window ends later than the label time minus its delay.

@@ -118,7 +118,7 @@ pub fn Session.rehearse(self, line: Str) {
 }
 
 // For a command whose bytes weren't UTF-8. `line` is as much of it as could be read.
-pub fn Session.refuse_garbled(self, line: Str) -> Refusal {
+pub fn Session.garbled_refusal(self, line: Str) -> Refusal {
   claim flags_leak_in(result, line)
   claim if seems_to_leak(line.word_list()) { wording.has_leak_line(result) }
 

@@ -5,6 +5,7 @@ import screen_io { Interrupted, ScreenIo }
 import sockets
 import tasks
 import terminal { NoTerminal }
+import unix { SignalKind }
 import extra/prompt
 import extra/term_ui as ui
 import ./commands
@@ -29,17 +30,20 @@ fn run_to_end(edit session: Session) -> Bool {
 
   has_resumed = attempt(() => session.resume())
   is_typed = Terminal.is_terminal(:input)
-  outcome = read_commands(edit session, is_typed) catch e {
-    _ = keep_work(edit session, is_typed)
+  outcome = (read_commands(edit session, is_typed) catch Signaled(e) {
+    Outcome.signaled(e.signal)
+  }) catch e {
+    _ = keep_work(edit session, is_typed, signal: none)
     fail e
   }
 
   if outcome is :left { return true }
-  had_no_work = keep_work(edit session, is_typed)
+  signal = if outcome is :signaled(received) { received } else { none }
+  had_no_work = keep_work(edit session, is_typed, signal)
   had_no_work and has_resumed and match outcome {
     :no_input => is_typed or attempt(() => session.check_file())
     :all_ran | :left => true
-    :some_refused | :cut_off => false
+    :some_refused | :cut_off | :signaled(_) => false
   }
 }
 
@@ -49,6 +53,9 @@ type Outcome =
   | all_ran
   | some_refused
   | cut_off
+  | signaled(SignalKind)
+
+data Signaled { signal: SignalKind }
 
 fn read_commands(edit session: Session, is_typed: Bool) -> Outcome {
   if not is_typed { return run_plain(edit session, is_typed) }
@@ -60,9 +67,10 @@ fn read_commands(edit session: Session, is_typed: Bool) -> Outcome {
 }
 
 // Returns false if there was anything to set aside. It's all written before any of it is reported,
-// since a print may block.
-fn keep_work(edit session: Session, is_typed: Bool) -> Bool {
-  notices = as_cleanup(() => session.set_work_aside(is_typed))
+// since a print may block. A further Ctrl-C would kill the shell while it waits for the disk.
+fn keep_work(edit session: Session, is_typed: Bool, signal: SignalKind?) -> Bool {
+  notices = sockets.ignore_signals([:int], () => as_cleanup(() => session.set_work_aside(is_typed)))
+  if signal is some(received) { Signals.exit_with_signal(received) }
   if not notices.is_empty() { report(Refusal { lines: notices }) }
   notices.is_empty()
 }
@@ -74,7 +82,7 @@ fn run_plain(edit session: Session, is_typed: Bool) -> Outcome {
     if not tasks.yield_now() { return :cut_off }
     line = bytes else break
     text = line.utf8() else {
-      report(session.refuse_garbled(line.utf8_lossy()))
+      refuse_garbled(session, line.utf8_lossy())
       outcome = :some_refused
       continue
     }
@@ -101,7 +109,7 @@ fn run_on_terminal(edit session: Session) {
       :text(text) => {
         // Otherwise Up would bring it back as good text.
         if not text.is_blank() { input.pop_history() }
-        for line in text.lines() { report(session.refuse_garbled(line)) }
+        for line in text.lines() { refuse_garbled(session, line) }
       }
       :interrupted => {}
       :eof => session.has_ended = true
@@ -116,14 +124,20 @@ fn run_on_terminal(edit session: Session) {
 fn read_entry(edit input: prompt.Input, session: Session) -> (prompt.LineResult, Bool) {
   terminal.prompt(screen => with Keys = KeyLog {}, ScreenIo = screen {
     entered = with ScreenIo = WatchedScreen {} {
-      input.read(
-        before => complete(session, before),
-        (before, after) => validate(session, before + after),
+      ask(
+        () => input.read(
+          before => complete(session, before),
+          (before, after) => validate(session, before + after),
+        )
       )
     }
 
     (entered, Keys.is_utf8())
   })
+}
+
+fn refuse_garbled(session: Session, line: Str) {
+  until_signaled(() => report(session.garbled_refusal(line)))
 }
 
 // A paste may hold several commands.
@@ -154,8 +168,12 @@ fn run_interruptibly(edit session: Session, line: Str) {
 // Returns false if the command was refused.
 fn run_command(edit session: Session, line: Str, is_typed: Bool) -> Bool {
   is_report = commands.parse(line).is_report() catch _ { false }
-  if not is_report { return attempt(() => session.run(line)) }
-  with_work_aside(edit session, is_typed, (edit guarded) => guarded.run(line))
+  if is_report {
+    return with_work_aside(edit session, is_typed, (edit guarded) => guarded.run(line))
+  }
+
+  if not is_typed { return attempt(() => session.run(line)) }
+  until_signaled(() => attempt(() => session.run(line)))
 }
 
 // A signal kills a shell that's too busy to notice it, or whose print is blocked. So unsaved work
@@ -190,8 +208,23 @@ fn validate(session: Session, text: Str) -> ui.Validation {
 // terminal.
 fn confirm_leaving() -> Bool {
   terminal.prompt(screen => with ScreenIo = screen {
-    prompt.confirm("Leave without saving?", false)
+    ask(() => prompt.confirm("Leave without saving?", false))
   })
+}
+
+// This goes inside `terminal.prompt`, which would otherwise get the signals first.
+fn ask<R: Owned>(question: fn() -> R fails Interrupted) -> R {
+  until_signaled(() => some(question()) catch Interrupted(_) { none }) else fail Interrupted {}
+}
+
+// Cancels the action at SIGINT or SIGTERM, and then fails with Signaled. Unlike `until_signal`, it
+// never lets them kill the shell, so work outlasts a print that a stalled terminal is holding up.
+fn until_signaled<R: Owned>(action: fn() -> R) -> R {
+  sockets.ignore_signals([:int, :term], () => sockets.receive_signals([:int, :term], signals => {
+    (result, received) = tasks.race(action, () => signals.next())
+    if (received else signals.next(wait: 0s)) is some(signal) { fail Signaled { signal } }
+    result
+  }))
 }
 
 // Returns false if the action was refused, after saying why.
