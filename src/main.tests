@@ -12,7 +12,16 @@ import server/scenarios {
 import ./join_spec { Kind }
 import ./samples
 
+with scenarios
+
 const history_file = "home/.local/state/joinspec/history"
+
+const saved_spec = "labels fraud\nkey user\nadd user_spend window 7d delay 1h ends label-1h\n"
+const leaking_spec = "# mine\nlabels fraud\nkey user\nadd user_logins window 1d delay -1h\n"
+
+fn feature_of(is_spend: Bool) -> Str {
+  if is_spend { "user_spend" } else { "user_logins" }
+}
 
 fn with_tool(scene: fn()) {
   scenarios.run(main, autostart: false, settings: ["HOME=home"], files: samples.files, scene)
@@ -27,7 +36,54 @@ fn by_user(lines: [Str]) -> CommandResult {
   CommandResult { ..ran, stdout: ran.stdout.strip_prefix(replies) else panic("{ran.stdout}") }
 }
 
-test "features are added, changed in place and removed" with scenarios {
+// Starts a shell whose input stays open, and whose editor is the fake one.
+fn start_shell(term: Str = "xterm", has_terminal: Bool = false) -> HostProcess {
+  install_editor()
+  start_command("TERM={term} EDITOR=vi data my.join", has_terminal: has_terminal)
+}
+
+fn start_on_terminal() -> HostProcess {
+  app = start_shell(has_terminal: true)
+  press(app, "", "join>")
+  app
+}
+
+// Types the keys, and waits for the screen to show the text.
+fn press(app: HostProcess, keys: Str, expected: Str) {
+  app.type_text(keys)
+  _ = becomes_true(2s, () => screen(app).contains(expected))
+  expect screen(app).contains(expected)
+}
+
+fn screen(app: HostProcess) -> Text {
+  var pane = tui.Pane.new(80, 24, 0)
+  _ = pane.push(app.terminal_output().bytes)
+  pane.frame(0).text()
+}
+
+// The fake editor only stays open for a second, during which `edit_to` changes its file.
+fn install_editor(exit_code: Int = 0) {
+  Exec.register("sh", exec.Script { code: exit_code, steps: [:sleep(1s)] })
+}
+
+// Runs `edit`, and saves `text` in the fake editor. Returns what the editor was given.
+fn edit_to(app: HostProcess, text: [u8]) -> Text {
+  app.type_text("edit\n")
+  wait(500ms)
+  path = temp_files().last() else panic("the editor has no file")
+  given = read_file(path) else panic("it was just listed")
+  write_file(path, text)
+  wait(1s)
+  given
+}
+
+fn temp_files() -> List<Text> {
+  main_host().edit_disk(disk => disk.files.keys().filter(path => path.starts_with("/tmp/")))
+}
+
+fn texts_set_aside() -> List<Text> { temp_files().filter_map(path => read_file(path)) }
+
+test "features are added, changed in place and removed" {
   with_tool(() => {
     ran = by_user([
       "add user_spend window 7d delay 1h",
@@ -56,7 +112,7 @@ test "features are added, changed in place and removed" with scenarios {
   })
 }
 
-test "a refused command says why, changes nothing and makes the exit code 1" with scenarios {
+test "a refused command says why, changes nothing and makes the exit code 1" {
   (line, message) = each(
     (
       "add user_spend window 1d delay 1h ends label+2h",
@@ -125,7 +181,7 @@ test "a refused command says why, changes nothing and makes the exit code 1" wit
   })
 }
 
-test "a feature's columns are changed and removed by name, each with its comments" with scenarios {
+test "a feature's columns are changed and removed by name, each with its comments" {
   with_tool(() => {
     write_file(
       "my.join",
@@ -166,7 +222,7 @@ test "a feature's columns are changed and removed by name, each with its comment
   })
 }
 
-test "a typed line that leaks and has a typo is refused for both" with scenarios {
+test "a typed line that leaks and has a typo is refused for both" {
   with_tool(() => {
     expect by_user(["add user_spend window 1w delay 1h ends label+2h"]).stderr.lines() == [
       "error: a window's length is a whole number of s, m, h or d, from 1s to 3700000d",
@@ -175,7 +231,7 @@ test "a typed line that leaks and has a typo is refused for both" with scenarios
   })
 }
 
-test "whatever else is mistyped, a line is flagged exactly if its window ends late" with scenarios {
+test "whatever else is mistyped, a line is flagged exactly if its window ends late" {
   start = each(
     "add user_spend window 1d",
     "ad user_spend window 1d",
@@ -203,7 +259,7 @@ test "whatever else is mistyped, a line is flagged exactly if its window ends la
   })
 }
 
-test "whatever take or as follows, a mistyped line is flagged if it ends late" with scenarios {
+test "whatever take or as follows, a mistyped line is flagged if it ends late" {
   (ending, leaks) = each(
     ("delay 1h ends label+2h", 1),
     ("delay -1h", 1),
@@ -228,7 +284,7 @@ test "whatever take or as follows, a mistyped line is flagged if it ends late" w
   })
 }
 
-test "another label table keeps the key only if it has that column" with scenarios {
+test "another label table keeps the key only if it has that column" {
   with_tool(() => {
     expect by_user(["labels closures", "key shop", "labels fraud"]).stdout.lines() == [
       "closures: next, pick the entity key: key COLUMN",
@@ -238,22 +294,21 @@ test "another label table keeps the key only if it has that column" with scenari
   })
 }
 
-test "the label and its time aren't keys" with scenarios {
+test "the label and its time aren't keys" {
   column = each("label", "label_time")
   with_tool(() => {
     expect by_user(["key {column}"]).stderr == "error: {column} isn't a key column of fraud\n"
   })
 }
 
-test "a missing data folder stops the shell from starting" with scenarios {
+test "a missing data folder stops the shell from starting" {
   with_tool(() => {
     stderr = "error: nowhere/catalog.csv: no such file or folder\n"
     expect run_command("nowhere my.join") == CommandResult { exit_code: 2, stderr }
   })
 }
 
-test "a spec's file that can't be read stops the shell, and isn't taken for a missing one"
-    with scenarios {
+test "a spec's file that can't be read stops the shell, and isn't taken for a missing one" {
   with_tool(() => {
     latin_1: List<u8> = ['#', 0xe9]
     write_file("my.join", latin_1)
@@ -263,7 +318,7 @@ test "a spec's file that can't be read stops the shell, and isn't taken for a mi
   })
 }
 
-test "a label table that's given as the spec isn't overwritten" with scenarios {
+test "a label table that's given as the spec isn't overwritten" {
   with_tool(() => {
     table = read_file("data/labels/fraud.csv")
     _ = run_command("data data/labels/fraud.csv", input: "discard\nlabels fraud\nkey user\nsave\n")
@@ -273,7 +328,7 @@ test "a label table that's given as the spec isn't overwritten" with scenarios {
 
 const first_save = "discard\nlabels fraud\nkey user\nsave force\n"
 
-test "no data file can be the spec, however its path is spelled" with scenarios {
+test "no data file can be the spec, however its path is spelled" {
   (path, contents) = samples.files[each(0..samples.files.size)]
   spelling = each("{path}", "./{path}", "data/labels/../../{path}", "link.join")
   with_tool(() => {
@@ -291,7 +346,7 @@ fn make_link(target: Path, at: Path) {
   })
 }
 
-test "a bad label table is skipped with a warning, and is then unknown" with scenarios {
+test "a bad label table is skipped with a warning, and is then unknown" {
   good = "user,label_time,label\n"
   (name, header, reason): (Str, Str, Str) = each(
     ("fraud copy", good, ": a label table's name is one word"),
@@ -322,7 +377,7 @@ test "a bad label table is skipped with a warning, and is then unknown" with sce
   })
 }
 
-test "each table that can't be read gets its own warning, and isn't offered" with scenarios {
+test "each table that can't be read gets its own warning, and isn't offered" {
   with_tool(() => {
     latin_1: List<u8> = [0xe9, '\n']
     write_file("data/labels/fr_bytes.csv", latin_1)
@@ -339,7 +394,7 @@ test "each table that can't be read gets its own warning, and isn't offered" wit
   })
 }
 
-test "a table that's a link out of the folder is skipped, and can't be the spec" with scenarios {
+test "a table that's a link out of the folder is skipped, and can't be the spec" {
   with_tool(() => {
     table = "user,label_time,label\n"
     write_file("cache", table)
@@ -353,7 +408,7 @@ test "a table that's a link out of the folder is skipped, and can't be the spec"
   })
 }
 
-test "a labels folder that can't be read stops the shell from starting" with scenarios {
+test "a labels folder that can't be read stops the shell from starting" {
   with_tool(() => {
     write_file("bare/catalog.csv", "feature,entity,delay\n")
     stderr = "error: bare/labels: no such file or folder\n"
@@ -361,7 +416,7 @@ test "a labels folder that can't be read stops the shell from starting" with sce
   })
 }
 
-test "a spec can be kept beside the data" with scenarios {
+test "a spec can be kept beside the data" {
   path = each("data/my.join", "data/my.csv", "data/labels/fraud.join", "data/features/my.join")
   with_tool(() => {
     _ = run_command("data {path}", input: first_save)
@@ -369,7 +424,7 @@ test "a spec can be kept beside the data" with scenarios {
   })
 }
 
-test "a preview shows each row's newest value from its window" with scenarios {
+test "a preview shows each row's newest value from its window" {
   with_tool(() => {
     expect by_user(["add user_spend window 7d delay 1h", "preview 1"]).stdout.lines() == [
       "fraud by user: 1 feature",
@@ -383,7 +438,7 @@ test "a preview shows each row's newest value from its window" with scenarios {
   })
 }
 
-test "each feature is joined through its own file and window, on the spec's key" with scenarios {
+test "each feature is joined through its own file and window, on the spec's key" {
   with_tool(() => {
     write_file("data/catalog.csv", "feature,entity,delay\nnear,shop,0s\nfar,shop,2h\n")
     write_file(
@@ -420,7 +475,7 @@ test "each feature is joined through its own file and window, on the spec's key"
   })
 }
 
-test "a preview reads its files anew, and only the first five labels" with scenarios {
+test "a preview reads its files anew, and only the first five labels" {
   with_tool(() => {
     app = start_command("data my.join")
     app.type_text("labels fraud\nkey user\npreview 1\n")
@@ -435,7 +490,7 @@ test "a preview reads its files anew, and only the first five labels" with scena
   })
 }
 
-test "a preview says what it's missing" with scenarios {
+test "a preview says what it's missing" {
   with_tool(() => {
     expect shell(["preview"]).stderr == "error: pick a label table first\n"
     expect shell(["labels fraud", "preview"]).stderr == "error: pick a key first\n"
@@ -466,7 +521,7 @@ fn by_churn(lines: [Str]) -> CommandResult {
   CommandResult { ..ran, stdout: printed.join("\n") }
 }
 
-test "aggregates are previewed beside a newest value, saved and opened again" with scenarios {
+test "aggregates are previewed beside a newest value, saved and opened again" {
   with_tool(() => {
     write_churn(["ann", "bob"], """
       id,time,value
@@ -530,7 +585,7 @@ test "aggregates are previewed beside a newest value, saved and opened again" wi
   })
 }
 
-test "results are exact and plain, and only a count uses empty values" with scenarios {
+test "results are exact and plain, and only a count uses empty values" {
   with_tool(() => {
     write_churn(["ann", "bob", "cy", "di", "ed"], """
       id,time,value
@@ -586,7 +641,7 @@ test "results are exact and plain, and only a count uses empty values" with scen
   })
 }
 
-test "a value that isn't a number only fails a preview that needs it" with scenarios {
+test "a value that isn't a number only fails a preview that needs it" {
   kind = each("sum", "mean", "min", "max")
   with_tool(() => {
     write_churn(["ann", "bob"], """
@@ -611,7 +666,7 @@ test "a value that isn't a number only fails a preview that needs it" with scena
   })
 }
 
-test "near gives the value that an empty window missed, and comes last" with scenarios {
+test "near gives the value that an empty window missed, and comes last" {
   with_tool(() => {
     write_churn(["ann", "bob", "cy", ""], """
       id,time,value
@@ -645,7 +700,7 @@ test "near gives the value that an empty window missed, and comes last" with sce
   })
 }
 
-test "a nearest value may be on either side of the window" with scenarios {
+test "a nearest value may be on either side of the window" {
   with_tool(() => {
     write_churn(["ann", "bob", "cy", "di"], """
       id,time,value
@@ -675,7 +730,7 @@ test "a nearest value may be on either side of the window" with scenarios {
   })
 }
 
-test "a nearest value may be inside the delay, but never after the label time" with scenarios {
+test "a nearest value may be inside the delay, but never after the label time" {
   with_tool(() => {
     write_churn(["ann", "bob", "cy"], """
       id,time,value
@@ -697,7 +752,7 @@ test "a nearest value may be inside the delay, but never after the label time" w
   })
 }
 
-test "whatever a column takes, a nearest value is printed as it's written" with scenarios {
+test "whatever a column takes, a nearest value is printed as it's written" {
   with_tool(() => {
     write_churn(["ann", "bob"], """
       id,time,value
@@ -735,7 +790,7 @@ test "whatever a column takes, a nearest value is printed as it's written" with 
   })
 }
 
-test "each row and each column has its own nearest value" with scenarios {
+test "each row and each column has its own nearest value" {
   with_tool(() => {
     write_churn([], "id,time,value\nann,2026-03-08T00:00:00Z,2\nann,2026-03-04T11:30:00+05:30,1\n")
     write_file(
@@ -760,7 +815,7 @@ test "each row and each column has its own nearest value" with scenarios {
   })
 }
 
-test "a name that gives another window is kept, with a warning" with scenarios {
+test "a name that gives another window is kept, with a warning" {
   with_tool(() => {
     write_churn(
       ["ann"],
@@ -790,7 +845,7 @@ test "a name that gives another window is kept, with a warning" with scenarios {
   })
 }
 
-test "an add without as gives the line that it replaced, if that was different" with scenarios {
+test "an add without as gives the line that it replaced, if that was different" {
   with_tool(() => {
     write_churn([], "")
     add = "add spend window 7d delay 1h"
@@ -816,7 +871,7 @@ test "an add without as gives the line that it replaced, if that was different" 
   })
 }
 
-test "whatever an add changes, the old column is kept, named or reported" with scenarios {
+test "whatever an add changes, the old column is kept, named or reported" {
   windows = ["7d delay 1h", "1d delay 1h", "7d delay 2h ends label-2h", "7d delay 1h ends label-2h"]
   endings = ["", " take sum", " take max as user_spend", " take sum as user_spend_sum_7d"]
   first = "add user_spend window {windows[0]}{each(endings)}"
@@ -847,7 +902,7 @@ test "however a column arrives, it gets one warning exactly if its name misleads
   naming: Naming,
   kind: Kind,
   is_week: Bool,
-) with scenarios {
+) {
   name = "{feature_of(naming.is_own_feature)}_{naming.kind.name}_{naming.length.word}"
   (window, hours) = if is_week { ("7d", 168) } else { ("1d", 24) }
   misleads = naming.is_own_feature
@@ -863,8 +918,7 @@ test "however a column arrives, it gets one warning exactly if its name misleads
 
     write_file("my.join", saved_spec)
     expect not shell([add.replace("delay 1h", "delay 0s")]).stderr.contains("warning")
-    Exec.register("sh", fake_editor())
-    app = start_command("EDITOR=vi data my.join")
+    app = start_shell()
     _ = edit_to(app, "{saved_spec}{add}oops\n")
     refusal = app.stderr()
     _ = edit_to(app, saved_spec + add)
@@ -872,7 +926,7 @@ test "however a column arrives, it gets one warning exactly if its name misleads
   })
 }
 
-test "each misleading name has its own warning, which can't control the terminal" with scenarios {
+test "each misleading name has its own warning, which can't control the terminal" {
   with_tool(() => {
     write_file("data/catalog.csv", "feature,entity,delay\na\u{202e},user,0s\n")
     adds = ["min", "max"].map(kind => "add a\u{202e} window 1h delay 0s as a\u{202e}_{kind}_1h\n")
@@ -884,7 +938,7 @@ test "each misleading name has its own warning, which can't control the terminal
   })
 }
 
-test "a file is refused if two of its columns would get the same name" with scenarios {
+test "a file is refused if two of its columns would get the same name" {
   with_tool(() => {
     add = "add user_spend window"
     write_file("my.join", "{saved_spec}{add} 1d delay 1h take sum\n{add} 24h delay 2h take sum\n")
@@ -894,8 +948,7 @@ test "a file is refused if two of its columns would get the same name" with scen
   })
 }
 
-test "a name with a space or a line end is refused, whether typed, edited or opened"
-    with scenarios {
+test "a name with a space or a line end is refused, whether typed, edited or opened" {
   (name, shown) = each(("week\u{a0}", "week\u{a0}"), ("a\u{2028}b", "a\u{fffd}b"))
   line = "add user_spend window 7d delay 1h{each("", " take max")} as {name}"
   message = "error: a column can't be named \"{shown}\", which has a space or a line end in it\n"
@@ -904,8 +957,7 @@ test "a name with a space or a line end is refused, whether typed, edited or ope
       == CommandResult { exit_code: 1, stdout: "labels fraud\nkey user\n", stderr: message }
     expect by_user([line.replace("delay 1h", "delay -1h")]).stderr.starts_with("LEAK: ")
 
-    Exec.register("sh", fake_editor())
-    app = start_command("EDITOR=vi data my.join")
+    app = start_shell()
     _ = edit_to(app, saved_spec + line)
     expect app.stderr().starts_with(message)
 
@@ -915,7 +967,7 @@ test "a name with a space or a line end is refused, whether typed, edited or ope
   })
 }
 
-test "a feature with a space in its name keeps it, but its aggregates need as" with scenarios {
+test "a feature with a space in its name keeps it, but its aggregates need as" {
   with_tool(() => {
     write_file("data/catalog.csv", "feature,entity,delay\na\u{a0}b,user,0s\n")
     add = "add a\u{a0}b window 1d delay 0s"
@@ -932,13 +984,13 @@ fn preview_one(label_time: Str, stamp: Str) -> CommandResult {
   by_user(["add user_logins window 7d delay 0s", "preview"])
 }
 
-test "a label in a leap second doesn't get a value from the next second" with scenarios {
+test "a label in a leap second doesn't get a value from the next second" {
   with_tool(() => {
     expect not preview_one("2016-12-31T23:59:60Z", "2017-01-01T00:00:00Z").stdout.contains("shown")
   })
 }
 
-test "a value that's less than a nanosecond late isn't shown" with scenarios {
+test "a value that's less than a nanosecond late isn't shown" {
   with_tool(() => {
     ran = preview_one("2026-03-01T12:00:00Z", "2026-03-01T12:00:00.0000000001Z")
     expect not ran.stdout.contains("shown")
@@ -957,7 +1009,7 @@ const times_in_order = [
   "2016-12-31T23:00:01-01",
 ]
 
-test "however its time is written, a label gets no value from after it" with scenarios {
+test "however its time is written, a label gets no value from after it" {
   label = each(0..times_in_order.size)
   value = each(0..times_in_order.size)
   with_tool(() => {
@@ -998,7 +1050,7 @@ test "a time is compared to its last digit, or else fails the preview" (
   label_noon: Noon,
   value: Fraction,
   value_noon: Noon,
-) with scenarios {
+) {
   with_tool(() => {
     ran = preview_one(label_noon.plus(label), value_noon.plus(value))
     is_in_time = value.digits().pad_end(40, '0') <= label.digits().pad_end(40, '0')
@@ -1017,7 +1069,7 @@ test "a time is compared to its last digit, or else fails the preview" (
   })
 }
 
-test "a time that's too fine doesn't matter in a row that isn't sampled" with scenarios {
+test "a time that's too fine doesn't matter in a row that isn't sampled" {
   with_tool(() => {
     fine = "2026-03-01T11:00:00.0000000001Z"
     write_file(
@@ -1039,7 +1091,7 @@ test "a time that's too fine doesn't matter in a row that isn't sampled" with sc
   })
 }
 
-test "control characters from files are replaced in all that a preview prints" with scenarios {
+test "control characters from files are replaced in all that a preview prints" {
   odd = each("\u{1b}", "\r", "\n", "\u{7f}", "\u{9b}", "\u{202e}")
   with_tool(() => {
     noon = "2026-03-01T12:00:00Z"
@@ -1071,7 +1123,7 @@ test "a preview matches a plain model" (
   length: Hour,
   delay: Hour,
   gap: Hour,
-) with scenarios {
+) {
   var labels_file = "user,label_time,label\n", values_file = "id,time,value\n"
   var expected = "fraud by user: 1 feature\n"
   for index, (id, hour) in values { values_file.add("{id.cell},{on_the_hour(hour)},{index}\n") }
@@ -1167,7 +1219,7 @@ test "columns of every kind match a plain model, with near and without" (
   readings: List<Reading>,
   requests: Requests,
   spoiled: Reading?,
-) with scenarios {
+) {
   is_near = each(false, true)
   command = if is_near { "preview 100000 near" } else { "preview 100000" }
   var labels_file = "user,label_time,label\n", expected = "", is_spoiled = false
@@ -1208,10 +1260,6 @@ test "columns of every kind match a plain model, with near and without" (
   })
 }
 
-fn feature_of(is_spend: Bool) -> Str {
-  if is_spend { "user_spend" } else { "user_logins" }
-}
-
 fn Request.covers(self, reading: Reading, id: Id, label_hour: Hour) -> Bool {
   reading.is_spend == @is_spend
     and reading.id == id
@@ -1246,16 +1294,14 @@ fn write_readings(readings: [Reading], spoiled: Reading?) {
 }
 
 // test/editor.sh has the cases that need a real editor.
-test "edit needs an editor, and discard needs a draft" with scenarios {
+test "edit needs an editor, and discard needs a draft" {
   with_tool(() => {
     expect shell(["edit", "discard"]).stderr.lines()
       == ["error: set VISUAL or EDITOR to your editor", "error: there's no draft to discard"]
   })
 }
 
-const saved_spec = "labels fraud\nkey user\nadd user_spend window 7d delay 1h ends label-1h\n"
-
-test "a saved spec is the same spec in the next session" with scenarios {
+test "a saved spec is the same spec in the next session" {
   with_tool(() => {
     expect by_user(["save", "add user_spend window 168h delay 60m", "save"])
       == CommandResult { stdout: "saved my.join\nfraud by user: 1 feature\nsaved my.join\n" }
@@ -1264,7 +1310,7 @@ test "a saved spec is the same spec in the next session" with scenarios {
   })
 }
 
-test "comments stay above their lines through changes and saves" with scenarios {
+test "comments stay above their lines through changes and saves" {
   with_tool(() => {
     write_file(
       "my.join",
@@ -1315,8 +1361,7 @@ test "comments stay above their lines through changes and saves" with scenarios 
   })
 }
 
-test "a table or a key that's changed keeps its comments, but a cleared key doesn't"
-    with scenarios {
+test "a table or a key that's changed keeps its comments, but a cleared key doesn't" {
   (changes, text) = each(
     ("key shop\nlabels closures", "# a\nlabels closures\n# b\nkey shop\n# c\n"),
     ("labels closures\nkey shop", "# a\nlabels closures\nkey shop\n# c\n"),
@@ -1328,7 +1373,7 @@ test "a table or a key that's changed keeps its comments, but a cleared key does
   })
 }
 
-test "show replaces a comment's control characters, and the file keeps them" with scenarios {
+test "show replaces a comment's control characters, and the file keeps them" {
   with_tool(() => {
     text = "#\ta\u{1b}[2J\u{202e}\n{saved_spec}"
     write_file("my.join", text)
@@ -1337,14 +1382,14 @@ test "show replaces a comment's control characters, and the file keeps them" wit
   })
 }
 
-test "a spec with no key isn't saved" with scenarios {
+test "a spec with no key isn't saved" {
   with_tool(() => {
     expect shell(["labels fraud", "save"]).stderr == "error: pick a key first\n"
     expect read_file("my.join") is none
   })
 }
 
-test "with no input, a spec that could have been saved passes the check" with scenarios {
+test "with no input, a spec that could have been saved passes the check" {
   (text, summary) = each((saved_spec, "1 feature"), ("key user\nlabels fraud", "0 features"))
   with_tool(() => {
     write_file("my.join", text)
@@ -1353,7 +1398,7 @@ test "with no input, a spec that could have been saved passes the check" with sc
   })
 }
 
-test "with no input, a missing or unfinished spec fails the check" with scenarios {
+test "with no input, a missing or unfinished spec fails the check" {
   blank_input = each("", "\n \t\r\n")
   (text, reason): (Str?, Str) = each(
     (none, "my.join: no such file or folder"),
@@ -1372,7 +1417,7 @@ test "with no input, a missing or unfinished spec fails the check" with scenario
   })
 }
 
-test "a leak in the file is flagged at the start, and the file is left alone" with scenarios {
+test "a leak in the file is flagged at the start, and the file is left alone" {
   with_tool(() => {
     leaking = saved_spec.replace("label-1h", "label+1d")
     write_file("my.join", leaking)
@@ -1386,7 +1431,7 @@ test "a leak in the file is flagged at the start, and the file is left alone" wi
   })
 }
 
-test "every leak in a file written by hand is flagged, among its other mistakes" with scenarios {
+test "every leak in a file written by hand is flagged, among its other mistakes" {
   with_tool(() => {
     write_file(
       "my.join",
@@ -1413,22 +1458,21 @@ test "every leak in a file written by hand is flagged, among its other mistakes"
   })
 }
 
-test "a leak that follows a comment and a lone CR fails the check" with scenarios {
+test "a leak that follows a comment and a lone CR fails the check" {
   with_tool(() => {
     write_file("my.join", "{saved_spec}# why\radd user_logins window 1d delay 0s ends label+2h\n")
     expect shell([]).exit_code == 1
   })
 }
 
-test "no comment hides what another reader would take for a line" with scenarios {
+test "no comment hides what another reader would take for a line" {
   // These are all the line ends that Unicode or Python's splitlines has, apart from LF.
   end = each("\r", "\u{b}", "\u{c}", "\u{1c}", "\u{1d}", "\u{1e}", "\u{85}", "\u{2028}", "\u{2029}")
   line = "{each("# why", "#: note")}{end}add user_logins window 1d delay 0s\n"
   with_tool(() => {
     expect by_user([line]).exit_code == 1
 
-    Exec.register("sh", fake_editor())
-    app = start_command("EDITOR=vi data my.join")
+    app = start_shell()
     _ = edit_to(app, saved_spec + line)
     expect app.stderr().starts_with("error: line 4: ")
 
@@ -1437,7 +1481,7 @@ test "no comment hides what another reader would take for a line" with scenarios
   })
 }
 
-test "of two sessions that save at once, one is refused and can still save" with scenarios {
+test "of two sessions that save at once, one is refused and can still save" {
   with_tool(() => {
     keys = ["user", "shop"]
     sessions = keys.map(_ => start_command("data my.join"))
@@ -1458,7 +1502,7 @@ test "of two sessions that save at once, one is refused and can still save" with
   })
 }
 
-test "a save doesn't overwrite a change that was made after the file was opened" with scenarios {
+test "a save doesn't overwrite a change that was made after the file was opened" {
   with_tool(() => {
     write_file("my.join", saved_spec)
     app = start_on_terminal()
@@ -1469,7 +1513,7 @@ test "a save doesn't overwrite a change that was made after the file was opened"
   })
 }
 
-test "whatever fails during a save, the file has the old spec or the new one" with scenarios {
+test "whatever fails during a save, the file has the old spec or the new one" {
   with_tool(() => {
     write_file("my.join", saved_spec)
     check_all_or_nothing(
@@ -1480,7 +1524,7 @@ test "whatever fails during a save, the file has the old spec or the new one" wi
   })
 }
 
-test "features lists the key's features with their delays" with scenarios {
+test "features lists the key's features with their delays" {
   with_tool(() => {
     expect by_user(["features"]).stdout == "user_spend   delay 1h\nuser_logins  delay 0s\n"
     expect by_user(["features spd user"]).stdout == "user_spend  delay 1h\n"
@@ -1488,26 +1532,7 @@ test "features lists the key's features with their delays" with scenarios {
   })
 }
 
-fn screen(app: HostProcess) -> Text {
-  var pane = tui.Pane.new(80, 24, 0)
-  _ = pane.push(app.terminal_output().bytes)
-  pane.frame(0).text()
-}
-
-// Types the keys, and waits for the screen to show the text.
-fn press(app: HostProcess, keys: Str, expected: Str) {
-  app.type_text(keys)
-  _ = becomes_true(2s, () => screen(app).contains(expected))
-  expect screen(app).contains(expected)
-}
-
-fn start_on_terminal() -> HostProcess {
-  app = start_command("EDITOR=vi data my.join", has_terminal: true)
-  press(app, "", "join>")
-  app
-}
-
-test "Tab completes the key's features, and a leak is flagged in place" with scenarios {
+test "Tab completes the key's features, and a leak is flagged in place" {
   with_tool(() => {
     app = start_on_terminal()
     press(app, "labels fraud\rkey user\r", "0 features")
@@ -1524,7 +1549,7 @@ test "Tab completes the key's features, and a leak is flagged in place" with sce
 }
 
 // A name can't have a byte below the space, but it can have the other control characters.
-test "a name from the catalog can't control the terminal" with scenarios {
+test "a name from the catalog can't control the terminal" {
   (odd, menu) = each(("\u{9b}", "a?1  b?2"), ("\u{202e}", "a1  b2"))
   with_tool(() => {
     write_file("data/catalog.csv", "feature,entity,delay\na{odd}1,user,0s\nb{odd}2,user,0s\n")
@@ -1538,13 +1563,13 @@ test "a name from the catalog can't control the terminal" with scenarios {
   })
 }
 
-test "pasted commands run in turn" with scenarios {
+test "pasted commands run in turn" {
   with_tool(() => {
     press(start_on_terminal(), "\u{1b}[200~{saved_spec}\u{1b}[201~\r", "fraud by user: 1 feature")
   })
 }
 
-test "leaving with unsaved work asks first" with scenarios {
+test "leaving with unsaved work asks first" {
   leave = each("quit\r", "\u{4}")
   with_tool(() => {
     app = start_on_terminal()
@@ -1557,32 +1582,11 @@ test "leaving with unsaved work asks first" with scenarios {
   })
 }
 
-fn temp_files() -> List<Text> {
-  main_host().edit_disk(disk => disk.files.keys().filter(path => path.starts_with("/tmp/")))
-}
-
-// This only stays open for a second, during which `edit_to` changes its file.
-fn fake_editor(code: Int = 0) -> exec.Script { exec.Script { code, steps: [:sleep(1s)] } }
-
-// Runs `edit`, and saves `text` in the fake editor. Returns what the editor was given.
-fn edit_to(app: HostProcess, text: [u8]) -> Text {
-  app.type_text("edit\n")
-  wait(500ms)
-  path = temp_files().last() else panic("the editor has no file")
-  given = read_file(path) else panic("it was just listed")
-  write_file(path, text)
-  wait(1s)
-  given
-}
-
-const leaking_spec = "# mine\nlabels fraud\nkey user\nadd user_logins window 1d delay -1h\n"
-
-test "leaving with a refused edit asks first, and the edit is still there" with scenarios {
+test "leaving with a refused edit asks first, and the edit is still there" {
   leave = each("quit\r", "\u{4}")
   on_disk: Str? = each(none, saved_spec, "oops\n")
   with_tool(() => {
     if on_disk is some(text) { write_file("my.join", text) }
-    Exec.register("sh", fake_editor())
     app = start_on_terminal()
     _ = edit_to(app, leaking_spec)
     press(app, "", "LEAK: the window of user_logins ends 1h after the label time")
@@ -1592,22 +1596,21 @@ test "leaving with a refused edit asks first, and the edit is still there" with 
   })
 }
 
-test "an edit that changes only comments is unsaved work" with scenarios {
+test "an edit that changes only comments is unsaved work" {
   text = each("{saved_spec}", "# new\n{saved_spec}", "# old \n{saved_spec}", "{saved_spec}# old\n")
   with_tool(() => {
     write_file("my.join", "# old\n{saved_spec}")
-    Exec.register("sh", fake_editor())
     app = start_on_terminal()
     expect edit_to(app, text)
       == "# old\n{saved_spec}\n#: add FEATURE window 7d delay 1h [ends label-2h] [take sum] [as NAME]\n\n"
     press(app, "quit\r", "Leave without saving?")
     app.type_text("\u{3}")
     expect app.wait_for_exit(2s) is not none
-    expect temp_files().filter_map(path => read_file(path)) == [text]
+    expect texts_set_aside() == [text]
   })
 }
 
-test "leaving doesn't ask if there's nothing that isn't in the file" with scenarios {
+test "leaving doesn't ask if there's nothing that isn't in the file" {
   (text, keys) = each(
     (saved_spec, ""),
     ("# why\n\n#: a note\n{saved_spec}# last", "# typed\r"),
@@ -1624,16 +1627,15 @@ test "leaving doesn't ask if there's nothing that isn't in the file" with scenar
   })
 }
 
-test "a draft outlasts a failed editor and every refused command" with scenarios {
+test "a draft outlasts a failed editor and every refused command" {
   with_tool(() => {
     write_file("my.join", saved_spec)
-    Exec.register("sh", fake_editor())
-    app = start_command("EDITOR=vi data my.join")
+    app = start_shell()
     _ = edit_to(app, leaking_spec)
     app.type_text("labels fraud\nremove user_spend\nsave\nsave force\noops\npreview 0\n")
-    Exec.register("sh", fake_editor(code: 1))
+    install_editor(exit_code: 1)
     _ = edit_to(app, "given up")
-    Exec.register("sh", fake_editor())
+    install_editor()
     expect edit_to(app, "labels closures").starts_with(leaking_spec)
     expect app.stderr().count("the draft was refused") == 5
     expect read_file("my.join") == saved_spec
@@ -1643,7 +1645,7 @@ test "a draft outlasts a failed editor and every refused command" with scenarios
 // Each Char of the text becomes one byte.
 fn latin_1(text: Str) -> List<u8> { text.char_list().map(c => u8(Int(c))) }
 
-test "a piped command that isn't UTF-8 is refused, and the rest carry on" with scenarios {
+test "a piped command that isn't UTF-8 is refused, and the rest carry on" {
   with_tool(() => {
     input = latin_1("labels fraud\nkey user\nadd user_spend window 7d delay 1h as coût\nsave\n")
     ran = run_command("data my.join", input: input)
@@ -1653,22 +1655,21 @@ test "a piped command that isn't UTF-8 is refused, and the rest carry on" with s
   })
 }
 
-test "an edit that isn't UTF-8 is refused by its line, and kept as a draft" with scenarios {
+test "an edit that isn't UTF-8 is refused by its line, and kept as a draft" {
   with_tool(() => {
     write_file("my.join", saved_spec)
-    Exec.register("sh", fake_editor())
-    app = start_command("EDITOR=vi data my.join")
+    app = start_shell()
     edited = "{saved_spec}# café\nadd user_logins window 1d delay 0s\n"
     _ = edit_to(app, latin_1(edited))
     app.type_text("save\n")
     app.close_input()
     expect app.wait_for_exit(2s) == 1 and read_file("my.join") == saved_spec
     expect app.stderr().starts_with("error: line 4: this isn't UTF-8 text")
-    expect temp_files().filter_map(path => read_file(path)) == [edited.replace("é", "\u{fffd}")]
+    expect texts_set_aside() == [edited.replace("é", "\u{fffd}")]
   })
 }
 
-test "a file that has U+FFFD still opens, and commands may have any letters" with scenarios {
+test "a file that has U+FFFD still opens, and commands may have any letters" {
   with_tool(() => {
     text = "# caf\u{fffd}\n{saved_spec}"
     write_file("my.join", text)
@@ -1696,7 +1697,7 @@ type Route = piped | dumb_terminal | typed | pasted | edited
 test "however bytes arrive, they're saved as they are or refused, and hide no leak" (
   pieces: Pieces,
   leaks: Bool,
-) with scenarios {
+) {
   route = each(Route.all)
   start =
     "add user_spend window 7d delay 1h ends label{if leaks { "+" } else { "-" }}1h take sum as n"
@@ -1704,10 +1705,9 @@ test "however bytes arrive, they're saved as they are or refused, and hide no le
   source = "labels fraud\nkey user\n"
   with_tool(() => {
     write_file("my.join", source)
-    Exec.register("sh", fake_editor())
     term = if route is :dumb_terminal { "dumb" } else { "xterm" }
     has_terminal = route is not :piped | :edited
-    app = start_command("TERM={term} EDITOR=vi data my.join", has_terminal: has_terminal)
+    app = start_shell(term, has_terminal: has_terminal)
     wait(1s)
     match route {
       :piped | :dumb_terminal => app.type_bytes(concat([line, "\n"]))
@@ -1737,13 +1737,12 @@ test "however bytes arrive, they're saved as they are or refused, and hide no le
 
 const empty_edit = "error: the edit was empty, so nothing has changed\n"
 
-test "an empty edit is called off, and leaves the spec and any draft" with scenarios {
+test "an empty edit is called off, and leaves the spec and any draft" {
   text = each("", "\n \t\r\n\n", "\n#: a note\n\n", "\u{feff}#: one\r\n\u{feff}#: two", "\u{a0}\n")
   draft: Str? = each(none, leaking_spec)
   with_tool(() => {
     write_file("my.join", saved_spec)
-    Exec.register("sh", fake_editor())
-    app = start_command("EDITOR=vi data my.join")
+    app = start_shell()
     if draft is some(refused) { _ = edit_to(app, refused) }
     errors_before = app.stderr().size
     _ = edit_to(app, text)
@@ -1752,36 +1751,33 @@ test "an empty edit is called off, and leaves the spec and any draft" with scena
     app.type_text("show\n")
     app.close_input()
     expect app.wait_for_exit(2s) == 1 and app.stdout() == "fraud by user: 1 feature\n{saved_spec}"
-    expect temp_files().filter_map(path => read_file(path)).first() == draft
+    expect texts_set_aside().first() == draft
   })
 }
 
-test "an edit with just the editor's own notes is empty, whatever they quote" with scenarios {
+test "an edit with just the editor's own notes is empty, whatever they quote" {
   with_tool(() => {
     write_file("my.join", "labels a\u{2028}b\n")
-    Exec.register("sh", fake_editor())
-    app = start_command("EDITOR=vi data my.join")
+    app = start_shell()
     given = edit_to(app, "")
     _ = edit_to(app, given.cut('\n').1 else panic("the notes are below the text"))
     expect app.stderr().ends_with(empty_edit.repeat(2))
   })
 }
 
-test "an edit with only a comment isn't empty" with scenarios {
+test "an edit with only a comment isn't empty" {
   with_tool(() => {
     write_file("my.join", saved_spec)
-    Exec.register("sh", fake_editor())
-    app = start_command("EDITOR=vi data my.join")
+    app = start_shell()
     _ = edit_to(app, each("# start again\n", " #: mine\n"))
     expect app.stderr() == "" and app.stdout().ends_with("pick a label table: labels TABLE\n")
   })
 }
 
-test "a shell that can't ask before leaving keeps a refused edit in a file" with scenarios {
+test "a shell that can't ask before leaving keeps a refused edit in a file" {
   has_terminal = each(false, true)
   with_tool(() => {
-    Exec.register("sh", fake_editor())
-    app = start_command("TERM=dumb EDITOR=vi data my.join", has_terminal: has_terminal)
+    app = start_shell("dumb", has_terminal: has_terminal)
     _ = edit_to(app, leaking_spec)
     app.type_text("quit\n")
     expect app.wait_for_exit(2s) == 1
@@ -1792,15 +1788,14 @@ test "a shell that can't ask before leaving keeps a refused edit in a file" with
   })
 }
 
-test "Ctrl-C at the question before leaving doesn't lose a refused edit" with scenarios {
+test "Ctrl-C at the question before leaving doesn't lose a refused edit" {
   with_tool(() => {
-    Exec.register("sh", fake_editor())
     app = start_on_terminal()
     _ = edit_to(app, leaking_spec)
     press(app, "quit\r", "Leave without saving?")
     app.type_text("\u{3}")
     expect app.wait_for_exit(2s) is not none
-    expect temp_files().filter_map(path => read_file(path)) == [leaking_spec]
+    expect texts_set_aside() == [leaking_spec]
   })
 }
 
@@ -1822,10 +1817,10 @@ fn work_left_by(app: HostProcess, has_draft: Bool, exit: Exit) -> List<Text> {
 
   expect app.wait_for_exit(2s) is not none
   expect read_file("my.join") is none
-  temp_files().filter_map(path => read_file(path)).sorted()
+  texts_set_aside().sorted()
 }
 
-test "however a terminal's session ends without a yes, its unsaved work is kept" with scenarios {
+test "however a terminal's session ends without a yes, its unsaved work is kept" {
   has_draft = each(false, true)
   (term, exit): (Str, Exit) = each(
     ("xterm", :keys("quit\r\u{3}")),
@@ -1836,8 +1831,7 @@ test "however a terminal's session ends without a yes, its unsaved work is kept"
   )
 
   with_tool(() => {
-    Exec.register("sh", fake_editor())
-    app = start_command("TERM={term} EDITOR=vi data my.join", has_terminal: true)
+    app = start_shell(term, has_terminal: true)
     expected: List<Text> = if has_draft { [leaking_spec, saved_spec] } else { [saved_spec] }
     expect work_left_by(app, has_draft, exit) == expected
     expect temp_files().all(path => app.terminal_output().contains("is in {path}"))
@@ -1845,23 +1839,19 @@ test "however a terminal's session ends without a yes, its unsaved work is kept"
   })
 }
 
-test "however a piped session ends, its refused edit is kept" with scenarios {
+test "however a piped session ends, its refused edit is kept" {
   has_draft = each(false, true)
   exit: Exit =
     each(:keys("quit\n"), :closed_input, :closed_output, :signal(each(:hup, :term, :int)))
   with_tool(() => {
-    Exec.register("sh", fake_editor())
     expected: List<Text> = if has_draft { [leaking_spec] } else { [] }
-    expect work_left_by(start_command("EDITOR=vi data my.join"), has_draft, exit) == expected
+    expect work_left_by(start_shell(), has_draft, exit) == expected
   })
 }
 
 // Starts a preview that can't notice a signal, with an unsaved spec and perhaps a draft.
 fn start_stuck_preview(term: Str?, has_draft: Bool) -> HostProcess {
-  app = start_command(
-    "TERM={term else "xterm"} EDITOR=vi data my.join",
-    has_terminal: term is not none,
-  )
+  app = start_shell(term else "xterm", has_terminal: term is not none)
   _ = edit_to(app, saved_spec)
   if has_draft { _ = edit_to(app, leaking_spec) }
   set_disk_fault(:stalled("data/features"))
@@ -1870,14 +1860,13 @@ fn start_stuck_preview(term: Str?, has_draft: Bool) -> HostProcess {
   app
 }
 
-test "whatever signals end a stuck preview, unsaved work is set aside once" with scenarios {
+test "whatever signals end a stuck preview, unsaved work is set aside once" {
   has_draft = each(false, true)
   term: Str? = each("xterm", "dumb", none)
   first: unix.SignalKind = each(:int, :term, :hup)
   last: unix.SignalKind = if term == "xterm" { each(:term, :hup) } else { each(:int, :term, :hup) }
   recovers = each(false, true)
   with_tool(() => {
-    Exec.register("sh", fake_editor())
     app = start_stuck_preview(term, has_draft)
     for kind in [first, last] {
       app.signal(kind)
@@ -1890,17 +1879,15 @@ test "whatever signals end a stuck preview, unsaved work is set aside once" with
     expect app.wait_for_exit(10s) is some(code) and code != 0
     var expected: List<Text> = if has_draft { [leaking_spec] } else { [] }
     if term is not none { expected.push(saved_spec) }
-    expect temp_files().filter_map(path => read_file(path)).sorted() == expected
+    expect texts_set_aside().sorted() == expected
   })
 }
 
-test "after any number of Ctrl-Cs, the prompt comes back with the work and leaves no file"
-    with scenarios {
+test "after any number of Ctrl-Cs, the prompt comes back with the work and leaves no file" {
   has_draft = each(false, true)
   presses = each(0..4)
   pause = each(400ms, 2m)
   with_tool(() => {
-    Exec.register("sh", fake_editor())
     app = start_stuck_preview("xterm", has_draft)
     for _ in 0..presses {
       app.signal(:int)
@@ -1915,18 +1902,16 @@ test "after any number of Ctrl-Cs, the prompt comes back with the work and leave
   })
 }
 
-test "a yes to leaving keeps nothing" with scenarios {
+test "a yes to leaving keeps nothing" {
   with_tool(() => {
-    Exec.register("sh", fake_editor())
     app = start_on_terminal()
     expect work_left_by(app, true, :keys("quit\ry\r")) == [] and app.exit_code() == 0
   })
 }
 
-test "a refused edit that can't be kept in a file is printed" with scenarios {
+test "a refused edit that can't be kept in a file is printed" {
   with_tool(() => {
-    Exec.register("sh", fake_editor())
-    app = start_command("EDITOR=vi data my.join")
+    app = start_shell()
     _ = edit_to(app, "# mine\noops\n")
     set_disk_fault(:error)
     app.close_input()
@@ -1935,7 +1920,7 @@ test "a refused edit that can't be kept in a file is printed" with scenarios {
   })
 }
 
-test "after a failed save, leaving asks first, and the spec can still be saved" with scenarios {
+test "after a failed save, leaving asks first, and the spec can still be saved" {
   with_tool(() => {
     app = start_on_terminal()
     press(app, saved_spec, "1 feature")
@@ -1948,14 +1933,14 @@ test "after a failed save, leaving asks first, and the spec can still be saved" 
   })
 }
 
-test "a dumb terminal gets plain lines" with scenarios {
+test "a dumb terminal gets plain lines" {
   with_tool(() => {
-    app = start_command("TERM=dumb data my.join", has_terminal: true)
+    app = start_shell("dumb", has_terminal: true)
     press(app, "labels fraud\r", "pick the entity key")
   })
 }
 
-test "a later session lists and recalls an earlier one's commands" with scenarios {
+test "a later session lists and recalls an earlier one's commands" {
   with_tool(() => {
     _ = shell(["help", "", "labels fraud"])
     press(start_on_terminal(), "\u{1b}[A", "join> labels fraud")
@@ -1963,7 +1948,7 @@ test "a later session lists and recalls an earlier one's commands" with scenario
   })
 }
 
-test "two sessions at once both add to the history" with scenarios {
+test "two sessions at once both add to the history" {
   with_tool(() => {
     sessions =
       ["# one\n", "# two\n"].map(line => start_command("data my.join", piped_input: line.bytes))
@@ -1972,7 +1957,7 @@ test "two sessions at once both add to the history" with scenarios {
   })
 }
 
-test "a history that can't be written gets one warning" with scenarios {
+test "a history that can't be written gets one warning" {
   with_tool(() => {
     write_file("{history_file}/in_the_way", "")
     ran = by_user(["save"])
@@ -1981,7 +1966,7 @@ test "a history that can't be written gets one warning" with scenarios {
   })
 }
 
-test "help has a line for each command, and fits a terminal" with scenarios {
+test "help has a line for each command, and fits a terminal" {
   with_tool(() => {
     lines = shell(["help"]).stdout.lines().map(line => "{line}")
     expect lines.size == 15 and lines.all(line => line.size <= 80)
@@ -2085,12 +2070,11 @@ fn Model.warning_for(self, wish: Wish, typed: Str) -> Text {
   "warning: replaced {lost}"
 }
 
-test "a session matches a plain model" (steps: Steps) with scenarios {
+test "a session matches a plain model" (steps: Steps) {
   with_tool(() => {
     var model = Model {}, on_disk = Model {}, draft: Text? = none, has_refused = false
     write_file("my.join", model.text())
-    Exec.register("sh", fake_editor())
-    app = start_command("EDITOR=vi data my.join")
+    app = start_shell()
     for step in steps {
       errors_before = app.stderr().size
       var proposed = copy model, is_refused = draft is not none, warning = ""
@@ -2161,6 +2145,6 @@ test "a session matches a plain model" (steps: Steps) with scenarios {
 
     app.close_input()
     expect app.wait_for_exit(2s) == Int(has_refused)
-    expect temp_files().filter_map(path => read_file(path)).first() == draft
+    expect texts_set_aside().first() == draft
   })
 }
