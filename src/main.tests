@@ -30,7 +30,7 @@ fn with_tool(scene: fn()) {
 fn shell(lines: [Str]) -> CommandResult { run_command("data my.join", input: lines.join("\n")) }
 
 // Runs these commands after picking the label table and the key, whose replies it leaves out.
-fn by_user(lines: [Str]) -> CommandResult {
+fn keyed_shell(lines: [Str]) -> CommandResult {
   ran = shell(["labels fraud", "key user", lines.join("\n")])
   replies = "fraud: next, pick the entity key: key COLUMN\nfraud by user: 0 features\n"
   CommandResult { ..ran, stdout: ran.stdout.strip_prefix(replies) else panic("{ran.stdout}") }
@@ -85,7 +85,7 @@ fn texts_set_aside() -> List<Text> { temp_files().filter_map(path => read_file(p
 
 test "features are added, changed in place and removed" {
   with_tool(() => {
-    ran = by_user([
+    ran = keyed_shell([
       "add user_spend window 7d delay 1h",
       "add user_logins window 1h delay 0s",
       "add user_spend window 48h delay 2h ends label-1d",
@@ -176,7 +176,7 @@ test "a refused command says why, changes nothing and makes the exit code 1" {
   with_tool(() => {
     kept = "add user_logins window 1h delay 0s ends label"
     stdout = "fraud by user: 1 feature\nlabels fraud\nkey user\n{kept}\n"
-    expect by_user([kept, line, "show"])
+    expect keyed_shell([kept, line, "show"])
       == CommandResult { exit_code: 1, stdout, stderr: "{message}\n" }
   })
 }
@@ -224,7 +224,7 @@ test "a feature's columns are changed and removed by name, each with its comment
 
 test "a typed line that leaks and has a typo is refused for both" {
   with_tool(() => {
-    expect by_user(["add user_spend window 1w delay 1h ends label+2h"]).stderr.lines() == [
+    expect keyed_shell(["add user_spend window 1w delay 1h ends label+2h"]).stderr.lines() == [
       "error: a window's length is a whole number of s, m, h or d, from 1s to 3700000d",
       "LEAK: the window on this line ends after the label time",
     ]
@@ -253,7 +253,7 @@ test "whatever else is mistyped, a line is flagged exactly if its window ends la
 
   line = "{start} {ending}{each("", " # why")}"
   with_tool(() => {
-    expect by_user([line]).stderr.count("LEAK: ") == leaks
+    expect keyed_shell([line]).stderr.count("LEAK: ") == leaks
     write_file("my.join", "{saved_spec}{line}\n# {line}\n")
     expect shell([]).stderr.count("LEAK: ") == leaks
   })
@@ -278,7 +278,7 @@ test "whatever take or as follows, a mistyped line is flagged if it ends late" {
   )
   line = "add user_spend window {each("1d", "1w")} {ending} {options}"
   with_tool(() => {
-    expect by_user([line]).stderr.count("LEAK: ") == leaks
+    expect keyed_shell([line]).stderr.count("LEAK: ") == leaks
     write_file("my.join", "{saved_spec}{line}\n")
     expect shell([]).stderr.count("LEAK: ") == leaks
   })
@@ -286,7 +286,7 @@ test "whatever take or as follows, a mistyped line is flagged if it ends late" {
 
 test "another label table keeps the key only if it has that column" {
   with_tool(() => {
-    expect by_user(["labels closures", "key shop", "labels fraud"]).stdout.lines() == [
+    expect keyed_shell(["labels closures", "key shop", "labels fraud"]).stdout.lines() == [
       "closures: next, pick the entity key: key COLUMN",
       "closures by shop: 0 features",
       "fraud by shop: 0 features",
@@ -297,7 +297,7 @@ test "another label table keeps the key only if it has that column" {
 test "the label and its time aren't keys" {
   column = each("label", "label_time")
   with_tool(() => {
-    expect by_user(["key {column}"]).stderr == "error: {column} isn't a key column of fraud\n"
+    expect keyed_shell(["key {column}"]).stderr == "error: {column} isn't a key column of fraud\n"
   })
 }
 
@@ -426,12 +426,12 @@ test "a spec can be kept beside the data" {
 
 test "a preview shows each row's newest value from its window" {
   with_tool(() => {
-    expect by_user(["add user_spend window 7d delay 1h", "preview 1"]).stdout.lines() == [
+    expect keyed_shell(["add user_spend window 7d delay 1h", "preview 1"]).stdout.lines() == [
       "fraud by user: 1 feature",
       "user=ann label_time=2026-03-01T12:00:00Z label=1",
       "  user_spend  42.50  stamped 2026-03-01T11:00:00Z",
     ]
-    expect by_user(["add user_spend window 7d delay 1h", "preview"]).stdout.lines()[3..] == [
+    expect keyed_shell(["add user_spend window 7d delay 1h", "preview"]).stdout.lines()[3..] == [
       "user=bob label_time=2026-03-02T12:00:00Z label=0",
       "  user_spend  -  no value in the window",
     ]
@@ -498,32 +498,29 @@ test "a preview says what it's missing" {
     expect shell(["preview 0"]).stderr == "error: usage: preview [ROWS] [near]\n"
 
     logins = ["add user_logins window 7d delay 0s", "preview"]
-    expect by_user(logins).stderr
+    expect keyed_shell(logins).stderr
       == "error: data/features/user_logins.csv: no such file or folder\n"
     write_file("data/features/user_logins.csv", "id,time,value\nann,2026-03-01 11:00:00,1\n")
-    expect by_user(logins).stderr.contains("user_logins.csv, line 2: time isn't a time with a zone")
+    expect keyed_shell(logins).stderr
+      .contains("user_logins.csv, line 2: time isn't a time with a zone")
   })
 }
 
-// Replaces the sample data with a table of churn by user, and these values of `spend`.
-fn write_churn(users: [Str], spend: Str) {
+// Replaces the sample's labels with one for each of these users, and its values of `user_spend`.
+fn write_spend(users: [Str], values: Str) {
   labels = users.map(user => "{user},2026-03-10T12:00:00Z,{Int(user == "ann")}\n")
-  write_file("data/catalog.csv", "feature,entity,delay\nspend,user,1h\nlogins,user,0s\n")
-  write_file("data/labels/churn.csv", "user,label_time,label\n{labels.join("")}")
-  write_file("data/features/spend.csv", spend)
-  write_file("my.join", "labels churn\nkey user\n")
+  write_file("data/labels/fraud.csv", "user,label_time,label\n{labels.join("")}")
+  write_file("data/features/user_spend.csv", values)
 }
 
-// Runs these commands, and leaves out the summaries that they print.
-fn by_churn(lines: [Str]) -> CommandResult {
-  ran = shell(lines)
-  printed = ran.stdout.lines().filter(line => not line.starts_with("churn by user: "))
-  CommandResult { ..ran, stdout: printed.join("\n") }
+// The replies to this many `add` lines, each of which makes a new column.
+fn added(count: Size) -> Text {
+  List.filled_by(count, n => "fraud by user: {(n + 1).with_noun("feature", "features")}\n").join("")
 }
 
 test "aggregates are previewed beside a newest value, saved and opened again" {
   with_tool(() => {
-    write_churn(["ann", "bob"], """
+    write_spend(["ann", "bob"], """
       id,time,value
       ann,2026-03-10T11:00:00Z,0.20
       ann,2026-02-20T00:00:00Z,100
@@ -534,7 +531,7 @@ test "aggregates are previewed beside a newest value, saved and opened again" {
       bob,2026-02-15T00:00:00Z,7.50
       """)
     write_file(
-      "data/features/logins.csv",
+      "data/features/user_logins.csv",
       """
         id,time,value
         ann,2026-03-10T08:00:00Z,
@@ -543,43 +540,48 @@ test "aggregates are previewed beside a newest value, saved and opened again" {
         bob,2026-03-10T12:00:01Z,web
         """,
     )
-    ran = by_churn([
-      "add spend window 7d delay 1h",
-      "add spend window 7d delay 1h take sum",
-      "add spend window 30d delay 1h take sum",
-      "add spend window 7d delay 1h ends label-169h take max as peak_before",
-      "add logins window 24h delay 0s take count",
+    ran = keyed_shell([
+      "add user_spend window 7d delay 1h",
+      "add user_spend window 7d delay 1h take sum",
+      "add user_spend window 30d delay 1h take sum",
+      "add user_spend window 7d delay 1h ends label-169h take max as peak_before",
+      "add user_logins window 24h delay 0s take count",
       "preview",
       "save",
     ])
     expect ran == CommandResult {
-      stdout: """
+      stdout: added(5) + """
         user=ann label_time=2026-03-10T12:00:00Z label=1
-          spend            0.20   stamped 2026-03-10T11:00:00Z
-          spend_sum_7d     0.3    sum of 2, newest stamped 2026-03-10T11:00:00Z
-          spend_sum_30d    150.3  sum of 4, newest stamped 2026-03-10T11:00:00Z
-          peak_before      50     max of 1, newest stamped 2026-03-03T11:00:00Z
-          logins_count_1d  3      count of 3, newest stamped 2026-03-10T12:00:00Z
+          user_spend            0.20   stamped 2026-03-10T11:00:00Z
+          user_spend_sum_7d     0.3    sum of 2, newest stamped 2026-03-10T11:00:00Z
+          user_spend_sum_30d    150.3  sum of 4, newest stamped 2026-03-10T11:00:00Z
+          peak_before           50     max of 1, newest stamped 2026-03-03T11:00:00Z
+          user_logins_count_1d  3      count of 3, newest stamped 2026-03-10T12:00:00Z
         user=bob label_time=2026-03-10T12:00:00Z label=0
-          spend            -    no value in the window
-          spend_sum_7d     -    no value in the window
-          spend_sum_30d    7.5  sum of 1, newest stamped 2026-02-15T00:00:00Z
-          peak_before      -    no value in the window
-          logins_count_1d  0    no value in the window
+          user_spend            -    no value in the window
+          user_spend_sum_7d     -    no value in the window
+          user_spend_sum_30d    7.5  sum of 1, newest stamped 2026-02-15T00:00:00Z
+          peak_before           -    no value in the window
+          user_logins_count_1d  0    no value in the window
         saved my.join
+
         """,
     }
 
-    expect by_churn(["remove logins", "remove spend", "remove spend_sum_30d", "show"])
+    expect shell(["remove user_logins", "remove user_spend", "remove user_spend_sum_30d", "show"])
       == CommandResult {
         exit_code: 1,
-        stderr: "error: no column is named logins; that feature's columns are logins_count_1d\n",
+        stderr: "error: no column is named user_logins; that feature's columns are user_logins_count_1d\n",
         stdout: """
-          labels churn
+          fraud by user: 5 features
+          fraud by user: 4 features
+          fraud by user: 3 features
+          labels fraud
           key user
-          add spend window 7d delay 1h ends label-1h take sum as spend_sum_7d
-          add spend window 7d delay 1h ends label-169h take max as peak_before
-          add logins window 1d delay 0s ends label take count as logins_count_1d
+          add user_spend window 7d delay 1h ends label-1h take sum as user_spend_sum_7d
+          add user_spend window 7d delay 1h ends label-169h take max as peak_before
+          add user_logins window 1d delay 0s ends label take count as user_logins_count_1d
+
           """,
       }
   })
@@ -587,7 +589,7 @@ test "aggregates are previewed beside a newest value, saved and opened again" {
 
 test "results are exact and plain, and only a count uses empty values" {
   with_tool(() => {
-    write_churn(["ann", "bob", "cy", "di", "ed"], """
+    write_spend(["ann", "bob", "cy", "di", "ed"], """
       id,time,value
       ann,2026-03-10T01:00:00Z,+09.50
       ann,2026-03-10T02:00:00Z,10
@@ -602,10 +604,10 @@ test "results are exact and plain, and only a count uses empty values" {
       ed,2026-03-10T01:00:00Z,
       """)
     adds = ["sum", "mean", "min", "max", "count"].map(
-      kind => "add spend window 1d delay 1h take {kind} as {kind}"
+      kind => "add user_spend window 1d delay 1h take {kind} as {kind}"
     )
-    expect by_churn([adds.join("\n"), "preview"]) == CommandResult {
-      stdout: """
+    expect keyed_shell([adds.join("\n"), "preview"]) == CommandResult {
+      stdout: added(5) + """
         user=ann label_time=2026-03-10T12:00:00Z label=1
           sum    20        sum of 3, newest stamped 2026-03-10T03:00:00Z
           mean   6.666667  mean of 3, newest stamped 2026-03-10T03:00:00Z
@@ -636,6 +638,7 @@ test "results are exact and plain, and only a count uses empty values" {
           min    -  no value in the window
           max    -  no value in the window
           count  1  count of 1, newest stamped 2026-03-10T01:00:00Z
+
         """,
     }
   })
@@ -644,7 +647,7 @@ test "results are exact and plain, and only a count uses empty values" {
 test "a value that isn't a number only fails a preview that needs it" {
   kind = each("sum", "mean", "min", "max")
   with_tool(() => {
-    write_churn(["ann", "bob"], """
+    write_spend(["ann", "bob"], """
       id,time,value
       ann,2026-03-08T09:00:00Z,n/a
       ann,2026-03-10T09:00:00Z,5
@@ -652,15 +655,15 @@ test "a value that isn't a number only fails a preview that needs it" {
       ann,2026-03-11T09:00:00Z,inf
       bob,2026-03-10T09:00:00Z,NaN
       """)
-    adds =
-      "add spend window 1d delay 1h take {kind} as day\nadd spend window 7d delay 1h take count"
-    expect by_churn([adds, "preview 1", "preview 2"]) == CommandResult {
+    adds = "add user_spend window 1d delay 1h take {kind} as day\nadd user_spend window 7d delay 1h take count"
+    expect keyed_shell([adds, "preview 1", "preview 2"]) == CommandResult {
       exit_code: 1,
-      stderr: "error: data/features/spend.csv, line 6: value isn't a number, which day needs\n",
-      stdout: """
+      stderr: "error: data/features/user_spend.csv, line 6: value isn't a number, which day needs\n",
+      stdout: added(2) + """
         user=ann label_time=2026-03-10T12:00:00Z label=1
-          day             5  {kind} of 1, newest stamped 2026-03-10T09:00:00Z
-          spend_count_7d  2  count of 2, newest stamped 2026-03-10T09:00:00Z
+          day                  5  {kind} of 1, newest stamped 2026-03-10T09:00:00Z
+          user_spend_count_7d  2  count of 2, newest stamped 2026-03-10T09:00:00Z
+
         """,
     }
   })
@@ -668,7 +671,7 @@ test "a value that isn't a number only fails a preview that needs it" {
 
 test "near gives the value that an empty window missed, and comes last" {
   with_tool(() => {
-    write_churn(["ann", "bob", "cy", ""], """
+    write_spend(["ann", "bob", "cy", ""], """
       id,time,value
       bob,2026-03-01T09:00:00Z,42.50
       ann,2026-03-09T08:00:00Z,20.00
@@ -679,22 +682,22 @@ test "near gives the value that an empty window missed, and comes last" {
     missed = "; nearest is 42.50, stamped 2026-03-01T09:00:00Z"
     near = """
       user=ann label_time=2026-03-10T12:00:00Z label=1
-        spend  20.00  stamped 2026-03-09T08:00:00Z
+        user_spend  20.00  stamped 2026-03-09T08:00:00Z
       user=bob label_time=2026-03-10T12:00:00Z label=0
-        spend  -  no value in the window{missed}
+        user_spend  -  no value in the window{missed}
       user=cy label_time=2026-03-10T12:00:00Z label=0
-        spend  -  no value in the window
+        user_spend  -  no value in the window
       user= label_time=2026-03-10T12:00:00Z label=0
-        spend  -  no value in the window
+        user_spend  -  no value in the window
       """
-    expect by_churn(["add spend window 7d delay 1h", "preview near", "preview", "save"])
-      == CommandResult { stdout: "{near}\n{near.replace(missed, "")}\nsaved my.join" }
+    expect keyed_shell(["add user_spend window 7d delay 1h", "preview near", "preview", "save"])
+      == CommandResult { stdout: "{added(1)}{near}\n{near.replace(missed, "")}\nsaved my.join\n" }
 
     mistyped = ["near 2", "2 nearby", "near near", "0 near", "2 near near"]
-    expect by_churn(["preview 2 near", mistyped.map(words => "preview {words}").join("\n")])
+    expect shell(["preview 2 near", mistyped.map(words => "preview {words}").join("\n")])
       == CommandResult {
         exit_code: 1,
-        stdout: near.lines()[..4].join("\n"),
+        stdout: "fraud by user: 1 feature\n{near.lines()[..4].join("\n")}\n",
         stderr: "error: usage: preview [ROWS] [near]\n".repeat(mistyped.size),
       }
   })
@@ -702,7 +705,7 @@ test "near gives the value that an empty window missed, and comes last" {
 
 test "a nearest value may be on either side of the window" {
   with_tool(() => {
-    write_churn(["ann", "bob", "cy", "di"], """
+    write_spend(["ann", "bob", "cy", "di"], """
       id,time,value
       ann,2026-03-01T12:00:00Z,1
       ann,2026-03-06T12:00:00Z,2
@@ -714,17 +717,18 @@ test "a nearest value may be on either side of the window" {
       di,2026-03-04T12:00:00Z,8
       di,2026-03-05T12:00:01Z,9
       """)
-    expect by_churn(["add spend window 1d delay 1h ends label-5d", "preview near"])
+    expect keyed_shell(["add user_spend window 1d delay 1h ends label-5d", "preview near"])
       == CommandResult {
-        stdout: """
+        stdout: added(1) + """
           user=ann label_time=2026-03-10T12:00:00Z label=1
-            spend  -  no value in the window; nearest is 2, stamped 2026-03-06T12:00:00Z
+            user_spend  -  no value in the window; nearest is 2, stamped 2026-03-06T12:00:00Z
           user=bob label_time=2026-03-10T12:00:00Z label=0
-            spend  -  no value in the window; nearest is 5, stamped 2026-03-04T00:00:00Z
+            user_spend  -  no value in the window; nearest is 5, stamped 2026-03-04T00:00:00Z
           user=cy label_time=2026-03-10T12:00:00Z label=0
-            spend  -  no value in the window; nearest is 6, stamped 2026-03-06T12:00:00Z
+            user_spend  -  no value in the window; nearest is 6, stamped 2026-03-06T12:00:00Z
           user=di label_time=2026-03-10T12:00:00Z label=0
-            spend  -  no value in the window; nearest is 8, stamped 2026-03-04T12:00:00Z
+            user_spend  -  no value in the window; nearest is 8, stamped 2026-03-04T12:00:00Z
+
           """,
       }
   })
@@ -732,21 +736,22 @@ test "a nearest value may be on either side of the window" {
 
 test "a nearest value may be inside the delay, but never after the label time" {
   with_tool(() => {
-    write_churn(["ann", "bob", "cy"], """
+    write_spend(["ann", "bob", "cy"], """
       id,time,value
       ann,2026-03-10T11:30:00Z,inside the delay
       bob,2026-03-10T12:00:00.000000001Z,leak
       bob,2025-01-01T00:00:00Z,old
       cy,2026-03-10T12:00:01Z,leak
       """)
-    expect by_churn(["add spend window 1d delay 1h", "preview near"]) == CommandResult {
-      stdout: """
+    expect keyed_shell(["add user_spend window 1d delay 1h", "preview near"]) == CommandResult {
+      stdout: added(1) + """
         user=ann label_time=2026-03-10T12:00:00Z label=1
-          spend  -  no value in the window; nearest is inside the delay, stamped 2026-03-10T11:30:00Z
+          user_spend  -  no value in the window; nearest is inside the delay, stamped 2026-03-10T11:30:00Z
         user=bob label_time=2026-03-10T12:00:00Z label=0
-          spend  -  no value in the window; nearest is old, stamped 2025-01-01T00:00:00Z
+          user_spend  -  no value in the window; nearest is old, stamped 2025-01-01T00:00:00Z
         user=cy label_time=2026-03-10T12:00:00Z label=0
-          spend  -  no value in the window
+          user_spend  -  no value in the window
+
         """,
     }
   })
@@ -754,7 +759,7 @@ test "a nearest value may be inside the delay, but never after the label time" {
 
 test "whatever a column takes, a nearest value is printed as it's written" {
   with_tool(() => {
-    write_churn(["ann", "bob"], """
+    write_spend(["ann", "bob"], """
       id,time,value
       ann,2026-03-05T00:00:00Z,3
       ann,2026-03-05T00:00:00Z,+09.50
@@ -763,18 +768,18 @@ test "whatever a column takes, a nearest value is printed as it's written" {
       bob,2026-01-01T00:00:00Z,NaN
       """)
     write_file(
-      "data/features/logins.csv",
+      "data/features/user_logins.csv",
       "id,time,value\nann,2026-03-08T00:00:00Z,web\nbob,2026-03-08T00:00:00Z,\n",
     )
-    ran = by_churn([
-      "add spend window 1d delay 1h take sum as day",
-      "add spend window 7d delay 1h take sum as week",
-      "add spend window 1d delay 1h take count as rows",
-      "add logins window 1d delay 0s take count as visits",
+    ran = keyed_shell([
+      "add user_spend window 1d delay 1h take sum as day",
+      "add user_spend window 7d delay 1h take sum as week",
+      "add user_spend window 1d delay 1h take count as rows",
+      "add user_logins window 1d delay 0s take count as visits",
       "preview near",
     ])
     expect ran == CommandResult {
-      stdout: """
+      stdout: added(4) + """
         user=ann label_time=2026-03-10T12:00:00Z label=1
           day     -     no value in the window; nearest is +09.50, stamped 2026-03-05T00:00:00Z
           week    12.5  sum of 2, newest stamped 2026-03-05T00:00:00Z
@@ -785,6 +790,7 @@ test "whatever a column takes, a nearest value is printed as it's written" {
           week    -  no value in the window; nearest is NaN, stamped 2026-01-01T00:00:00Z
           rows    0  no value in the window; nearest is NaN, stamped 2026-01-01T00:00:00Z
           visits  0  no value in the window
+
         """,
     }
   })
@@ -792,24 +798,25 @@ test "whatever a column takes, a nearest value is printed as it's written" {
 
 test "each row and each column has its own nearest value" {
   with_tool(() => {
-    write_churn([], "id,time,value\nann,2026-03-08T00:00:00Z,2\nann,2026-03-04T11:30:00+05:30,1\n")
+    write_spend([], "id,time,value\nann,2026-03-08T00:00:00Z,2\nann,2026-03-04T11:30:00+05:30,1\n")
     write_file(
-      "data/labels/churn.csv",
+      "data/labels/fraud.csv",
       "user,label_time,label\nann,2026-03-10T12:00:00Z,1\nann,2026-03-12T12:00:00Z,0\n",
     )
-    ran = by_churn([
-      "add spend window 1d delay 1h ends label-5d as early",
-      "add spend window 1d delay 1h ends label-1d as late",
+    ran = keyed_shell([
+      "add user_spend window 1d delay 1h ends label-5d as early",
+      "add user_spend window 1d delay 1h ends label-1d as late",
       "preview near",
     ])
     expect ran == CommandResult {
-      stdout: """
+      stdout: added(2) + """
         user=ann label_time=2026-03-10T12:00:00Z label=1
           early  -  no value in the window; nearest is 1, stamped 2026-03-04T06:00:00Z
           late   -  no value in the window; nearest is 2, stamped 2026-03-08T00:00:00Z
         user=ann label_time=2026-03-12T12:00:00Z label=0
           early  -  no value in the window; nearest is 2, stamped 2026-03-08T00:00:00Z
           late   -  no value in the window; nearest is 2, stamped 2026-03-08T00:00:00Z
+
         """,
     }
   })
@@ -817,56 +824,68 @@ test "each row and each column has its own nearest value" {
 
 test "a name that gives another window is kept, with a warning" {
   with_tool(() => {
-    write_churn(
+    write_spend(
       ["ann"],
       "id,time,value\nann,2026-03-09T08:00:00Z,20.00\nann,2026-03-01T00:00:00Z,5\n",
     )
-    stderr = "warning: spend_sum_7d takes sum over 30d\n"
-    expect by_churn(["add spend window 30d delay 1h take sum as spend_sum_7d", "preview", "save"])
+    stderr = "warning: user_spend_sum_7d takes sum over 30d\n"
+    expect keyed_shell([
+      "add user_spend window 30d delay 1h take sum as user_spend_sum_7d",
+      "preview",
+      "save",
+    ])
       == CommandResult {
         stderr,
-        stdout: """
+        stdout: added(1) + """
           user=ann label_time=2026-03-10T12:00:00Z label=1
-            spend_sum_7d  25  sum of 2, newest stamped 2026-03-09T08:00:00Z
+            user_spend_sum_7d  25  sum of 2, newest stamped 2026-03-09T08:00:00Z
           saved my.join
+
           """,
       }
 
-    expect shell([]) == CommandResult { stdout: "churn by user: 1 feature\n", stderr }
+    expect shell([]) == CommandResult { stdout: "fraud by user: 1 feature\n", stderr }
 
     write_file(
       "my.join",
-      "labels churn\nkey user\nadd spend window 24h delay 1h take max as spend_sum_24h\n",
+      "labels fraud\nkey user\nadd user_spend window 24h delay 1h take max as user_spend_sum_24h\n",
     )
-    expect by_churn(["show"]) == CommandResult {
-      stderr: "warning: spend_sum_24h takes max over 1d\n",
-      stdout: "labels churn\nkey user\nadd spend window 1d delay 1h ends label-1h take max as spend_sum_24h",
+    expect shell(["show"]) == CommandResult {
+      stderr: "warning: user_spend_sum_24h takes max over 1d\n",
+      stdout: """
+        fraud by user: 1 feature
+        labels fraud
+        key user
+        add user_spend window 1d delay 1h ends label-1h take max as user_spend_sum_24h
+
+        """,
     }
   })
 }
 
 test "an add without as gives the line that it replaced, if that was different" {
   with_tool(() => {
-    write_churn([], "")
-    add = "add spend window 7d delay 1h"
-    expect by_churn(["{add} take sum", "{add} ends label-7d take sum", "show"]) == CommandResult {
-      stderr: "warning: replaced {add} ends label-1h take sum as spend_sum_7d\n",
-      stdout: "labels churn\nkey user\n{add} ends label-7d take sum as spend_sum_7d",
-    }
+    one = "fraud by user: 1 feature\n"
+    add = "add user_spend window 7d delay 1h"
+    expect keyed_shell(["{add} take sum", "{add} ends label-7d take sum", "show"])
+      == CommandResult {
+        stderr: "warning: replaced {add} ends label-1h take sum as user_spend_sum_7d\n",
+        stdout: "{one}{one}labels fraud\nkey user\n{add} ends label-7d take sum as user_spend_sum_7d\n",
+      }
 
-    expect by_churn([
+    expect keyed_shell([
       "{add} take sum",
-      "add spend window 168h delay 60m take sum",
-      "{add} ends label-7d take sum as spend_sum_7d",
-      "add spend window 24h delay 1h take sum as spend_sum_1d",
-      "{add} take max as logins_sum_7d",
-    ]) == CommandResult {}
+      "add user_spend window 168h delay 60m take sum",
+      "{add} ends label-7d take sum as user_spend_sum_7d",
+      "add user_spend window 24h delay 1h take sum as user_spend_sum_1d",
+      "{add} take max as user_logins_sum_7d",
+    ]) == CommandResult { stdout: one + one + added(3) }
 
-    source = "labels churn\nkey user\n# The batch is late.\n"
-    write_file("my.join", "{source}add spend window 7d delay 2h\n")
-    expect by_churn(["add spend window 30d delay 1h", "show"]) == CommandResult {
-      stderr: "warning: replaced add spend window 7d delay 2h ends label-2h\n",
-      stdout: "{source}add spend window 30d delay 1h ends label-1h",
+    source = "labels fraud\nkey user\n# The batch is late.\n"
+    write_file("my.join", "{source}add user_spend window 7d delay 2h\n")
+    expect shell(["add user_spend window 30d delay 1h", "show"]) == CommandResult {
+      stderr: "warning: replaced add user_spend window 7d delay 2h ends label-2h\n",
+      stdout: "{one}{one}{source}add user_spend window 30d delay 1h ends label-1h\n",
     }
   })
 }
@@ -877,8 +896,8 @@ test "whatever an add changes, the old column is kept, named or reported" {
   first = "add user_spend window {windows[0]}{each(endings)}"
   second = "add user_spend window {each(windows)}{each(endings)}"
   with_tool(() => {
-    had = by_user([first, "show"]).stdout.lines()[3..].join("")
-    ran = by_user([first, second, "show"])
+    had = keyed_shell([first, "show"]).stdout.lines()[3..].join("")
+    ran = keyed_shell([first, second, "show"])
     is_lost = not ran.stdout.lines().has(had) and not second.contains(" as ")
     expect ran.exit_code == 0
     expect ran.stderr.lines().filter(line => line.starts_with("warning: replaced")).join("\n")
@@ -912,7 +931,7 @@ test "however a column arrives, it gets one warning exactly if its name misleads
   warning = if misleads { "warning: {name} takes {kind.name} over {window}\n" } else { "" }
   add = "add user_spend window {window} delay 1h take {kind.name} as {name}\n"
   with_tool(() => {
-    typed = by_user([add, "add user_logins window 1d delay 0s", "key user", "show", "save"])
+    typed = keyed_shell([add, "add user_logins window 1d delay 0s", "key user", "show", "save"])
     expect typed.exit_code == 0 and typed.stderr == warning
     expect shell([]) == CommandResult { stdout: "fraud by user: 2 features\n", stderr: warning }
 
@@ -953,9 +972,9 @@ test "a name with a space or a line end is refused, whether typed, edited or ope
   line = "add user_spend window 7d delay 1h{each("", " take max")} as {name}"
   message = "error: a column can't be named \"{shown}\", which has a space or a line end in it\n"
   with_tool(() => {
-    expect by_user([line, "show"])
+    expect keyed_shell([line, "show"])
       == CommandResult { exit_code: 1, stdout: "labels fraud\nkey user\n", stderr: message }
-    expect by_user([line.replace("delay 1h", "delay -1h")]).stderr.starts_with("LEAK: ")
+    expect keyed_shell([line.replace("delay 1h", "delay -1h")]).stderr.starts_with("LEAK: ")
 
     app = start_shell()
     _ = edit_to(app, saved_spec + line)
@@ -971,7 +990,7 @@ test "a feature with a space in its name keeps it, but its aggregates need as" {
   with_tool(() => {
     write_file("data/catalog.csv", "feature,entity,delay\na\u{a0}b,user,0s\n")
     add = "add a\u{a0}b window 1d delay 0s"
-    expect by_user([add, "{add} take sum", "{add} take sum as day", "save"]).stderr
+    expect keyed_shell([add, "{add} take sum", "{add} take sum as day", "save"]).stderr
       == "error: a column can't be named \"a\u{a0}b_sum_1d\", which has a space or a line end in it\n"
     expect shell([]) == CommandResult { stdout: "fraud by user: 2 features\n" }
   })
@@ -981,7 +1000,7 @@ test "a feature with a space in its name keeps it, but its aggregates need as" {
 fn preview_one(label_time: Str, stamp: Str) -> CommandResult {
   write_file("data/labels/fraud.csv", "user,label_time,label\nann,{label_time},1\n")
   write_file("data/features/user_logins.csv", "id,time,value\nann,{stamp},shown\n")
-  by_user(["add user_logins window 7d delay 0s", "preview"])
+  keyed_shell(["add user_logins window 7d delay 0s", "preview"])
 }
 
 test "a label in a leap second doesn't get a value from the next second" {
@@ -1085,7 +1104,7 @@ test "a time that's too fine doesn't matter in a row that isn't sampled" {
         bob,{fine},3
         """,
     )
-    ran = by_user(["add user_logins window 1d delay 0s", "preview 1"])
+    ran = keyed_shell(["add user_logins window 1d delay 0s", "preview 1"])
     expect ran.exit_code == 0
       and ran.stdout.ends_with("\n  user_logins  7  stamped 2026-03-01T12:00:00Z\n")
   })
@@ -1097,11 +1116,11 @@ test "control characters from files are replaced in all that a preview prints" {
     noon = "2026-03-01T12:00:00Z"
     write_file("data/labels/fraud.csv", "user,label_time,label\n\"a{odd}b\",{noon},\"c{odd}d\"\n")
     write_file("data/features/user_logins.csv", "id,time,value\n\"a{odd}b\",{noon},\"e{odd}f\"\n")
-    expect by_user(["add user_logins window 1d delay 0s", "preview"]).stdout.lines()[1..] == [
+    expect keyed_shell(["add user_logins window 1d delay 0s", "preview"]).stdout.lines()[1..] == [
       "user=a\u{fffd}b label_time={noon} label=c\u{fffd}d",
       "  user_logins  e\u{fffd}f  stamped {noon}",
     ]
-    expect by_user(["add user_logins window 1d delay 1s", "preview near"]).stdout.lines()[2..]
+    expect keyed_shell(["add user_logins window 1d delay 1s", "preview near"]).stdout.lines()[2..]
       == ["  user_logins  -  no value in the window; nearest is e\u{fffd}f, stamped {noon}"]
   })
 }
@@ -1144,7 +1163,7 @@ test "a preview matches a plain model" (
     write_file("data/labels/fraud.csv", labels_file)
     write_file("data/features/user_logins.csv", values_file)
     add = "add user_logins window {length + 1}h delay {delay}h ends label-{delay + gap}h"
-    expect by_user([add, "preview 100000"]) == CommandResult { stdout: expected }
+    expect keyed_shell([add, "preview 100000"]) == CommandResult { stdout: expected }
   })
 }
 
@@ -1303,7 +1322,7 @@ test "edit needs an editor, and discard needs a draft" {
 
 test "a saved spec is the same spec in the next session" {
   with_tool(() => {
-    expect by_user(["save", "add user_spend window 168h delay 60m", "save"])
+    expect keyed_shell(["save", "add user_spend window 168h delay 60m", "save"])
       == CommandResult { stdout: "saved my.join\nfraud by user: 1 feature\nsaved my.join\n" }
     expect read_file("my.join") == saved_spec
     expect shell(["show"]) == CommandResult { stdout: "fraud by user: 1 feature\n{saved_spec}" }
@@ -1470,7 +1489,7 @@ test "no comment hides what another reader would take for a line" {
   end = each("\r", "\u{b}", "\u{c}", "\u{1c}", "\u{1d}", "\u{1e}", "\u{85}", "\u{2028}", "\u{2029}")
   line = "{each("# why", "#: note")}{end}add user_logins window 1d delay 0s\n"
   with_tool(() => {
-    expect by_user([line]).exit_code == 1
+    expect keyed_shell([line]).exit_code == 1
 
     app = start_shell()
     _ = edit_to(app, saved_spec + line)
@@ -1526,9 +1545,9 @@ test "whatever fails during a save, the file has the old spec or the new one" {
 
 test "features lists the key's features with their delays" {
   with_tool(() => {
-    expect by_user(["features"]).stdout == "user_spend   delay 1h\nuser_logins  delay 0s\n"
-    expect by_user(["features spd user"]).stdout == "user_spend  delay 1h\n"
-    expect by_user(["features shop"]).stdout == "no feature of user matches\n"
+    expect keyed_shell(["features"]).stdout == "user_spend   delay 1h\nuser_logins  delay 0s\n"
+    expect keyed_shell(["features spd user"]).stdout == "user_spend  delay 1h\n"
+    expect keyed_shell(["features shop"]).stdout == "no feature of user matches\n"
   })
 }
 
@@ -1960,7 +1979,7 @@ test "two sessions at once both add to the history" {
 test "a history that can't be written gets one warning" {
   with_tool(() => {
     write_file("{history_file}/in_the_way", "")
-    ran = by_user(["save"])
+    ran = keyed_shell(["save"])
     expect ran.exit_code == 0 and ran.stdout == "saved my.join\n"
     expect ran.stderr.starts_with("warning: no history is kept") and ran.stderr.lines().size == 1
   })
