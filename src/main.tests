@@ -318,14 +318,6 @@ test "a spec's file that can't be read stops the shell, and isn't taken for a mi
   })
 }
 
-test "a label table that's given as the spec isn't overwritten" {
-  with_tool(() => {
-    table = read_file("data/labels/fraud.csv")
-    _ = run_command("data data/labels/fraud.csv", input: "discard\nlabels fraud\nkey user\nsave\n")
-    expect read_file("data/labels/fraud.csv") == table
-  })
-}
-
 const first_save = "discard\nlabels fraud\nkey user\nsave force\n"
 
 test "no data file can be the spec, however its path is spelled" {
@@ -1003,12 +995,7 @@ fn preview_one(label_time: Str, stamp: Str) -> CommandResult {
   keyed_shell(["add user_logins window 7d delay 0s", "preview"])
 }
 
-test "a label in a leap second doesn't get a value from the next second" {
-  with_tool(() => {
-    expect not preview_one("2016-12-31T23:59:60Z", "2017-01-01T00:00:00Z").stdout.contains("shown")
-  })
-}
-
+// The generated test of fractions below never draws a label time that has none.
 test "a value that's less than a nanosecond late isn't shown" {
   with_tool(() => {
     ran = preview_one("2026-03-01T12:00:00Z", "2026-03-01T12:00:00.0000000001Z")
@@ -1034,6 +1021,7 @@ test "however its time is written, a label gets no value from after it" {
   with_tool(() => {
     ran = preview_one(times_in_order[label], times_in_order[value])
     if times_in_order[label].contains(":60") {
+      expect not ran.stdout.contains("shown")
       expect ran.stderr
         == "error: data/labels/fraud.csv, line 2: label_time can't be in a leap second\n"
     } else {
@@ -1477,17 +1465,11 @@ test "every leak in a file written by hand is flagged, among its other mistakes"
   })
 }
 
-test "a leak that follows a comment and a lone CR fails the check" {
-  with_tool(() => {
-    write_file("my.join", "{saved_spec}# why\radd user_logins window 1d delay 0s ends label+2h\n")
-    expect shell([]).exit_code == 1
-  })
-}
-
 test "no comment hides what another reader would take for a line" {
   // These are all the line ends that Unicode or Python's splitlines has, apart from LF.
   end = each("\r", "\u{b}", "\u{c}", "\u{1c}", "\u{1d}", "\u{1e}", "\u{85}", "\u{2028}", "\u{2029}")
-  line = "{each("# why", "#: note")}{end}add user_logins window 1d delay 0s\n"
+  hidden = "add user_logins window 1d delay 0s{each("", " ends label+2h")}"
+  line = "{each("# why", "#: note")}{end}{hidden}\n"
   with_tool(() => {
     expect keyed_shell([line]).exit_code == 1
 
@@ -1496,7 +1478,8 @@ test "no comment hides what another reader would take for a line" {
     expect app.stderr().starts_with("error: line 4: ")
 
     write_file("my.join", saved_spec + line)
-    expect shell([]).stderr.starts_with("error: line 4: ")
+    opened = shell([])
+    expect opened.exit_code == 1 and opened.stderr.starts_with("error: line 4: ")
   })
 }
 
