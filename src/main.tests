@@ -1,55 +1,66 @@
-// These tests run the real main on a simulated machine.
+// Helpers for the tests in scenes/, which run the real main on a simulated machine. That folder has
+// a file for each subject.
 import exec
-import file_details
-import system
 import unicode
 import unix
 import extra/tui
 import server/scenarios {
-  CommandResult, HostProcess, becomes_true, check_all_or_nothing, main_host, set_disk_fault, wait,
-  read_file, run_command, start_command, write_file,
+  CommandResult, HostProcess, becomes_true, check_all_or_nothing, main_host, read_file, run_command,
+  set_disk_fault, start_command, wait, write_file,
 }
 import ./join_spec { Kind }
 import ./samples
 
 with scenarios
 
-const history_file = "home/.local/state/joinspec/history"
+pub const history_file = "home/.local/state/joinspec/history"
 
-const saved_spec = "labels fraud\nkey user\nadd user_spend window 7d delay 1h ends label-1h\n"
-const leaking_spec = "# mine\nlabels fraud\nkey user\nadd user_logins window 1d delay -1h\n"
+pub const saved_spec = "labels fraud\nkey user\nadd user_spend window 7d delay 1h ends label-1h\n"
+pub const leaking_spec = "# mine\nlabels fraud\nkey user\nadd user_logins window 1d delay -1h\n"
 
-fn feature_of(is_spend: Bool) -> Str {
+pub fn feature_of(is_spend: Bool) -> Str {
   if is_spend { "user_spend" } else { "user_logins" }
 }
 
-fn with_tool(scene: fn()) {
+pub fn with_tool(scene: fn()) {
   scenarios.run(main, autostart: false, settings: ["HOME=home"], files: samples.files, scene)
 }
 
-fn shell(lines: [Str]) -> CommandResult { run_command("data my.join", input: lines.join("\n")) }
+pub fn shell(lines: [Str]) -> CommandResult { run_command("data my.join", input: lines.join("\n")) }
 
 // Runs these commands after picking the label table and the key, whose replies it leaves out.
-fn keyed_shell(lines: [Str]) -> CommandResult {
+pub fn keyed_shell(lines: [Str]) -> CommandResult {
   ran = shell(["labels fraud", "key user", lines.join("\n")])
   replies = "fraud: next, pick the entity key: key COLUMN\nfraud by user: 0 features\n"
   CommandResult { ..ran, stdout: ran.stdout.strip_prefix(replies) else panic("{ran.stdout}") }
 }
 
+// Replaces the sample's labels with one for each of these users, and its values of `user_spend`.
+pub fn write_spend(users: [Str], values: Str) {
+  labels = users.map(user => "{user},2026-03-10T12:00:00Z,{Int(user == "ann")}\n")
+  write_file("data/labels/fraud.csv", "user,label_time,label\n{labels.join("")}")
+  write_file("data/features/user_spend.csv", values)
+}
+
+// The replies to this many `add` lines, each of which makes a new column.
+pub fn added(count: Size) -> Text {
+  List.filled_by(count, n => "fraud by user: {(n + 1).with_noun("feature", "features")}\n").join("")
+}
+
 // Starts a shell whose input stays open, and whose editor is the fake one.
-fn start_shell(term: Str = "xterm", has_terminal: Bool = false) -> HostProcess {
+pub fn start_shell(term: Str = "xterm", has_terminal: Bool = false) -> HostProcess {
   install_editor()
   start_command("TERM={term} EDITOR=vi data my.join", has_terminal: has_terminal)
 }
 
-fn start_on_terminal() -> HostProcess {
+pub fn start_on_terminal() -> HostProcess {
   app = start_shell(has_terminal: true)
   press(app, "", "join>")
   app
 }
 
 // Types the keys, and waits for the screen to show the text.
-fn press(app: HostProcess, keys: Str, expected: Str) {
+pub fn press(app: HostProcess, keys: Str, expected: Str) {
   app.type_text(keys)
   _ = becomes_true(2s, () => screen(app).contains(expected))
   expect screen(app).contains(expected)
@@ -62,12 +73,12 @@ fn screen(app: HostProcess) -> Text {
 }
 
 // The fake editor only stays open for a second, during which `edit_to` changes its file.
-fn install_editor(exit_code: Int = 0) {
+pub fn install_editor(exit_code: Int = 0) {
   Exec.register("sh", exec.Script { code: exit_code, steps: [:sleep(1s)] })
 }
 
 // Runs `edit`, and saves `text` in the fake editor. Returns what the editor was given.
-fn edit_to(app: HostProcess, text: [u8]) -> Text {
+pub fn edit_to(app: HostProcess, text: [u8]) -> Text {
   app.type_text("edit\n")
   wait(500ms)
   path = temp_files().last() else panic("the editor has no file")
@@ -77,344 +88,11 @@ fn edit_to(app: HostProcess, text: [u8]) -> Text {
   given
 }
 
-fn temp_files() -> List<Text> {
+pub fn temp_files() -> List<Text> {
   main_host().edit_disk(disk => disk.files.keys().filter(path => path.starts_with("/tmp/")))
 }
 
-fn texts_set_aside() -> List<Text> { temp_files().filter_map(path => read_file(path)) }
-
-test "features are added, changed in place and removed" {
-  with_tool(() => {
-    ran = keyed_shell([
-      "add user_spend window 7d delay 1h",
-      "add user_logins window 1h delay 0s",
-      "add user_spend window 48h delay 2h ends label-1d",
-      "show",
-      "remove user_spend",
-      "quit",
-      "show",
-    ])
-
-    expect ran == CommandResult {
-      stderr: "warning: replaced add user_spend window 7d delay 1h ends label-1h\n",
-      stdout: """
-        fraud by user: 1 feature
-        fraud by user: 2 features
-        fraud by user: 2 features
-        labels fraud
-        key user
-        add user_spend window 2d delay 2h ends label-1d
-        add user_logins window 1h delay 0s ends label
-        fraud by user: 1 feature
-
-        """,
-    }
-  })
-}
-
-test "a refused command says why, changes nothing and makes the exit code 1" {
-  (line, message) = each(
-    (
-      "add user_spend window 1d delay 1h ends label+2h",
-      "LEAK: the window of user_spend ends 2h after the label time",
-    ),
-    (
-      "add user_logins window 1d delay -1s",
-      "LEAK: the window of user_logins ends 1s after the label time",
-    ),
-    (
-      "add user_spend window 1d delay 1h ends label-59m",
-      "error: with a delay of 1h, the window of user_spend has to end by label-1h, not label-59m",
-    ),
-    (
-      "add user_spend window 1d delay 0s",
-      "error: the catalog says that user_spend needs a delay of at least 1h",
-    ),
-    ("add shop_spend window 1d delay 0s", "error: shop_spend is a feature of shop, not of user"),
-    ("add typo window 1d delay 0s", "error: typo isn't in the catalog"),
-    (
-      "add user_spend window 1d delay 1h ends label+2h as week",
-      "LEAK: the window of week ends 2h after the label time",
-    ),
-    (
-      "add user_spend window 1d delay 1h ends label as week",
-      "error: with a delay of 1h, the window of week has to end by label-1h, not label",
-    ),
-    (
-      "add user_spend window 1d delay 0s as week",
-      "error: the catalog says that user_spend (for the column week) needs a delay of at least 1h",
-    ),
-    (
-      "add shop_spend window 1d delay 0s as week",
-      "error: shop_spend (for the column week) is a feature of shop, not of user",
-    ),
-    (
-      "add typo window 1d delay 0s as week",
-      "error: typo (for the column week) isn't in the catalog",
-    ),
-    (
-      "add user_spend window 1d delay 1h as user",
-      "error: a column can't be named user, which the label table has",
-    ),
-    (
-      "add user_spend window 1d delay 1h as user_logins",
-      "error: user_logins is already a column of user_logins",
-    ),
-    (
-      "add user_spend window 1d delay -1h as user_logins",
-      "LEAK: the window of user_logins ends 1h after the label time\nerror: user_logins is already a column of user_logins",
-    ),
-    ("key shop", "error: user_logins is a feature of user, not of shop"),
-    ("labels closures", "error: user isn't a key column of closures"),
-    ("labels typo", "error: there's no label table named typo"),
-    ("remove user_spend", "error: user_spend isn't in the spec"),
-    ("remove", "error: usage: remove NAME"),
-    ("key", "error: usage: key COLUMN"),
-    ("jo\u{1b}in", "error: there's no command jo\u{fffd}in; try help"),
-  )
-
-  with_tool(() => {
-    kept = "add user_logins window 1h delay 0s ends label"
-    stdout = "fraud by user: 1 feature\nlabels fraud\nkey user\n{kept}\n"
-    expect keyed_shell([kept, line, "show"])
-      == CommandResult { exit_code: 1, stdout, stderr: "{message}\n" }
-  })
-}
-
-test "a feature's columns are changed and removed by name, each with its comments" {
-  with_tool(() => {
-    write_file(
-      "my.join",
-      """
-        labels fraud
-        key user
-        # The main signal.
-        add user_spend window 7d delay 1h as week
-        # Catches card testing.
-        add user_spend window 1d delay 1h
-        add user_spend window 30d delay 1h as month
-        """,
-    )
-
-    changes = [
-      "add user_spend window 6d delay 2h as week",
-      "remove user_spend",
-      "remove user_spend",
-    ]
-    expect shell([changes.join("\n"), "preview 1", "show"]) == CommandResult {
-      exit_code: 1,
-      stderr: "error: no column is named user_spend; that feature's columns are week, month\n",
-      stdout: """
-        fraud by user: 3 features
-        fraud by user: 3 features
-        fraud by user: 2 features
-        user=ann label_time=2026-03-01T12:00:00Z label=1
-          week   -      no value in the window
-          month  42.50  stamped 2026-03-01T11:00:00Z
-        labels fraud
-        key user
-        # The main signal.
-        add user_spend window 6d delay 2h ends label-2h take newest as week
-        add user_spend window 30d delay 1h ends label-1h take newest as month
-
-        """,
-    }
-  })
-}
-
-test "a typed line that leaks and has a typo is refused for both" {
-  with_tool(() => {
-    expect keyed_shell(["add user_spend window 1w delay 1h ends label+2h"]).stderr.lines() == [
-      "error: a window's length is a whole number of s, m, h or d, from 1s to 3700000d",
-      "LEAK: the window on this line ends after the label time",
-    ]
-  })
-}
-
-test "whatever else is mistyped, a line is flagged exactly if its window ends late" {
-  start = each(
-    "add user_spend window 1d",
-    "ad user_spend window 1d",
-    "add user spend window 1d",
-    "add user_spend window 1w",
-    "add user_spend",
-  )
-
-  (ending, leaks) = each(
-    ("delay 1h ends label+2h", 1),
-    ("delay 1h end label+1.5w", 1),
-    ("ends label+9999999d delay 1h", 1),
-    ("delay -1h", 1),
-    ("delay -2w", 1),
-    ("delay -1h ends label-2h", 0),
-    ("delay 0s ends label+0s", 0),
-    ("delay -0s", 0),
-  )
-
-  line = "{start} {ending}{each("", " # why")}"
-  with_tool(() => {
-    expect keyed_shell([line]).stderr.count("LEAK: ") == leaks
-    write_file("my.join", "{saved_spec}{line}\n# {line}\n")
-    expect shell([]).stderr.count("LEAK: ") == leaks
-  })
-}
-
-test "whatever take or as follows, a mistyped line is flagged if it ends late" {
-  (ending, leaks) = each(
-    ("delay 1h ends label+2h", 1),
-    ("delay -1h", 1),
-    ("delay -1h ends label-2h", 0),
-    ("delay 1h", 0),
-  )
-
-  options = each(
-    "take summ as week",
-    "take",
-    "as",
-    "take ends",
-    "as ends",
-    "as delay",
-    "as a take delay 1h",
-  )
-  line = "add user_spend window {each("1d", "1w")} {ending} {options}"
-  with_tool(() => {
-    expect keyed_shell([line]).stderr.count("LEAK: ") == leaks
-    write_file("my.join", "{saved_spec}{line}\n")
-    expect shell([]).stderr.count("LEAK: ") == leaks
-  })
-}
-
-test "another label table keeps the key only if it has that column" {
-  with_tool(() => {
-    expect keyed_shell(["labels closures", "key shop", "labels fraud"]).stdout.lines() == [
-      "closures: next, pick the entity key: key COLUMN",
-      "closures by shop: 0 features",
-      "fraud by shop: 0 features",
-    ]
-  })
-}
-
-test "the label and its time aren't keys" {
-  column = each("label", "label_time")
-  with_tool(() => {
-    expect keyed_shell(["key {column}"]).stderr == "error: {column} isn't a key column of fraud\n"
-  })
-}
-
-test "a missing data folder stops the shell from starting" {
-  with_tool(() => {
-    stderr = "error: nowhere/catalog.csv: no such file or folder\n"
-    expect run_command("nowhere my.join") == CommandResult { exit_code: 2, stderr }
-  })
-}
-
-test "a spec's file that can't be read stops the shell, and isn't taken for a missing one" {
-  with_tool(() => {
-    latin_1: List<u8> = ['#', 0xe9]
-    write_file("my.join", latin_1)
-    ran = shell(["labels fraud", "key user", "save force"])
-    expect ran.exit_code == 2 and ran.stdout == "" and ran.stderr.starts_with("error: my.join: ")
-    expect scenarios.read_file_bytes("my.join") == latin_1
-  })
-}
-
-const first_save = "discard\nlabels fraud\nkey user\nsave force\n"
-
-test "no data file can be the spec, however its path is spelled" {
-  (path, contents) = samples.files[each(0..samples.files.size)]
-  spelling = each("{path}", "./{path}", "data/labels/../../{path}", "link.join")
-  with_tool(() => {
-    make_link(system.any_path(path), "link.join")
-    stderr = "error: {spelling} is one of the data folder's files, so it can't hold a spec\n"
-    expect run_command("data {spelling}", input: first_save)
-      == CommandResult { exit_code: 2, stderr }
-    expect scenarios.read_file_bytes(path) == copy contents
-  })
-}
-
-fn make_link(target: Path, at: Path) {
-  main_host().edit_disk(disk => with Fs, Disk, FileInfo, FileControl = edit disk {
-    file_details.make_symlink(target, at)
-  })
-}
-
-test "a bad label table is skipped with a warning, and is then unknown" {
-  good = "user,label_time,label\n"
-  (name, header, reason): (Str, Str, Str) = each(
-    ("fraud copy", good, ": a label table's name is one word"),
-    ("two\nlines", good, ": a label table's name is one word"),
-    ("bad", "", ": there's no column named label_time"),
-    ("bad", "user,label\n", ": there's no column named label_time"),
-    ("bad", "user,label_time\n", ": there's no column named label"),
-    ("bad", "\"{good}", ", line 1: a quote isn't closed"),
-    ("bad", "user,{good}", ", line 1: two columns have the same name"),
-  )
-
-  path = "data/labels/{name}.csv"
-  warning = "warning: skipped {path.replace("\n", "\u{fffd}")}{reason}\n"
-  with_tool(() => {
-    write_file(path, header)
-    write_file("my.join", saved_spec)
-    expect shell([]) == CommandResult { stdout: "fraud by user: 1 feature\n", stderr: warning }
-
-    unknown = "{warning}error: there's no label table named bad\n"
-    ran = shell(["labels bad"])
-    expect ran.exit_code == 1 and ran.stderr == unknown
-    write_file("my.join", "labels bad\nkey user\n")
-    opened = shell([])
-    expect opened.exit_code == 1 and opened.stderr.starts_with(unknown)
-
-    expect run_command("data '{path}'", input: first_save).exit_code == 2
-    expect read_file(path) == header
-  })
-}
-
-test "each table that can't be read gets its own warning, and isn't offered" {
-  with_tool(() => {
-    latin_1: List<u8> = [0xe9, '\n']
-    write_file("data/labels/fr_bytes.csv", latin_1)
-    write_file("data/labels/fr_folder.csv/inside", "")
-    make_link("nowhere", "data/labels/fr_link.csv")
-    expect shell(["labels fraud"]).stderr.lines() == [
-      "warning: skipped data/labels/fr_bytes.csv, line 1: the data isn't valid UTF-8",
-      "warning: skipped data/labels/fr_folder.csv: it's a folder",
-      "warning: skipped data/labels/fr_link.csv: no such file or folder",
-    ]
-
-    // With only one match, Tab completes it.
-    press(start_on_terminal(), "labels fr\t", "join> labels fraud")
-  })
-}
-
-test "a table that's a link out of the folder is skipped, and can't be the spec" {
-  with_tool(() => {
-    table = "user,label_time,label\n"
-    write_file("cache", table)
-    make_link("../../cache", "data/labels/linked.csv")
-    expect shell(["labels linked"]).stderr.lines() == [
-      "warning: skipped data/labels/linked.csv: access is denied",
-      "error: there's no label table named linked",
-    ]
-    expect run_command("data data/labels/linked.csv", input: first_save).exit_code == 2
-    expect read_file("cache") == table
-  })
-}
-
-test "a labels folder that can't be read stops the shell from starting" {
-  with_tool(() => {
-    write_file("bare/catalog.csv", "feature,entity,delay\n")
-    stderr = "error: bare/labels: no such file or folder\n"
-    expect run_command("bare my.join") == CommandResult { exit_code: 2, stderr }
-  })
-}
-
-test "a spec can be kept beside the data" {
-  path = each("data/my.join", "data/my.csv", "data/labels/fraud.join", "data/features/my.join")
-  with_tool(() => {
-    _ = run_command("data {path}", input: first_save)
-    expect run_command("data {path}") == CommandResult { stdout: "fraud by user: 0 features\n" }
-  })
-}
+pub fn texts_set_aside() -> List<Text> { temp_files().filter_map(path => read_file(path)) }
 
 test "a preview shows each row's newest value from its window" {
   with_tool(() => {
@@ -496,18 +174,6 @@ test "a preview says what it's missing" {
     expect keyed_shell(logins).stderr
       .contains("user_logins.csv, line 2: time isn't a time with a zone")
   })
-}
-
-// Replaces the sample's labels with one for each of these users, and its values of `user_spend`.
-fn write_spend(users: [Str], values: Str) {
-  labels = users.map(user => "{user},2026-03-10T12:00:00Z,{Int(user == "ann")}\n")
-  write_file("data/labels/fraud.csv", "user,label_time,label\n{labels.join("")}")
-  write_file("data/features/user_spend.csv", values)
-}
-
-// The replies to this many `add` lines, each of which makes a new column.
-fn added(count: Size) -> Text {
-  List.filled_by(count, n => "fraud by user: {(n + 1).with_noun("feature", "features")}\n").join("")
 }
 
 test "aggregates are previewed beside a newest value, saved and opened again" {
@@ -1300,7 +966,6 @@ fn write_readings(readings: [Reading], spoiled: Reading?) {
   }
 }
 
-// test/editor.sh has the cases that need a real editor.
 test "edit needs an editor, and discard needs a draft" {
   with_tool(() => {
     expect shell(["edit", "discard"]).stderr.lines()
@@ -1396,75 +1061,6 @@ test "a spec with no key isn't saved" {
   })
 }
 
-test "with no input, a spec that could have been saved passes the check" {
-  (text, summary) = each((saved_spec, "1 feature"), ("key user\nlabels fraud", "0 features"))
-  with_tool(() => {
-    write_file("my.join", text)
-    expect shell([]) == CommandResult { stdout: "fraud by user: {summary}\n" }
-    expect read_file("my.join") == text
-  })
-}
-
-test "with no input, a missing or unfinished spec fails the check" {
-  blank_input = each("", "\n \t\r\n")
-  (text, reason): (Str?, Str) = each(
-    (none, "my.join: no such file or folder"),
-    ("", "my.join has no label table"),
-    ("# to do\n", "my.join has no label table"),
-    ("labels fraud\n", "my.join has no key"),
-  )
-
-  with_tool(() => {
-    if text is some(contents) { write_file("my.join", contents) }
-    ran = shell([blank_input])
-    expect ran.exit_code == 1 and ran.stderr == "error: {reason}\n"
-
-    // Commands may still build on it.
-    expect shell(["labels fraud"]).exit_code == 0
-  })
-}
-
-test "a leak in the file is flagged at the start, and the file is left alone" {
-  with_tool(() => {
-    leaking = saved_spec.replace("label-1h", "label+1d")
-    write_file("my.join", leaking)
-    hint = "error: the draft was refused; type edit to mend it, or discard to give it up\n"
-    stderr = "LEAK: the window of user_spend ends 1d after the label time\n{hint}"
-    expect shell([]) == CommandResult { exit_code: 1, stderr }
-    expect shell(["labels fraud", "save force"]).stderr == stderr + hint + hint
-    expect shell(["add user_logins window 1d delay -1s"]).stderr
-      == "{stderr}LEAK: the window of user_logins ends 1s after the label time\n{hint}"
-    expect read_file("my.join") == leaking
-  })
-}
-
-test "every leak in a file written by hand is flagged, among its other mistakes" {
-  with_tool(() => {
-    write_file(
-      "my.join",
-      [
-        "\u{feff}add user_logins window 1d delay -5m",
-        "# add user_spend window 1d delay -1h",
-        "key user\r",
-        "add user_spend window 0s delay 1h ends label+1h",
-        "\tadd  user_logins window 1d delay 0s ends label+60m",
-      ].join("\n"),
-    )
-
-    ran = shell([])
-    expect ran.exit_code == 1
-      and ran.stderr.lines() == [
-        "error: line 4: a window's length is a whole number of s, m, h or d, from 1s to 3700000d",
-        "LEAK: the window on line 4 ends after the label time",
-        "error: pick a label table before the key user",
-        "LEAK: the window of user_logins ends 5m after the label time",
-        "LEAK: the window of user_logins ends 1h after the label time",
-        "error: user_logins is in the spec twice",
-        "error: the draft was refused; type edit to mend it, or discard to give it up",
-      ]
-  })
-}
-
 test "no comment hides what another reader would take for a line" {
   // These are all the line ends that Unicode or Python's splitlines has, apart from LF.
   end = each("\r", "\u{b}", "\u{c}", "\u{1c}", "\u{1d}", "\u{1e}", "\u{85}", "\u{2028}", "\u{2029}")
@@ -1523,14 +1119,6 @@ test "whatever fails during a save, the file has the old spec or the new one" {
       input: "add user_logins window 1d delay 0s\nsave\n",
       ignored_files: [history_file],  // It's a log, which grows with every try.
     )
-  })
-}
-
-test "features lists the key's features with their delays" {
-  with_tool(() => {
-    expect keyed_shell(["features"]).stdout == "user_spend   delay 1h\nuser_logins  delay 0s\n"
-    expect keyed_shell(["features spd user"]).stdout == "user_spend  delay 1h\n"
-    expect keyed_shell(["features shop"]).stdout == "no feature of user matches\n"
   })
 }
 
@@ -1965,19 +1553,6 @@ test "a history that can't be written gets one warning" {
     ran = keyed_shell(["save"])
     expect ran.exit_code == 0 and ran.stdout == "saved my.join\n"
     expect ran.stderr.starts_with("warning: no history is kept") and ran.stderr.lines().size == 1
-  })
-}
-
-test "help has a line for each command, and fits a terminal" {
-  with_tool(() => {
-    lines = shell(["help"]).stdout.lines().map(line => "{line}")
-    expect lines.size == 15 and lines.all(line => line.size <= 80)
-    expect lines[3..6] == [
-      "add FEATURE window 7d delay 1h [ends label-2h] [take sum] [as NAME]",
-      "                  add or change a column",
-      "remove NAME       remove a column",
-    ]
-    expect lines[7] == "preview [ROWS] [near]"
   })
 }
 
