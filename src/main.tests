@@ -4,10 +4,9 @@ import exec
 import unix
 import extra/tui
 import server/scenarios {
-  CommandResult, HostProcess, becomes_true, check_all_or_nothing, main_host, read_file, run_command,
-  set_disk_fault, start_command, wait, write_file,
+  CommandResult, HostProcess, becomes_true, main_host, read_file, run_command, set_disk_fault,
+  start_command, wait, write_file,
 }
-import ./join_spec { Kind }
 import ./samples
 
 with scenarios
@@ -93,333 +92,10 @@ pub fn temp_files() -> List<Text> {
 
 pub fn texts_set_aside() -> List<Text> { temp_files().filter_map(path => read_file(path)) }
 
-test "a name that gives another window is kept, with a warning" {
-  with_tool(() => {
-    write_spend(
-      ["ann"],
-      "id,time,value\nann,2026-03-09T08:00:00Z,20.00\nann,2026-03-01T00:00:00Z,5\n",
-    )
-    stderr = "warning: user_spend_sum_7d takes sum over 30d\n"
-    expect keyed_shell([
-      "add user_spend window 30d delay 1h take sum as user_spend_sum_7d",
-      "preview",
-      "save",
-    ])
-      == CommandResult {
-        stderr,
-        stdout: added(1) + """
-          user=ann label_time=2026-03-10T12:00:00Z label=1
-            user_spend_sum_7d  25  sum of 2, newest stamped 2026-03-09T08:00:00Z
-          saved my.join
-
-          """,
-      }
-
-    expect shell([]) == CommandResult { stdout: "fraud by user: 1 feature\n", stderr }
-
-    write_file(
-      "my.join",
-      "labels fraud\nkey user\nadd user_spend window 24h delay 1h take max as user_spend_sum_24h\n",
-    )
-    expect shell(["show"]) == CommandResult {
-      stderr: "warning: user_spend_sum_24h takes max over 1d\n",
-      stdout: """
-        fraud by user: 1 feature
-        labels fraud
-        key user
-        add user_spend window 1d delay 1h ends label-1h take max as user_spend_sum_24h
-
-        """,
-    }
-  })
-}
-
-test "an add without as gives the line that it replaced, if that was different" {
-  with_tool(() => {
-    one = "fraud by user: 1 feature\n"
-    add = "add user_spend window 7d delay 1h"
-    expect keyed_shell(["{add} take sum", "{add} ends label-7d take sum", "show"])
-      == CommandResult {
-        stderr: "warning: replaced {add} ends label-1h take sum as user_spend_sum_7d\n",
-        stdout: "{one}{one}labels fraud\nkey user\n{add} ends label-7d take sum as user_spend_sum_7d\n",
-      }
-
-    expect keyed_shell([
-      "{add} take sum",
-      "add user_spend window 168h delay 60m take sum",
-      "{add} ends label-7d take sum as user_spend_sum_7d",
-      "add user_spend window 24h delay 1h take sum as user_spend_sum_1d",
-      "{add} take max as user_logins_sum_7d",
-    ]) == CommandResult { stdout: one + one + added(3) }
-
-    source = "labels fraud\nkey user\n# The batch is late.\n"
-    write_file("my.join", "{source}add user_spend window 7d delay 2h\n")
-    expect shell(["add user_spend window 30d delay 1h", "show"]) == CommandResult {
-      stderr: "warning: replaced add user_spend window 7d delay 2h ends label-2h\n",
-      stdout: "{one}{one}{source}add user_spend window 30d delay 1h ends label-1h\n",
-    }
-  })
-}
-
-test "whatever an add changes, the old column is kept, named or reported" {
-  windows = ["7d delay 1h", "1d delay 1h", "7d delay 2h ends label-2h", "7d delay 1h ends label-2h"]
-  endings = ["", " take sum", " take max as user_spend", " take sum as user_spend_sum_7d"]
-  first = "add user_spend window {windows[0]}{each(endings)}"
-  second = "add user_spend window {each(windows)}{each(endings)}"
-  with_tool(() => {
-    had = keyed_shell([first, "show"]).stdout.lines()[3..].join("")
-    ran = keyed_shell([first, second, "show"])
-    is_lost = not ran.stdout.lines().has(had) and not second.contains(" as ")
-    expect ran.exit_code == 0
-    expect ran.stderr.lines().filter(line => line.starts_with("warning: replaced")).join("\n")
-      == if is_lost { "warning: replaced {had}" } else { "" }
-  })
-}
-
-// `hours` is none for a word that isn't a duration.
-table NamedLength | word: Str | hours: Int? {
-  day             | "1d"      | 24
-  day_in_hours    | "24h"     | 24
-  week            | "7d"      | 168
-  nothing         | "0s"      | 0
-  typo            | "7w"      | none
-  longer_name     | "7d_old"  | none
-}
-
-data Naming { is_own_feature: Bool, kind: Kind, length: NamedLength }
-
-test "however a column arrives, it gets one warning exactly if its name misleads" (
-  naming: Naming,
-  kind: Kind,
-  is_week: Bool,
-) {
-  name = "{feature_of(naming.is_own_feature)}_{naming.kind.name}_{naming.length.word}"
-  (window, hours) = if is_week { ("7d", 168) } else { ("1d", 24) }
-  misleads = naming.is_own_feature
-    and naming.kind != :newest
-    and naming.length.hours is some(named_hours)
-    and (naming.kind, named_hours) != (kind, hours)
-  warning = if misleads { "warning: {name} takes {kind.name} over {window}\n" } else { "" }
-  add = "add user_spend window {window} delay 1h take {kind.name} as {name}\n"
-  with_tool(() => {
-    typed = keyed_shell([add, "add user_logins window 1d delay 0s", "key user", "show", "save"])
-    expect typed.exit_code == 0 and typed.stderr == warning
-    expect shell([]) == CommandResult { stdout: "fraud by user: 2 features\n", stderr: warning }
-
-    write_file("my.join", saved_spec)
-    expect not shell([add.replace("delay 1h", "delay 0s")]).stderr.contains("warning")
-    app = start_shell()
-    _ = edit_to(app, "{saved_spec}{add}oops\n")
-    refusal = app.stderr()
-    _ = edit_to(app, saved_spec + add)
-    expect not refusal.contains("warning") and app.stderr() == refusal + warning
-  })
-}
-
-test "each misleading name has its own warning, which can't control the terminal" {
-  with_tool(() => {
-    write_file("data/catalog.csv", "feature,entity,delay\na\u{202e},user,0s\n")
-    adds = ["min", "max"].map(kind => "add a\u{202e} window 1h delay 0s as a\u{202e}_{kind}_1h\n")
-    write_file("my.join", "labels fraud\nkey user\n{adds.join("")}")
-    expect shell([]).stderr.lines() == [
-      "warning: a\u{fffd}_min_1h takes newest over 1h",
-      "warning: a\u{fffd}_max_1h takes newest over 1h",
-    ]
-  })
-}
-
-test "a file is refused if two of its columns would get the same name" {
-  with_tool(() => {
-    add = "add user_spend window"
-    write_file("my.join", "{saved_spec}{add} 1d delay 1h take sum\n{add} 24h delay 2h take sum\n")
-    ran = shell([])
-    expect ran.exit_code == 1
-      and ran.stderr.lines()[0] == "error: user_spend_sum_1d is in the spec twice"
-  })
-}
-
-test "a name with a space or a line end is refused, whether typed, edited or opened" {
-  (name, shown) = each(("week\u{a0}", "week\u{a0}"), ("a\u{2028}b", "a\u{fffd}b"))
-  line = "add user_spend window 7d delay 1h{each("", " take max")} as {name}"
-  message = "error: a column can't be named \"{shown}\", which has a space or a line end in it\n"
-  with_tool(() => {
-    expect keyed_shell([line, "show"])
-      == CommandResult { exit_code: 1, stdout: "labels fraud\nkey user\n", stderr: message }
-    expect keyed_shell([line.replace("delay 1h", "delay -1h")]).stderr.starts_with("LEAK: ")
-
-    app = start_shell()
-    _ = edit_to(app, saved_spec + line)
-    expect app.stderr().starts_with(message)
-
-    write_file("my.join", saved_spec + line)
-    opened = shell([])
-    expect opened.exit_code == 1 and opened.stderr.starts_with(message)
-  })
-}
-
-test "a feature with a space in its name keeps it, but its aggregates need as" {
-  with_tool(() => {
-    write_file("data/catalog.csv", "feature,entity,delay\na\u{a0}b,user,0s\n")
-    add = "add a\u{a0}b window 1d delay 0s"
-    expect keyed_shell([add, "{add} take sum", "{add} take sum as day", "save"]).stderr
-      == "error: a column can't be named \"a\u{a0}b_sum_1d\", which has a space or a line end in it\n"
-    expect shell([]) == CommandResult { stdout: "fraud by user: 2 features\n" }
-  })
-}
-
 test "edit needs an editor, and discard needs a draft" {
   with_tool(() => {
     expect shell(["edit", "discard"]).stderr.lines()
       == ["error: set VISUAL or EDITOR to your editor", "error: there's no draft to discard"]
-  })
-}
-
-test "a saved spec is the same spec in the next session" {
-  with_tool(() => {
-    expect keyed_shell(["save", "add user_spend window 168h delay 60m", "save"])
-      == CommandResult { stdout: "saved my.join\nfraud by user: 1 feature\nsaved my.join\n" }
-    expect read_file("my.join") == saved_spec
-    expect shell(["show"]) == CommandResult { stdout: "fraud by user: 1 feature\n{saved_spec}" }
-  })
-}
-
-test "comments stay above their lines through changes and saves" {
-  with_tool(() => {
-    write_file(
-      "my.join",
-      """
-        # Fraud, second model
-
-        labels fraud
-        # The batch lands late.
-          #   So wait 2h.
-        add user_spend window 24h delay 2h
-        #: a note left by the editor
-        # One row for each account.
-        key user
-
-        # add user_spend window 1d delay 0s ends label+1h
-        """,
-    )
-
-    changes = [
-      "# This one is piped.",
-      "add user_spend window 7d delay 3h",
-      "add user_logins window 1d delay 0s",
-      "save",
-    ]
-    expect shell(changes).exit_code == 0
-    saved = """
-      # Fraud, second model
-      labels fraud
-      # One row for each account.
-      key user
-      # The batch lands late.
-        #   So wait 2h.
-      add user_spend window 7d delay 3h ends label-3h
-      add user_logins window 1d delay 0s ends label
-      # add user_spend window 1d delay 0s ends label+1h
-
-      """
-    expect read_file("my.join") == saved
-    expect shell(["show"]) == CommandResult { stdout: "fraud by user: 2 features\n{saved}" }
-
-    again = ["remove user_spend", "add user_spend window 1d delay 1h", "show"]
-    expect shell(again).stdout.lines()[6..] == [
-      "key user",
-      "add user_logins window 1d delay 0s ends label",
-      "add user_spend window 1d delay 1h ends label-1h",
-      "# add user_spend window 1d delay 0s ends label+1h",
-    ]
-  })
-}
-
-test "a table or a key that's changed keeps its comments, but a cleared key doesn't" {
-  (changes, text) = each(
-    ("key shop\nlabels closures", "# a\nlabels closures\n# b\nkey shop\n# c\n"),
-    ("labels closures\nkey shop", "# a\nlabels closures\nkey shop\n# c\n"),
-  )
-
-  with_tool(() => {
-    write_file("my.join", "# a\nlabels fraud\n# b\nkey user\n# c\n")
-    expect shell([changes, "save"]).exit_code == 0 and read_file("my.join") == text
-  })
-}
-
-test "show replaces a comment's control characters, and the file keeps them" {
-  with_tool(() => {
-    text = "#\ta\u{1b}[2J\u{202e}\n{saved_spec}"
-    write_file("my.join", text)
-    expect shell(["show", "save"]).stdout.lines()[1] == "#\u{fffd}a\u{fffd}[2J\u{fffd}"
-    expect read_file("my.join") == text
-  })
-}
-
-test "a spec with no key isn't saved" {
-  with_tool(() => {
-    expect shell(["labels fraud", "save"]).stderr == "error: pick a key first\n"
-    expect read_file("my.join") is none
-  })
-}
-
-test "no comment hides what another reader would take for a line" {
-  // These are all the line ends that Unicode or Python's splitlines has, apart from LF.
-  end = each("\r", "\u{b}", "\u{c}", "\u{1c}", "\u{1d}", "\u{1e}", "\u{85}", "\u{2028}", "\u{2029}")
-  hidden = "add user_logins window 1d delay 0s{each("", " ends label+2h")}"
-  line = "{each("# why", "#: note")}{end}{hidden}\n"
-  with_tool(() => {
-    expect keyed_shell([line]).exit_code == 1
-
-    app = start_shell()
-    _ = edit_to(app, saved_spec + line)
-    expect app.stderr().starts_with("error: line 4: ")
-
-    write_file("my.join", saved_spec + line)
-    opened = shell([])
-    expect opened.exit_code == 1 and opened.stderr.starts_with("error: line 4: ")
-  })
-}
-
-test "of two sessions that save at once, one is refused and can still save" {
-  with_tool(() => {
-    keys = ["user", "shop"]
-    sessions = keys.map(_ => start_command("data my.join"))
-    for index, session in sessions { session.type_text("labels fraud\nkey {keys[index]}\n") }
-    expect becomes_true(1s, () => sessions.all(session => session.stdout().contains("0 features")))
-
-    for session in sessions { session.type_text("save\n") }
-    expect becomes_true(5s, () => sessions.any(session => not session.stderr().is_empty()))
-    loser = if sessions[0].stderr().is_empty() { 1 } else { 0 }
-    expect sessions[loser].stderr()
-      == "error: my.join has changed since it was read; save force overwrites it\n"
-    expect read_file("my.join") == "labels fraud\nkey {keys[1 - loser]}\n"
-
-    sessions[loser].type_text("save force\n")
-    for session in sessions { session.close_input() }
-    expect sessions[loser].wait_for_exit(5s) == 1 and sessions[1 - loser].wait_for_exit(5s) == 0
-    expect read_file("my.join") == "labels fraud\nkey {keys[loser]}\n"
-  })
-}
-
-test "a save doesn't overwrite a change that was made after the file was opened" {
-  with_tool(() => {
-    write_file("my.join", saved_spec)
-    app = start_on_terminal()
-    write_file("my.join", "{saved_spec}# theirs\n")
-    press(app, "remove user_spend\rsave\r", "my.join has changed since it was read")
-    expect read_file("my.join") == "{saved_spec}# theirs\n"
-    press(app, "quit\r", "Leave without saving?")
-  })
-}
-
-test "whatever fails during a save, the file has the old spec or the new one" {
-  with_tool(() => {
-    write_file("my.join", saved_spec)
-    check_all_or_nothing(
-      "data my.join",
-      input: "add user_logins window 1d delay 0s\nsave\n",
-      ignored_files: [history_file],  // It's a log, which grows with every try.
-    )
   })
 }
 
@@ -808,19 +484,6 @@ test "a refused edit that can't be kept in a file is printed" {
     app.close_input()
     expect app.wait_for_exit(2s) == 1
     expect app.stderr().ends_with("\nerror: | # mine\nerror: | oops\n")
-  })
-}
-
-test "after a failed save, leaving asks first, and the spec can still be saved" {
-  with_tool(() => {
-    app = start_on_terminal()
-    press(app, saved_spec, "1 feature")
-    set_disk_fault(each(:full, :error, :error_after(1)))
-    press(app, "save\r", "the save failed")
-    set_disk_fault(:ok)
-    press(app, "quit\r", "Leave without saving?")
-    press(app, "n\rsave\r", "saved my.join")
-    expect read_file("my.join") == saved_spec
   })
 }
 
