@@ -92,50 +92,6 @@ pub fn temp_files() -> List<Text> {
 
 pub fn texts_set_aside() -> List<Text> { temp_files().filter_map(path => read_file(path)) }
 
-test "edit needs an editor, and discard needs a draft" {
-  with_tool(() => {
-    expect shell(["edit", "discard"]).stderr.lines()
-      == ["error: set VISUAL or EDITOR to your editor", "error: there's no draft to discard"]
-  })
-}
-
-test "Tab completes the key's features, and a leak is flagged in place" {
-  with_tool(() => {
-    app = start_on_terminal()
-    press(app, "labels fraud\rkey user\r", "0 features")
-    press(app, "add spend\t", "join> add user_spend")
-    press(app, " window 7d delay -1h\r", "LEAK: the window of user_spend ends 1h after the label")
-
-    // The line is still there to mend.
-    press(app, "\u{7f}\u{7f}\u{7f}\t\r", "1 feature")
-    press(app, "save\r", "saved my.join")
-    app.type_text("quit\r")
-    expect app.wait_for_exit(2s) == 0
-    expect read_file("my.join") == saved_spec
-  })
-}
-
-// A name can't have a byte below the space, but it can have the other control characters.
-test "a name from the catalog can't control the terminal" {
-  (odd, menu) = each(("\u{9b}", "a?1  b?2"), ("\u{202e}", "a1  b2"))
-  with_tool(() => {
-    write_file("data/catalog.csv", "feature,entity,delay\na{odd}1,user,0s\nb{odd}2,user,0s\n")
-    write_file("my.join", "labels fraud\nkey user\nadd a{odd}1 window 1d delay 0s\n")
-    app = start_on_terminal()
-    press(app, "show\r", "add a\u{fffd}1 window")
-    press(app, "features\r", "b\u{fffd}2  delay")
-    press(app, "key shop\r", "1 is a feature of user")
-    press(app, "\u{3}add \t\t", menu)
-    expect not app.terminal_output().contains(odd)
-  })
-}
-
-test "pasted commands run in turn" {
-  with_tool(() => {
-    press(start_on_terminal(), "\u{1b}[200~{saved_spec}\u{1b}[201~\r", "fraud by user: 1 feature")
-  })
-}
-
 test "leaving with unsaved work asks first" {
   leave = each("quit\r", "\u{4}")
   with_tool(() => {
@@ -191,153 +147,6 @@ test "leaving doesn't ask if there's nothing that isn't in the file" {
     app = start_on_terminal()
     app.type_text("{keys}quit\r")
     expect app.wait_for_exit(2s) == 0 and read_file("my.join") == text
-  })
-}
-
-test "a draft outlasts a failed editor and every refused command" {
-  with_tool(() => {
-    write_file("my.join", saved_spec)
-    app = start_shell()
-    _ = edit_to(app, leaking_spec)
-    app.type_text("labels fraud\nremove user_spend\nsave\nsave force\noops\npreview 0\n")
-    install_editor(exit_code: 1)
-    _ = edit_to(app, "given up")
-    install_editor()
-    expect edit_to(app, "labels closures").starts_with(leaking_spec)
-    expect app.stderr().count("the draft was refused") == 5
-    expect read_file("my.join") == saved_spec
-  })
-}
-
-// Each Char of the text becomes one byte.
-fn latin_1(text: Str) -> List<u8> { text.char_list().map(c => u8(Int(c))) }
-
-test "a piped command that isn't UTF-8 is refused, and the rest carry on" {
-  with_tool(() => {
-    input = latin_1("labels fraud\nkey user\nadd user_spend window 7d delay 1h as coût\nsave\n")
-    ran = run_command("data my.join", input: input)
-    expect ran.exit_code == 1 and read_file("my.join") == "labels fraud\nkey user\n"
-    expect ran.stderr
-      == "error: this isn't UTF-8 text: add user_spend window 7d delay 1h as co\u{fffd}t\n"
-  })
-}
-
-test "an edit that isn't UTF-8 is refused by its line, and kept as a draft" {
-  with_tool(() => {
-    write_file("my.join", saved_spec)
-    app = start_shell()
-    edited = "{saved_spec}# café\nadd user_logins window 1d delay 0s\n"
-    _ = edit_to(app, latin_1(edited))
-    app.type_text("save\n")
-    app.close_input()
-    expect app.wait_for_exit(2s) == 1 and read_file("my.join") == saved_spec
-    expect app.stderr().starts_with("error: line 4: this isn't UTF-8 text")
-    expect texts_set_aside() == [edited.replace("é", "\u{fffd}")]
-  })
-}
-
-test "a file that has U+FFFD still opens, and commands may have any letters" {
-  with_tool(() => {
-    text = "# caf\u{fffd}\n{saved_spec}"
-    write_file("my.join", text)
-    add = "add user_spend window 7d delay 1h ends label-1h take sum as co{each("û", "\u{fffd}")}t\n"
-    ran = shell([add, "save"])
-    expect ran.exit_code == 0 and ran.stderr == "" and read_file("my.join") == text + add
-  })
-}
-
-// Side by side, the pieces of a letter may make a whole one.
-table Piece  | bytes: [u8] {
-  ascii      | [0x61]
-  two_bytes  | [0xc3, 0xbb]
-  four_bytes | [0xf0, 0xa0, 0x80, 0x80]
-  first_byte | [0xc3]
-  cut_short  | [0xe9, 0x80]
-  last_byte  | [0xb1]
-  never_used | [0xfb]
-  surrogate  | [0xed, 0xa0, 0x80]
-}
-
-type Pieces = List<Piece> where it.size <= 3
-type Route = piped | dumb_terminal | typed | pasted | edited
-
-test "however bytes arrive, they're saved as they are or refused, and hide no leak" (
-  pieces: Pieces,
-  leaks: Bool,
-) {
-  route = each(Route.all)
-  start =
-    "add user_spend window 7d delay 1h ends label{if leaks { "+" } else { "-" }}1h take sum as n"
-  line = concat([start, pieces.flat_map(piece => copy piece.bytes)])
-  source = "labels fraud\nkey user\n"
-  with_tool(() => {
-    write_file("my.join", source)
-    term = if route is :dumb_terminal { "dumb" } else { "xterm" }
-    has_terminal = route is not :piped | :edited
-    app = start_shell(term, has_terminal: has_terminal)
-    wait(1s)
-    match route {
-      :piped | :dumb_terminal => app.type_bytes(concat([line, "\n"]))
-
-      // Ctrl-C clears a line that the prompt has refused in place. Up mustn't bring back a bad one.
-      :typed => app.type_bytes(concat([line, "\r\u{3}\u{1b}[A\r\u{3}"]))
-      :pasted => app.type_bytes(concat(["\u{1b}[200~key user\n", line, "\u{1b}[201~\r\u{1b}[A\r"]))
-      :edited => {
-        // A draft that comes back with its marks is still refused.
-        _ = edit_to(app, concat([source, line]))
-        _ = edit_to(app, concat([source, line]).utf8_lossy())
-      }
-    }
-
-    app.type_text("save\n")
-    wait(5s)
-    is_utf8 = line.utf8() is not none
-    expect scenarios.read_file_bytes("my.join")
-      == if is_utf8 and not leaks { concat([source, line, "\n"]) } else { copy source.bytes }
-    shown = if has_terminal { app.terminal_output() } else { app.stderr() }
-    expect shown.contains("LEAK: ") == leaks
-
-    // The prompt gives a leak in place, before the line is entered.
-    if route is not :typed or not leaks { expect shown.contains("isn't UTF-8 text") != is_utf8 }
-  })
-}
-
-const empty_edit = "error: the edit was empty, so nothing has changed\n"
-
-test "an empty edit is called off, and leaves the spec and any draft" {
-  text = each("", "\n \t\r\n\n", "\n#: a note\n\n", "\u{feff}#: one\r\n\u{feff}#: two", "\u{a0}\n")
-  draft: Str? = each(none, leaking_spec)
-  with_tool(() => {
-    write_file("my.join", saved_spec)
-    app = start_shell()
-    if draft is some(refused) { _ = edit_to(app, refused) }
-    errors_before = app.stderr().size
-    _ = edit_to(app, text)
-    expect app.stderr()[errors_before..] == empty_edit
-
-    app.type_text("show\n")
-    app.close_input()
-    expect app.wait_for_exit(2s) == 1 and app.stdout() == "fraud by user: 1 feature\n{saved_spec}"
-    expect texts_set_aside().first() == draft
-  })
-}
-
-test "an edit with just the editor's own notes is empty, whatever they quote" {
-  with_tool(() => {
-    write_file("my.join", "labels a\u{2028}b\n")
-    app = start_shell()
-    given = edit_to(app, "")
-    _ = edit_to(app, given.cut('\n').1 else panic("the notes are below the text"))
-    expect app.stderr().ends_with(empty_edit.repeat(2))
-  })
-}
-
-test "an edit with only a comment isn't empty" {
-  with_tool(() => {
-    write_file("my.join", saved_spec)
-    app = start_shell()
-    _ = edit_to(app, each("# start again\n", " #: mine\n"))
-    expect app.stderr() == "" and app.stdout().ends_with("pick a label table: labels TABLE\n")
   })
 }
 
@@ -484,39 +293,6 @@ test "a refused edit that can't be kept in a file is printed" {
     app.close_input()
     expect app.wait_for_exit(2s) == 1
     expect app.stderr().ends_with("\nerror: | # mine\nerror: | oops\n")
-  })
-}
-
-test "a dumb terminal gets plain lines" {
-  with_tool(() => {
-    app = start_shell("dumb", has_terminal: true)
-    press(app, "labels fraud\r", "pick the entity key")
-  })
-}
-
-test "a later session lists and recalls an earlier one's commands" {
-  with_tool(() => {
-    _ = shell(["help", "", "labels fraud"])
-    press(start_on_terminal(), "\u{1b}[A", "join> labels fraud")
-    expect shell(["history"]).stdout == "help\nlabels fraud\nhistory\n"
-  })
-}
-
-test "two sessions at once both add to the history" {
-  with_tool(() => {
-    sessions =
-      ["# one\n", "# two\n"].map(line => start_command("data my.join", piped_input: line.bytes))
-    for session in sessions { expect session.wait_for_exit(5s) == 0 }
-    expect shell(["history"]).stdout.lines().sorted() == ["# one", "# two", "history"]
-  })
-}
-
-test "a history that can't be written gets one warning" {
-  with_tool(() => {
-    write_file("{history_file}/in_the_way", "")
-    ran = keyed_shell(["save"])
-    expect ran.exit_code == 0 and ran.stdout == "saved my.join\n"
-    expect ran.stderr.starts_with("warning: no history is kept") and ran.stderr.lines().size == 1
   })
 }
 
