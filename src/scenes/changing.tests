@@ -160,11 +160,64 @@ test "the label and its time aren't keys" {
   })
 }
 
+test "a table or a key that would strand a column is accepted once it's removed" {
+  with_tool(() => {
+    write_file(
+      "my.join",
+      """
+        # The source.
+        labels fraud
+        # One row for each account.
+        key user
+        add user_spend window 7d delay 1h
+        """,
+    )
+
+    changes = "key shop\nlabels closures\nremove user_spend\nlabels closures\nkey shop"
+    expect shell([changes, "show", "preview"]) == CommandResult {
+      exit_code: 1,
+      stderr: """
+        error: user_spend is a feature of user, not of shop
+        error: user isn't a key column of closures
+
+        """,
+      stdout: """
+        fraud by user: 1 feature
+        fraud by user: 0 features
+        closures: next, pick the entity key: key COLUMN
+        closures by shop: 0 features
+        # The source.
+        labels closures
+        key shop
+        closures has no rows
+
+        """,
+    }
+  })
+}
+
 test "features lists the key's features with their delays" {
   with_tool(() => {
     expect keyed_shell(["features"]).stdout == "user_spend   delay 1h\nuser_logins  delay 0s\n"
     expect keyed_shell(["features spd user"]).stdout == "user_spend  delay 1h\n"
     expect keyed_shell(["features shop"]).stdout == "no feature of user matches\n"
+  })
+}
+
+test "features keeps the catalog's order, and spells each delay in its largest unit" {
+  with_tool(() => {
+    rows = "spend,user,1h\nlogins,user,0s\nrefunds,shop,1d\nlogin_failures,user,90m\n"
+    write_file("data/catalog.csv", "feature,entity,delay\n{rows}")
+    expect keyed_shell(["features", "features spd", "features refund"]) == CommandResult {
+      stdout: """
+        spend           delay 1h
+        logins          delay 0s
+        login_failures  delay 90m
+        spend  delay 1h
+        no feature of user matches
+
+        """,
+    }
   })
 }
 
@@ -178,5 +231,30 @@ test "help has a line for each command, and fits a terminal" {
       "remove NAME       remove a column",
     ]
     expect lines[7] == "preview [ROWS] [near]"
+  })
+}
+
+test "help says what each command does, and nothing runs after quit" {
+  with_tool(() => {
+    expect shell(["help", "quit", "labels nowhere"]) == CommandResult {
+      stdout: """
+        labels TABLE      pick the label table
+        key COLUMN        pick the entity key
+        features [TEXT]   search the key's features
+        add FEATURE window 7d delay 1h [ends label-2h] [take sum] [as NAME]
+                          add or change a column
+        remove NAME       remove a column
+        show              print the spec
+        preview [ROWS] [near]
+                          join 5 rows, or ROWS; near adds what empty windows missed
+        edit              open the spec in your editor
+        discard           give up a refused draft
+        save [force]      write the spec to its file
+        history           list past sessions' commands
+        help              print this list
+        quit              leave, as Ctrl-D does
+
+        """,
+    }
   })
 }

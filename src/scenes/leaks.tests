@@ -80,6 +80,23 @@ test "a leak in the file is flagged at the start, and the file is left alone" {
   })
 }
 
+test "a file that leaks gives no spec, and a new one can be built after discard" {
+  with_tool(() => {
+    write_file("my.join", saved_spec.replace("label-1h", "label+1h"))
+    refused = "labels fraud\nadd user_logins window 1d delay -5m\nsave force"
+    ran = shell([refused, "show", "discard", "labels fraud", "key user", "show"])
+    expect ran.exit_code == 1
+      and ran.stderr.contains("LEAK: the window of user_logins ends 5m after the label time")
+    expect ran.stdout.lines() == [
+      "next, pick a label table: labels TABLE",
+      "fraud: next, pick the entity key: key COLUMN",
+      "fraud by user: 0 features",
+      "labels fraud",
+      "key user",
+    ]
+  })
+}
+
 test "every leak in a file written by hand is flagged, among its other mistakes" {
   with_tool(() => {
     write_file(

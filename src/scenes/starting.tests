@@ -150,3 +150,14 @@ test "with no input, a missing or unfinished spec fails the check" {
     expect shell(["labels fraud"]).exit_code == 0
   })
 }
+
+test "a spec that fails the check still gets its summary" {
+  with_tool(() => {
+    write_file("my.join", "labels fraud\n")
+    expect shell(["\n \n"]) == CommandResult {
+      exit_code: 1,
+      stdout: "fraud: next, pick the entity key: key COLUMN\n",
+      stderr: "error: my.join has no key\n",
+    }
+  })
+}

@@ -113,3 +113,67 @@ test "a time that's too fine doesn't matter in a row that isn't sampled" {
       and ran.stdout.ends_with("\n  user_logins  7  stamped 2026-03-01T12:00:00Z\n")
   })
 }
+
+const day_sum = "add user_spend window 1d delay 1h take sum as day"
+
+test "a sum's edges are exact in any zone, and its ids are matched exactly" {
+  with_tool(() => {
+    write_file(
+      "data/labels/fraud.csv",
+      """
+        user,label_time,label
+        ann,2026-03-10T17:30:00+05:30,1
+        "a,b",2026-03-10T12:00:00Z,0
+        ,2026-03-10T12:00:00Z,0
+        """,
+    )
+    write_file(
+      "data/features/user_spend.csv",
+      """
+        id,time,value
+        ann,2026-03-09T11:00:00Z,100
+        ann,2026-03-09T11:00:00.000000001Z,1
+        ann,2026-03-10T06:00:00-05:00,2
+        ann,2026-03-10T11:00:00.000000001Z,50
+        Ann,2026-03-10T09:00:00Z,5
+        "a,b",2026-03-10T09:00:00Z,7
+        ,2026-03-10T09:00:00Z,9
+        """,
+    )
+    expect keyed_shell([day_sum, "preview"]) == CommandResult {
+      stdout: """
+        fraud by user: 1 feature
+        user=ann label_time=2026-03-10T12:00:00Z label=1
+          day  3  sum of 2, newest stamped 2026-03-10T11:00:00Z
+        user=a,b label_time=2026-03-10T12:00:00Z label=0
+          day  7  sum of 1, newest stamped 2026-03-10T09:00:00Z
+        user= label_time=2026-03-10T12:00:00Z label=0
+          day  -  no value in the window
+
+        """,
+    }
+  })
+}
+
+test "a value in a leap second is shown a second later, and a label in one fails if sampled" {
+  with_tool(() => {
+    write_file(
+      "data/labels/fraud.csv",
+      "user,label_time,label\nann,2017-01-01T01:00:00Z,1\nann,2016-12-31T23:59:60Z,0\n",
+    )
+    write_file(
+      "data/features/user_spend.csv",
+      "id,time,value\nann,2016-12-31T23:59:60Z,4\nann,2016-12-31T23:59:60.5Z,30\n",
+    )
+    expect keyed_shell([day_sum, "preview 1", "preview 2"]) == CommandResult {
+      exit_code: 1,
+      stderr: "error: data/labels/fraud.csv, line 3: label_time can't be in a leap second\n",
+      stdout: """
+        fraud by user: 1 feature
+        user=ann label_time=2017-01-01T01:00:00Z label=1
+          day  4  sum of 1, newest stamped 2017-01-01T00:00:00Z
+
+        """,
+    }
+  })
+}
