@@ -1,10 +1,10 @@
 #!/usr/bin/env python3
 # A long preview takes at most three times as long with a few ids as with a thousand.
-import os, random, resource, subprocess
+import os, random
 from datetime import datetime, timedelta
 from pathlib import Path
+from helpers import run_timed
 
-os.environ["XDG_STATE_HOME"] = os.path.abspath("state")
 random.seed(1)
 
 
@@ -25,16 +25,13 @@ def write_data(ids, size, is_shuffled):
     return folder
 
 
-# Returns the CPU time, which other programs disturb less than the clock's.
+# Returns the CPU time.
 def preview(folder, size, columns, near):
     adds = "".join(f"add x window {length} delay 1h take {kind}\n" for kind, length in columns)
     Path("my.join").write_text("labels t\nkey user\n" + adds)
-    before = resource.getrusage(resource.RUSAGE_CHILDREN)
-    command = f"preview {size} {near}\n".encode()
-    output = subprocess.check_output([os.environ["PROGRAM"], folder, "my.join"], input=command, timeout=120)
-    after = resource.getrusage(resource.RUSAGE_CHILDREN)
-    assert output.count(b"\n") == 1 + size * (1 + len(columns))
-    return after.ru_utime + after.ru_stime - before.ru_utime - before.ru_stime
+    seconds, output = run_timed(folder, f"preview {size} {near}\n")
+    assert output.count("\n") == 1 + size * (1 + len(columns))
+    return seconds
 
 
 def compare(ids, size, is_shuffled, cases, tries=2):

@@ -1,18 +1,11 @@
 #!/usr/bin/env python3
 # Presses Ctrl-C on a real terminal during a preview, and checks that the spec can still be saved.
-import os, pty, signal, time
+import os, signal, time
 from pathlib import Path
+from helpers import start_on_terminal, wait_for
 
 top = Path.cwd()
 label = "ann,2026-03-01T12:00:00Z,1\n"
-
-
-def wait_for(terminal, *texts):
-    shown = b""
-    for text in texts:
-        while text not in shown:
-            shown = shown[-len(text):] + os.read(terminal, 4096)
-        shown = shown.partition(text)[2]
 
 
 # Every feature has the same values. Each case keeps the preview in one stage for over a minute, or
@@ -34,11 +27,7 @@ def interrupt(case, features, labels, values, command=b"preview 1000000\r", kind
     for name in names:
         os.link("values", f"data/features/{name}.csv")
 
-    pid, terminal = pty.fork()
-    if pid == 0:
-        os.environ.update(TERM="xterm", XDG_STATE_HOME=os.path.abspath("state"))
-        os.execv(os.environ["PROGRAM"], ["joinspec", "data", "my.join"])
-
+    pid, terminal = start_on_terminal("data")
     wait_for(terminal, b"join>")
     os.write(terminal, b"remove f0\r")
     wait_for(terminal, b" feature", b"join>")

@@ -1,10 +1,10 @@
 #!/usr/bin/env python3
 # Against a million values, ten columns of a feature take at most twice as long to preview as one.
-import os, random, resource, subprocess
+import os, random
 from decimal import Decimal
 from pathlib import Path
+from helpers import run_timed
 
-os.environ["XDG_STATE_HOME"] = os.path.abspath("state")
 os.makedirs("data/labels")
 os.makedirs("data/features")
 Path("data/catalog.csv").write_text("feature,entity,delay\nspend,user,0s\n")
@@ -18,15 +18,10 @@ rows = "".join(f"ann,2026-03-{day:02}T{cents % 24:02}:30:00Z,{cents / 100}\n" fo
 Path("data/features/spend.csv").write_text("id,time,value\n" + rows)
 
 
-# Returns the CPU time, which other programs disturb less than the clock's, and the output.
+# Returns the CPU time and the output.
 def preview(kinds, unit="d", command="preview"):
     adds = "".join(f"add spend window {30 - n}{unit} delay 0s take {kind}\n" for n, kind in enumerate(kinds))
-    before = resource.getrusage(resource.RUSAGE_CHILDREN)
-    output = subprocess.check_output(
-        [os.environ["PROGRAM"], "data", "my.join"], input=f"labels churn\nkey user\n{adds}{command}\n", text=True
-    )
-    after = resource.getrusage(resource.RUSAGE_CHILDREN)
-    return after.ru_utime + after.ru_stime - before.ru_utime - before.ru_stime, output
+    return run_timed("data", f"labels churn\nkey user\n{adds}{command}\n")
 
 
 # Windows of a few seconds are all empty, so each of their cells needs a nearest value.

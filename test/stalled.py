@@ -1,8 +1,9 @@
 #!/usr/bin/env python3
 # Interrupts the shell on a real terminal that has stopped taking output, and looks for its work.
-import itertools, os, pty, signal, tempfile, termios, time
+import itertools, os, signal, tempfile, termios, time
 from concurrent.futures import ProcessPoolExecutor
 from pathlib import Path
+from helpers import start_on_terminal, wait_for
 
 top = Path.cwd()
 saved = "# This makes show print more than a terminal holds.\n" * 2000 + "labels churn\nkey user\n"
@@ -15,24 +16,12 @@ Path("data/labels/churn.csv").write_text("user,label_time,label\n" + "ann,2026-0
 Path("data/features/x.csv").write_text("id,time,value\n")
 
 
-def wait_for(terminal, *texts):
-    shown = b""
-    for text in texts:
-        while text not in shown:
-            shown = shown[-len(text):] + os.read(terminal, 4096)
-        shown = shown.partition(text)[2]
-
-
 # Returns once the command has begun, with an unsaved column. Nothing reads what it prints.
 def start(command, term="xterm"):
     signal.alarm(60)
     os.chdir(tempfile.mkdtemp(dir=top))
     Path("my.join").write_text(saved)
-    pid, terminal = pty.fork()
-    if pid == 0:
-        os.environ.update(TERM=term, TMPDIR=os.getcwd(), XDG_STATE_HOME=os.path.abspath("state"))
-        os.execv(os.environ["PROGRAM"], ["joinspec", str(top / "data"), "my.join"])
-
+    pid, terminal = start_on_terminal(top / "data", term)
     prompt = [b"join>"] if term == "xterm" else []
     wait_for(terminal, b"0 features", *prompt)
     os.write(terminal, mine.replace("\n", "\r").encode())

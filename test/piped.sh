@@ -1,5 +1,5 @@
 #!/bin/sh
-# Builds a spec with the built program, $PROGRAM. It runs in an empty folder.
+# Builds a spec by piping commands to the built program, and then checks it with no input.
 set -eu
 export XDG_STATE_HOME="$PWD/state"
 
