@@ -1,7 +1,7 @@
 // Unsaved work that's been set aside in private files, which outlast the session.
 import codec
 import io
-import ./wording { Refusal }
+import ./output
 
 pub table Kind | notice: Str {
   draft        | "the draft wasn't mended; what you wrote is in"
@@ -18,11 +18,11 @@ pub fn Aside.new() -> Aside { Aside {} }
 // aside stays in the file that it has.
 pub fn Aside.put(edit self, work: Work) -> List<Text> {
   path = @write(work) catch e {
-    heading = Refusal.of("the {work.kind.name} couldn't be kept, so here it is: {e.unquoted()}")
-    return heading.lines + work.text.lines().map(line => "error: | {line}")
+    heading = "error: the {work.kind.name} couldn't be kept, so here it is: {e.unquoted()}"
+    return [heading] + work.text.lines().map(line => "error: | {line}")
   }
 
-  Refusal.of("{work.kind.notice} {path}").lines
+  ["error: {work.kind.notice} {path}"]
 }
 
 fn Aside.write(edit self, work: Work) -> Path {
@@ -37,7 +37,7 @@ fn Aside.write(edit self, work: Work) -> Path {
 pub fn Aside.remove_files(edit self) {
   for (_, path) in replace(edit @files, []) {
     io.remove(path, durable: false) catch e {
-      io.print_error("warning: a copy of your work was left behind: {e.unquoted()}")
+      output.warn("a copy of your work was left behind: {e.unquoted()}")
     }
   }
 }

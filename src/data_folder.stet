@@ -1,11 +1,11 @@
 // The layout of the data folder, which is only ever read.
 import file_details
 import io
-import printf
 import ./catalog { Catalog, Delay, Entry, LabelTable, label_columns }
 import ./csv_file { CsvFile, DataError }
 import ./durations
 import ./join_spec { Name, is_name }
+import ./output
 import ./preview { Event, Value }
 
 // Returns true for the catalog, and for a CSV file among the labels or the features.
@@ -64,7 +64,7 @@ fn load_tables(folder: Path) -> Map<Text, LabelTable> {
     if file_name.starts_with(".") { continue }
     stem = file_name.strip_suffix(".csv") else continue
     tables[stem] = load_table(folder, stem) catch e {
-      io.print_error(printf.replace_control_chars("warning: skipped {e.message}"))
+      output.warn("skipped {e.message}")
       continue
     }
   }

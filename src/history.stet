@@ -3,13 +3,14 @@ import file_details
 import io
 import settings
 import extra/prompt
+import ./output
 
 // `folder` is none once the history has turned out to be unusable, so that we only warn once.
 pub type History { folder: Path? }
 
 pub fn History.open() -> History {
   folder = make_folder() catch e {
-    warn("{e}")
+    output.warn("no history is kept: {e}")
     return History { folder: none }
   }
 
@@ -43,8 +44,6 @@ pub fn History.record(edit self, line: Str) {
 }
 
 fn History.give_up(edit self, failure: io.Error) {
-  warn(failure.unquoted())
+  output.warn("no history is kept: {failure.unquoted()}")
   @folder = none
 }
-
-fn warn(reason: Str) { io.print_error("warning: no history is kept: {reason}") }

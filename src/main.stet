@@ -2,6 +2,7 @@ import cli
 import io
 import screen_io { ScreenIo }
 import terminal
+import ./output
 import ./session { Session }
 import ./shell
 
@@ -31,7 +32,7 @@ Options is cli.Cli { data as "DATA", file as "SPEC" }
 fn main() -> u8 {
   options = cli.read<Options>("joinspec") catch e { return cli.report(e) }
   var session = Session.start(options.data.path(), options.file.path()) catch refusal {
-    shell.report(refusal)
+    output.print_errors(refusal.lines)
     return 2
   }
 

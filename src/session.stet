@@ -1,6 +1,4 @@
 // Carries out the shell's commands.
-import io
-import printf
 import unicode
 import ./aside { Aside, Work }
 import ./commands { Change, Verb }
@@ -13,6 +11,7 @@ import ./history { History }
 import ./join_spec { Column, JoinSpec, Kind, Name }
 import ./joining
 import ./numbers
+import ./output { print_line, print_lines }
 import ./preview { Cell, Row }
 import ./spec_file { SpecFile }
 import ./spec_text { BadLine, seems_to_leak }
@@ -171,7 +170,7 @@ fn Session.apply(edit self, change: Change, line: Str) {
 
   noticed = warnings.of_change(change, line, @bench.accepted)
   @accept(@propose(change))
-  warn(noticed)
+  for warning in noticed { output.warn(warning) }
   print_line(summary(@bench.accepted))
 }
 
@@ -300,7 +299,9 @@ fn Session.accept_text(edit self, text: Str, garbled: [BadLine]) {
 
   @accept(reading.parsed)
   @draft = none
-  warn(reading.parsed.columns.filter_map(column => warnings.of_name(column)))
+  for column in reading.parsed.columns {
+    if warnings.of_name(column) is some(warning) { output.warn(warning) }
+  }
 }
 
 fn Session.discard_draft(edit self) {
@@ -405,16 +406,3 @@ fn summary(accepted: JoinSpec) -> Text {
 }
 
 fn print_table(rows: [List<Text>]) { print_lines(unicode.format_table(rows, [])) }
-
-fn print_lines(text: Str) {
-  for line in text.lines() { print_line(line) }
-}
-
-// Names and values come from files, so they mustn't be able to control the terminal.
-fn print_line(line: Str) { Console.print(printf.replace_control_chars(line)) }
-
-fn warn(texts: [Text]) {
-  for text in texts {
-    io.print_error(printf.replace_control_chars("warning: {text}"))
-  }
-}

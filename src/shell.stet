@@ -1,6 +1,5 @@
 // Reads commands, from a terminal or a pipe, and reports the ones that are refused.
 import io
-import printf
 import screen_io { Interrupted, ScreenIo }
 import sockets
 import tasks
@@ -10,6 +9,7 @@ import extra/prompt
 import extra/term_ui as ui
 import ./commands
 import ./completion
+import ./output
 import ./session { Session }
 import ./typing { KeyLog, Keys, WatchedScreen }
 import ./wording { Refusal }
@@ -71,7 +71,7 @@ fn read_commands(edit session: Session, is_typed: Bool) -> Outcome {
 fn keep_work(edit session: Session, is_typed: Bool, signal: SignalKind?) -> Bool {
   notices = sockets.ignore_signals([:int], () => as_cleanup(() => session.set_work_aside(is_typed)))
   if signal is some(received) { Signals.exit_with_signal(received) }
-  if not notices.is_empty() { report(Refusal { lines: notices }) }
+  if not notices.is_empty() { output.print_errors(notices) }
   notices.is_empty()
 }
 
@@ -137,7 +137,7 @@ fn read_entry(edit input: prompt.Input, session: Session) -> (prompt.LineResult,
 }
 
 fn refuse_garbled(session: Session, line: Str) {
-  until_signaled(() => report(session.garbled_refusal(line)))
+  until_signaled(() => output.print_errors(session.garbled_refusal(line).lines))
 }
 
 // A paste may hold several commands.
@@ -230,20 +230,9 @@ fn until_signaled<R: Owned>(action: fn() -> R) -> R {
 // Returns false if the action was refused, after saying why.
 fn attempt(action: fn() fails Refusal) -> Bool {
   action() catch refusal {
-    report(refusal)
+    output.print_errors(refusal.lines)
     return false
   }
 
   true
-}
-
-pub fn report(refusal: Refusal) {
-  claim before io.print_error(line) {
-    every byte in line.bytes { byte >= ' ' and byte != 127 }
-  }
-
-  claim every line in refusal.lines { io.print_error(printf.replace_control_chars(line)) called }
-
-  _ = Stdout.flush()
-  for line in refusal.lines { io.print_error(printf.replace_control_chars(line)) }
 }
