@@ -1,22 +1,20 @@
 // Carries out the shell's commands.
-import unicode
 import ./aside { Aside, Work }
 import ./commands { Change, Verb }
 import ./completion
 import ./csv_file { DataError }
 import ./data_folder
-import ./durations
 import ./editor
 import ./history { History }
-import ./join_spec { Column, JoinSpec, Kind, Name }
+import ./join_spec { Column, JoinSpec, Name }
 import ./joining
-import ./numbers
+import ./layout
 import ./output { print_line, print_lines }
-import ./preview { Cell, Row }
-import ./spec_file { SpecFile }
-import ./spec_text { BadLine, seems_to_leak }
+import ./preview
+import ./spec_file { SpecFile, is_in_file }
+import ./spec_text { BadLine, is_spec_of, seems_to_leak }
 import ./warnings
-import ./wording { Refusal }
+import ./wording { Refusal, flags_leak_in, flags_leaks_in }
 import ./workbench { Workbench }
 
 // Text that was refused. It's kept so that the user can mend it, and not have to write it again.
@@ -36,12 +34,6 @@ pub type Session {
 }
   // A spec only counts as saved if the file's text reads as that spec.
   claim is_in_file(@saved, @file)
-
-// The empty spec needs no file.
-pub spec fn is_in_file(wanted: JoinSpec, file: SpecFile) -> Bool {
-  wanted == JoinSpec {}
-    or (file.text is some(text) and (spec_text.spells(text, wanted) or is_spec_of(wanted, text)))
-}
 
 pub fn Session.start(folder: Path, spec_path: Path) -> Session {
   catalog = data_folder.load_catalog(folder) catch e { fail Refusal.of(e.message) }
@@ -63,7 +55,7 @@ pub fn Session.resume(edit self) {
   text = @file.text else return
   @accept_text(text, garbled: [])
   @saved = @bench.accepted
-  print_line(summary(@bench.accepted))
+  layout.print_summary(@bench.accepted)
 }
 
 // Fails unless the file that was resumed is there, and has all that a save would have needed.
@@ -100,7 +92,7 @@ pub fn Session.run(edit self, line: Str) {
     :discard => @discard_draft()
     :save(overwrites) => @save(overwrites)
     :history => for entry in @history.entries() { print_line(entry) }
-    :help => print_help()
+    :help => layout.print_help()
     :quit => @has_ended = true
   }
 }
@@ -171,7 +163,7 @@ fn Session.apply(edit self, change: Change, line: Str) {
   noticed = warnings.of_change(change, line, @bench.accepted)
   @accept(@propose(change))
   for warning in noticed { output.warn(warning) }
-  print_line(summary(@bench.accepted))
+  layout.print_summary(@bench.accepted)
 }
 
 fn Session.propose(self, change: Change) -> JoinSpec {
@@ -235,29 +227,7 @@ fn Session.open_editor(edit self) {
   }
 
   @accept_text(edited, editor.find_garbled(edited))
-  print_line(summary(@bench.accepted))
-}
-
-// The spec has what the text states and no more, and only blank lines and notes were left out.
-pub spec fn is_spec_of(accepted: JoinSpec, text: Str) -> Bool {
-  spec_text.has_columns_of(text.lines(), accepted)
-    and spec_text.comes_from(accepted, text.lines())
-    and spec_text.has_comments_of(text.lines(), accepted)
-    and every line in text.lines() { spec_text.is_covered(line, accepted) }
-}
-
-// The refusal has a LEAK line for each line of the text whose window ends after the label time.
-pub spec fn flags_leaks_in(refusal: Refusal, text: Str) -> Bool {
-  every line in text.lines() { flags_leak_in(refusal, line) }
-}
-
-pub spec fn flags_leak_in(refusal: Refusal, line: Str) -> Bool {
-  every column: Column {
-    if spec_text.means(line.word_list(), :add(column.name, column.formula))
-        and column.formula.window.end > 0 {
-      wording.flags_leak(refusal, column)
-    }
-  }
+  layout.print_summary(@bench.accepted)
 }
 
 spec fn Session.has_draft(self, text: Str) -> Bool { @draft is some(draft) and draft.text == text }
@@ -307,7 +277,7 @@ fn Session.accept_text(edit self, text: Str, garbled: [BadLine]) {
 fn Session.discard_draft(edit self) {
   if @draft is none { fail Refusal.of("there's no draft to discard") }
   @draft = none
-  print_line(summary(@bench.accepted))
+  layout.print_summary(@bench.accepted)
 }
 
 fn Session.labels_and_key(self) -> (Name, Name) {
@@ -318,12 +288,7 @@ fn Session.labels_and_key(self) -> (Name, Name) {
 
 fn Session.list_features(self, typed: Str) {
   (_, key) = @labels_and_key()
-  names = completion.matching_features(@bench, typed)
-  if names.is_empty() { print_line("no feature of {key} matches") }
-  print_table(names.map(name => {
-    entry = @bench.catalog.features.get(name) else panic("matches come from the catalog")
-    [name, "delay {durations.write(entry.delay)}"]
-  }))
+  layout.print_features(completion.matching_features(@bench, typed), key, @bench.catalog)
 }
 
 fn Session.save(edit self, overwrites: Bool) {
@@ -336,7 +301,7 @@ fn Session.save(edit self, overwrites: Bool) {
 
 fn Session.preview(self, count: Int, is_near: Bool) {
   // What's printed is a row of the accepted spec's join.
-  claim before print_row(row, _, columns) {
+  claim before layout.print_row(row, _, columns) {
     columns == @bench.accepted.columns
       and any joining.join_events(_, joined, _, near) returned rows {
         joined == columns and near == is_near and rows.has(row)
@@ -344,7 +309,7 @@ fn Session.preview(self, count: Int, is_near: Bool) {
   }
 
   // No result uses a value that, going by the catalog, wasn't available yet at the label time.
-  claim before print_row(row, _, columns) {
+  claim before layout.print_row(row, _, columns) {
     row.cells.size == columns.size and every index, column in columns {
       @bench.catalog.features.get(column.formula.feature) is some(entry)
         and if preview.stamp_of(row.cells[index]) is some(stamp) {
@@ -359,50 +324,6 @@ fn Session.preview(self, count: Int, is_near: Bool) {
   if rows.is_empty() { print_line("{labels} has no rows") }
   for row in rows {
     csv_file.stop_if_interrupted()
-    print_row(row, key, @bench.accepted.columns)
+    layout.print_row(row, key, @bench.accepted.columns)
   }
 }
-
-// Each column gets a line, since a long spec's columns wouldn't fit across a terminal.
-fn print_row(row: Row, key: Name, columns: [Column]) {
-  print_line("{key}={row.event.id} label_time={row.event.time} label={row.event.label}")
-  var lines = List<List<Text>>()
-  for index, column in columns {
-    (shown, detail) = describe_cell(row.cells[index], column.formula.kind)
-    lines.push(["  {column.name}", shown, detail])
-  }
-
-  print_table(lines)
-}
-
-fn describe_cell(cell: Cell, kind: Kind) -> (Text, Text) {
-  match cell {
-    :no_rows(nearest) => {
-      missed = nearest.map(value => "; nearest is {value.text}, stamped {value.stamp}") else ""
-      (if kind == :count { "0" } else { "-" }, "no value in the window{missed}")
-    }
-    :newest(value) => (value.text, "stamped {value.stamp}")
-    :aggregate(found) => {
-      (numbers.write(found.number), "{kind.name} of {found.count}, newest stamped {found.stamp}")
-    }
-  }
-}
-
-const usage_width = 16
-
-// A long usage has its summary on the next line, so that both fit a terminal.
-fn print_help() {
-  for verb in Verb.all {
-    var usage = verb.usage()
-    if usage.size > usage_width { print_line(replace(edit usage, "")) }
-    print_line("{usage.pad_end(usage_width)}  {verb.summary}")
-  }
-}
-
-fn summary(accepted: JoinSpec) -> Text {
-  labels = accepted.labels else return "next, pick a label table: labels TABLE"
-  key = accepted.key else return "{labels}: next, pick the entity key: key COLUMN"
-  "{labels} by {key}: {accepted.columns.size.with_noun("feature", "features")}"
-}
-
-fn print_table(rows: [List<Text>]) { print_lines(unicode.format_table(rows, [])) }

@@ -1,11 +1,19 @@
 // The file that the spec is saved in. A save doesn't overwrite what someone else has put there.
 import io
+import ./join_spec { JoinSpec }
 import ./spec_text
 import ./wording { Refusal }
 import ./workbench { Workbench }
 
 // `text` is what the file held when it was last read or saved, or none if it was missing.
 pub type SpecFile { pub readonly path: Path, pub readonly text: Text? }
+
+// The empty spec needs no file.
+pub spec fn is_in_file(wanted: JoinSpec, file: SpecFile) -> Bool {
+  wanted == JoinSpec {}
+    or (file.text is some(text)
+      and (spec_text.spells(text, wanted) or spec_text.is_spec_of(wanted, text)))
+}
 
 pub fn SpecFile.open(path: Path) -> SpecFile {
   text = io.read_text(path) catch e {

@@ -175,6 +175,14 @@ pub spec fn has_comments(whole: JoinSpec, statement: Statement, above: [Comment]
   }
 }
 
+// The spec has what the text states and no more, and only blank lines and notes were left out.
+pub spec fn is_spec_of(accepted: JoinSpec, text: Str) -> Bool {
+  has_columns_of(text.lines(), accepted)
+    and comes_from(accepted, text.lines())
+    and has_comments_of(text.lines(), accepted)
+    and every line in text.lines() { is_covered(line, accepted) }
+}
+
 // The line isn't blank or a comment, and states nothing, unless it's a second label table or key.
 pub spec fn is_bad(line: Str, earlier: [Str]) -> Bool {
   not is_ignored(line) and every statement: Statement {

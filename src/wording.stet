@@ -25,6 +25,20 @@ pub spec fn flags_leaks(refusal: Refusal, problems: [Problem]) -> Bool {
   }
 }
 
+// The refusal has a LEAK line for each line of the text whose window ends after the label time.
+pub spec fn flags_leaks_in(refusal: Refusal, text: Str) -> Bool {
+  every line in text.lines() { flags_leak_in(refusal, line) }
+}
+
+pub spec fn flags_leak_in(refusal: Refusal, line: Str) -> Bool {
+  every column: Column {
+    if spec_text.means(line.word_list(), :add(column.name, column.formula))
+        and column.formula.window.end > 0 {
+      flags_leak(refusal, column)
+    }
+  }
+}
+
 pub fn Refusal.of(reason: Str) -> Refusal { Refusal { lines: ["error: {reason}"] } }
 
 pub fn Refusal.of_problems(problems: [Problem]) -> Refusal {
