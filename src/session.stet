@@ -12,7 +12,8 @@ import ./layout
 import ./output { print_line, print_lines }
 import ./preview
 import ./spec_file { SpecFile, is_in_file }
-import ./spec_text { BadLine, is_spec_of, seems_to_leak }
+import ./spec_text { BadLine, is_spec_of }
+import ./typo_leaks { seems_to_leak }
 import ./warnings
 import ./wording { Refusal, flags_leak_in, flags_leaks_in }
 import ./workbench { Workbench }

@@ -2,6 +2,7 @@
 import ./durations
 import ./join_spec { Column }
 import ./spec_text { BadLine }
+import ./typo_leaks
 import ./workbench { Problem }
 
 // Each line begins with "LEAK:" or "error:".
@@ -62,10 +63,10 @@ pub fn Refusal.of_text(bad_lines: [BadLine], problems: [Problem]) -> Refusal {
 
 // For a typed line that can't be read.
 pub fn Refusal.of_typo(reason: Str, line: Str) -> Refusal {
-  claim if spec_text.seems_to_leak(line.word_list()) { has_leak_line(result) }
+  claim if typo_leaks.seems_to_leak(line.word_list()) { has_leak_line(result) }
 
   var refusal = Refusal.of(reason)
-  if spec_text.shows_leak(line) { refusal.lines.push(describe_leak_on("this line")) }
+  if typo_leaks.shows_leak(line) { refusal.lines.push(describe_leak_on("this line")) }
   refusal
 }
 
