@@ -1,7 +1,7 @@
 // The lines that the shell understands, and the spec that each one proposes.
 import ./catalog { Catalog }
 import ./join_spec { Column, JoinSpec }
-import ./spec_text { Statement }
+import ./spec_text { Statement, SyntaxError }
 import ./wording { Refusal }
 
 pub table Verb | operands: Str   | summary: Str {
@@ -48,8 +48,12 @@ pub fn parse(line: Str) -> Command {
 
   claim if spec_text.is_ignored(line) { succeeds and result == :nothing }
 
-  is_comment = spec_text.is_comment(line) catch e { fail Refusal.of_typo(e.message, line) }
-  if is_comment { return :nothing }
+  match spec_text.kind_of(line) {
+    :blank | :comment => return :nothing
+    :broken_comment => fail Refusal.of_typo(SyntaxError.bad_comment.message, line)
+    :command => {}
+  }
+
   words = line.words().list()
   verb = Verb.from_name(words[0])
     else fail Refusal.of_typo("there's no command {words[0]}; try help", line)

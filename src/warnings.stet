@@ -20,12 +20,13 @@ pub fn of_change(change: Change, line: Str, current: JoinSpec) -> List<Text> {
 // pipeline may use it.
 pub fn of_name(column: Column) -> Text? {
   Formula { feature, window, kind } = column.formula
-  (named_kind, named_length) = try read_name(column.name, feature)
+  (named_kind, named_length) = try implied_by(column.name, feature)
   if named_kind == kind and named_length == window.length { return none }
   "{column.name} takes {kind.name} over {durations.write(window.length)}"
 }
 
-fn read_name(name: Str, feature: Str) -> (Kind, Seconds)? {
+// Returns the kind and the length that a name such as spend_sum_7d implies, if it has that form.
+fn implied_by(name: Str, feature: Str) -> (Kind, Seconds)? {
   (kind_word, length_word) = (try name.strip_prefix("{feature}_")).cut('_')
   kind = try Kind.from_name(kind_word)
   if kind == :newest { return none }

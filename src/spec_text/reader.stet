@@ -115,12 +115,16 @@ fn read_line(line: Str, edit parsed: JoinSpec) {
   }
 
   proof no_words_is_blank(line)
-  if is_comment(line) {
-    if comments.read(line) is some(comment) { parsed.last_comments.push(comment) }
-    return
+  match kind_of(line) {
+    :blank => {}
+    :comment => if comments.read(line) is some(comment) { parsed.last_comments.push(comment) }
+    :broken_comment => fail SyntaxError.bad_comment
+    :command => add_statement(read_statement(line.words().list()), edit parsed)
   }
+}
 
-  match read_statement(line.words().list()) {
+fn add_statement(statement: Statement, edit parsed: JoinSpec) {
+  match statement {
     :labels(_) if parsed.labels is not none => fail SyntaxError.second_labels
     :key(_) if parsed.key is not none => fail SyntaxError.second_key
     :labels(labels) => {
@@ -141,17 +145,18 @@ fn read_line(line: Str, edit parsed: JoinSpec) {
   }
 }
 
-// A blank line counts as a comment. Fails for a comment that the pipeline might take for two lines,
-// since the second wouldn't have been checked.
-pub fn is_comment(line: Str) -> Bool {
-  claim (succeeds and result) == is_ignored(line)
-  claim if fails { line.word_list()[0].first() == '#' }
+// The pipeline might take a broken comment for two lines, and the second wouldn't have been
+// checked.
+pub type LineKind = blank | comment | broken_comment | command
+
+pub fn kind_of(line: Str) -> LineKind {
+  claim (result is :blank | :comment) == is_ignored(line)
+  claim if result is :broken_comment { line.word_list()[0].first() == '#' }
 
   words = line.words().list()
-  if words.is_empty() { return true }
-  if not words[0].starts_with("#") { return false }
-  if has_inner_line_end(line) { fail SyntaxError.bad_comment }
-  true
+  if words.is_empty() { return :blank }
+  if not words[0].starts_with("#") { return :command }
+  if has_inner_line_end(line) { :broken_comment } else { :comment }
 }
 
 pub fn read_statement(words: [Str]) -> Statement {
