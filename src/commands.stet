@@ -33,17 +33,18 @@ pub type Command =
   | help
   | quit
 
-pub type Change = state(Statement) | remove(Text)
+// `has_as` is true for an `add` that gave its column's name.
+pub type Change = state(Statement, has_as: Bool) | remove(Text)
 
 pub fn parse(line: Str) -> Command {
   claim every statement: Statement {
     if spec_text.means(line.word_list(), statement) {
-      succeeds and result == :change(:state(statement))
+      succeeds and result is :change(:state(found, _)) and found == statement
     }
   }
 
   claim if succeeds and line.word_list().first() == "add" {
-    result is :change(:state(statement)) and spec_text.means(line.word_list(), statement)
+    result is :change(:state(statement, _)) and spec_text.means(line.word_list(), statement)
   }
 
   claim if spec_text.is_ignored(line) { succeeds and result == :nothing }
@@ -59,8 +60,8 @@ pub fn parse(line: Str) -> Command {
     else fail Refusal.of_typo("there's no command {words[0]}; try help", line)
   match (verb, words[1..]) {
     (:labels | :key | :add, _) => {
-      statement = spec_text.read_statement(words) catch e { fail Refusal.of_typo(e.message, line) }
-      :change(:state(statement))
+      stated = spec_text.read_statement(words) catch e { fail Refusal.of_typo(e.message, line) }
+      :change(:state(stated.statement, stated.has_as))
     }
     (:remove, [name]) => :change(:remove(name))
     (:features, terms) => :features(terms.join(" "))
@@ -95,8 +96,8 @@ pub fn Verb.usage(self) -> Text {
 // Apart from the column that the change names, they're all as they were, and in the same order.
 pub spec fn keeps_other_columns(change: Change, earlier: [Column], later: [Column]) -> Bool {
   match change {
-    :state(:labels(_) | :key(_)) => later == earlier
-    :state(:add(name, _)) => all_but(name, later) == all_but(name, earlier)
+    :state(:labels(_) | :key(_), _) => later == earlier
+    :state(:add(name, _), _) => all_but(name, later) == all_but(name, earlier)
     :remove(name) => all_but(name, later) == all_but(name, earlier)
   }
 }
@@ -107,7 +108,7 @@ spec fn all_but(name: Str, columns: [Column]) -> [Column] {
 
 // Returns the spec with this change made. The workbench may still refuse it.
 pub fn Change.propose(self, current: JoinSpec, catalog: Catalog) -> JoinSpec {
-  claim if self is :state(statement) { succeeds and spec_text.has_statement(result, statement) }
+  claim if self is :state(statement, _) { succeeds and spec_text.has_statement(result, statement) }
 
   claim if succeeds { keeps_other_columns(self, current.columns, result.columns) }
 
@@ -116,7 +117,7 @@ pub fn Change.propose(self, current: JoinSpec, catalog: Catalog) -> JoinSpec {
     result.labels_comments == current.labels_comments
       and result.last_comments == current.last_comments
       and (result.key_comments == current.key_comments
-        or (self is :state(:labels(_)) and result.key is none))
+        or (self is :state(:labels(_), _) and result.key is none))
       and every had in current.columns {
         self == :remove(had.name)
           or result.columns.any(kept => kept.name == had.name and kept.comments == had.comments)
@@ -125,7 +126,7 @@ pub fn Change.propose(self, current: JoinSpec, catalog: Catalog) -> JoinSpec {
 
   var proposed = copy current
   match self {
-    :state(:labels(labels)) => {
+    :state(:labels(labels), _) => {
       proposed.labels = labels
 
       // A key that no column uses mustn't stand in the way of another table.
@@ -135,8 +136,8 @@ pub fn Change.propose(self, current: JoinSpec, catalog: Catalog) -> JoinSpec {
         proposed.key = none
       }
     }
-    :state(:key(key)) => proposed.key = key
-    :state(:add(name, formula)) => match current.find(name) {
+    :state(:key(key), _) => proposed.key = key
+    :state(:add(name, formula), _) => match current.find(name) {
       some(at) if current.columns[at].formula.feature == formula.feature => {
         proposed.columns[at].formula = formula
       }

@@ -83,7 +83,7 @@ pub fn Session.run(edit self, line: Str) {
   @history.record(line)
   match commands.parse(line) {
     :nothing => {}
-    :change(change) => @apply(change, line)
+    :change(change) => @apply(change)
     :features(typed) => @list_features(typed)
     :show => print_lines(spec_text.write(@bench.accepted))
     :preview(count, is_near) => {
@@ -144,15 +144,15 @@ pub fn Session.set_work_aside(edit self, is_typed: Bool) -> List<Text> {
   notices
 }
 
-fn Session.apply(edit self, change: Change, line: Str) {
-  claim if change is :state(:add(name, formula)) and formula.window.end > 0 {
+fn Session.apply(edit self, change: Change) {
+  claim if change is :state(:add(name, formula), _) and formula.window.end > 0 {
     fails refusal and wording.flags_leak(refusal, Column { name, formula })
   }
 
   claim commands.keeps_other_columns(change, (old @bench).accepted.columns, @bench.accepted.columns)
 
   // A name that's added again keeps its place and its feature.
-  claim if succeeds and change is :state(:add(name, formula)) {
+  claim if succeeds and change is :state(:add(name, formula), _) {
     every at, had in (old @bench).accepted.columns {
       if had.name == name {
         had.formula.feature == formula.feature
@@ -161,16 +161,16 @@ fn Session.apply(edit self, change: Change, line: Str) {
     }
   }
 
-  noticed = warnings.of_change(change, line, @bench.accepted)
+  noticed = warnings.of_change(change, @bench.accepted)
   @accept(@propose(change))
-  for warning in noticed { output.warn(warning) }
+  if noticed is some(warning) { output.warn(warning) }
   layout.print_summary(@bench.accepted)
 }
 
 fn Session.propose(self, change: Change) -> JoinSpec {
   @require_no_draft() catch refusal {
     // Being told about the draft mustn't hide that the line leaks.
-    if change is :state(:add(name, formula)) and formula.window.end > 0 {
+    if change is :state(:add(name, formula), _) and formula.window.end > 0 {
       leak = Refusal.of_problems([:leak(Column { name, formula })])
       fail Refusal { lines: leak.lines + refusal.lines }
     }

@@ -10,6 +10,9 @@ import ./typo_leaks { seems_to_leak, shows_leak }
 
 pub type Statement = labels(Name) | key(Name) | add(Name, Formula)
 
+// A statement as it was read. `has_as` is true for an `add` that gave its column's name.
+pub data Stated { statement: Statement, has_as: Bool = false }
+
 pub type Line = comment(Comment) | state(Statement)
 
 pub table SyntaxError | message: Str {

@@ -4,16 +4,13 @@ import ./durations
 import ./join_spec { Column, Formula, JoinSpec, Kind, Seconds }
 import ./spec_text
 
-// `line` is the command that asks for the change.
-pub fn of_change(change: Change, line: Str, current: JoinSpec) -> List<Text> {
-  :state(:add(name, formula)) = change else return []
-  if spec_text.gives_name(line) {
-    return if of_name(Column { name, formula }) is some(warning) { [warning] } else { [] }
-  }
+pub fn of_change(change: Change, current: JoinSpec) -> Text? {
+  :state(:add(name, formula), has_as) = change else return none
+  if has_as { return of_name(Column { name, formula }) }
 
   // A default name never misleads, but two different columns can have the same one.
-  had = current.columns[current.find(name) else return []].formula
-  if had == formula { [] } else { ["replaced {spec_text.write_statement(:add(name, had))}"] }
+  had = current.columns[try current.find(name)].formula
+  if had == formula { none } else { "replaced {spec_text.write_statement(:add(name, had))}" }
 }
 
 // A name such as spend_sum_7d says what its column takes. It's kept even if that's wrong, since the

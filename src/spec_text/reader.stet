@@ -119,7 +119,7 @@ fn read_line(line: Str, edit parsed: JoinSpec) {
     :blank => {}
     :comment => if comments.read(line) is some(comment) { parsed.last_comments.push(comment) }
     :broken_comment => fail SyntaxError.bad_comment
-    :command => add_statement(read_statement(line.words().list()), edit parsed)
+    :command => add_statement(read_statement(line.words().list()).statement, edit parsed)
   }
 }
 
@@ -159,25 +159,23 @@ pub fn kind_of(line: Str) -> LineKind {
   if has_inner_line_end(line) { :broken_comment } else { :comment }
 }
 
-pub fn read_statement(words: [Str]) -> Statement {
+pub fn read_statement(words: [Str]) -> Stated {
   claim every statement: Statement {
-    if means(words, statement) { succeeds and result == statement }
+    if means(words, statement) { succeeds and result.statement == statement }
   }
 
-  claim if succeeds { means(words, result) }
+  claim if succeeds { means(words, result.statement) }
 
   match words {
-    ["labels", labels] => :labels(read_name(labels))
-    ["key", key] => :key(read_name(key))
+    ["labels", labels] => Stated { statement: :labels(read_name(labels)) }
+    ["key", key] => Stated { statement: :key(read_name(key)) }
     ["add", feature, "window", length, "delay", delay, ..] => {
       (options, rest) = read_options(words[6..])
       if not rest.is_empty() { fail SyntaxError.bad_add }
       window = read_window(length, delay, options.end)
       formula = Formula { feature: read_name(feature), window, kind: read_kind(options.kind) }
-      :add(
-        if options.name is some(name) { read_name(name) } else { default_name(formula) },
-        formula,
-      )
+      name = if options.name is some(word) { read_name(word) } else { default_name(formula) }
+      Stated { statement: :add(name, formula), has_as: options.name is not none }
     }
     ["labels", ..] => fail SyntaxError.bad_labels
     ["key", ..] => fail SyntaxError.bad_key
@@ -185,9 +183,6 @@ pub fn read_statement(words: [Str]) -> Statement {
     else => fail SyntaxError.unknown_statement
   }
 }
-
-// For an `add` line that can be read. It's true if the line has `as`, which is the last option.
-pub fn gives_name(line: Str) -> Bool { line.words().list().last_items(2).first() == "as" }
 
 fn read_name(word: Str) -> Name { Name.of(word) else fail SyntaxError.bad_name }
 
