@@ -3,7 +3,6 @@ import io
 import printf
 import user
 import ./comments { is_note, note_mark }
-import ./spec_text { BadLine }
 import ./wording { Refusal }
 
 // The notes go below the text, so that the line numbers in them stay right.
@@ -32,14 +31,14 @@ pub fn open(text: Str, notes: [Text]) -> Text {
   }
 }
 
-// The editor's text comes back with U+FFFD for any bytes that weren't UTF-8, and that can't be told
-// from a U+FFFD that the user wrote.
-pub fn find_garbled(edited: Str) -> List<BadLine> {
+// Returns the numbers of the lines that have U+FFFD. The editor's text comes back with that for any
+// bytes that weren't UTF-8, and it can't be told from one that the user wrote.
+pub fn find_garbled(edited: Str) -> List<Int> {
   claim result.is_empty() == every line in edited.lines() { not line.contains("\u{fffd}") }
 
-  var garbled = List<BadLine>()
+  var garbled = List<Int>()
   for index, line in edited.lines() {
-    if line.contains("\u{fffd}") { garbled.push(BadLine { number: index + 1, error: :garbled }) }
+    if line.contains("\u{fffd}") { garbled.push(index + 1) }
   }
 
   garbled

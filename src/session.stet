@@ -1,5 +1,6 @@
 // Carries out the shell's commands.
 import ./aside { Aside, Work }
+import ./catalog { Catalog }
 import ./commands { Change, Verb }
 import ./completion
 import ./csv_file { DataError }
@@ -12,7 +13,7 @@ import ./layout
 import ./output { print_line, print_lines }
 import ./preview
 import ./spec_file { SpecFile, is_in_file }
-import ./spec_text { BadLine, is_spec_of }
+import ./spec_text { is_spec_of }
 import ./typo_leaks { seems_to_leak }
 import ./warnings
 import ./wording { Refusal, flags_leak_in, flags_leaks_in }
@@ -54,7 +55,7 @@ pub fn Session.resume(edit self) {
   }
 
   text = @file.text else return
-  @accept_text(text, garbled: [])
+  @accept_text(text)
   @saved = @bench.accepted
   layout.print_summary(@bench.accepted)
 }
@@ -227,15 +228,29 @@ fn Session.open_editor(edit self) {
     none => editor.open(spec_text.write(@bench.accepted), hints)
   }
 
-  @accept_text(edited, editor.find_garbled(edited))
+  @accept_edit(edited)
   layout.print_summary(@bench.accepted)
 }
 
 spec fn Session.has_draft(self, text: Str) -> Bool { @draft is some(draft) and draft.text == text }
 
-// Replaces the whole spec, or else keeps the text as the draft. `garbled` has the lines that may
-// not be what the user wrote.
-fn Session.accept_text(edit self, text: Str, garbled: [BadLine]) {
+// Unlike a file, an edit is also refused if it may not be what the user wrote.
+fn Session.accept_edit(edit self, text: Str) {
+  claim if text.lines().any(line => seems_to_leak(line.word_list())) {
+    fails refusal and wording.has_leak_line(refusal)
+  }
+
+  claim succeeds == (editor.find_garbled(text).is_empty() and is_good(text, (old @bench).catalog))
+
+  garbled = editor.find_garbled(text)
+  if garbled.is_empty() { return @accept_text(text) }
+  var refusal = Refusal.of_garbled_lines(garbled)
+  _ = check_text(text, @bench.catalog) catch other { refusal.lines += other.lines }
+  fail @keep_draft(text, refusal)
+}
+
+// Replaces the whole spec, or else keeps the text as the draft.
+fn Session.accept_text(edit self, text: Str) {
   claim if fails { @bench.accepted == (old @bench).accepted }
   claim if succeeds { is_spec_of(@bench.accepted, text) and @draft is none }
   claim if fails refusal { flags_leaks_in(refusal, text) and @has_draft(text) }
@@ -244,35 +259,49 @@ fn Session.accept_text(edit self, text: Str, garbled: [BadLine]) {
   }
 
   // Good text isn't refused.
-  claim succeeds
-    == (garbled.is_empty()
-      and spec_text.read(text).bad_lines.is_empty()
-      and workbench.is_acceptable(spec_text.read(text).parsed, (old @bench).catalog))
+  claim succeeds == is_good(text, (old @bench).catalog)
 
-  reading = spec_text.read(text)
-  problems = workbench.find_problems(reading.parsed, @bench.catalog)
-  if not garbled.is_empty() or not reading.bad_lines.is_empty() or not problems.is_empty() {
-    refusal = Refusal.of_text(garbled + reading.bad_lines[..], problems)
-
-    // These keep the search short.
-    prove every column in reading.parsed.columns {
-      if column.formula.window.end > 0 { wording.flags_leak(refusal, column) }
-    }
-
-    prove flags_leaks_in(refusal, text)
-    prove every line in text.lines() {
-      if seems_to_leak(line.word_list()) { wording.has_leak_line(refusal) }
-    }
-
-    @draft = Draft { text, refusal }
-    fail Refusal { lines: refusal.lines + [draft_hint] }
-  }
-
-  @accept(reading.parsed)
+  parsed = check_text(text, @bench.catalog) catch refusal { fail @keep_draft(text, refusal) }
+  @accept(parsed)
   @draft = none
-  for column in reading.parsed.columns {
+  for column in parsed.columns {
     if warnings.of_name(column) is some(warning) { output.warn(warning) }
   }
+}
+
+spec fn is_good(text: Str, catalog: Catalog) -> Bool {
+  spec_text.read(text).bad_lines.is_empty()
+    and workbench.is_acceptable(spec_text.read(text).parsed, catalog)
+}
+
+// Returns the spec that the text states, or fails with all that's wrong with it.
+fn check_text(text: Str, catalog: Catalog) -> JoinSpec {
+  claim if fails refusal { flags_leaks_in(refusal, text) }
+  claim if text.lines().any(line => seems_to_leak(line.word_list())) {
+    fails refusal and wording.has_leak_line(refusal)
+  }
+
+  reading = spec_text.read(text)
+  problems = workbench.find_problems(reading.parsed, catalog)
+  if reading.bad_lines.is_empty() and problems.is_empty() { return reading.parsed }
+  refusal = Refusal.of_text(reading.bad_lines, problems)
+
+  // These keep the search short.
+  prove every column in reading.parsed.columns {
+    if column.formula.window.end > 0 { wording.flags_leak(refusal, column) }
+  }
+
+  prove every line in text.lines() {
+    if seems_to_leak(line.word_list()) { wording.has_leak_line(refusal) }
+  }
+
+  fail refusal
+}
+
+// Returns the refusal, with a hint about the draft.
+fn Session.keep_draft(edit self, text: Str, refusal: Refusal) -> Refusal {
+  @draft = Draft { text, refusal }
+  Refusal { lines: refusal.lines + [draft_hint] }
 }
 
 fn Session.discard_draft(edit self) {

@@ -26,7 +26,6 @@ pub table SyntaxError | message: Str {
   bad_end             | "a window ends at label, or at an offset from it such as label-2h"
   bad_kind            | "take is newest, count, sum, mean, min or max"
   bad_comment         | "a comment can't contain a line end other than LF, such as a lone CR"
-  garbled             | "this isn't UTF-8 text, or has U+FFFD, which marks where it wasn't"
   second_labels       | "the label table was already given"
   second_key          | "the key was already given"
 }

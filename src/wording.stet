@@ -61,6 +61,11 @@ pub fn Refusal.of_text(bad_lines: [BadLine], problems: [Problem]) -> Refusal {
   Refusal { lines: lines + Refusal.of_problems(problems).lines }
 }
 
+pub fn Refusal.of_garbled_lines(numbers: [Int]) -> Refusal {
+  reason = "this isn't UTF-8 text, or has U+FFFD, which marks where it wasn't"
+  Refusal { lines: numbers.map(number => "error: line {number}: {reason}") }
+}
+
 // For a typed line that can't be read.
 pub fn Refusal.of_typo(reason: Str, line: Str) -> Refusal {
   claim if typo_leaks.seems_to_leak(line.word_list()) { has_leak_line(result) }
