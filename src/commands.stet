@@ -2,6 +2,7 @@
 import ./catalog { Catalog }
 import ./join_spec { Column, JoinSpec }
 import ./spec_text { Statement, SyntaxError }
+import ./typo_leaks { seems_to_leak }
 import ./wording { Refusal }
 
 pub table Verb | operands: Str   | summary: Str {
@@ -22,6 +23,7 @@ pub table Verb | operands: Str   | summary: Str {
 
 pub type Command =
   | nothing
+  | mistyped(Refusal)
   | change(Change)
   | features(typed: Text)
   | show
@@ -36,31 +38,44 @@ pub type Command =
 // `has_as` is true for an `add` that gave its column's name.
 pub type Change = state(Statement, has_as: Bool) | remove(Text)
 
+// A line that's been parsed, so that the shell can see what it asks for before it runs.
+pub type Request { pub readonly line: Str, pub readonly command: Command }
+  claim @command == parse(@line)
+
+pub fn Request.new(line: Str) -> Request { Request { line, command: parse(line) } }
+
 pub fn parse(line: Str) -> Command {
   claim every statement: Statement {
     if spec_text.means(line.word_list(), statement) {
-      succeeds and result is :change(:state(found, _)) and found == statement
+      result is :change(:state(found, _)) and found == statement
     }
   }
 
-  claim if succeeds and line.word_list().first() == "add" {
+  claim if result is not :mistyped(_) and line.word_list().first() == "add" {
     result is :change(:state(statement, _)) and spec_text.means(line.word_list(), statement)
   }
 
-  claim if spec_text.is_ignored(line) { succeeds and result == :nothing }
+  claim if spec_text.is_ignored(line) { result == :nothing }
+  claim if result is :discard { line.word_list().first() == "discard" }
+  claim if result is :mistyped(refusal) and seems_to_leak(line.word_list()) {
+    wording.has_leak_line(refusal)
+  }
 
   match spec_text.kind_of(line) {
     :blank | :comment => return :nothing
-    :broken_comment => fail Refusal.of_typo(SyntaxError.bad_comment.message, line)
+    :broken_comment => return :mistyped(Refusal.of_typo(SyntaxError.bad_comment.message, line))
     :command => {}
   }
 
   words = line.words().list()
   verb = Verb.from_name(words[0])
-    else fail Refusal.of_typo("there's no command {words[0]}; try help", line)
+    else return :mistyped(Refusal.of_typo("there's no command {words[0]}; try help", line))
   match (verb, words[1..]) {
     (:labels | :key | :add, _) => {
-      stated = spec_text.read_statement(words) catch e { fail Refusal.of_typo(e.message, line) }
+      stated = spec_text.read_statement(words) catch e {
+        return :mistyped(Refusal.of_typo(e.message, line))
+      }
+
       :change(:state(stated.statement, stated.has_as))
     }
     (:remove, [name]) => :change(:remove(name))
@@ -77,7 +92,7 @@ pub fn parse(line: Str) -> Command {
     (:history, []) => :history
     (:help, []) => :help
     (:quit, []) => :quit
-    else => fail Refusal.of("usage: {verb.usage()}")
+    else => :mistyped(Refusal.of("usage: {verb.usage()}"))
   }
 }
 
@@ -85,7 +100,7 @@ pub fn parse(line: Str) -> Command {
 pub fn Command.is_report(self) -> Bool {
   match self {
     :features(_) | :show | :preview(_, _) | :history | :help => true
-    :nothing | :change(_) | :edit | :discard | :save(_) | :quit => false
+    :nothing | :mistyped(_) | :change(_) | :edit | :discard | :save(_) | :quit => false
   }
 }
 

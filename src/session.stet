@@ -1,7 +1,7 @@
 // Carries out the shell's commands.
 import ./aside { Aside, Work }
 import ./catalog { Catalog }
-import ./commands { Change, Verb }
+import ./commands { Change, Request, Verb }
 import ./completion
 import ./csv_file { DataError }
 import ./data_folder
@@ -67,9 +67,12 @@ pub fn Session.check_file(self) {
   if @saved.key is none { fail Refusal.of("{@file.path} has no key") }
 }
 
-pub fn Session.run(edit self, line: Str) {
-  claim if seems_to_leak(line.word_list()) { fails refusal and wording.has_leak_line(refusal) }
-  claim if fails refusal { flags_leak_in(refusal, line) }
+pub fn Session.run(edit self, request: Request) {
+  claim if seems_to_leak(request.line.word_list()) {
+    fails refusal and wording.has_leak_line(refusal)
+  }
+
+  claim if fails refusal { flags_leak_in(refusal, request.line) }
 
   // A refused command costs no work.
   claim if fails {
@@ -79,11 +82,12 @@ pub fn Session.run(edit self, line: Str) {
   // Only `discard` and what's saved in the editor can take the place of a draft.
   claim @draft == old @draft
     or editor.open returned _
-    or (succeeds and line.word_list().first() == "discard")
+    or (succeeds and request.line.word_list().first() == "discard")
 
-  @history.record(line)
-  match commands.parse(line) {
+  @history.record(request.line)
+  match request.command {
     :nothing => {}
+    :mistyped(refusal) => fail refusal
     :change(change) => @apply(change)
     :features(typed) => @list_features(typed)
     :show => print_lines(spec_text.write(@bench.accepted))
@@ -104,7 +108,9 @@ pub fn Session.rehearse(self, line: Str) {
   claim if seems_to_leak(line.word_list()) { fails refusal and wording.has_leak_line(refusal) }
   claim if fails refusal { flags_leak_in(refusal, line) }
 
-  :change(change) = commands.parse(line) else return
+  command = commands.parse(line)
+  if command is :mistyped(refusal) { fail refusal }
+  :change(change) = command else return
   proposed = @propose(change)
   problems = workbench.find_problems(proposed, @bench.catalog)
   if not problems.is_empty() { fail Refusal.of_problems(problems) }

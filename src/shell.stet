@@ -7,7 +7,7 @@ import terminal { NoTerminal }
 import unix { SignalKind }
 import extra/prompt
 import extra/term_ui as ui
-import ./commands
+import ./commands { Request }
 import ./completion
 import ./output
 import ./session { Session }
@@ -89,7 +89,7 @@ fn run_plain(edit session: Session, is_typed: Bool) -> Outcome {
 
     if text.is_blank() { continue }
     if outcome is :no_input { outcome = :all_ran }
-    if not run_command(edit session, text, is_typed) { outcome = :some_refused }
+    if not run_command(edit session, Request(text), is_typed) { outcome = :some_refused }
   }
 
   outcome
@@ -144,15 +144,14 @@ fn refuse_garbled(session: Session, line: Str) {
 fn run_lines(edit session: Session, text: Str) {
   for line in text.lines() {
     if session.has_ended or tasks.is_canceled() { return }
-    run_interruptibly(edit session, line)
+    run_interruptibly(edit session, Request(line))
   }
 }
 
 // Ctrl-C during a slow preview stops only the preview, and not the shell with its unsaved work.
-fn run_interruptibly(edit session: Session, line: Str) {
-  is_preview = (commands.parse(line) is :preview(_, _)) catch _ { false }
-  if not is_preview {
-    _ = run_command(edit session, line, is_typed: true)
+fn run_interruptibly(edit session: Session, request: Request) {
+  if request.command is not :preview(_, _) {
+    _ = run_command(edit session, request, is_typed: true)
     return
   }
 
@@ -160,20 +159,19 @@ fn run_interruptibly(edit session: Session, line: Str) {
   // `until_signal` would let a second one kill the shell.
   _ = sockets.ignore_signals([:int], () => sockets.receive_signals([:int], signals => {
     with_work_aside(edit session, true, (edit guarded) => {
-      tasks.cancel_when(() => guarded.run(line), () => { _ = signals.next() })
+      tasks.cancel_when(() => guarded.run(request), () => { _ = signals.next() })
     })
   }))
 }
 
 // Returns false if the command was refused.
-fn run_command(edit session: Session, line: Str, is_typed: Bool) -> Bool {
-  is_report = commands.parse(line).is_report() catch _ { false }
-  if is_report {
-    return with_work_aside(edit session, is_typed, (edit guarded) => guarded.run(line))
+fn run_command(edit session: Session, request: Request, is_typed: Bool) -> Bool {
+  if request.command.is_report() {
+    return with_work_aside(edit session, is_typed, (edit guarded) => guarded.run(request))
   }
 
-  if not is_typed { return attempt(() => session.run(line)) }
-  until_signaled(() => attempt(() => session.run(line)))
+  if not is_typed { return attempt(() => session.run(request)) }
+  until_signaled(() => attempt(() => session.run(request)))
 }
 
 // A signal kills a shell that's too busy to notice it, or whose print is blocked. So unsaved work
