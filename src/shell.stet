@@ -1,7 +1,6 @@
 // Reads commands, from a terminal or a pipe, and reports the ones that are refused.
 import io
 import screen_io { Interrupted, ScreenIo }
-import sockets
 import tasks
 import terminal { NoTerminal }
 import unix { SignalKind }
@@ -11,18 +10,13 @@ import ./commands { Request }
 import ./completion
 import ./output
 import ./session { Session }
+import ./signals { Signaled }
 import ./typing { KeyLog, Keys, WatchedScreen }
 import ./wording { Refusal }
 
 // Returns false if anything was refused in a script, where nobody may have seen the message, or if
 // the shell was cut off or had to set work aside.
-pub fn run(edit session: Session) -> Bool {
-  // A print to a closed pipe counts as a signal here too.
-  (all_ran, received) =
-    sockets.until_signal([:int, :term, :hup], 5s, () => run_to_end(edit session))
-  if received is some(signal) { Signals.exit_with_signal(signal) }
-  all_ran
-}
+pub fn run(edit session: Session) -> Bool { signals.around_shell(() => run_to_end(edit session)) }
 
 fn run_to_end(edit session: Session) -> Bool {
   // Even if the shell fails, unsaved work is only left behind after a yes.
@@ -55,8 +49,6 @@ type Outcome =
   | cut_off
   | signaled(SignalKind)
 
-data Signaled { signal: SignalKind }
-
 fn read_commands(edit session: Session, is_typed: Bool) -> Outcome {
   if not is_typed { return run_plain(edit session, is_typed) }
   (run_on_terminal(edit session) catch Interrupted(_) { return :cut_off }) catch NoTerminal(_) {
@@ -67,9 +59,9 @@ fn read_commands(edit session: Session, is_typed: Bool) -> Outcome {
 }
 
 // Returns false if there was anything to set aside. It's all written before any of it is reported,
-// since a print may block. A further Ctrl-C would kill the shell while it waits for the disk.
+// since a print may block.
 fn keep_work(edit session: Session, is_typed: Bool, signal: SignalKind?) -> Bool {
-  notices = sockets.ignore_signals([:int], () => as_cleanup(() => session.set_work_aside(is_typed)))
+  notices = signals.as_last_write(() => session.set_work_aside(is_typed))
   if signal is some(received) { Signals.exit_with_signal(received) }
   if not notices.is_empty() { output.print_errors(notices) }
   notices.is_empty()
@@ -137,7 +129,7 @@ fn read_entry(edit input: prompt.Input, session: Session) -> (prompt.LineResult,
 }
 
 fn refuse_garbled(session: Session, line: Str) {
-  until_signaled(() => output.print_errors(session.garbled_refusal(line).lines))
+  signals.end_gently(() => output.print_errors(session.garbled_refusal(line).lines))
 }
 
 // A paste may hold several commands.
@@ -155,13 +147,11 @@ fn run_interruptibly(edit session: Session, request: Request) {
     return
   }
 
-  // The signal is ignored outside, so that `run` doesn't see it too. It's read from a queue, since
-  // `until_signal` would let a second one kill the shell.
-  _ = sockets.ignore_signals([:int], () => sockets.receive_signals([:int], signals => {
+  _ = signals.with_ctrl_c_queued(queue => {
     with_work_aside(edit session, true, (edit guarded) => {
-      tasks.cancel_when(() => guarded.run(request), () => { _ = signals.next() })
+      signals.cancel_at_signal(queue, () => guarded.run(request))
     })
-  }))
+  })
 }
 
 // Returns false if the command was refused.
@@ -171,7 +161,7 @@ fn run_command(edit session: Session, request: Request, is_typed: Bool) -> Bool 
   }
 
   if not is_typed { return attempt(() => session.run(request)) }
-  until_signaled(() => attempt(() => session.run(request)))
+  signals.end_gently(() => attempt(() => session.run(request)))
 }
 
 // A signal kills a shell that's too busy to notice it, or whose print is blocked. So unsaved work
@@ -212,17 +202,7 @@ fn confirm_leaving() -> Bool {
 
 // This goes inside `terminal.prompt`, which would otherwise get the signals first.
 fn ask<R: Owned>(question: fn() -> R fails Interrupted) -> R {
-  until_signaled(() => some(question()) catch Interrupted(_) { none }) else fail Interrupted {}
-}
-
-// Cancels the action at SIGINT or SIGTERM, and then fails with Signaled. Unlike `until_signal`, it
-// never lets them kill the shell, so work outlasts a print that a stalled terminal is holding up.
-fn until_signaled<R: Owned>(action: fn() -> R) -> R {
-  sockets.ignore_signals([:int, :term], () => sockets.receive_signals([:int, :term], signals => {
-    (result, received) = tasks.race(action, () => signals.next())
-    if (received else signals.next(wait: 0s)) is some(signal) { fail Signaled { signal } }
-    result
-  }))
+  signals.end_gently(() => some(question()) catch Interrupted(_) { none }) else fail Interrupted {}
 }
 
 // Returns false if the action was refused, after saying why.
