@@ -31,11 +31,11 @@ Options is cli.Cli { data as "DATA", file as "SPEC" }
 
 fn main() -> u8 {
   options = cli.read<Options>("joinspec") catch e { return cli.report(e) }
-  var session = Session.start(options.data.path(), options.file.path()) catch refusal {
+  session = Session.start(options.data.path(), options.file.path()) catch refusal {
     output.print_errors(refusal.lines)
     return 2
   }
 
-  all_ran = shell.run(edit session) catch e { return io.report(2, "error: {e}") }
+  all_ran = shell.run(session) catch e { return io.report(2, "error: {e}") }
   if all_ran { 0 } else { 1 }
 }

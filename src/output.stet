@@ -17,6 +17,7 @@ pub fn print_errors(lines: [Text]) {
 
   claim every line in lines { io.print_error(printf.replace_control_chars(line)) called }
 
+  if lines.is_empty() { return }
   _ = Stdout.flush()
   for line in lines { io.print_error(printf.replace_control_chars(line)) }
 }

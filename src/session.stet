@@ -1,5 +1,4 @@
 // Carries out the shell's commands.
-import ./aside { Aside, Work }
 import ./catalog { Catalog }
 import ./commands { Change, Request, Verb }
 import ./completion
@@ -29,7 +28,6 @@ pub type Session {
   folder: Path,
   file: SpecFile,
   pub history: History,
-  pub aside: Aside = Aside.new(),
   saved: JoinSpec = JoinSpec {},
   draft: Draft? = none,
   pub has_ended: Bool = false,
@@ -135,20 +133,13 @@ pub fn Session.has_unsaved_work(self) -> Bool {
 }
 
 // A draft that's just what the spec's file holds isn't unsaved.
-fn Session.unsaved_draft(self) -> Str? {
+pub fn Session.unsaved_draft(self) -> Str? {
   if @draft is some(draft) and @file.text != draft.text { draft.text } else { none }
 }
 
-// For a shell that may end without asking. Returns the lines that say where any unsaved work went.
-// A script can build its spec again, so only a typed one is kept.
-pub fn Session.set_work_aside(edit self, is_typed: Bool) -> List<Text> {
-  var notices = List<Text>()
-  if @unsaved_draft() is some(text) { notices += @aside.put(Work { kind: :draft, text }) }
-  if is_typed and @bench.accepted != @saved {
-    notices += @aside.put(Work { kind: :spec, text: spec_text.write(@bench.accepted) })
-  }
-
-  notices
+// Returns the spec's text, if it has changed since it was read or saved.
+pub fn Session.unsaved_spec(self) -> Text? {
+  if @bench.accepted != @saved { spec_text.write(@bench.accepted) } else { none }
 }
 
 fn Session.apply(edit self, change: Change) {
