@@ -2,7 +2,9 @@
 import ./csv_file
 import ./data_folder
 import ./join_spec { Column, Formula, Name, Window }
-import ./preview { Event, NotANumber, Row, Value }
+import ./preview { Row }
+import ./records { Event, NotANumber, Value }
+import ./rules
 import ./tallies { Tallies }
 
 // Returns a row for each event, with a cell for each column. With `is_near`, a cell that has no
@@ -110,15 +112,15 @@ spec fn are_right(
 ) -> Bool {
   every row in rows {
     0 <= at < row.cells.size
-      and preview.is_right_for(row.cells[at], row.event, formula, values_by_id, is_near)
+      and rules.is_right_for(row.cells[at], row.event, formula, values_by_id, is_near)
   }
 }
 
 pub spec fn is_in_window(rows: [Row], at: Int, window: Window) -> Bool {
   every row in rows {
     0 <= at < row.cells.size
-      and if preview.stamp_of(row.cells[at]) is some(stamp) {
-        preview.is_inside(stamp, window, row.event.time)
+      and if rules.stamp_of(row.cells[at]) is some(stamp) {
+        rules.is_inside(stamp, window, row.event.time)
       }
   }
 }

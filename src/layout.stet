@@ -6,7 +6,8 @@ import ./durations
 import ./join_spec { Column, JoinSpec, Kind, Name }
 import ./numbers
 import ./output { print_line, print_lines }
-import ./preview { Cell, Row }
+import ./preview { Row }
+import ./records { Cell }
 
 // Each column gets a line, since a long spec's columns wouldn't fit across a terminal.
 pub fn print_row(row: Row, key: Name, columns: [Column]) {

@@ -1,3 +1,6 @@
+import time { Timestamp }
+import ./join_spec { Window }
+
 fn at(text: Str) -> Timestamp {
   Timestamp.parse(text) catch _ { panic("that's a timestamp") }
 }

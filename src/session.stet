@@ -10,7 +10,7 @@ import ./join_spec { Column, JoinSpec, Name }
 import ./joining
 import ./layout
 import ./output { print_line, print_lines }
-import ./preview
+import ./rules
 import ./spec_file { SpecFile, is_in_file }
 import ./spec_text { is_spec_of }
 import ./typo_leaks { seems_to_leak }
@@ -339,8 +339,8 @@ fn Session.preview(self, count: Int, is_near: Bool) {
   claim before layout.print_row(row, _, columns) {
     row.cells.size == columns.size and every index, column in columns {
       @bench.catalog.features.get(column.formula.feature) is some(entry)
-        and if preview.stamp_of(row.cells[index]) is some(stamp) {
-          preview.nanos_after(stamp, row.event.time) + entry.delay * 1_000_000_000 <= 0
+        and if rules.stamp_of(row.cells[index]) is some(stamp) {
+          rules.nanos_after(stamp, row.event.time) + entry.delay * 1_000_000_000 <= 0
         }
     }
   }

@@ -5,7 +5,9 @@ import time { Timestamp }
 import ./csv_file
 import ./join_spec { Formula, Window }
 import ./numbers { Number }
-import ./preview { Event, Span, Value, amount_of, filled, is_bad, is_last, is_newest, rows_in }
+import ./records { Event, Value }
+import ./rules { amount_of, filled, is_bad, is_last, is_newest }
+import ./spans { Span, rows_in }
 import ./timeline { Timeline }
 
 // `rows` are the ones that were tallied, which only proofs keep.
@@ -44,8 +46,8 @@ pub spec fn are_totals_of(totals: Totals, rows: [Value]) -> Bool {
   totals.count == rows.size
     and is_newest(totals.stamp, rows)
     and totals.sum.value() == rows.sum(row => amount_of(row))
-    and preview.is_least(totals.least.value(), rows)
-    and preview.is_greatest(totals.greatest.value(), rows)
+    and rules.is_least(totals.least.value(), rows)
+    and rules.is_greatest(totals.greatest.value(), rows)
 }
 
 // One feature's values for each id, and their tallies in the spans that its columns need.
@@ -126,8 +128,8 @@ fn timelines_of(values_by_id: Map<Text, List<Value>>) -> Map<Text, Timeline> {
 pub fn Tallies.nearest(self, event: Event, window: Window) -> Value? {
   proved require window.end <= 0
   claim if result is some(nearest) { nearest.stamp <= event.time }
-  claim if filled(preview.own_rows(event, window, @values_by_id)).size == 0 {
-    preview.is_nearest_for(result, event, window, @values_by_id, @is_near())
+  claim if filled(rules.own_rows(event, window, @values_by_id)).size == 0 {
+    rules.is_nearest_for(result, event, window, @values_by_id, @is_near())
   }
 
   timeline = try @timelines?.get(event.id)

@@ -1,7 +1,9 @@
 // One id's values in order of time, for finding the one that an empty window just missed.
 import time { Timestamp }
 import ./join_spec { Window }
-import ./preview { Span, Value, is_inside, nanos_after }
+import ./records { Value }
+import ./rules { is_inside, is_nearest, is_no_later }
+import ./spans { Span }
 
 // It leaves out empty values. Those with the same stamp are in the file's order.
 pub type Timeline { values: List<Value> }
@@ -9,42 +11,10 @@ pub type Timeline { values: List<Value> }
     every i in 0..j { is_no_later(@values[i], @values[j]) }
   }
 
-spec fn is_no_later(first: Value, second: Value) -> Bool {
-  first.stamp < second.stamp or (first.stamp == second.stamp and first.line <= second.line)
-}
-
 pub spec fn Timeline.is_of(self, rows: [Value]) -> Bool {
   every row: Value {
     @values.has(row) == (rows.has(row) and not row.text.is_empty())
   }
-}
-
-// Of the rows that may be given, it's the nearest, then the newest, and then the last in the file.
-pub spec fn is_nearest(
-  found: Value?,
-  window: Window,
-  label_time: Timestamp,
-  rows: [Value],
-) -> Bool {
-  nearest = found else return every row in rows { not may_be_given(row, label_time) }
-  least = distance(nearest.stamp, window, label_time)
-  rows.has(nearest) and may_be_given(nearest, label_time) and every row in rows {
-    if may_be_given(row, label_time) {
-      least < distance(row.stamp, window, label_time)
-        or (least == distance(row.stamp, window, label_time) and is_no_later(row, nearest))
-    }
-  }
-}
-
-spec fn may_be_given(row: Value, label_time: Timestamp) -> Bool {
-  not row.text.is_empty() and row.stamp <= label_time
-}
-
-// In nanoseconds, to the window's closer edge.
-spec fn distance(stamp: Timestamp, window: Window, label_time: Timestamp) -> Int {
-  after_end = nanos_after(stamp, label_time) - window.end * 1_000_000_000
-  after_start = after_end + window.length * 1_000_000_000
-  min(max(after_start, -after_start), max(after_end, -after_end))
 }
 
 pub spec fn has_no_value_in(window: Window, label_time: Timestamp, rows: [Value]) -> Bool {
