@@ -6,7 +6,7 @@ import ./csv_file { CsvFile, DataError }
 import ./durations
 import ./join_spec { Name, is_name }
 import ./output
-import ./records { Event, Value }
+import ./preview/records { Event, Value }
 
 // Returns true for the catalog, and for a CSV file among the labels or the features.
 pub fn has_file(folder: Path, path: Path) -> Bool {

@@ -7,10 +7,10 @@ import ./data_folder
 import ./editor
 import ./history { History }
 import ./join_spec { Column, JoinSpec, Name }
-import ./joining
+import ./preview/joining
 import ./layout
 import ./output { print_line, print_lines }
-import ./rules
+import ./preview/rules
 import ./spec_file { SpecFile, is_in_file }
 import ./spec_text { is_spec_of }
 import ./typo_leaks { seems_to_leak }

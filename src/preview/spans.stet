@@ -1,6 +1,6 @@
 // Where a column's window falls in time, for one label row.
 import time { Timestamp }
-import ./join_spec { Window }
+import ../join_spec { Window }
 import ./records { Value }
 import ./rules { is_inside }
 

@@ -1,6 +1,6 @@
 // One id's values in order of time, for finding the one that an empty window just missed.
 import time { Timestamp }
-import ./join_spec { Window }
+import ../join_spec { Window }
 import ./records { Value }
 import ./rules { is_inside, is_nearest, is_no_later }
 import ./spans { Span }

@@ -1,5 +1,5 @@
 import time { Timestamp }
-import ./join_spec { Window }
+import ../join_spec { Window }
 
 fn at(text: Str) -> Timestamp {
   Timestamp.parse(text) catch _ { panic("that's a timestamp") }

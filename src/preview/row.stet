@@ -1,6 +1,6 @@
 // One row of a preview, and how each of its cells comes from a tally.
-import ./join_spec { Formula, Kind }
-import ./numbers { Number }
+import ../join_spec { Formula, Kind }
+import ../numbers { Number }
 import ./records { Aggregate, Cell, Event, NotANumber, Value }
 import ./rules { filled, is_cell_of, is_inside, is_right_for, is_spoiled, own_rows, stamp_of }
 import ./spans { Span }

@@ -1,6 +1,6 @@
 // What a preview reads from the data folder, and what it gives for each column.
 import time { Timestamp }
-import ./numbers { Number }
+import ../numbers { Number }
 
 // One row of a label table. `id` is its cell in the key column.
 pub data Event { id: Text, time: Timestamp, label: Text }

@@ -1,8 +1,8 @@
 // What a preview's cells have to be, in terms of a feature's rows alone. These are only for claims,
 // and the join doesn't call them.
 import time { Timestamp }
-import ./join_spec { Formula, Kind, Window }
-import ./numbers { Number }
+import ../join_spec { Formula, Kind, Window }
+import ../numbers { Number }
 import ./records { Cell, Event, Value }
 
 pub spec fn stamp_of(cell: Cell) -> Timestamp? {

@@ -2,9 +2,9 @@
 part slider, proofs/tallies
 
 import time { Timestamp }
-import ./csv_file
-import ./join_spec { Formula, Window }
-import ./numbers { Number }
+import ../csv_file
+import ../join_spec { Formula, Window }
+import ../numbers { Number }
 import ./records { Event, Value }
 import ./rules { amount_of, filled, is_bad, is_last, is_newest }
 import ./spans { Span, rows_in }

@@ -1,8 +1,8 @@
 // Joins label rows to a spec's features. It holds one feature's values at a time.
-import ./csv_file
-import ./data_folder
-import ./join_spec { Column, Formula, Name, Window }
-import ./preview { Row }
+import ../csv_file
+import ../data_folder
+import ../join_spec { Column, Formula, Name, Window }
+import ./row as preview { Row }
 import ./records { Event, NotANumber, Value }
 import ./rules
 import ./tallies { Tallies }
