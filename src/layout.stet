@@ -6,8 +6,8 @@ import ./durations
 import ./join_spec { Column, JoinSpec, Kind, Name }
 import ./numbers
 import ./output { print_line, print_lines }
-import ./preview/row as preview { Row }
 import ./preview/records { Cell }
+import ./preview/row { Row }
 
 // Each column gets a line, since a long spec's columns wouldn't fit across a terminal.
 pub fn print_row(row: Row, key: Name, columns: [Column]) {

@@ -7,9 +7,9 @@ import ./data_folder
 import ./editor
 import ./history { History }
 import ./join_spec { Column, JoinSpec, Name }
-import ./preview/joining
 import ./layout
 import ./output { print_line, print_lines }
+import ./preview/joining
 import ./preview/rules
 import ./spec_file { SpecFile, is_in_file }
 import ./spec_text { is_spec_of }

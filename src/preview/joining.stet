@@ -2,10 +2,10 @@
 import ../csv_file
 import ../data_folder
 import ../join_spec { Column, Formula, Name, Window }
-import ./row as preview { Row }
+import ./feature_index { FeatureIndex }
 import ./records { Event, NotANumber, Value }
+import ./row { Row }
 import ./rules
-import ./tallies { Tallies }
 
 // Returns a row for each event, with a cell for each column. With `is_near`, a cell that has no
 // rows gets the value that's nearest to its window.
@@ -30,9 +30,10 @@ pub fn join_events(events: [Event], columns: [Column], folder: Path, is_near: Bo
 
     values_by_id = data_folder.load_values(folder, feature, events)
     spec loaded = values_by_id
-    tallied = Tallies.new(values_by_id, events, positions.map(at => columns[at].formula), is_near)
+    indexed =
+      FeatureIndex.new(values_by_id, events, positions.map(at => columns[at].formula), is_near)
     spec earlier = rows
-    join_feature(edit rows, columns, positions, tallied, data_folder.values_path(folder, feature))
+    join_feature(edit rows, columns, positions, indexed, data_folder.values_path(folder, feature))
 
     // This feature's columns are now joined, and the others are as they were.
     prove every at, column in columns {
@@ -139,7 +140,7 @@ fn join_feature(
   edit rows: List<Row>,
   columns: [Column],
   positions: [Int],
-  tallied: Tallies,
+  indexed: FeatureIndex,
   path: Path,
 ) {
   proved require every at in positions {
@@ -150,29 +151,29 @@ fn join_feature(
   claim if succeeds { is_same_apart_from(positions, rows, old rows) }
   claim if succeeds {
     every at in positions {
-      are_right(rows, at, columns[at].formula, tallied.values_by_id, tallied.is_near())
+      are_right(rows, at, columns[at].formula, indexed.tallies.values_by_id, indexed.is_near())
         and is_in_window(rows, at, columns[at].formula.window)
     }
   }
 
   for at in positions {
-    join_all(edit rows, at, columns[at].formula, tallied) catch NotANumber(bad) {
+    join_all(edit rows, at, columns[at].formula, indexed) catch NotANumber(bad) {
       reason = "value isn't a number, which {columns[at].name} needs"
       fail csv_file.error_at(path.display(), bad.line, reason)
     }
   }
 }
 
-fn join_all(edit rows: List<Row>, at: Size, formula: Formula, tallied: Tallies) {
+fn join_all(edit rows: List<Row>, at: Size, formula: Formula, indexed: FeatureIndex) {
   proved require formula.window.end <= 0 and every row in rows { at < row.cells.size }
   claim if succeeds { is_same_apart_from([at], rows, old rows) }
   claim if succeeds {
-    are_right(rows, at, formula, tallied.values_by_id, tallied.is_near())
+    are_right(rows, at, formula, indexed.tallies.values_by_id, indexed.is_near())
       and is_in_window(rows, at, formula.window)
   }
 
   for edit row in rows {
     csv_file.stop_if_interrupted()
-    row.join(at, formula, tallied)
+    row.join(at, formula, indexed)
   }
 }

@@ -1,10 +1,11 @@
 // One row of a preview, and how each of its cells comes from a tally.
 import ../join_spec { Formula, Kind }
 import ../numbers { Number }
+import ./feature_index { FeatureIndex }
 import ./records { Aggregate, Cell, Event, NotANumber, Value }
 import ./rules { filled, is_cell_of, is_inside, is_right_for, is_spoiled, own_rows, stamp_of }
 import ./spans { Span }
-import ./tallies { Tallies, Tally }
+import ./tallies { Tally }
 
 // `cells` has an item for each column.
 pub type Row { pub readonly event: Event, pub readonly cells: List<Cell> }
@@ -23,13 +24,13 @@ pub fn Row.new(take event: Event, column_count: Size) -> Row {
   Row { event, cells: List.filled(column_count, Cell.no_rows(none)) }
 }
 
-// Fills in the cell of the column at this position, given the tallies of its feature.
-pub fn Row.join(edit self, at: Size, formula: Formula, tallied: Tallies) {
+// Fills in the cell of the column at this position, given the index of its feature.
+pub fn Row.join(edit self, at: Size, formula: Formula, indexed: FeatureIndex) {
   proved require at < @cells.size and formula.window.end <= 0
   claim @event == old @event and @cells.size == (old @cells).size
   claim every other in 0..@cells.size { other == at or @cells[other] == (old @cells)[other] }
   claim if succeeds {
-    is_right_for(@cells[at], @event, formula, tallied.values_by_id, tallied.is_near())
+    is_right_for(@cells[at], @event, formula, indexed.tallies.values_by_id, indexed.is_near())
   }
 
   claim if succeeds and stamp_of(@cells[at]) is some(stamp) {
@@ -38,17 +39,21 @@ pub fn Row.join(edit self, at: Size, formula: Formula, tallied: Tallies) {
 
   // It only fails for a value in this cell's own window.
   claim if fails bad {
-    is_spoiled(bad.line, formula.kind, own_rows(@event, formula.window, tallied.values_by_id))
+    is_spoiled(
+      bad.line,
+      formula.kind,
+      own_rows(@event, formula.window, indexed.tallies.values_by_id),
+    )
   }
 
   span = Span.of(formula.window, @event.time)
-  tally = tallied.get(@event.id, span)
-  spec rows = own_rows(@event, formula.window, tallied.values_by_id)
+  tally = indexed.tallies.get(@event.id, span)
+  spec rows = own_rows(@event, formula.window, indexed.tallies.values_by_id)
   prove is_permutation(tally.rows, rows)
   cell = cell_of(formula.kind, tally)
   proof order_is_ignored(cell, formula.kind, tally.rows, rows)
   @cells[at] = if cell is :no_rows(_) {
-    :no_rows(tallied.nearest(@event, formula.window))
+    :no_rows(indexed.nearest(@event, formula.window))
   } else {
     cell
   }

@@ -3,12 +3,11 @@ part slider, proofs/tallies
 
 import time { Timestamp }
 import ../csv_file
-import ../join_spec { Formula, Window }
+import ../join_spec { Formula }
 import ../numbers { Number }
 import ./records { Event, Value }
 import ./rules { amount_of, filled, is_bad, is_last, is_newest }
 import ./spans { Span, rows_in }
-import ./timeline { Timeline }
 
 // `rows` are the ones that were tallied, which only proofs keep.
 pub type Tally {
@@ -54,22 +53,8 @@ pub spec fn are_totals_of(totals: Totals, rows: [Value]) -> Bool {
 pub type Tallies {
   pub readonly values_by_id: Map<Text, List<Value>>,
   by_id: Map<Text, Map<Span, Tally>>,
-  timelines: Map<Text, Timeline>?,
 }
   claim are_tallied(@by_id, @values_by_id)
-  claim if @timelines is some(timelines) { are_timelines_of(timelines, @values_by_id) }
-
-// Nearest values were asked for.
-pub spec fn Tallies.is_near(self) -> Bool { @timelines is not none }
-
-spec fn are_timelines_of(
-  timelines: Map<Text, Timeline>,
-  values_by_id: Map<Text, List<Value>>,
-) -> Bool {
-  (every id, _ in values_by_id { timelines.has(id) }) and every id, timeline in timelines {
-    values_by_id.get(id) is some(values) and timeline.is_of(values)
-  }
-}
 
 spec fn are_tallied(
   by_id: Map<Text, Map<Span, Tally>>,
@@ -89,11 +74,8 @@ pub fn Tallies.new(
   take values_by_id: Map<Text, List<Value>>,
   events: [Event],
   formulas: [Formula],
-  is_near: Bool,
 ) -> Tallies {
-  claim if succeeds {
-    identical(result.values_by_id, values_by_id) and result.is_near() == is_near
-  }
+  claim if succeeds { identical(result.values_by_id, values_by_id) }
 
   var spans_by_id = Map<Text, Set<Span>>()
   for event in events {
@@ -109,31 +91,7 @@ pub fn Tallies.new(
     by_id[id] = tally_spans(values, spans, reads_numbers)
   }
 
-  timelines = if is_near { timelines_of(values_by_id) } else { none }
-  Tallies { values_by_id, by_id, timelines }
-}
-
-fn timelines_of(values_by_id: Map<Text, List<Value>>) -> Map<Text, Timeline> {
-  claim if succeeds { are_timelines_of(result, values_by_id) }
-
-  var timelines = Map<Text, Timeline>()
-  for id, values in values_by_id {
-    csv_file.stop_if_interrupted()
-    timelines[id] = Timeline.new(values)
-  }
-
-  timelines
-}
-
-pub fn Tallies.nearest(self, event: Event, window: Window) -> Value? {
-  proved require window.end <= 0
-  claim if result is some(nearest) { nearest.stamp <= event.time }
-  claim if filled(rules.own_rows(event, window, @values_by_id)).size == 0 {
-    rules.is_nearest_for(result, event, window, @values_by_id, @is_near())
-  }
-
-  timeline = try @timelines?.get(event.id)
-  timeline.nearest(window, event.time)
+  Tallies { values_by_id, by_id }
 }
 
 pub fn Tallies.get(self, id: Str, span: Span) -> Tally {
