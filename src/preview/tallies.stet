@@ -7,7 +7,7 @@ import ../join_spec { Formula }
 import ../numbers { Number }
 import ./records { Event, Value }
 import ./rules { amount_of, filled, is_bad, is_last, is_newest }
-import ./spans { Span, rows_in }
+import ./spans { Instant, Span, rows_in }
 
 // `rows` are the ones that were tallied, which only proofs keep.
 pub type Tally {
@@ -109,7 +109,7 @@ pub fn Tallies.get(self, id: Str, span: Span) -> Tally {
 fn tally_spans(values: [Value], spans: Set<Span>, reads_numbers: Bool) -> Map<Span, Tally> {
   claim if succeeds { are_spans_tallied(result, values) }
 
-  var edges = List<(Int, Int)>()
+  var edges = List<Instant>()
   for span in spans { edges += [span.start, span.end] }
   edges.sort()
 
@@ -120,7 +120,7 @@ fn tally_spans(values: [Value], spans: Set<Span>, reads_numbers: Bool) -> Map<Sp
   var slider = Slider { pieces }, by_span = Map<Span, Tally>()
 
   // In this order, the spans of each length slide forward.
-  for span in spans.keys().sorted_by(span => (span.end.0 - span.start.0, span.start)) {
+  for span in spans.keys().sorted_by(span => (span.end.seconds - span.start.seconds, span.start)) {
     invariant identical(slider.pieces, all_pieces) and are_spans_tallied(by_span, values)
 
     csv_file.stop_if_interrupted()
@@ -134,15 +134,13 @@ fn tally_spans(values: [Value], spans: Set<Span>, reads_numbers: Bool) -> Map<Sp
   by_span
 }
 
-fn period_of(time: (Int, Int), edges: [(Int, Int)]) -> Int {
-  edges.partition_point(edge => edge < time)
-}
+fn period_of(time: Instant, edges: [Instant]) -> Int { edges.partition_point(edge => edge < time) }
 
 // Numbers of the same shape are added up first. They need no scaling, and one with a great many
 // digits would otherwise slow down every addition after it.
 data Batch { period: Int, shape: (Int, Int) }
 
-fn tally_batches(values: [Value], edges: [(Int, Int)], reads_numbers: Bool) -> Map<Batch, Tally> {
+fn tally_batches(values: [Value], edges: [Instant], reads_numbers: Bool) -> Map<Batch, Tally> {
   claim if succeeds {
     every batch, tally in result { is_in_period(tally, batch.period, edges) }
   }
@@ -162,7 +160,7 @@ fn tally_batches(values: [Value], edges: [(Int, Int)], reads_numbers: Bool) -> M
     if index % 4096 == 0 { csv_file.stop_if_interrupted() }
     amounts = if reads_numbers { read_amounts(value) } else { Amounts.unread }
     shape = if amounts is :totals(totals) { totals.sum.shape() } else { (0, 0) }
-    batch = Batch { period: period_of(value.stamp.to_parts(), edges), shape }
+    batch = Batch { period: period_of(Instant.of(value.stamp), edges), shape }
     by_batch.get_or_insert(batch, Tally {}).add(value, amounts)
   }
 
@@ -210,11 +208,11 @@ fn in_order(by_period: Map<Int, Tally>) -> (List<Int>, List<Tally>) {
 }
 
 // Returns how many of the periods end no later than this edge.
-fn count_until(edge: (Int, Int), periods: [Int], edges: [(Int, Int)]) -> Size {
+fn count_until(edge: Instant, periods: [Int], edges: [Instant]) -> Size {
   proved require periods.is_sorted() and edges.is_sorted() and edges.has(edge)
   claim result <= periods.size
   claim every at, period in periods {
-    every time: (Int, Int) {
+    every time: Instant {
       if period_of(time, edges) == period { (at < result) == (time <= edge) }
     }
   }

@@ -3,7 +3,7 @@ import time { Timestamp }
 import ../join_spec { Window }
 import ./records { Value }
 import ./rules { is_inside, is_nearest, is_no_later }
-import ./spans { Span }
+import ./spans { Instant, Span }
 
 // It leaves out empty values. Those with the same stamp are in the file's order.
 pub type Timeline { values: List<Value> }
@@ -27,7 +27,7 @@ pub fn Timeline.new(rows: [Value]) -> Timeline {
   claim result.is_of(rows)
 
   var values = rows.filter(row => not row.text.is_empty())
-  values.sort_by(value => (value.stamp.to_parts(), value.line))
+  values.sort_by(value => (Instant.of(value.stamp), value.line))
   Timeline { values }
 }
 
@@ -47,42 +47,37 @@ pub fn Timeline.nearest(self, window: Window, label_time: Timestamp) -> Value? {
   later = @first_after(span.end) else return earlier
   if later.stamp > label_time { return earlier }
   before = earlier else return later
-  missed_before = nanos_between(before.stamp.to_parts(), span.start)
-  missed_after = nanos_between(span.end, later.stamp.to_parts())
+  missed_before = Instant.of(before.stamp).nanos_until(span.start)
+  missed_after = span.end.nanos_until(Instant.of(later.stamp))
   if missed_before < missed_after { before } else { later }
 }
 
 // Of values with the same stamp, these two return the one that's last in the file.
-fn Timeline.last_until(self, time: (Int, Int)) -> Value? {
-  claim if result is some(last) { @values.has(last) and last.stamp.to_parts() <= time }
+fn Timeline.last_until(self, time: Instant) -> Value? {
+  claim if result is some(last) { @values.has(last) and Instant.of(last.stamp) <= time }
   claim every value in @values {
-    if value.stamp.to_parts() <= time { result is some(last) and is_no_later(value, last) }
+    if Instant.of(value.stamp) <= time { result is some(last) and is_no_later(value, last) }
   }
 
   @values.get(@count_until(time) - 1)
 }
 
-fn Timeline.first_after(self, time: (Int, Int)) -> Value? {
-  claim if result is some(first) { @values.has(first) and time < first.stamp.to_parts() }
+fn Timeline.first_after(self, time: Instant) -> Value? {
+  claim if result is some(first) { @values.has(first) and time < Instant.of(first.stamp) }
   claim every value in @values {
-    if time < value.stamp.to_parts() {
+    if time < Instant.of(value.stamp) {
       result is some(first)
         and (first.stamp < value.stamp or (first.stamp == value.stamp and value.line <= first.line))
     }
   }
 
   first = try @values.get(@count_until(time))
-  @last_until(first.stamp.to_parts())
+  @last_until(Instant.of(first.stamp))
 }
 
-fn Timeline.count_until(self, time: (Int, Int)) -> Int {
+fn Timeline.count_until(self, time: Instant) -> Int {
   claim 0 <= result <= @values.size
-  claim every at, value in @values { (at < result) == (value.stamp.to_parts() <= time) }
+  claim every at, value in @values { (at < result) == (Instant.of(value.stamp) <= time) }
 
-  @values.partition_point(value => value.stamp.to_parts() <= time)
-}
-
-// An Int only holds the nanoseconds in 292 years.
-fn nanos_between(from: (Int, Int), to: (Int, Int)) -> i128 {
-  (i128(to.0) - i128(from.0)) * 1_000_000_000 + i128(to.1) - i128(from.1)
+  @values.partition_point(value => Instant.of(value.stamp) <= time)
 }

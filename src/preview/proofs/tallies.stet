@@ -12,11 +12,11 @@ spec fn is_run(tally: Tally, pieces: [Tally], from: Int, to: Int) -> Bool {
   }
 }
 
-spec fn is_in_period(tally: Tally, period: Int, edges: [(Int, Int)]) -> Bool {
-  every row in tally.rows { period_of(row.stamp.to_parts(), edges) == period }
+spec fn is_in_period(tally: Tally, period: Int, edges: [Instant]) -> Bool {
+  every row in tally.rows { period_of(Instant.of(row.stamp), edges) == period }
 }
 
-spec fn are_in_periods(pieces: [Tally], periods: [Int], edges: [(Int, Int)]) -> Bool {
+spec fn are_in_periods(pieces: [Tally], periods: [Int], edges: [Instant]) -> Bool {
   pieces.size == periods.size
     and every at, piece in pieces { is_in_period(piece, periods[at], edges) }
 }
