@@ -329,10 +329,9 @@ fn Session.save(edit self, overwrites: Bool) {
 fn Session.preview(self, count: Int, is_near: Bool) {
   // What's printed is a row of the accepted spec's join.
   claim before layout.print_row(row, _, columns) {
-    columns == @bench.accepted.columns
-      and any joining.join_events(_, joined, _, near) returned rows {
-        joined == columns and near == is_near and rows.has(row)
-      }
+    columns == @bench.accepted.columns and any joining.join_rows(_, joined, _, near) returned rows {
+      joined == columns and near == is_near and rows.has(row)
+    }
   }
 
   // No result uses a value that, going by the catalog, wasn't available yet at the label time.
@@ -347,7 +346,7 @@ fn Session.preview(self, count: Int, is_near: Bool) {
 
   (labels, key) = @labels_and_key()
   events = data_folder.load_events(@folder, labels, key, count)
-  rows = joining.join_events(events, @bench.accepted.columns, @folder, is_near)
+  rows = joining.join_rows(events, @bench.accepted.columns, @folder, is_near)
   if rows.is_empty() { print_line("{labels} has no rows") }
   for row in rows {
     csv_file.stop_if_interrupted()

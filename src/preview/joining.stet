@@ -1,4 +1,14 @@
 // Joins label rows to a spec's features. It holds one feature's values at a time.
+//
+// This is the path from a feature's file to a cell:
+// 1. `data_folder.load_values` reads the file's values for the sampled ids (records.stet).
+// 2. Each column's window, placed at a row's label time, is a span (spans.stet).
+// 3. `FeatureIndex.new` works out a tally of each id's values in each of its spans (tallies.stet).
+//    For `near`, it also sorts them into a timeline (timeline.stet).
+// 4. `Row.fill_cell` takes what the column's kind needs from its span's tally. If that's nothing,
+//    it asks the timeline for the nearest value (row.stet).
+//
+// rules.stet says what the cell has to be, without any of those steps.
 import ../csv_file
 import ../data_folder
 import ../join_spec { Column, Formula, Name, Window }
@@ -9,7 +19,7 @@ import ./rules
 
 // Returns a row for each event, with a cell for each column. With `is_near`, a cell that has no
 // rows gets the value that's nearest to its window.
-pub fn join_events(events: [Event], columns: [Column], folder: Path, is_near: Bool) -> List<Row> {
+pub fn join_rows(events: [Event], columns: [Column], folder: Path, is_near: Bool) -> List<Row> {
   proved require every column in columns { column.formula.window.end <= 0 }
   claim if succeeds { are_joined(result, events, columns, is_near) }
   claim if succeeds {
@@ -33,7 +43,13 @@ pub fn join_events(events: [Event], columns: [Column], folder: Path, is_near: Bo
     indexed =
       FeatureIndex.new(values_by_id, events, positions.map(at => columns[at].formula), is_near)
     spec earlier = rows
-    join_feature(edit rows, columns, positions, indexed, data_folder.values_path(folder, feature))
+    fill_feature_columns(
+      edit rows,
+      columns,
+      positions,
+      indexed,
+      data_folder.values_path(folder, feature),
+    )
 
     // This feature's columns are now joined, and the others are as they were.
     prove every at, column in columns {
@@ -135,8 +151,8 @@ spec fn is_same_apart_from(positions: [Int], rows: [Row], earlier: [Row]) -> Boo
   }
 }
 
-// Fills in the cells at these positions, whose columns are all of the feature in the file `path`.
-fn join_feature(
+// Fills in the columns at these positions, which are all of the feature in the file `path`.
+fn fill_feature_columns(
   edit rows: List<Row>,
   columns: [Column],
   positions: [Int],
@@ -157,14 +173,15 @@ fn join_feature(
   }
 
   for at in positions {
-    join_all(edit rows, at, columns[at].formula, indexed) catch NotANumber(bad) {
+    fill_column(edit rows, at, columns[at].formula, indexed) catch NotANumber(bad) {
       reason = "value isn't a number, which {columns[at].name} needs"
       fail csv_file.error_at(path.display(), bad.line, reason)
     }
   }
 }
 
-fn join_all(edit rows: List<Row>, at: Size, formula: Formula, indexed: FeatureIndex) {
+// Fills in the cell at this position in every row.
+fn fill_column(edit rows: List<Row>, at: Size, formula: Formula, indexed: FeatureIndex) {
   proved require formula.window.end <= 0 and every row in rows { at < row.cells.size }
   claim if succeeds { is_same_apart_from([at], rows, old rows) }
   claim if succeeds {
@@ -174,6 +191,6 @@ fn join_all(edit rows: List<Row>, at: Size, formula: Formula, indexed: FeatureIn
 
   for edit row in rows {
     csv_file.stop_if_interrupted()
-    row.join(at, formula, indexed)
+    row.fill_cell(at, formula, indexed)
   }
 }

@@ -25,7 +25,7 @@ pub fn Row.new(take event: Event, column_count: Size) -> Row {
 }
 
 // Fills in the cell of the column at this position, given the index of its feature.
-pub fn Row.join(edit self, at: Size, formula: Formula, indexed: FeatureIndex) {
+pub fn Row.fill_cell(edit self, at: Size, formula: Formula, indexed: FeatureIndex) {
   proved require at < @cells.size and formula.window.end <= 0
   claim @event == old @event and @cells.size == (old @cells).size
   claim every other in 0..@cells.size { other == at or @cells[other] == (old @cells)[other] }

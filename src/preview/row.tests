@@ -16,7 +16,7 @@ fn joined(stamps: [Str], window: Window) -> Text? {
   formula = Formula { feature: "spend", window }
   values_by_id = Map<Text, List<Value>>.of_pairs([("ann", values)])
   var row = Row.new(event, 1)
-  row.join(0, formula, FeatureIndex.new(values_by_id, [event], [formula], is_near: false))
+  row.fill_cell(0, formula, FeatureIndex.new(values_by_id, [event], [formula], is_near: false))
   if row.cells[0] is :newest(value) { value.text } else { none }
 }
 

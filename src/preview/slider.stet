@@ -1,4 +1,4 @@
-// Merges runs of neighboring tallies. While the runs move forward, each takes only a few merges on
+// Merges runs of neighboring pieces. While the runs move forward, each takes only a few merges on
 // average, however long it is.
 part of tallies
 

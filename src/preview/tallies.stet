@@ -1,4 +1,17 @@
 // All that any column needs to know of an id's rows, for many windows at once.
+//
+// An id's spans may overlap, but each of its values is only read and added once. The terms are:
+// - A *tally* is the count, the newest value and the totals of some rows. Two can be merged.
+// - The starts and ends of the spans are *edges*, and a *period* is the time between two edges that
+//   are next to each other. So each period is wholly inside a span or outside it.
+// - A *batch* is the rows of one period whose numbers have the same shape.
+// - A *piece* is the tally of one period that has rows, merged from its batches.
+// - A *run* is some pieces in a row. The run of a span's periods merges into its tally
+//   (slider.stet).
+//
+//     spans    (-------------]
+//                     (-------------]
+//     periods  |  1   |  2   |  3   |    The first span is the run 1 and 2, and the other 2 and 3.
 part slider, proofs/tallies
 
 import time { Timestamp }
@@ -104,8 +117,7 @@ pub fn Tallies.get(self, id: Str, span: Span) -> Tally {
   @by_id.get(id)?.get(span) else panic("each event's spans were tallied")
 }
 
-// The spans' edges cut time into periods, and each period is wholly inside a span or outside it.
-// So a value is only read and added once, however many spans it's in.
+// Goes from one id's values to batches, then pieces, and then a run for each span.
 fn tally_spans(values: [Value], spans: Set<Span>, reads_numbers: Bool) -> Map<Span, Tally> {
   claim if succeeds { are_spans_tallied(result, values) }
 
@@ -124,8 +136,8 @@ fn tally_spans(values: [Value], spans: Set<Span>, reads_numbers: Bool) -> Map<Sp
     invariant identical(slider.pieces, all_pieces) and are_spans_tallied(by_span, values)
 
     csv_file.stop_if_interrupted()
-    from = count_until(span.start, periods, edges)
-    to = count_until(span.end, periods, edges)
+    from = count_periods_until(span.start, periods, edges)
+    to = count_periods_until(span.end, periods, edges)
     tally = slider.merge(from, to)
     proof run_is_span(tally, slider.pieces, from, to, span, values)
     by_span[span] = tally
@@ -134,6 +146,7 @@ fn tally_spans(values: [Value], spans: Set<Span>, reads_numbers: Bool) -> Map<Sp
   by_span
 }
 
+// A period's number is how many edges come before it.
 fn period_of(time: Instant, edges: [Instant]) -> Int { edges.partition_point(edge => edge < time) }
 
 // Numbers of the same shape are added up first. They need no scaling, and one with a great many
@@ -191,7 +204,7 @@ fn merge_batches(by_batch: Map<Batch, Tally>) -> Map<Int, Tally> {
   by_period
 }
 
-// Returns the periods that have rows, earliest first, and the tally of each.
+// Returns the periods that have rows, earliest first, and their pieces.
 fn in_order(by_period: Map<Int, Tally>) -> (List<Int>, List<Tally>) {
   claim result.0.is_sorted() and result.0.size == result.1.size
   claim every at, tally in result.1 {
@@ -208,7 +221,7 @@ fn in_order(by_period: Map<Int, Tally>) -> (List<Int>, List<Tally>) {
 }
 
 // Returns how many of the periods end no later than this edge.
-fn count_until(edge: Instant, periods: [Int], edges: [Instant]) -> Size {
+fn count_periods_until(edge: Instant, periods: [Int], edges: [Instant]) -> Size {
   proved require periods.is_sorted() and edges.is_sorted() and edges.has(edge)
   claim result <= periods.size
   claim every at, period in periods {

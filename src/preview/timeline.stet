@@ -59,7 +59,7 @@ fn Timeline.last_until(self, time: Instant) -> Value? {
     if Instant.of(value.stamp) <= time { result is some(last) and is_no_later(value, last) }
   }
 
-  @values.get(@count_until(time) - 1)
+  @values.get(@count_stamped_by(time) - 1)
 }
 
 fn Timeline.first_after(self, time: Instant) -> Value? {
@@ -71,11 +71,11 @@ fn Timeline.first_after(self, time: Instant) -> Value? {
     }
   }
 
-  first = try @values.get(@count_until(time))
+  first = try @values.get(@count_stamped_by(time))
   @last_until(Instant.of(first.stamp))
 }
 
-fn Timeline.count_until(self, time: Instant) -> Int {
+fn Timeline.count_stamped_by(self, time: Instant) -> Int {
   claim 0 <= result <= @values.size
   claim every at, value in @values { (at < result) == (Instant.of(value.stamp) <= time) }
 
