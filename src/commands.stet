@@ -41,6 +41,17 @@ pub type Change = state(Statement, has_as: Bool) | remove(Text)
 // A line that's been parsed, so that the shell can see what it asks for before it runs.
 pub type Request { pub readonly line: Str, pub readonly command: Command }
   claim @command == parse(@line)
+  claim carries_any_leak(@command, @line)
+
+// If the line seems to leak, its command either flags that, or adds a column that will be flagged.
+pub spec fn carries_any_leak(command: Command, line: Str) -> Bool {
+  if not seems_to_leak(line.word_list()) { return true }
+  match command {
+    :mistyped(refusal) => wording.has_leak_line(refusal)
+    :change(:state(:add(_, formula), _)) => formula.window.end > 0
+    else => false
+  }
+}
 
 pub fn Request.new(line: Str) -> Request { Request { line, command: parse(line) } }
 
@@ -57,9 +68,7 @@ pub fn parse(line: Str) -> Command {
 
   claim if spec_text.is_ignored(line) { result == :nothing }
   claim if result is :discard { line.word_list().first() == "discard" }
-  claim if result is :mistyped(refusal) and seems_to_leak(line.word_list()) {
-    wording.has_leak_line(refusal)
-  }
+  claim carries_any_leak(result, line)
 
   match spec_text.kind_of(line) {
     :blank | :comment => return :nothing

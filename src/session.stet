@@ -147,6 +147,7 @@ fn Session.apply(edit self, change: Change) {
     fails refusal and wording.flags_leak(refusal, Column { name, formula })
   }
 
+  claim if fails { @bench.accepted == (old @bench).accepted }
   claim commands.keeps_other_columns(change, (old @bench).accepted.columns, @bench.accepted.columns)
 
   // A name that's added again keeps its place and its feature.

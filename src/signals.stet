@@ -13,7 +13,8 @@
 // A report is a command that only prints (`Command.is_report`), and a change is any other. A signal
 // that ends the shell cancels what's running, and the shell then sets its work aside. But if it's
 // still running 5 s later, or gets a second SIGINT, it's killed. So the work is set aside before
-// each report too. Ending gently never kills, and waits for a stalled terminal instead.
+// each report too. Ending gently never kills, and waits for a stalled terminal instead. The shell
+// also ends that way while it refuses a line that isn't UTF-8.
 //
 // SIGHUP always ends the shell, as does a print to a closed pipe. Ctrl-C sends SIGINT, except at
 // the prompt, where it's a key that clears the line, and in the editor, which gets it instead.

@@ -67,6 +67,15 @@ pub fn read(text: Str) -> Reading {
       last_line_is_spelled(text.line_list()[..index + 1], start)
     }
 
+    prove every start: JoinSpec {
+      if are_spelled(text.line_list()[..index + 1], lines_of(start)) {
+        reading.bad_lines.is_empty()
+          and reading.parsed == without_last_line(start)
+          and last_line(start) is some(last)
+          and is_spelled(line, last)
+      }
+    }
+
     read_line(line, edit reading.parsed) catch error {
       reading.bad_lines.push(BadLine { number: index + 1, error, leaks: shows_leak(line) })
     }
